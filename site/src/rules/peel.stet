@@ -1,0 +1,86 @@
+// Peeling takes away the records, then the records of what's left, and so on until nothing is.
+// Layer 0 is the first to go. Attempts come to this file in the order in which they happened.
+import ./attempt { Attempt, Goal }
+
+// Whether the attempt at `at` strictly beats every earlier one that's still there once `peeled`
+// layers have gone.
+pub spec fn beats_the_rest(
+  attempts: [Attempt],
+  goal: Goal,
+  depths: [Size],
+  at: Int,
+  peeled: Int,
+) -> Bool {
+  require 0 <= at < attempts.size and depths.size == attempts.size
+
+  every earlier in 0..at {
+    depths[earlier] < peeled or goal.beats(attempts[at].score, attempts[earlier].score)
+  }
+}
+
+// Returns the number of each attempt's layer.
+//
+// One pass is enough, since an attempt lands in the first layer whose holder it beats. No holder
+// beats the one above, so a binary search finds that layer.
+pub fn depths(attempts: [Attempt], goal: Goal) -> List<Size> {
+  claim result.size == attempts.size
+
+  // An attempt is a record once the layers above its own have gone, and no sooner.
+  claim every at in 0..attempts.size { beats_the_rest(attempts, goal, result, at, result[at]) }
+  claim every at in 0..attempts.size {
+    every peeled in 0..result[at] { not beats_the_rest(attempts, goal, result, at, peeled) }
+  }
+
+  var found = List<Size>(), holders = List<Size>()
+  for at, attempt in attempts {
+    invariant found.size == at
+    invariant every d in 0..holders.size { holders[d] < at and found[holders[d]] == d }
+    invariant every i in 0..at { found[i] < holders.size }
+    invariant every i in 0..at {
+      every d in 0..=found[i] {
+        not goal.beats(attempts[i].score, attempts[holders[d]].score)
+      }
+    }
+
+    invariant every i in 0..at {
+      every j in 0..i {
+        found[j] < found[i] or goal.beats(attempts[i].score, attempts[j].score)
+      }
+    }
+
+    invariant every i in 0..at {
+      found[i] == 0 or any j in 0..i {
+        found[j] == found[i] - 1 and not goal.beats(attempts[i].score, attempts[j].score)
+      }
+    }
+
+    depth = holders.partition_point(holder => not goal.beats(attempt.score, attempts[holder].score))
+    if depth == holders.size { holders.push(at) } else { holders[depth] = at }
+    found.push(depth)
+  }
+
+  found
+}
+
+// Returns each layer's attempts, as their positions.
+pub fn layers(attempts: [Attempt], goal: Goal) -> List<List<Size>> {
+  spec depth_of = depths(attempts, goal)
+
+  // Every attempt is in its own layer, just once, and is in no other.
+  claim every at in 0..attempts.size { depth_of[at] < result.size and result[depth_of[at]].has(at) }
+  claim every depth in 0..result.size {
+    every at in result[depth] { at < attempts.size and depth_of[at] == depth }
+  }
+
+  claim every layer in result {
+    every i in 1..layer.size { layer[i - 1] < layer[i] }
+  }
+
+  var found = List<List<Size>>()
+  for at, depth in depths(attempts, goal) {
+    if depth == found.size { found.push([]) }
+    found[depth].push(at)
+  }
+
+  found
+}
