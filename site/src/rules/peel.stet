@@ -1,6 +1,26 @@
 // Peeling takes away the records, then the records of what's left, and so on until nothing is.
-// Layer 0 is the first to go. Attempts come to this file in the order in which they happened.
-import ./attempt { Attempt, Goal }
+// Layer 0 is the first to go.
+import ./attempt { Attempt, Goal, in_order, is_in_order }
+
+pub type Layer { pub readonly attempts: List<Attempt> = [] }
+  claim is_in_order(@attempts)
+
+// Returns every layer, from the top down. The attempts may come in any order.
+pub fn peel(attempts: [Attempt], goal: Goal) -> List<Layer> {
+  spec history = in_order(attempts)
+  claim result.map(layer => layer.attempts)
+    == layers(history, goal).map(layer => layer.map(at => history[at]))
+
+  ordered = in_order(attempts)
+  layers(ordered, goal).map(layer => Layer { attempts: layer.map(at => ordered[at]) })
+}
+
+// Returns the layer at this depth, which is empty if the mountain doesn't go down so far.
+pub fn layer_at(mountain: [Layer], depth: Size) -> Layer {
+  claim if depth < mountain.size { result == mountain[depth] } else { result.attempts.is_empty() }
+
+  mountain.get(depth) else Layer {}
+}
 
 // Whether the attempt at `at` strictly beats every earlier one that's still there once `peeled`
 // layers have gone.
@@ -18,7 +38,7 @@ pub spec fn beats_the_rest(
   }
 }
 
-// Returns the number of each attempt's layer.
+// Returns the number of each attempt's layer. They have to be in the order in which they happened.
 //
 // One pass is enough, since an attempt lands in the first layer whose holder it beats. No holder
 // beats the one above, so a binary search finds that layer.

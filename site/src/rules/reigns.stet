@@ -1,0 +1,41 @@
+// How long each record stood. A day is a `time.DayNumber`, so reigns are always whole days.
+import time { DayNumber }
+import ./attempt { Attempt }
+import ./peel { Layer }
+
+// A record, and the day on which its reign ended. Unless it was beaten, that's the closing day.
+pub data Stair { attempt: Attempt, until: DayNumber, is_beaten: Bool } where attempt.day() <= until
+
+pub fn Stair.days(self) -> Size { @until - @attempt.day() }
+
+// Returns a stair for each of the layer's attempts that was made by the closing day.
+pub fn staircase(layer: Layer, closing: DayNumber) -> List<Stair> {
+  claim result.size <= layer.attempts.size
+  claim every i, attempt in layer.attempts { (i < result.size) == (attempt.day() <= closing) }
+  claim every i, stair in result { stair.attempt == layer.attempts[i] }
+
+  // A stair lasts until the next one, and the last until the closing day.
+  claim every i, stair in result {
+    stair.is_beaten == (i + 1 < result.size)
+      and stair.until == if i + 1 < result.size { result[i + 1].attempt.day() } else { closing }
+  }
+
+  // No reign runs past the closing day, and no day since the first record is lost or counted twice.
+  claim every stair in result { stair.until <= closing }
+  claim if result.first() is some(first) {
+    result.sum(stair => stair.days()) == closing - first.attempt.day()
+  }
+
+  count = layer.attempts.partition_point(attempt => attempt.day() <= closing)
+  var stairs = List<Stair>()
+  for i in 0..count {
+    invariant i == 0
+      or stairs.sum(stair => stair.days()) == stairs[i - 1].until - layer.attempts[0].day()
+
+    is_beaten = i + 1 < count
+    until = if is_beaten { layer.attempts[i + 1].day() } else { closing }
+    stairs.push(Stair { attempt: layer.attempts[i], until, is_beaten })
+  }
+
+  stairs
+}
