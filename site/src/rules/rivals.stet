@@ -1,0 +1,75 @@
+// What would have happened if one champion had never turned up.
+import time { DayNumber }
+import ./attempt { Attempt, Goal }
+import ./peel { layer_at, peel }
+import ./reigns { Stair, staircase }
+import ./standings { Standing, days_held, standings }
+
+// How one performer would have stood without `rival`.
+pub data WhatIf { rival: Text, standing: Standing }
+
+// How everyone would have stood without `rival`, with the longest reign first.
+pub data Rivalry { rival: Standing, others: List<Standing> }
+
+pub fn without(attempts: [Attempt], absent: [Text]) -> List<Attempt> {
+  claim every attempt in result { attempts.has(attempt) and not absent.has(attempt.performer) }
+  claim every attempt in attempts { absent.has(attempt.performer) or result.has(attempt) }
+
+  attempts.filter(attempt => not absent.has(attempt.performer))
+}
+
+fn records(attempts: [Attempt], goal: Goal, closing: DayNumber) -> List<Stair> {
+  staircase(layer_at(peel(attempts, goal), 0), closing)
+}
+
+// Takes away each champion in turn. Anyone else can be left out without changing a record.
+pub fn rivalries(attempts: [Attempt], goal: Goal, closing: DayNumber) -> List<Rivalry> {
+  spec actual = records(attempts, goal, closing)
+  claim result.map(one => one.rival) == standings(actual, actual)
+  claim every one in result {
+    one.others
+      == standings(records(without(attempts, [one.rival.performer]), goal, closing), actual)
+  }
+
+  real = records(attempts, goal, closing)
+  standings(real, real).map(rival => {
+    imagined = records(without(attempts, [rival.performer]), goal, closing)
+    Rivalry { rival, others: standings(imagined, real) }
+  })
+}
+
+fn what_ifs(rivalries: [Rivalry]) -> List<WhatIf> {
+  rivalries.flat_map(one => one.others.map(standing => WhatIf {
+    rival: one.rival.performer,
+    standing,
+  }))
+}
+
+// Finds who would have reigned longest without one rival. A tie goes to the larger gain.
+pub fn longest_reign(rivalries: [Rivalry]) -> WhatIf? {
+  claim every one in rivalries {
+    every other in one.others { result is some(best) and best.standing.days >= other.days }
+  }
+
+  claim if result is some(best) {
+    any one in rivalries {
+      one.rival.performer == best.rival and one.others.has(best.standing)
+    }
+  }
+
+  what_ifs(rivalries).max_by(one => (one.standing.days, one.standing.gain()))
+}
+
+// Lists those who never reigned for a day, but would have without one rival. Each comes once, with
+// the rival who cost them most, and the longest reign is first.
+pub fn near_champions(rivalries: [Rivalry]) -> List<WhatIf> {
+  claim every one in result { one.standing.real_days == 0 and one.standing.days > 0 }
+
+  hidden = what_ifs(rivalries).filter(one => one.standing.real_days == 0 and one.standing.days > 0)
+  var seen = Set<Text>(), found = List<WhatIf>()
+  for one in hidden.sorted_by(each => -each.standing.days) {
+    if seen.add(one.standing.performer) { found.push(one) }
+  }
+
+  found
+}

@@ -1,0 +1,55 @@
+import ./examples { Small, Try, Who, generated, history }
+
+fn summary(what_if: WhatIf) -> Text {
+  "{what_if.standing.performer} {what_if.standing.days} without {what_if.rival}"
+}
+
+test "one great result hides two near champions" {
+  attempts = history([("Ann", 0, 5), ("Bo", 10, 9), ("Cy", 15, 6), ("Di", 70, 7), ("Cy", 90, 8)])
+  found = rivalries(attempts, :highest, 100)
+  expect found.map(one => "{one.rival.performer} {one.rival.days}") == ["Bo 90", "Ann 10"]
+  expect longest_reign(found).map(summary) == "Bo 90 without Ann"
+  expect near_champions(found).map(summary) == ["Cy 65 without Bo", "Di 20 without Bo"]
+}
+
+test "a near champion comes once, with the rival who cost them most" {
+  attempts = history([("Ann", 0, 5), ("Cy", 1, 4), ("Bo", 50, 9), ("Cy", 90, 8)])
+  expect near_champions(rivalries(attempts, :highest, 101)).map(summary) == ["Cy 49 without Ann"]
+}
+
+test "a lone performer has no rival" {
+  expect longest_reign(rivalries(history([("Ann", 0, 5)]), :highest, 9)) is none
+  expect longest_reign(rivalries([], :highest, 9)) is none
+}
+
+// Asks who holds the record at the end of each day before the closing one.
+fn days_by_calendar(attempts: [Attempt], goal: Goal, closing: Int, performer: Str) -> Int {
+  sign = if goal == :highest { -1 } else { 1 }
+  var days = 0
+  for day in 0..closing {
+    so_far = attempts.filter(one => one.day() <= day)
+    best = so_far.min_by(one => (sign * one.score.units, one.day(), one.id)) else continue
+    if best.performer == performer { days += 1 }
+  }
+
+  days
+}
+
+test "reigns match a walk through the calendar" (tries: List<Try>, goal: Goal, closing: Small) {
+  attempts = generated(tries).reversed()
+  for one in rivalries(attempts, goal, closing) {
+    expect one.rival.days == days_by_calendar(attempts, goal, closing, one.rival.performer)
+    rest = attempts.filter(attempt => attempt.performer != one.rival.performer)
+    for who in Who.all {
+      days = one.others.filter(other => other.performer == who.name).sum(other => other.days)
+      expect days == days_by_calendar(rest, goal, closing, who.name)
+    }
+  }
+}
+
+test "only a champion's absence changes the records" (tries: List<Try>, goal: Goal, who: Who) {
+  attempts = generated(tries)
+  real = records(attempts, goal, 20)
+  is_champion = real.any(stair => stair.attempt.performer == who.name)
+  expect (records(without(attempts, [who.name]), goal, 20) != real) == is_champion
+}

@@ -1,0 +1,58 @@
+// Adds up each performer's reigns, and compares them with what really happened.
+import ./reigns { Stair }
+
+pub data Standing { key performer: Text, days: Int, real_days: Int }
+
+pub fn Standing.gain(self) -> Int { @days - @real_days }
+
+pub spec fn days_held(stairs: [Stair], performer: Str) -> Int {
+  stairs.sum(stair => if stair.attempt.performer == performer { stair.days() } else { 0 })
+}
+
+// Ranks those who hold any of the `stairs`. If two are level, whoever held one first goes first.
+pub fn standings(stairs: [Stair], real_stairs: [Stair]) -> List<Standing> {
+  claim every one in result {
+    one.days == days_held(stairs, one.performer)
+      and one.real_days == days_held(real_stairs, one.performer)
+  }
+
+  claim every stair in stairs {
+    any one in result { one.performer == stair.attempt.performer }
+  }
+
+  claim every one in result {
+    any stair in stairs { one.performer == stair.attempt.performer }
+  }
+
+  claim every lower in 0..result.size {
+    every upper in 0..lower { result[upper].days >= result[lower].days }
+  }
+
+  (held, real) = (totals(stairs), totals(real_stairs))
+  all = held.map((performer, days) => Standing {
+    performer,
+    days,
+    real_days: real.get(performer) else 0,
+  })
+
+  prove every stair in stairs { held.has(stair.attempt.performer) }
+  prove every name, _ in held {
+    any one in all { one.performer == name }
+  }
+
+  all.sorted_by(one => -one.days)
+}
+
+fn totals(stairs: [Stair]) -> Map<Text, Int> {
+  claim every name: Text { (result.get(name) else 0) == days_held(stairs, name) }
+  claim every name: Text {
+    result.has(name) == stairs.any(stair => stair.attempt.performer == name)
+  }
+
+  var days = Map<Text, Int>()
+  for stair in stairs {
+    days.get_or_insert(stair.attempt.performer, 0) += stair.days()
+  }
+
+  days
+}
