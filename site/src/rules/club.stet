@@ -1,0 +1,75 @@
+// A club's logbook and its settings, which are all that the page saves.
+import json { Json }
+import time
+import unicode
+import ./attempt { Attempt, Goal, Name, Score }
+
+// Every attempt is drawn, and past this many the page is no longer quick.
+pub const max_attempts = 3000
+
+pub data Club {
+  name: Text,
+  unit: Text,
+  goal: Goal = :highest,
+  // With no closing date, reigns run to today.
+  closing: time.Date? = none,
+  logbook: Logbook = Logbook {},
+}
+
+pub Club is Json
+
+// An attempt as someone typed it, before it has a place in the logbook.
+pub data Entry { performer: Name, date: time.Date, score: Score }
+
+pub type Logbook { pub readonly attempts: List<Attempt> = [] }
+  claim @attempts.size <= max_attempts
+  // No two attempts share an id, so it's always clear which of them was entered first.
+  claim every i in 1..@attempts.size { @attempts[i - 1].id < @attempts[i].id }
+
+pub Logbook is Json
+
+// Adds all of the entries, or returns false and adds none if there isn't room.
+pub fn Logbook.add(edit self, entries: [Entry]) -> Bool {
+  spec before = old @attempts
+  claim result == (before.size + entries.size <= max_attempts)
+  claim @attempts.size == before.size + if result { entries.size } else { 0 }
+  claim every i in 0..before.size { @attempts[i] == before[i] }
+
+  if @attempts.size + entries.size > max_attempts { return false }
+  var spellings = spellings_in(@attempts)
+  for entry in entries {
+    id = (@attempts.last()?.id else 0) + 1
+    performer = spellings.get_or_insert(unicode.name_key(entry.performer), entry.performer)
+    @attempts.push(Attempt { id, performer, date: entry.date, score: entry.score })
+  }
+
+  true
+}
+
+// Returns false if the attempt is no longer there as it was. It keeps its place in the order of
+// entry.
+pub fn Logbook.correct(edit self, attempt: Attempt, entry: Entry) -> Bool {
+  claim result == old @attempts.has(attempt)
+  claim @attempts.size == old @attempts.size
+  claim every i, other in old @attempts { other == attempt or @attempts[i] == other }
+
+  at = @attempts.find(attempt) else return false
+  spellings = spellings_in(@attempts.filter(other => other != attempt))
+  performer = spellings.get(unicode.name_key(entry.performer)) else entry.performer
+  @attempts[at] = Attempt { id: attempt.id, performer, date: entry.date, score: entry.score }
+  true
+}
+
+pub fn Logbook.remove(edit self, attempt: Attempt) {
+  claim every other in old @attempts { other == attempt or @attempts.has(other) }
+
+  if @attempts.find(attempt) is some(at) { _ = @attempts.remove(at) }
+}
+
+// Someone who types "åse" means the Åse who's already in the logbook, so a name keeps its spelling.
+fn spellings_in(attempts: [Attempt]) -> Map<Text, Name> {
+  Map.of(attempts, attempt => (unicode.name_key(attempt.performer), attempt.performer))
+}
+
+// Reads a name without its stray spaces. It's none if that leaves it blank or too long.
+pub fn read_name(typed: Str) -> Name? { Name.of(unicode.trim(typed).words().list().join(" ")) }

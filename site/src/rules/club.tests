@@ -1,0 +1,52 @@
+import ./examples { on_day }
+
+fn entry(performer: Name, score: Score = 1) -> Entry { Entry { performer, date: on_day(0), score } }
+
+fn logbook_of(entries: [Entry]) -> Logbook {
+  var logbook = Logbook {}
+  expect logbook.add(entries)
+  logbook
+}
+
+fn names(logbook: Logbook) -> Text { logbook.attempts.map(one => one.performer).join(", ") }
+
+expect read_name("\u{a0} Åse \t Lie ") == "Åse Lie"
+expect read_name("  ") is none
+expect read_name("a".repeat(121)) is none
+
+test "a name keeps its first spelling" {
+  var logbook = logbook_of([entry("Åse"), entry("ÅSE"), entry("Ase")])
+  expect logbook.add([entry("åse")])
+  expect names(logbook) == "Åse, Åse, Ase, Åse"
+}
+
+test "a correction keeps its place, and can respell a name that's used once" {
+  var logbook = logbook_of([entry("bo"), entry("Cy")])
+  first = logbook.attempts[0]
+  expect logbook.correct(first, entry("Bo", 2.5))
+  expect logbook.attempts[0] == Attempt { ..first, performer: "Bo", score: 2.5 }
+  expect not logbook.correct(first, entry("Di"))
+  second = logbook.attempts[1]
+  expect logbook.correct(second, entry("BO"))
+  expect names(logbook) == "Bo, Bo"
+}
+
+test "removing an attempt twice removes only that one" {
+  var logbook = logbook_of([entry("Bo"), entry("Bo"), entry("Cy")])
+  first = logbook.attempts[0]
+  logbook.remove(first)
+  logbook.remove(first)
+  expect names(logbook) == "Bo, Cy"
+}
+
+test "entries that don't all fit are all refused" {
+  var logbook = logbook_of(List.filled(2999, entry("Bo")))
+  expect not logbook.add([entry("Cy"), entry("Di")])
+  expect logbook.add([entry("Cy")])
+  expect logbook.attempts.size == 3000
+}
+
+test "a club reads back as it was saved" (entries: List<Entry>, goal: Goal, closing: time.Date?) {
+  club = Club { name: "Ours", unit: "s", goal, closing, logbook: logbook_of(entries) }
+  expect json.decode<Club>(json.encode(club)) == club
+}
