@@ -28,6 +28,8 @@ pub type Logbook { pub readonly attempts: List<Attempt> = [] }
 
 pub Logbook is Json
 
+pub fn Logbook.new() -> Logbook { Logbook {} }
+
 // Adds all of the entries, or returns false and adds none if there isn't room.
 pub fn Logbook.add(edit self, entries: [Entry]) -> Bool {
   spec before = old @attempts

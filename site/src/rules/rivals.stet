@@ -60,14 +60,14 @@ pub fn longest_reign(rivalries: [Rivalry]) -> WhatIf? {
   what_ifs(rivalries).max_by(one => (one.standing.days, one.standing.gain()))
 }
 
-// Lists those who never reigned for a day, but would have without one rival. Each comes once, with
-// the rival who cost them most, and the longest reign is first.
+// A near champion lost more days to one rival than they ever held the record for. Each comes once,
+// with the rival who cost them most, and the greatest loss is first.
 pub fn near_champions(rivalries: [Rivalry]) -> List<WhatIf> {
-  claim every one in result { one.standing.real_days == 0 and one.standing.days > 0 }
+  claim every one in result { one.standing.gain() > one.standing.real_days }
 
-  hidden = what_ifs(rivalries).filter(one => one.standing.real_days == 0 and one.standing.days > 0)
+  hidden = what_ifs(rivalries).filter(one => one.standing.gain() > one.standing.real_days)
   var seen = Set<Text>(), found = List<WhatIf>()
-  for one in hidden.sorted_by(each => -each.standing.days) {
+  for one in hidden.sorted_by(each => -each.standing.gain()) {
     if seen.add(one.standing.performer) { found.push(one) }
   }
 

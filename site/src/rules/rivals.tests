@@ -17,6 +17,12 @@ test "a near champion comes once, with the rival who cost them most" {
   expect near_champions(rivalries(attempts, :highest, 101)).map(summary) == ["Cy 49 without Ann"]
 }
 
+test "a brief reign doesn't stop someone from being a near champion" {
+  attempts = history([("Ann", 0, 5), ("Bo", 10, 9)])
+  expect near_champions(rivalries(attempts, :highest, 20)).is_empty()
+  expect near_champions(rivalries(attempts, :highest, 21)).map(summary) == ["Ann 21 without Bo"]
+}
+
 test "a lone performer has no rival" {
   expect longest_reign(rivalries(history([("Ann", 0, 5)]), :highest, 9)) is none
   expect longest_reign(rivalries([], :highest, 9)) is none
