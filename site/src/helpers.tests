@@ -1,0 +1,39 @@
+// A small club whose figures can be worked out by hand, for the page tests.
+import json
+import test_tabs { BrowserTab, css, open_blank_tab }
+import time
+import ./rules/attempt { Name, Score }
+import ./rules/club { Club, Entry, Logbook }
+
+// Days count from January 1, 2020, and the club closes on day 99, which is April 9.
+//
+//   Terrace 1: Ann 10 on day 0, Bo 20 on day 10
+//   Terrace 2: Cy 15 on day 20, Di 20 on day 70, which ties with Bo
+//   Terrace 3: Ann 12 on day 50
+pub fn small_club() -> Club {
+  club_of([("Di", 70, 20), ("Ann", 0, 10), ("Bo", 10, 20), ("Cy", 20, 15), ("Ann", 50, 12)])
+}
+
+pub fn club_of(rows: [(Name, Int, Int)]) -> Club {
+  var logbook = Logbook.new()
+  expect logbook.add(rows.map(((performer, day, score)) => Entry {
+    performer,
+    date: on_day(day),
+    score: Score.units(score * 1000),
+  }))
+
+  Club { name: "Small club", unit: "cm", closing: on_day(99), logbook }
+}
+
+fn on_day(day: Int) -> time.Date {
+  time.Date { year: 2020, month: 1, day: 1 }.plus_days(day) else panic("not a date")
+}
+
+// In this window, day d is at x = 46 + 10d, and the scores from 10 to 20 go from y = 426 up to 56.
+pub fn open_club(club: Club) -> BrowserTab {
+  tab = open_blank_tab()
+  tab.resize(1434, 900)
+  tab.store(:local, "club", json.encode(club))
+  tab.visit("/")
+  tab
+}

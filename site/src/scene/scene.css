@@ -1,0 +1,36 @@
+.scene {
+  display: block;
+  width: 100%;
+  background:
+    linear-gradient(transparent 70%, var(--night)),
+    radial-gradient(ellipse 70% 75% at 80% 35%, #7a4a7a88, transparent),
+    linear-gradient(#101637, #2c3265 70%);
+  user-select: none;
+}
+
+.stars { fill: #ffe9c2; opacity: 0.3 }
+.valley { fill: #262c5c; filter: blur(9px) }
+.fog { fill: url(#fog); pointer-events: none }
+
+.axis { pointer-events: none }
+.axis text { fill: #b9c1e4; font-size: 12px }
+.scores text { text-anchor: end }
+.scores line { stroke: #ffffff14 }
+.dates text { text-anchor: middle }
+.dates line { stroke: #ffffff55 }
+
+.terrace { animation: rise 0.7s ease-out }
+.shade { fill: none; stroke: #1a0f3026; stroke-width: 7; stroke-linejoin: round }
+.rock { transition: fill 0.7s }
+.edge { fill: none; stroke: #fff; stroke-opacity: 0.35 }
+
+.attempt ellipse { fill: url(#puff); pointer-events: none; scale: 0; transition: scale 0.7s }
+/* The clear stroke makes a small dot easy to point at. */
+.attempt circle { fill: #fff; fill-opacity: 0.5; stroke: transparent; stroke-width: 9 }
+.attempt circle:hover { fill-opacity: 1; stroke: #ffffff55 }
+.mist ellipse { scale: 1 }
+.mist circle { fill-opacity: 0.7 }
+
+@keyframes rise {
+  from { opacity: 0; translate: 0 26px }
+}

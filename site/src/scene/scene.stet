@@ -1,0 +1,135 @@
+// The picture: terraces of records that rise out of a mist of attempts.
+import ../explore
+import ../rules/reigns { Stair }
+import ../store
+import ../words
+import ./frame { Frame, left_margin }
+
+var window_width = Window.size().0
+
+live drawn = store.attempts.filter(attempt => attempt.date <= store.closing)
+
+// The picture is scaled to fit its box. Drawing it at about that size keeps its text readable.
+live width = if @window_width > 1000 {
+  min(@window_width, 1440) - 370
+} else {
+  max(@window_width - 26, 280)
+}
+
+pub live frame = Frame.around(@drawn, store.club.goal, store.closing.day_number(), F64(@width))
+
+task follow_the_window {
+  loop {
+    await Window.wait_for(["resize"])
+    @window_width = Window.size().0
+  }
+}
+
+pub view Scene() {
+  <svg
+    class="scene"
+    viewBox="0 0 {@frame.width} {@frame.height}"
+    role="img"
+    aria-label="The mountain of records"
+  >
+    <Paints/>
+    <Stars/>
+    <ScoreAxis/>
+    for depth, stairs in explore.staircases key depth {
+      <Terrace depth={depth} stairs={stairs}/>
+    }
+    <path class="valley" d={@frame.rock(explore.next_staircase)}/>
+    <rect
+      class="fog"
+      x={left_margin}
+      y={@frame.height - 150.0}
+      width={@frame.right() - left_margin}
+      height="150"
+    />
+    <Attempts/>
+    <DateAxis/>
+  </svg>
+}
+
+view Paints() {
+  <defs>
+    <radialGradient id="puff">
+      <stop offset="0" stop-color="#fff" stop-opacity="0.2"/>
+      <stop offset="0.5" stop-color="#e4ecff" stop-opacity="0.08"/>
+      <stop offset="1" stop-color="#e4ecff" stop-opacity="0"/>
+    </radialGradient>
+    <linearGradient id="fog" x2="0" y2="1">
+      <stop offset="0" stop-color="#141a33" stop-opacity="0"/>
+      <stop offset="0.9" stop-color="#141a33"/>
+    </linearGradient>
+  </defs>
+}
+
+// Stepping by irrational shares scatters the stars without a pattern.
+view Stars() {
+  <g class="stars">
+    for i in 1..=46 {
+      (across, down) = (F64(i * i) * 0.618034, F64(i) * 0.414214)
+      <circle
+        cx={(across - across.floor()) * @frame.width}
+        cy={(down - down.floor()).pow(2.0) * 220.0}
+        r={0.5 + F64(i % 3) * 0.25}
+      />
+    }
+  </g>
+}
+
+// The terraces go from gold at the summit, through rose and violet, to the blue of the valley.
+view Terrace(depth: Size, stairs: [Stair]) {
+  live descent = (F64(depth) / F64(max(explore.raised, 6))).pow(0.8)
+
+  <g class="terrace">
+    <path class="shade" d={@frame.outline(stairs)}/>
+    <path
+      class="rock"
+      d={@frame.rock(stairs)}
+      fill="oklch({0.8 - 0.5 * @descent} {0.135 - 0.06 * @descent} {430.0 - 185.0 * @descent})"
+    />
+    <path class="edge" d={@frame.outline(stairs)}/>
+  </g>
+}
+
+// An attempt is mist until its layer is raised and its day has come.
+view Attempts() {
+  for depth, layer in explore.mountain key depth {
+    <g>
+      for attempt in layer.attempts if attempt.date <= store.closing {
+        is_mist = depth >= explore.raised or attempt.day() > explore.day
+        <g
+          class="attempt"
+          class.mist={is_mist}
+          transform="translate({@frame.x(attempt.day())} {@frame.y(attempt.score)})"
+        >
+          <ellipse rx="52" ry="22"/>
+          <circle
+            r="2"
+            data-tip="{words.describe(attempt, store.club.unit)} · terrace {depth + 1}"
+          />
+        </g>
+      }
+    </g>
+  }
+}
+
+view ScoreAxis() {
+  <g class="axis scores">
+    for i, tick in @frame.score_ticks() key i {
+      <line x1={left_margin} x2={@frame.right()} y1={tick.at} y2={tick.at}/>
+      <text x={left_margin - 7.0} y={tick.at + 4.0}>{tick.label}</text>
+    }
+  </g>
+}
+
+view DateAxis() {
+  <g class="axis dates">
+    for i, tick in @frame.date_ticks() key i {
+      <line x1={tick.at} x2={tick.at} y1={@frame.height - 6.0} y2={@frame.height}/>
+      <text x={tick.at} y={@frame.height - 11.0}>{tick.label}</text>
+    }
+  </g>
+}
