@@ -48,3 +48,31 @@ h2 { font-size: 1.35rem; font-weight: 500 }
 @media (prefers-reduced-motion: reduce) {
   * { animation: none !important; transition: none !important }
 }
+
+/* Each performer has one of these colors, which src/inks.stet deals out. */
+.ink-0 { --ink: #7cc4ff }
+.ink-1 { --ink: #ff9ec7 }
+.ink-2 { --ink: #b6e36b }
+.ink-3 { --ink: #e2c3a0 }
+.ink-4 { --ink: #5fe3cf }
+.ink-5 { --ink: #ff6f61 }
+.ink-6 { --ink: #9aa5ff }
+.ink-7 { --ink: #ffe66b }
+.ink-8 { --ink: #d79bff }
+.ink-9 { --ink: #ffab5e }
+.ink-10 { --ink: #e9f3ff }
+.ink-11 { --ink: #58c97b }
+
+.performer { overflow: hidden; text-overflow: ellipsis }
+.performer::before {
+  content: "";
+  display: inline-block;
+  width: 0.6em;
+  height: 0.6em;
+  margin-inline-end: 0.45em;
+  border-radius: 50%;
+  background: var(--ink);
+}
+
+.gain { color: #8ce8b0; font-size: 0.85rem }
+.gain.loss { color: #ffa59c }

@@ -1,4 +1,5 @@
 import widgets/tooltips
+import ./board { Board }
 import ./scene/scene { Scene }
 
 view Page() {
@@ -13,6 +14,7 @@ view Page() {
     </header>
     <div class="stage">
       <section class="panel picture" aria-label="The mountain"><Scene/></section>
+      <Board/>
     </div>
     <tooltips.Tooltips delay={80ms}/>
   </main>

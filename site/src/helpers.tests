@@ -37,3 +37,11 @@ pub fn open_club(club: Club) -> BrowserTab {
   tab.visit("/")
   tab
 }
+
+// The standings, as in "Bo 89, Ann 10".
+pub fn board(tab: BrowserTab) -> Text {
+  tab.texts(css(".standings .name, .standings .days"))
+    .chunks(2)
+    .map(pair => pair.join(" "))
+    .join(", ")
+}

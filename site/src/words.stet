@@ -16,3 +16,12 @@ pub fn score(amount: Score, unit: Str) -> Text {
 pub fn describe(attempt: Attempt, unit: Str) -> Text {
   "{attempt.performer}, {score(attempt.score, unit)}, {locale.date(attempt.date)}"
 }
+
+pub fn signed(count: Int) -> Text {
+  "{if count < 0 { "−" } else { "+" }}{count.abs().with_commas()}"
+}
+
+// Names one or two people, and counts any more.
+pub fn people(names: [Text]) -> Text {
+  if names.size <= 2 { names.join(" and ") } else { "{names[0]} and {names.size - 1} others" }
+}

@@ -4,6 +4,7 @@ import ../rules/reigns { Stair }
 import ../store
 import ../words
 import ./frame { Frame, left_margin }
+import ./holders { Ribbon, Treads }
 
 var window_width = Window.size().0
 
@@ -48,7 +49,12 @@ pub view Scene() {
     />
     <Attempts/>
     <DateAxis/>
+    <Treads frame={@frame}/>
   </svg>
+  <Ribbon frame={@frame} stairs={explore.real_stairs} title="As it happened"/>
+  if explore.is_imagined {
+    <Ribbon frame={@frame} stairs={explore.stairs} title={explore.premise}/>
+  }
 }
 
 view Paints() {
