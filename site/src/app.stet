@@ -1,5 +1,6 @@
 import widgets/tooltips
 import ./board { Board }
+import ./controls { Peeler, Timeline }
 import ./scene/scene { Scene }
 
 view Page() {
@@ -13,7 +14,11 @@ view Page() {
       </hgroup>
     </header>
     <div class="stage">
-      <section class="panel picture" aria-label="The mountain"><Scene/></section>
+      <section class="panel picture" aria-label="The mountain">
+        <Scene/>
+        <Timeline/>
+        <Peeler/>
+      </section>
       <Board/>
     </div>
     <tooltips.Tooltips delay={80ms}/>

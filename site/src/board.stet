@@ -2,6 +2,7 @@
 import icons { Icon }
 import ./explore
 import ./inks { Performer }
+import ./replay
 import ./rules/standings { Standing, standings }
 import ./words
 
@@ -14,7 +15,7 @@ pub view Board() {
       <h2>
         if explore.depth == 0 { "Days as champion" } else { "Days on terrace {explore.depth + 1}" }
       </h2>
-      <p>"{explore.premise}, up to {words.date(explore.day)}"</p>
+      <p>"{explore.premise}, up to {words.date(replay.day)}"</p>
     </hgroup>
     if explore.is_imagined { <Bench/> }
     <ol class="standings">

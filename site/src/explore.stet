@@ -1,4 +1,6 @@
 // What the visitor is looking at. None of this is saved, and none of it changes the logbook.
+import ./replay
+import ./rules/club { max_attempts }
 import ./rules/peel { layer_at, peel }
 import ./rules/reigns { staircase }
 import ./rules/rivals { without }
@@ -20,24 +22,23 @@ pub live premise = if @is_imagined { "Without {words.people(@absent)}" } else { 
 pub live real_mountain = peel(store.attempts, store.club.goal)
 pub live mountain = peel(without(store.attempts, @absent), store.club.goal)
 
-// The day up to which the picture is drawn.
-pub live day = store.closing.day_number()
-
 // How many layers had begun by the closing date, and how many of those are out of the mist.
 pub live layer_count =
   @mountain.count(layer => layer.attempts.any(one => one.date <= store.closing))
 
 pub live raised = min(@wanted_terraces, @layer_count)
+pub live is_whole = @raised == @layer_count
 
-// The layer whose stairs are named and counted.
+// How many layers have been peeled off. The next one has its stairs named and counted.
 pub live depth: Size = min(@wanted_depth, max(@raised, 1) - 1)
+pub live can_peel = @depth + 1 < @layer_count
 
-pub live staircases = @mountain[..@raised].map(layer => staircase(layer, @day))
-pub live stairs = staircase(layer_at(@mountain, @depth), @day)
-pub live real_stairs = staircase(layer_at(@real_mountain, @depth), @day)
+pub live staircases = @mountain[..@raised].map(layer => staircase(layer, replay.day))
+pub live stairs = staircase(layer_at(@mountain, @depth), replay.day)
+pub live real_stairs = staircase(layer_at(@real_mountain, @depth), replay.day)
 
 // The first staircase that's still hidden. The mist begins beneath it.
-pub live next_staircase = staircase(layer_at(@mountain, @raised), @day)
+pub live next_staircase = staircase(layer_at(@mountain, @raised), replay.day)
 
 pub fn sit_out(performer: Str) {
   if not @sitting_out.has(performer) { @sitting_out.push(performer) }
@@ -46,3 +47,32 @@ pub fn sit_out(performer: Str) {
 pub fn bring_back(performer: Str) { @sitting_out.retain(name => name != performer) }
 
 pub fn bring_everyone_back() { @sitting_out.clear() }
+
+pub fn peel_one() {
+  @wanted_depth = @depth + 1
+  @wanted_terraces = max(@wanted_terraces, @wanted_depth + 1)
+}
+
+pub fn put_one_back() { @wanted_depth = max(@depth, 1) - 1 }
+
+pub fn raise_to(count: Size) {
+  raise_all.stop()
+  @wanted_terraces = count
+
+  // What has sunk into the mist isn't peeled again when it comes back out.
+  @wanted_depth = @depth
+}
+
+// Puts back what was peeled, and raises the rest. A tall mountain comes several terraces at a time.
+pub action raise_all() {
+  skip if running
+
+  @wanted_depth = 0
+  while not @is_whole {
+    @wanted_terraces = @raised + @layer_count.ceil_div(25)
+    await sleep(110ms)
+  }
+
+  // It stays whole if more layers appear.
+  @wanted_terraces = max_attempts
+}

@@ -21,8 +21,11 @@
 
 .terrace { animation: rise 0.7s ease-out }
 .shade { fill: none; stroke: #1a0f3026; stroke-width: 7; stroke-linejoin: round }
-.rock { transition: fill 0.7s }
+.rock { transition: fill 0.7s, opacity 0.7s, translate 0.7s }
 .edge { fill: none; stroke: #fff; stroke-opacity: 0.35 }
+.peeled .rock { opacity: 0; translate: 0 -40px }
+.peeled .shade { display: none }
+.peeled .edge { stroke: var(--gold); stroke-opacity: 0.22 }
 
 .attempt ellipse { fill: url(#puff); pointer-events: none; scale: 0; transition: scale 0.7s }
 /* The clear stroke makes a small dot easy to point at. */

@@ -1,5 +1,6 @@
 // The picture: terraces of records that rise out of a mist of attempts.
 import ../explore
+import ../replay
 import ../rules/reigns { Stair }
 import ../store
 import ../words
@@ -89,7 +90,7 @@ view Stars() {
 view Terrace(depth: Size, stairs: [Stair]) {
   live descent = (F64(depth) / F64(max(explore.raised, 6))).pow(0.8)
 
-  <g class="terrace">
+  <g class="terrace" class.peeled={depth < explore.depth}>
     <path class="shade" d={@frame.outline(stairs)}/>
     <path
       class="rock"
@@ -105,7 +106,7 @@ view Attempts() {
   for depth, layer in explore.mountain key depth {
     <g>
       for attempt in layer.attempts if attempt.date <= store.closing {
-        is_mist = depth >= explore.raised or attempt.day() > explore.day
+        is_mist = depth >= explore.raised or attempt.day() > replay.day
         <g
           class="attempt"
           class.mist={is_mist}
