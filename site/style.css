@@ -35,6 +35,10 @@ h2 { font-size: 1.35rem; font-weight: 500 }
 .masthead { display: flex; flex-wrap: wrap; gap: 12px; align-items: center; justify-content: space-between }
 
 .panel { background: var(--night); border: 1px solid var(--border); border-radius: 14px }
+.chapter, .book { display: grid; grid-template-columns: minmax(0, 1fr); gap: 14px; align-content: start }
+.chapter { margin-top: 16px }
+.chapter p, .near { overflow-wrap: anywhere }
+.book { min-height: 24rem }
 .picture { overflow: hidden }
 
 /* src/scene/scene.stet estimates the picture's width from these sizes. */

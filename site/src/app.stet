@@ -1,7 +1,15 @@
+import widgets/tabs
 import widgets/tooltips
 import ./board { Board }
 import ./controls { Peeler, Timeline }
 import ./scene/scene { Scene }
+import ./stairs_table { StairsTable }
+import ./what_ifs { NearChampions, Rivals }
+
+table Book | title: Str {
+  rivals   | "Rivals"
+  stairs   | "Stairs"
+}
 
 view Page() {
   <main class="dark">
@@ -14,13 +22,38 @@ view Page() {
       </hgroup>
     </header>
     <div class="stage">
-      <section class="panel picture" aria-label="The mountain">
+      <section id="picture" class="panel picture" aria-label="The mountain">
         <Scene/>
         <Timeline/>
         <Peeler/>
       </section>
       <Board/>
     </div>
+    <NearChampions/>
+    <Books/>
     <tooltips.Tooltips delay={80ms}/>
   </main>
+}
+
+view Books() {
+  var open = Book.rivals
+
+  <section class="chapter">
+    <h2>"The record books"</h2>
+    <tabs.Tabs
+      id="books"
+      aria-label="Record books"
+      items={Book.all}
+      selected={@open}
+      on.select={@open = value}
+    >
+      view label(book) { {book.title} }
+    </tabs.Tabs>
+    <tabs.Panel id="books" class="book">
+      match @open {
+        :rivals => <Rivals/>
+        :stairs => <StairsTable/>
+      }
+    </tabs.Panel>
+  </section>
 }

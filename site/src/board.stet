@@ -4,6 +4,7 @@ import ./explore
 import ./inks { Performer }
 import ./replay
 import ./rules/standings { Standing, standings }
+import ./what_ifs { Teaser }
 import ./words
 
 live ranking = standings(explore.stairs, explore.real_stairs)
@@ -28,6 +29,7 @@ pub view Board() {
         "Sit someone out, or click their stair, to see who was hidden beneath."
       }
     </p>
+    if not explore.is_imagined and replay.day == replay.last_day { <Teaser/> }
   </aside>
 }
 

@@ -17,7 +17,7 @@ test "sitting a champion out shows the staircase beneath, beside the real one" {
   tab.click("Sit out Bo")
   expect board(tab) == "Cy 50, Di 29, Ann 20"
   expect tab.texts(css(".standings .gain")) == ["+50", "+29", "+10"]
-  expect tab.attribute(css(".scores + .terrace .edge"), "d") == "M46 426H246V241H746V56H1046"
+  expect tab.attribute(css(".grid + .terrace .edge"), "d") == "M46 426H246V241H746V56H1046"
   expect tab.attribute(css(".ghost-line"), "d") == "M46 426H146V56H1046"
   expect tab.attribute(css(`.scene .tread[x="246"][y="238"]`), "width") == "500"
   expect tab.attribute(css(`.ribbon[aria-label="Without Bo"] .tread[x="246"]`), "width") == "500"

@@ -76,3 +76,11 @@ pub action raise_all() {
   // It stays whole if more layers appear.
   @wanted_terraces = max_attempts
 }
+
+// Shows the records up to the closing date, with only this rival left out.
+pub fn show_without(rival: Str) {
+  @sitting_out = [rival]
+  @wanted_depth = 0
+  replay.finish()
+  Window.scroll_into_view("picture")
+}

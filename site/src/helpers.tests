@@ -45,3 +45,8 @@ pub fn board(tab: BrowserTab) -> Text {
     .map(pair => pair.join(" "))
     .join(", ")
 }
+
+// The first few cells of each row of the table that's showing.
+pub fn rows(tab: BrowserTab, columns: Int) -> List<Text> {
+  tab.texts(css("tbody tr > :nth-child(-n+{columns})")).chunks(columns).map(row => row.join(" | "))
+}

@@ -2,7 +2,6 @@
   display: block;
   width: 100%;
   background:
-    linear-gradient(transparent 70%, var(--night)),
     radial-gradient(ellipse 70% 75% at 80% 35%, #7a4a7a88, transparent),
     linear-gradient(#101637, #2c3265 70%);
   user-select: none;
@@ -15,7 +14,7 @@
 .axis { pointer-events: none }
 .axis text { fill: #b9c1e4; font-size: 12px }
 .scores text { text-anchor: end }
-.scores line { stroke: #ffffff14 }
+.grid line { stroke: #ffffff14 }
 .dates text { text-anchor: middle }
 .dates line { stroke: #ffffff55 }
 

@@ -36,19 +36,14 @@ pub view Scene() {
   >
     <Paints/>
     <Stars/>
-    <ScoreAxis/>
+    <Grid/>
     for depth, stairs in explore.staircases key depth {
       <Terrace depth={depth} stairs={stairs}/>
     }
     <path class="valley" d={@frame.rock(explore.next_staircase)}/>
-    <rect
-      class="fog"
-      x={left_margin}
-      y={@frame.height - 150.0}
-      width={@frame.right() - left_margin}
-      height="150"
-    />
+    <rect class="fog" y={@frame.height - 150.0} width={@frame.width} height="151"/>
     <Attempts/>
+    <ScoreAxis/>
     <DateAxis/>
     <Treads frame={@frame}/>
   </svg>
@@ -123,10 +118,17 @@ view Attempts() {
   }
 }
 
+view Grid() {
+  <g class="grid">
+    for i, tick in @frame.score_ticks() key i {
+      <line x1={left_margin} x2={@frame.right()} y1={tick.at} y2={tick.at}/>
+    }
+  </g>
+}
+
 view ScoreAxis() {
   <g class="axis scores">
     for i, tick in @frame.score_ticks() key i {
-      <line x1={left_margin} x2={@frame.right()} y1={tick.at} y2={tick.at}/>
       <text x={left_margin - 7.0} y={tick.at + 4.0}>{tick.label}</text>
     }
   </g>

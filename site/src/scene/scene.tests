@@ -6,9 +6,9 @@ with test_tabs
 test "each layer is drawn as a staircase" {
   tab = open_club(small_club())
   expect tab.count(css(".terrace")) == 3
-  expect tab.attribute(css(".scores + .terrace .edge"), "d") == "M46 426H146V56H1046"
-  expect tab.attribute(css(".scores + * + .terrace .edge"), "d") == "M246 241H746V56H1046"
-  expect tab.attribute(css(".scores + * + * + .terrace .rock"), "d") == "M546 352H1046V470H546Z"
+  expect tab.attribute(css(".grid + .terrace .edge"), "d") == "M46 426H146V56H1046"
+  expect tab.attribute(css(".grid + * + .terrace .edge"), "d") == "M246 241H746V56H1046"
+  expect tab.attribute(css(".grid + * + * + .terrace .rock"), "d") == "M546 352H1046V470H546Z"
   expect tab.texts(css(".scores text")) == ["10", "12", "14", "16", "18", "20"]
   expect tab.texts(css(".dates text")) == ["Jan 2020", "Feb 2020", "Mar 2020", "Apr 2020"]
 }
