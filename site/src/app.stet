@@ -1,7 +1,11 @@
+import icons { Icon }
 import widgets/tabs
+import widgets/toasts
 import widgets/tooltips
+import ./attempt_form { AttemptDialog }
 import ./board { Board }
 import ./controls { Peeler, Timeline }
+import ./logbook { LogbookTable, UndoButtons }
 import ./scene/scene { Scene }
 import ./stairs_table { StairsTable }
 import ./what_ifs { NearChampions, Rivals }
@@ -9,6 +13,7 @@ import ./what_ifs { NearChampions, Rivals }
 table Book | title: Str {
   rivals   | "Rivals"
   stairs   | "Stairs"
+  logbook  | "Logbook"
 }
 
 view Page() {
@@ -20,6 +25,12 @@ view Page() {
           "Attempts hang as mist. Each new record becomes a stair, and lasts until it’s beaten."
         </p>
       </hgroup>
+      <div class="row">
+        <UndoButtons/>
+        <button on.click={attempt_form.begin_adding()}>
+          <Icon name={icons.plus}/>"Add an attempt"
+        </button>
+      </div>
     </header>
     <div class="stage">
       <section id="picture" class="panel picture" aria-label="The mountain">
@@ -31,6 +42,8 @@ view Page() {
     </div>
     <NearChampions/>
     <Books/>
+    <AttemptDialog/>
+    <toasts.ToastList/>
     <tooltips.Tooltips delay={80ms}/>
   </main>
 }
@@ -53,6 +66,7 @@ view Books() {
       match @open {
         :rivals => <Rivals/>
         :stairs => <StairsTable/>
+        :logbook => <LogbookTable/>
       }
     </tabs.Panel>
   </section>

@@ -50,3 +50,11 @@ pub fn board(tab: BrowserTab) -> Text {
 pub fn rows(tab: BrowserTab, columns: Int) -> List<Text> {
   tab.texts(css("tbody tr > :nth-child(-n+{columns})")).chunks(columns).map(row => row.join(" | "))
 }
+
+pub fn add_attempt(tab: BrowserTab, performer: Str, date: Str, score: Str) {
+  tab.click("Add an attempt")
+  tab.type(css("dialog [role=combobox]"), performer)
+  tab.type(css("dialog [type=date]"), date)
+  tab.type(css("dialog [inputmode=decimal]"), score)
+  tab.click("Save")
+}

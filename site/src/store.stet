@@ -2,15 +2,23 @@
 import locale
 import storage
 import time
+import extra/undo
+import widgets/toasts
+import ./rules/attempt { Attempt }
+import ./rules/club { Club, Entry }
 import ./sample { sample }
 
-live slot = storage.slot("club", sample)
+// Undo puts back a whole club, so after another tab's change it would erase that.
+live slot = storage.slot("club", sample, on.outside_change: forget_history())
+var history = undo.History<Club>.new(max_steps: 100)
 
 pub var today = local_today()
 
 pub live club = @slot.value
 pub live attempts = @club.logbook.attempts
 pub live closing = @club.closing else @today
+pub live can_undo = @history.can_undo()
+pub live can_redo = @history.can_redo()
 
 // A page that's left open overnight moves on to the new day.
 task follow_the_calendar {
@@ -21,3 +29,46 @@ task follow_the_calendar {
 }
 
 fn local_today() -> time.Date { locale.local_date(Clock.now()) else time.date(Clock.now()) }
+
+// Returns false if there isn't room for them all.
+pub fn add(entries: [Entry]) -> Bool { change(saved => saved.logbook.add(entries)) }
+
+// Returns false if the attempt is no longer as it was.
+pub fn correct(attempt: Attempt, entry: Entry) -> Bool {
+  change(saved => saved.logbook.correct(attempt, entry))
+}
+
+pub fn remove(attempt: Attempt) {
+  change(saved => saved.logbook.remove(attempt))
+  offer_undo("Deleted {attempt.performer}’s attempt.")
+}
+
+// Any other change stops this, since the button would then undo that instead.
+action offer_undo(news: Text) {
+  restart if running
+
+  if await toasts.show_with_button(news, "Put it back") { step_back() }
+}
+
+pub fn step_back() {
+  var shown = copy @club
+  if @history.undo(edit shown) { @slot.set(shown) }
+  offer_undo.stop()
+}
+
+pub fn step_forward() {
+  var shown = copy @club
+  if @history.redo(edit shown) { @slot.set(shown) }
+}
+
+fn forget_history() {
+  @history.clear()
+  offer_undo.stop()
+}
+
+fn change<R: Owned>(make_change: pure fn(edit Club) -> R) -> R {
+  (before, answer) = @slot.change(saved => (copy saved, make_change(edit saved)))
+  if before != @club { @history.record(before) }
+  offer_undo.stop()
+  answer
+}

@@ -1,0 +1,124 @@
+// The dialog in which an attempt is added or corrected.
+import text_search
+import time
+import unicode
+import widgets/combobox
+import widgets/dialog
+import widgets/toasts
+import ./explore
+import ./inks { Performer }
+import ./rules/attempt { Attempt, Score }
+import ./rules/club { Entry, max_attempts, read_name }
+import ./store
+
+type Job = add | correct(Attempt)
+
+var job: Job? = none
+
+// A meet's results are entered one after another, so the form remembers its date.
+var last_date: time.Date? = none
+
+pub fn begin_adding() { @job = :add }
+
+pub fn begin_correcting(attempt: Attempt) { @job = :correct(attempt) }
+
+pub view AttemptDialog() {
+  match @job {
+    some(:add) => <Form key={0} title="Add an attempt" original={none}/>
+    some(:correct(attempt)) => <Form
+      key={attempt.id}
+      title="Correct an attempt"
+      original={attempt}
+    />
+    none => {}
+  }
+}
+
+view Form(title: Str, original: Attempt?) {
+  var name: Text = original?.performer else ""
+  var date: time.Date? = original?.date else (@last_date else store.today)
+  var score: Score? = original?.score
+  var problem = ""
+
+  fn save() {
+    performer = read_name(@name) else {
+      @problem = if not unicode.trim(@name).is_empty() {
+        "That name is too long."
+      } else {
+        "Say who made the attempt."
+      }
+
+      return
+    }
+
+    (some(day), some(amount)) = (@date, @score) else return
+    @problem = submit(original, Entry { performer, date: day, score: amount }) else ""
+  }
+
+  <dialog.AlertDialog aria-label={title} on.close={@job = none}>
+    <form on.submit={save()}>
+      <h2>{title}</h2>
+      <label>
+        "Performer"
+        <combobox.Combobox
+          text={@name}
+          options={performers_like(@name)}
+          on.input={@name = value}
+          on.pick={@name = value}
+        >
+          view row(option) { <Performer name={option}/> }
+        </combobox.Combobox>
+      </label>
+      <label>"Date" <input type="date" required value={edit @date}/></label>
+      <label>
+        if store.club.unit.is_empty() { "Score" } else { "Score ({store.club.unit})" }
+        <input inputmode="decimal" required value={edit @score}/>
+      </label>
+      if not @problem.is_empty() { <p class="alert danger" role="alert">{@problem}</p> }
+      <footer>
+        <button type="button" on.click={@job = none}>"Cancel"</button>
+        <button class="primary">"Save"</button>
+      </footer>
+    </form>
+  </dialog.AlertDialog>
+}
+
+fn performers_like(typed: Str) -> List<Text> {
+  var found = List<Text>()
+  for name in Set.of(store.attempts.map(attempt => attempt.performer)) {
+    if found.size < 6 and name != typed and text_search.contains(name, typed) { found.push(name) }
+  }
+
+  found
+}
+
+// Saves the entry and closes the dialog, or returns why it couldn't.
+fn submit(original: Attempt?, entry: Entry) -> Text? {
+  if original is some(attempt) {
+    if not store.correct(attempt, entry) { return "This attempt has been changed in another tab." }
+  } else {
+    if not store.add([entry]) {
+      return "The logbook is full, at {max_attempts.with_commas()} attempts."
+    }
+
+    toasts.show(news_of(store.attempts.last() else panic("an attempt was just added")))
+  }
+
+  @job = none
+  if original is none { @last_date = entry.date }
+  none
+}
+
+fn news_of(attempt: Attempt) -> Text {
+  if attempt.date > store.closing {
+    return "Saved, but it’s after the closing date, so it isn’t counted."
+  }
+
+  depth = explore.real_mountain.find_where(layer => layer.attempts.has(attempt))
+    else panic("every attempt is in a layer")
+  if depth == 0 {
+    "A record for {attempt.performer}!"
+  } else {
+    "Not a record. It lands on terrace {depth + 1}."
+  }
+}

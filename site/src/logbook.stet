@@ -1,0 +1,99 @@
+// Every attempt as a table, with its terrace in the mountain as it really happened.
+import fields
+import icons { Icon }
+import locale
+import time
+import extra/data_table
+import ./attempt_form
+import ./explore
+import ./inks { Performer }
+import ./rules/attempt { Attempt, Name, Score }
+import ./rules/peel { Layer }
+import ./store
+import ./words
+
+pub data LogRow { id: Int, performer: Name, date: time.Date, score: Score, terrace: Int }
+pub LogRow is fields.Fields
+
+fn LogRow.attempt(self) -> Attempt {
+  Attempt { id: @id, performer: @performer, date: @date, score: @score }
+}
+
+// The latest attempt is first.
+fn log_rows(mountain: [Layer]) -> List<LogRow> {
+  var rows = List<LogRow>()
+  for depth, layer in mountain {
+    for Attempt { id, performer, date, score } in layer.attempts {
+      rows.push(LogRow { id, performer, date, score, terrace: depth + 1 })
+    }
+  }
+
+  rows.sorted_by(row => (row.date, row.id)).reversed()
+}
+
+pub view LogbookTable() {
+  live columns = [
+    data_table.column("performer", "Performer", filter: true),
+    data_table.column("date", "Date"),
+    data_table.column("score", "Score"),
+    data_table.column("terrace", "Terrace", searchable: false),
+    data_table.actions_column("Change", width: 100),
+  ]
+  live table = data_table.table(log_rows(explore.real_mountain), row => "{row.id}", @columns)
+
+  <data_table.DataTable table={@table} label="Logbook" empty="There are no attempts yet.">
+    view cell(row, field) {
+      match field {
+        "performer" => <Performer name={row.performer}/>
+        "date" => "{locale.date(row.date)}{if row.date > store.closing { " (after closing)" } else { "" }}"
+        "score" => "{words.score(row.score, store.club.unit)}"
+        "terrace" => "{row.terrace}"
+        else => <RowButtons attempt={row.attempt()}/>
+      }
+    }
+  </data_table.DataTable>
+}
+
+view RowButtons(attempt: Attempt) {
+  live described = words.describe(attempt, store.club.unit)
+
+  <button
+    class="ghost icon small"
+    aria-label="Correct {@described}"
+    data-tip="Correct"
+    on.click={attempt_form.begin_correcting(attempt)}
+  >
+    <Icon name={icons.pencil}/>
+  </button>
+
+  // The second click of a double one would delete the row that has moved into this one's place.
+  <button
+    class="ghost icon small"
+    aria-label="Delete {@described}"
+    data-tip="Delete"
+    on.click={if event.click_count < 2 { store.remove(attempt) }}
+  >
+    <Icon name={icons.trash_2}/>
+  </button>
+}
+
+pub view UndoButtons() {
+  <button
+    class="ghost icon"
+    aria-label="Undo"
+    data-tip="Undo"
+    disabled={not store.can_undo}
+    on.click={store.step_back()}
+  >
+    <Icon name={icons.undo_2}/>
+  </button>
+  <button
+    class="ghost icon"
+    aria-label="Redo"
+    data-tip="Redo"
+    disabled={not store.can_redo}
+    on.click={store.step_forward()}
+  >
+    <Icon name={icons.redo_2}/>
+  </button>
+}

@@ -1,0 +1,106 @@
+import test_tabs { BrowserTab, css, open_tab, role }
+import ./helpers { add_attempt, board, open_club, rows, small_club }
+
+with test_tabs
+
+fn open_logbook() -> BrowserTab {
+  tab = open_club(small_club())
+  tab.click(role(:tab, "Logbook"))
+  tab
+}
+
+test "every attempt is listed once, with its real terrace" {
+  tab = open_logbook()
+  tab.click("Sit out Bo")
+  expect rows(tab, 4) == [
+    "Di | Mar 11, 2020 | 20 cm | 2",
+    "Ann | Feb 20, 2020 | 12 cm | 3",
+    "Cy | Jan 21, 2020 | 15 cm | 2",
+    "Bo | Jan 11, 2020 | 20 cm | 1",
+    "Ann | Jan 1, 2020 | 10 cm | 1",
+  ]
+}
+
+test "a tie is no record, a thousandth more is, and both outlast a reload" {
+  tab = open_logbook()
+  add_attempt(tab, "Eve", "2020-03-01", "20")
+  expect tab.is_visible("Not a record. It lands on terrace 2.") and board(tab) == "Bo 89, Ann 10"
+  add_attempt(tab, " ann ", "2020-04-01", "20.001")
+  expect tab.is_visible("A record for Ann!")
+  tab.reload()
+  expect board(tab) == "Bo 81, Ann 18" and tab.count(css(".attempt")) == 7
+}
+
+test "an attempt after the closing date is kept, but not counted" {
+  tab = open_logbook()
+  add_attempt(tab, "Eve", "2020-04-10", "99")
+  expect tab.is_visible("Saved, but it’s after the closing date, so it isn’t counted.")
+  expect rows(tab, 4)[0] == "Eve | Apr 10, 2020 (after closing) | 99 cm | 1"
+  expect board(tab) == "Bo 89, Ann 10" and tab.count(css(".attempt")) == 5
+}
+
+test "a form with a mistake saves nothing, and starts afresh once it's canceled" {
+  tab = open_logbook()
+  add_attempt(tab, "  ", "2020-03-01", "30")
+  expect tab.is_visible("Say who made the attempt.")
+  tab.type("Performer", "Eve")
+  for score in ["", "high", "1.2345"] {
+    tab.type("Score (cm)", score)
+    tab.click("Save")
+  }
+
+  tab.click("Cancel")
+  expect rows(tab, 1).size == 5 and tab.is_disabled("Undo")
+  tab.click("Add an attempt")
+  expect tab.value("Performer") == ""
+}
+
+test "a correction can be undone and redone" {
+  tab = open_logbook()
+  tab.click("Correct Bo, 20 cm, Jan 11, 2020")
+  tab.type("Score (cm)", "14")
+  tab.click("Save")
+  expect board(tab) == "Cy 50, Di 29, Ann 10, Bo 10"
+  tab.click("Undo")
+  expect board(tab) == "Bo 89, Ann 10" and tab.is_disabled("Undo")
+  tab.click("Redo")
+  expect board(tab) == "Cy 50, Di 29, Ann 10, Bo 10"
+}
+
+test "deleting someone's only attempt takes them off the bench" {
+  tab = open_logbook()
+  tab.click("Sit out Bo")
+  tab.click("Delete Bo, 20 cm, Jan 11, 2020")
+  expect tab.is_visible("As it happened, up to Apr 9, 2020")
+    and board(tab) == "Cy 50, Di 29, Ann 20"
+}
+
+test "the offer to put a deleted attempt back lasts only until the next change" {
+  tab = open_logbook()
+  tab.click("Delete Bo, 20 cm, Jan 11, 2020")
+  tab.click("Put it back")
+  expect board(tab) == "Bo 89, Ann 10"
+  tab.click("Delete Bo, 20 cm, Jan 11, 2020")
+  add_attempt(tab, "Eve", "2020-03-01", "1")
+  expect not tab.is_visible("Put it back")
+}
+
+test "a double click deletes one attempt" {
+  tab = open_logbook()
+  tab.double_click("Delete Di, 20 cm, Mar 11, 2020")
+  expect rows(tab, 1) == ["Ann", "Cy", "Bo", "Ann"]
+}
+
+test "two tabs keep each other's work" {
+  tab = open_logbook()
+  other = open_tab("/")
+  add_attempt(tab, "Eve", "2020-04-01", "30")
+  tab.click("Correct Bo, 20 cm, Jan 11, 2020")
+  other.click(role(:tab, "Logbook"))
+  other.click("Delete Bo, 20 cm, Jan 11, 2020")
+  tab.click("Save")
+  expect tab.is_visible("This attempt has been changed in another tab.")
+  tab.click("Cancel")
+  expect tab.is_disabled("Undo")
+  expect board(tab) == "Cy 50, Di 21, Ann 20, Eve 8" and board(other) == board(tab)
+}
