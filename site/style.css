@@ -40,6 +40,7 @@ h2 { font-size: 1.35rem; font-weight: 500 }
 .chapter p, .near { overflow-wrap: anywhere }
 .book { min-height: 24rem }
 .picture { overflow: hidden }
+.clear-sky { display: grid; gap: 14px; place-content: center; justify-items: center; min-height: 420px; padding: 24px; background: linear-gradient(#101637, #3a3568); text-align: center }
 
 /* src/scene/scene.stet estimates the picture's width from these sizes. */
 .stage { display: grid; grid-template-columns: minmax(0, 1fr) 304px; gap: 16px }

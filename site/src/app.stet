@@ -1,13 +1,16 @@
 import icons { Icon }
+import widgets/dialog
 import widgets/tabs
 import widgets/toasts
 import widgets/tooltips
 import ./attempt_form { AttemptDialog }
 import ./board { Board }
+import ./club_bar { Caption, ClubMenu }
 import ./controls { Peeler, Timeline }
 import ./logbook { LogbookTable, UndoButtons }
 import ./scene/scene { Scene }
 import ./stairs_table { StairsTable }
+import ./store
 import ./what_ifs { NearChampions, Rivals }
 
 table Book | title: Str {
@@ -27,25 +30,53 @@ view Page() {
       </hgroup>
       <div class="row">
         <UndoButtons/>
+        <ClubMenu/>
         <button on.click={attempt_form.begin_adding()}>
           <Icon name={icons.plus}/>"Add an attempt"
         </button>
       </div>
     </header>
+    if store.is_unreadable {
+      <p class="alert warning">
+        "The club that this browser saved couldn’t be read, so this is the sample."
+      </p>
+    }
     <div class="stage">
       <section id="picture" class="panel picture" aria-label="The mountain">
-        <Scene/>
-        <Timeline/>
-        <Peeler/>
+        <Caption/>
+        if store.attempts.any(attempt => attempt.date <= store.closing) {
+          <Scene/>
+          <Timeline/>
+          <Peeler/>
+        } else {
+          <ClearSky/>
+        }
       </section>
       <Board/>
     </div>
     <NearChampions/>
     <Books/>
     <AttemptDialog/>
+    <dialog.ConfirmDialog/>
     <toasts.ToastList/>
     <tooltips.Tooltips delay={80ms}/>
   </main>
+}
+
+view ClearSky() {
+  <div class="clear-sky">
+    <h2>"The sky is clear."</h2>
+    if store.attempts.is_empty() {
+      <p>"Any dated scores will do, and the first one is sure to be a record."</p>
+      <div class="row">
+        <button class="primary" on.click={attempt_form.begin_adding()}>
+          "Add the first attempt"
+        </button>
+      </div>
+    } else {
+      <p>"Every attempt comes after the closing date."</p>
+    }
+  </div>
 }
 
 view Books() {

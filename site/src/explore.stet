@@ -84,3 +84,10 @@ pub fn show_without(rival: Str) {
   replay.finish()
   Window.scroll_into_view("picture")
 }
+
+pub fn start_over() {
+  bring_everyone_back()
+  @wanted_depth = 0
+  raise_to(terraces_at_first)
+  replay.finish()
+}

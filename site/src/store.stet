@@ -4,7 +4,7 @@ import storage
 import time
 import extra/undo
 import widgets/toasts
-import ./rules/attempt { Attempt }
+import ./rules/attempt { Attempt, Goal }
 import ./rules/club { Club, Entry }
 import ./sample { sample }
 
@@ -17,6 +17,9 @@ pub var today = local_today()
 pub live club = @slot.value
 pub live attempts = @club.logbook.attempts
 pub live closing = @club.closing else @today
+pub live is_sample = @attempts == sample.logbook.attempts
+pub live has_own_attempts = not @is_sample and not @attempts.is_empty()
+pub live is_unreadable = @slot.is_unreadable
 pub live can_undo = @history.can_undo()
 pub live can_redo = @history.can_redo()
 
@@ -42,6 +45,14 @@ pub fn remove(attempt: Attempt) {
   change(saved => saved.logbook.remove(attempt))
   offer_undo("Deleted {attempt.performer}’s attempt.")
 }
+
+pub fn set_closing(date: time.Date?) { change(saved => saved.closing = date) }
+
+pub fn set_details(name: Str, unit: Str, goal: Goal) {
+  change(saved => saved = Club { ..saved, name, unit, goal })
+}
+
+pub fn replace_club(other: Club) { change(saved => saved = other) }
 
 // Any other change stops this, since the button would then undo that instead.
 action offer_undo(news: Text) {

@@ -1,0 +1,89 @@
+// The club's menu, and the line above the picture that has its name and its closing date.
+import icons { Icon }
+import locale
+import time
+import widgets/dialog
+import widgets/menus
+import ./club_form { ClubDialog, replacement_warning }
+import ./explore
+import ./replay
+import ./sample { sample }
+import ./store
+
+type Opened = nothing | settings | new_club
+
+pub view ClubMenu() {
+  var opened = Opened.nothing
+
+  <menus.Menu>
+    view label() { "Your own scores" <Icon name={icons.chevron_down}/> }
+    <menus.MenuItem on.click={@opened = :new_club}>"Start a new club…"</menus.MenuItem>
+    <menus.MenuItem on.click={@opened = :settings}>"Club settings…"</menus.MenuItem>
+    <menus.MenuItem on.click={load_sample()}>"Go back to the sample"</menus.MenuItem>
+  </menus.Menu>
+  if @opened is :settings | :new_club {
+    <ClubDialog key={@opened.name} is_new={@opened == :new_club} on.close={@opened = :nothing}/>
+  }
+}
+
+action load_sample() {
+  skip if running
+
+  if store.has_own_attempts {
+    is_sure = await dialog.confirm(
+      "Go back to the sample?",
+      detail: replacement_warning(),
+      accept: "Replace",
+      is_destructive: true,
+    )
+    if not is_sure { return }
+  }
+
+  store.replace_club(sample)
+  explore.start_over()
+}
+
+pub view Caption() {
+  <div class="caption">
+    <p><strong>{store.club.name}</strong> <span class="facts">{facts().join(" · ")}</span></p>
+    <menus.Popover class="ghost small" popup_label="Closing">
+      view label() {
+        <Icon name={icons.calendar}/>
+        if store.club.closing is some(date) {
+          "Closing date: {locale.date(date)}"
+        } else {
+          "Closing date: today"
+        }
+      }
+      <ClosingForm/>
+    </menus.Popover>
+  </div>
+}
+
+fn facts() -> List<Text> {
+  var found: List<Text> = [store.attempts.size.with_noun("attempt", "attempts")]
+  late = store.attempts.count(attempt => attempt.date > store.closing)
+  if late > 0 { found.push("{late} after closing") }
+  if not store.club.unit.is_empty() { found.push("in {store.club.unit}") }
+  if store.club.goal == :lowest { found.push("lowest wins") }
+  if store.is_sample { found.push("a made-up sample") }
+  found
+}
+
+view ClosingForm() {
+  var date: time.Date? = store.closing
+
+  <form on.submit={close_on(@date)}>
+    <label>"Reigns stop on" <input type="date" required value={edit @date}/></label>
+    <footer>
+      <button type="button" on.click={close_on(none)}>"Always today"</button>
+      <button class="primary">"Set the date"</button>
+    </footer>
+  </form>
+}
+
+fn close_on(date: time.Date?) {
+  store.set_closing(date)
+  replay.finish()
+  menus.close_popover()
+}

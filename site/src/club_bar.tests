@@ -1,0 +1,83 @@
+import test_tabs { BrowserTab, css, open_tab, wait }
+import ./helpers { add_attempt, board, open_club, rows, small_club }
+
+with test_tabs
+
+fn set_closing(tab: BrowserTab, date: Str) {
+  tab.click(css(".caption button"))
+  tab.type("Reigns stop on", date)
+  tab.click("Set the date")
+}
+
+test "reigns stop at the chosen closing date, which is remembered" {
+  tab = open_club(small_club())
+  tab.type("Day shown", "18263")
+  set_closing(tab, "2020-01-31")
+  expect board(tab) == "Bo 20, Ann 10"
+  tab.reload()
+  expect rows(tab, 4) == ["Bo | Ann | 20 | 10", "Ann | Bo | 20 | 0"]
+  expect tab.texts(css(".facts")) == ["5 attempts · 2 after closing · in cm"]
+  expect tab.is_visible("2 of 2 terraces") and tab.is_visible("Closing date: Jan 31, 2020")
+}
+
+test "a closing date before the first attempt is explained" {
+  tab = open_club(small_club())
+  set_closing(tab, "2019-12-31")
+  expect tab.is_visible("Every attempt comes after the closing date.") and board(tab) == ""
+}
+
+test "with no closing date, the last reign grows overnight" {
+  tab = open_club(small_club())
+  tab.click("Closing date: Apr 9, 2020")
+  tab.click("Always today")
+  days = time.days_between(time.Date { year: 2020, month: 1, day: 11 }, time.date(Clock.now()))
+  expect board(tab) == "Bo {days.with_commas()}, Ann 10"
+  wait(24h)
+  expect board(tab) == "Bo {(days + 1).with_commas()}, Ann 10"
+}
+
+test "a club can have the lowest score win" {
+  tab = open_club(small_club())
+  tab.click("Your own scores")
+  tab.click("Club settings…")
+  tab.type("Unit", "s")
+  tab.type("The best score is", "lowest")
+  tab.click("Save")
+  expect board(tab) == "Ann 99"
+  expect tab.texts(css(".facts")) == ["5 attempts · in s · lowest wins"]
+  expect tab.attribute(css(".grid + * + .terrace .edge"), "d") == "M146 426H246V241H546V130H1046"
+  expect rows(tab, 4) == ["Ann | Cy | 79 | 79"]
+}
+
+test "a new club starts empty, with nobody sitting out" {
+  tab = open_club(small_club())
+  tab.click("Sit out Bo")
+  tab.click("Your own scores")
+  tab.click("Start a new club…")
+  expect tab.has_text(css("dialog"), "This replaces Small club and its 5 attempts.")
+  tab.click("Start")
+  expect tab.is_visible("My club") and tab.is_visible("The sky is clear.")
+  add_attempt(tab, "Bo", "2020-01-01", "3")
+  expect tab.texts(css(".holder")) == ["Bo 3"]
+}
+
+test "going back to the sample asks first, and can be undone" {
+  tab = open_club(small_club())
+  for answer in ["Cancel", "Replace"] {
+    expect board(tab) == "Bo 89, Ann 10"
+    tab.click("Your own scores")
+    tab.click("Go back to the sample")
+    tab.click(answer)
+  }
+
+  expect tab.is_visible("Fjellbygda Hat Kickers")
+  tab.click("Undo")
+  expect board(tab) == "Bo 89, Ann 10"
+}
+
+test "a saved club that can't be read is reported" {
+  tab = open_tab("/")
+  tab.store(:local, "club", "nonsense")
+  tab.reload()
+  expect tab.is_visible("The club that this browser saved couldn’t be read, so this is the sample.")
+}
