@@ -81,3 +81,7 @@ h2 { font-size: 1.35rem; font-weight: 500 }
 
 .gain { color: #8ce8b0; font-size: 0.85rem }
 .gain.loss { color: #ffa59c }
+
+.source { display: grid; gap: 8px; justify-items: start }
+.source textarea { width: 100%; min-height: 8rem; max-height: 30vh; font-family: ui-monospace, monospace }
+.reading { overflow-wrap: anywhere }

@@ -7,6 +7,7 @@ import ./attempt_form { AttemptDialog }
 import ./board { Board }
 import ./club_bar { Caption, ClubMenu }
 import ./controls { Peeler, Timeline }
+import ./import_form { ImportDialog }
 import ./logbook { LogbookTable, UndoButtons }
 import ./scene/scene { Scene }
 import ./stairs_table { StairsTable }
@@ -57,6 +58,7 @@ view Page() {
     <NearChampions/>
     <Books/>
     <AttemptDialog/>
+    <ImportDialog/>
     <dialog.ConfirmDialog/>
     <toasts.ToastList/>
     <tooltips.Tooltips delay={80ms}/>
@@ -72,6 +74,7 @@ view ClearSky() {
         <button class="primary" on.click={attempt_form.begin_adding()}>
           "Add the first attempt"
         </button>
+        <button on.click={import_form.begin_importing()}>"Import scores"</button>
       </div>
     } else {
       <p>"Every attempt comes after the closing date."</p>

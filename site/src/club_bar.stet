@@ -1,4 +1,5 @@
 // The club's menu, and the line above the picture that has its name and its closing date.
+import browser
 import icons { Icon }
 import locale
 import time
@@ -6,7 +7,9 @@ import widgets/dialog
 import widgets/menus
 import ./club_form { ClubDialog, replacement_warning }
 import ./explore
+import ./import_form { begin_importing }
 import ./replay
+import ./rules/spreadsheet { write_rows }
 import ./sample { sample }
 import ./store
 
@@ -18,12 +21,18 @@ pub view ClubMenu() {
   <menus.Menu>
     view label() { "Your own scores" <Icon name={icons.chevron_down}/> }
     <menus.MenuItem on.click={@opened = :new_club}>"Start a new club…"</menus.MenuItem>
+    <menus.MenuItem on.click={begin_importing()}>"Import from a spreadsheet…"</menus.MenuItem>
+    <menus.MenuItem on.click={download()}>"Download the logbook"</menus.MenuItem>
     <menus.MenuItem on.click={@opened = :settings}>"Club settings…"</menus.MenuItem>
     <menus.MenuItem on.click={load_sample()}>"Go back to the sample"</menus.MenuItem>
   </menus.Menu>
   if @opened is :settings | :new_club {
     <ClubDialog key={@opened.name} is_new={@opened == :new_club} on.close={@opened = :nothing}/>
   }
+}
+
+fn download() {
+  Files.download(File([write_rows(store.attempts)], "logbook.csv"))
 }
 
 action load_sample() {

@@ -42,6 +42,7 @@ pub view Ribbon(frame: Frame, stairs: [Stair], title: Str) {
 // The standings have a button that does what a click here does, for those who use the keyboard.
 view Reign(stair: Stair, x: F64, y: F64, width: F64, height: F64) {
   <g
+    role="presentation"
     class="reign ink-{inks.of(stair.attempt.performer)}"
     data-tip="{words.describe(stair.attempt, store.club.unit)} · {words.days(stair.days())}"
     on.click={if event.click_count < 2 { explore.sit_out(stair.attempt.performer) }}

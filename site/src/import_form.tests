@@ -1,0 +1,62 @@
+import test_tabs { BrowserTab, css, open_tab }
+import ./helpers { board, open_club, small_club }
+
+with test_tabs
+
+fn open_import(tab: BrowserTab) {
+  tab.click("Your own scores")
+  tab.click("Import from a spreadsheet…")
+}
+
+test "a wrong row stops the import until it's mended" {
+  tab = open_club(small_club())
+  open_import(tab)
+  expect tab.is_disabled("Import")
+  tab.type("Rows", "2020-04-01,cy,30\n2020-04-31,Eve,40")
+  expect tab.texts(css(".reading")) == ["Line 2: “2020-04-31” isn’t a date like 2024-05-17."]
+  expect tab.is_disabled("Import")
+  tab.type("Rows", "2020-04-01,cy,30\n2020-04-03,Eve,40")
+  expect tab.texts(css(".reading")) == ["2 attempts found."]
+  tab.click("Import")
+  expect board(tab) == "Bo 81, Ann 10, Eve 6, Cy 2"
+  tab.click("Undo")
+  expect board(tab) == "Bo 89, Ann 10"
+}
+
+test "an import takes the sample's place" {
+  tab = open_tab("/")
+  open_import(tab)
+  tab.type("Rows", "2020-04-01\tCy\t30")
+  tab.click("Import")
+  expect tab.texts(css(".caption strong, .facts")) == ["My club", "1 attempt"]
+}
+
+test "a downloaded logbook can be opened again" {
+  tab = open_club(small_club())
+  tab.click("Your own scores")
+  tab.click("Download the logbook")
+  tab.add_file("mine.csv", "text/csv", tab.downloads()[0].body)
+  open_import(tab)
+  tab.drop_files(css(".source"), ["mine.csv"])
+  tab.click("Replace the attempts that are there now")
+  tab.click("Import")
+  expect board(tab) == "Bo 89, Ann 10"
+  expect tab.texts(css(".caption strong, .facts")) == ["Small club", "5 attempts · in cm"]
+}
+
+test "a file that isn't text is refused" {
+  tab = open_club(small_club())
+  tab.add_file("photo.jpg", "image/jpeg", [0xff, 0xd8, 0xff])
+  open_import(tab)
+  tab.drop_files(css(".source"), ["photo.jpg"])
+  expect tab.is_visible("That file can’t be read. It has to be UTF-8 text, and under 2 MB.")
+}
+
+test "rows that wouldn't all fit are refused" {
+  tab = open_club(small_club())
+  open_import(tab)
+  tab.paste("Rows", "2020-04-01,Cy,30\n".repeat(2996))
+  expect tab.texts(css(".reading")) == ["The logbook has room for only 2,995 of these 2,996."]
+  tab.click("Replace the attempts that are there now")
+  expect not tab.is_disabled("Import")
+}

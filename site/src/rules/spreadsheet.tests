@@ -1,0 +1,49 @@
+fn summary(text: Str) -> Text {
+  read_rows(text).map(one => "{one.date} {one.performer} {plain_score(one.score)}").join("; ")
+}
+
+expect summary("") == ""
+
+expect summary("2024-05-17, Åse Lie, 280\n\n2024-05-18,Bo,-2.50\n,,\n")
+  == "2024-05-17 Åse Lie 280; 2024-05-18 Bo -2.5"
+
+expect summary("2024-05-17\tLie, Åse\t2,81") == "2024-05-17 Lie, Åse 2.81"
+expect summary("Score;Place;Name;Date\r\n2,5;Voss;Bo;2024-05-17") == "2024-05-17 Bo 2.5"
+expect summary(`2024-05-17,Bo "Hat" Vik,3`) == `2024-05-17 Bo "Hat" Vik 3`
+
+test "a wrong row is refused, by its line" {
+  row = each(
+    "2024-02-30,Bo,1",
+    "2024-05-17,,1",
+    "2024-05-17,Bo",
+    "2024-05-17,Bo,2,75",
+    `2024-05-17,Bo,"1,500"`,
+    "2024-05-17,Bo,1.2345",
+    `2024-05-17,"Bo,1`,
+  )
+  expect read_rows("2024-05-17,Ann,1\n\n{row}") fails BadRow { line: 3, .. }
+}
+
+test "a name can't run as a formula" {
+  attempt = Attempt {
+    id: 1,
+    performer: "=1+1",
+    date: time.Date { year: 2024, month: 5, day: 17 },
+    score: -3,
+  }
+
+  expect write_rows([attempt])
+    == "\u{feff}date,performer,score\r\n\"2024-05-17\",\"'=1+1\",\"-3\"\r\n"
+}
+
+test "what's written reads back" (typed: List<Entry>) {
+  entries = typed.filter_map(one => Entry { ..one, performer: try read_name(one.performer) })
+  attempts = entries.map(one => Attempt {
+    id: 0,
+    performer: one.performer,
+    date: one.date,
+    score: one.score,
+  })
+
+  expect read_rows(write_rows(attempts)) == entries
+}
