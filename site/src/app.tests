@@ -1,4 +1,5 @@
 import test_tabs { css, open_tab }
+import ./helpers { add_attempt, board, club_of, open_club }
 
 with test_tabs
 
@@ -6,4 +7,15 @@ test "a first visit shows the sample's mountain, with mist round it" {
   tab = open_tab("/")
   expect tab.count(css(".terrace")) == 5
   expect tab.count(css(".mist")) > 100
+}
+
+test "a full logbook is drawn and counted, and takes no more" {
+  set_time_limit(3m)
+  tab = open_club(
+    club_of(List.filled_by(3000, i => (if i % 2 == 0 { "Ann" } else { "Bo" }, i % 50, i % 50)))
+  )
+  expect board(tab) == "Bo 74, Ann 25" and tab.count(css(".attempt")) == 3000
+  expect tab.texts(css(".raised")) == ["5 of 60 terraces"]
+  add_attempt(tab, "Cy", "2020-01-01", "1")
+  expect tab.texts(css("dialog .alert")) == ["The logbook is full, at 3,000 attempts."]
 }

@@ -33,6 +33,9 @@
 .mist ellipse { scale: 1 }
 .mist circle { fill-opacity: 0.7 }
 
+/* Thousands of small animations at once would stall the page. */
+.scene.crowded * { animation: none; transition: none }
+
 @keyframes rise {
   from { opacity: 0; translate: 0 26px }
 }

@@ -1,6 +1,7 @@
 // The picture: terraces of records that rise out of a mist of attempts.
 import ../explore
 import ../replay
+import ../rules/attempt { Attempt }
 import ../rules/reigns { Stair }
 import ../store
 import ../words
@@ -18,7 +19,10 @@ live width = if @window_width > 1000 {
   max(@window_width - 26, 280)
 }
 
-pub live frame = Frame.around(@drawn, store.club.goal, store.closing.day_number(), F64(@width))
+live frame = Frame.around(@drawn, store.club.goal, store.closing.day_number(), F64(@width))
+
+// Puffs shrink as they multiply, or the mist would be a white sheet.
+live puff_radius = min((@frame.width * @frame.height / F64(@drawn.size + 1)).sqrt() * 1.35, 80.0)
 
 task follow_the_window {
   loop {
@@ -30,6 +34,7 @@ task follow_the_window {
 pub view Scene() {
   <svg
     class="scene"
+    class.crowded={@drawn.size > 600}
     viewBox="0 0 {@frame.width} {@frame.height}"
     role="img"
     aria-label="The mountain of records"
@@ -96,26 +101,31 @@ view Terrace(depth: Size, stairs: [Stair]) {
   </g>
 }
 
-// An attempt is mist until its layer is raised and its day has come.
 view Attempts() {
   for depth, layer in explore.mountain key depth {
     <g>
       for attempt in layer.attempts if attempt.date <= store.closing {
-        is_mist = depth >= explore.raised or attempt.day() > replay.day
-        <g
-          class="attempt"
-          class.mist={is_mist}
-          transform="translate({@frame.x(attempt.day())} {@frame.y(attempt.score)})"
-        >
-          <ellipse rx="52" ry="22"/>
-          <circle
-            r="2"
-            data-tip="{words.describe(attempt, store.club.unit)} · terrace {depth + 1}"
-          />
-        </g>
+        <Droplet attempt={attempt} depth={depth}/>
       }
     </g>
   }
+}
+
+// An attempt is mist until its layer is raised and its day has come.
+view Droplet(attempt: Attempt, depth: Size) {
+  live is_mist = depth >= explore.raised or attempt.day() > replay.day
+
+  <g
+    class="attempt"
+    class.mist={@is_mist}
+    transform="translate({@frame.x(attempt.day())} {@frame.y(attempt.score)})"
+  >
+    <ellipse rx={@puff_radius} ry={@puff_radius * 0.42}/>
+    <circle
+      r={if @puff_radius < 35.0 { 1.2 } else { 2.0 }}
+      data-tip="{words.describe(attempt, store.club.unit)} · terrace {depth + 1}"
+    />
+  </g>
 }
 
 view Grid() {
