@@ -7,8 +7,9 @@ import widgets/dialog
 import widgets/toasts
 import ./explore
 import ./inks { Performer }
-import ./rules/attempt { Attempt, Score }
+import ./rules/attempt { Attempt }
 import ./rules/club { Entry, max_attempts, read_name }
+import ./rules/spreadsheet { plain_score, read_score }
 import ./store
 
 type Job = add | correct(Attempt)
@@ -37,7 +38,7 @@ pub view AttemptDialog() {
 view Form(title: Str, original: Attempt?) {
   var name: Text = original?.performer else ""
   var date: time.Date? = original?.date else (@last_date else store.today)
-  var score: Score? = original?.score
+  var score: Text = original.map(attempt => plain_score(attempt.score)) else ""
   var problem = ""
 
   fn save() {
@@ -51,7 +52,12 @@ view Form(title: Str, original: Attempt?) {
       return
     }
 
-    (some(day), some(amount)) = (@date, @score) else return
+    amount = read_score(@score.trim()) else {
+      @problem = "A score is a number like 1500 or 9.58, with up to three decimals."
+      return
+    }
+
+    day = @date else return
     @problem = submit(original, Entry { performer, date: day, score: amount }) else ""
   }
 

@@ -49,6 +49,7 @@ test "a form with a mistake saves nothing, and starts afresh once it's canceled"
     tab.click("Save")
   }
 
+  expect tab.is_visible("A score is a number like 1500 or 9.58, with up to three decimals.")
   tab.click("Cancel")
   expect rows(tab, 1).size == 5 and tab.is_disabled("Undo")
   tab.click("Add an attempt")
@@ -58,7 +59,8 @@ test "a form with a mistake saves nothing, and starts afresh once it's canceled"
 test "a correction can be undone and redone" {
   tab = open_logbook()
   tab.click("Correct Bo, 20 cm, Jan 11, 2020")
-  tab.type("Score (cm)", "14")
+  expect tab.value("Score (cm)") == "20"
+  tab.type("Score (cm)", "14,5")
   tab.click("Save")
   expect board(tab) == "Cy 50, Di 29, Ann 10, Bo 10"
   tab.click("Undo")

@@ -65,7 +65,7 @@ fn read_entry(cells: [Text], columns: Columns, line: Int) -> Entry {
 }
 
 // A comma can be a decimal mark, except in a number such as 1,500, which could mean either.
-fn read_score(text: Str) -> Score? {
+pub fn read_score(text: Str) -> Score? {
   if text.cut(',').1?.size == 3 { return none }
   Score.read(text.replace(",", "."))
 }
@@ -83,7 +83,7 @@ pub fn write_rows(attempts: [Attempt]) -> Text {
 }
 
 // In much of Europe, a spreadsheet would take 281.000 for 281 thousand.
-fn plain_score(score: Score) -> Text {
+pub fn plain_score(score: Score) -> Text {
   text = score.text()
   text.strip_suffix(".000") else (text.strip_suffix("00") else (text.strip_suffix("0") else text))
 }
