@@ -15,7 +15,7 @@ test "reigns stop at the chosen closing date, which is remembered" {
   set_closing(tab, "2020-01-31")
   expect board(tab) == "Bo 20, Ann 10"
   tab.reload()
-  expect rows(tab, 4) == ["Bo | Ann | 20 | 10", "Ann | Bo | 20 | 0"]
+  expect rows(tab, 5) == ["Bo | Ann | 20 | Ann | 10", "Ann | Bo | 20 | Nobody | "]
   expect tab.texts(css(".facts")) == ["5 attempts · 2 after closing · in cm"]
   expect tab.is_visible("2 of 2 terraces") and tab.is_visible("Closing date: Jan 31, 2020")
 }
@@ -46,7 +46,7 @@ test "a club can have the lowest score win" {
   expect board(tab) == "Ann 99"
   expect tab.texts(css(".facts")) == ["5 attempts · in s · lowest wins"]
   expect tab.attribute(css(".grid + * + .terrace .edge"), "d") == "M146 426H246V241H546V130H1046"
-  expect rows(tab, 4) == ["Ann | Cy | 79 | 79"]
+  expect rows(tab, 5) == ["Ann | Cy | 79 | Cy | 79"]
 }
 
 test "a new club starts empty, with nobody sitting out" {

@@ -74,16 +74,18 @@ view Card(what_if: WhatIf) {
   </button>
 }
 
-pub data RivalRow { rival: Text, successor: Text?, days: Int?, gain: Int? }
+pub data RivalRow { rival: Text, successor: Text?, days: Int?, gainer: Text?, gain: Int? }
 pub RivalRow is fields.Fields
 
 fn rival_row(rivalry: Rivalry) -> RivalRow {
   longest = longest_reign([rivalry]).map(what_if => what_if.standing)
+  gainer = rivalry.greatest_gain()
   RivalRow {
     rival: rivalry.rival.performer,
     successor: longest?.performer,
     days: longest?.days,
-    gain: longest?.gain(),
+    gainer: gainer?.performer,
+    gain: gainer?.gain(),
   }
 }
 
@@ -92,6 +94,7 @@ pub view Rivals() {
     data_table.column("rival", "Without"),
     data_table.column("successor", "Longest reign"),
     data_table.column("days", "Days"),
+    data_table.column("gainer", "Gains most"),
     data_table.column("gain", "Days gained"),
     data_table.actions_column("Show", width: 90),
   ]
@@ -105,6 +108,7 @@ pub view Rivals() {
       match field {
         "rival" => <Performer name={row.rival}/>
         "successor" => if row.successor is some(name) { <Performer name={name}/> } else { "Nobody" }
+        "gainer" => if row.gainer is some(name) { <Performer name={name}/> } else { "Nobody" }
         "actions" => <button
           class="ghost small"
           aria-label="Show the mountain without {row.rival}"

@@ -14,11 +14,17 @@ test "the near champions are listed, with the greatest loss first" {
 
 test "each rival's row has who would have reigned longest" {
   tab = open_club(club_of([("Ann", 0, 10), ("Bo", 30, 20), ("Cy", 40, 15), ("Di", 90, 30)]))
-  expect rows(tab, 4) == ["Bo | Cy | 50 | 50", "Ann | Bo | 60 | 0", "Di | Bo | 69 | 9"]
+  expect rows(tab, 5)
+    == ["Bo | Cy | 50 | Cy | 50", "Ann | Bo | 60 | Nobody | ", "Di | Bo | 69 | Bo | 9"]
   expect tab.texts(css(".verdict"))
     == ["The longest of all. Without Di, Bo would have reigned for 69 days instead of 60."]
   tab.click("Show the mountain without Di")
   expect board(tab) == "Bo 69, Ann 30"
+}
+
+test "whoever gains most needn't be the one who'd reign longest" {
+  tab = open_club(club_of([("Ann", 0, 10), ("Cy", 5, 8), ("Bo", 30, 20)]))
+  expect rows(tab, 5)[1] == "Ann | Bo | 69 | Cy | 25"
 }
 
 test "a card shows just what it says, whatever was on show before" {

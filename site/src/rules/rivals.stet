@@ -38,6 +38,14 @@ pub fn rivalries(attempts: [Attempt], goal: Goal, closing: DayNumber) -> List<Ri
   })
 }
 
+// Finds who'd gain most days from the rival's absence, if anyone would gain at all.
+pub fn Rivalry.greatest_gain(self) -> Standing? {
+  claim every other in @others { other.gain() <= (result?.gain() else 0) }
+  claim if result is some(best) { @others.has(best) and best.gain() > 0 }
+
+  @others.filter(other => other.gain() > 0).max_by(other => other.gain())
+}
+
 fn what_ifs(rivalries: [Rivalry]) -> List<WhatIf> {
   rivalries.flat_map(one => one.others.map(standing => WhatIf {
     rival: one.rival.performer,
