@@ -30,13 +30,16 @@ main {
 }
 
 h1 { font-size: clamp(1.7rem, 4vw, 2.3rem); font-weight: 500; line-height: 1.15 }
-h2 { font-size: 1.35rem; font-weight: 500 }
+h2 { margin: 0; font: 500 1.5rem / 1.2 var(--font-heading) }
+h1, h2 { letter-spacing: 0 }
+p { margin-bottom: 0 }
 
 .masthead { display: flex; flex-wrap: wrap; gap: 12px; align-items: center; justify-content: space-between }
 
 .panel { background: var(--night); border: 1px solid var(--border); border-radius: 14px }
 .chapter, .book { display: grid; grid-template-columns: minmax(0, 1fr); gap: 14px; align-content: start }
 .chapter { margin-top: 16px }
+.chapter > button { justify-self: center }
 .chapter p, .near { overflow-wrap: anywhere }
 .book { min-height: 24rem }
 .picture { overflow: hidden }
@@ -48,6 +51,11 @@ h2 { font-size: 1.35rem; font-weight: 500 }
 @media (width <= 1000px) {
   main { padding-inline: 12px }
   .stage { grid-template-columns: minmax(0, 1fr) }
+}
+
+@media (width <= 440px) {
+  .masthead .row { gap: 2px; justify-content: space-between; width: 100% }
+  .masthead button:not(.icon) { padding-inline: 8px }
 }
 
 @media (prefers-reduced-motion: reduce) {

@@ -1,5 +1,5 @@
-import test_tabs { css, open_tab }
-import ./helpers { add_attempt, board, club_of, open_club }
+import test_tabs { css, open_tab, role }
+import ./helpers { add_attempt, board, club_of, open_club, small_club }
 
 with test_tabs
 
@@ -18,4 +18,21 @@ test "a full logbook is drawn and counted, and takes no more" {
   expect tab.texts(css(".raised")) == ["5 of 60 terraces"]
   add_attempt(tab, "Cy", "2020-01-01", "1")
   expect tab.texts(css("dialog .alert")) == ["The logbook is full, at 3,000 attempts."]
+}
+
+test "the page fits a phone, even with a very long name" {
+  tab = open_club(club_of([("Ann", 0, 1), ("W".repeat(120), 1, 9), ("M".repeat(120), 2, 5)]))
+  tab.resize(360, 740)
+  tab.click("Show me")
+  for book in ["Rivals", "Stairs", "Logbook"] {
+    tab.click(role(:tab, book))
+    expect not tab.overflows_horizontally(css("html"))
+  }
+}
+
+test "clicking and typing at random breaks nothing" {
+  set_time_limit(3m)
+  tab = open_club(small_club())
+  tab.run_random_steps(120)
+  expect tab.texts(css("h1")) == ["The Staircase of Records"]
 }

@@ -75,7 +75,7 @@ fn facts() -> List<Text> {
   if late > 0 { found.push("{late} after closing") }
   if not store.club.unit.is_empty() { found.push("in {store.club.unit}") }
   if store.club.goal == :lowest { found.push("lowest wins") }
-  if store.is_sample { found.push("a made-up sample") }
+  if store.is_sample { found.push("a made-up club of folk dancers") }
   found
 }
 

@@ -19,6 +19,9 @@ pub live absent = @sitting_out.filter(name => store.attempts.any(one => one.perf
 pub live is_imagined = not @absent.is_empty()
 pub live premise = if @is_imagined { "Without {words.people(@absent)}" } else { "As it happened" }
 
+// With this many attempts, animation would only stutter.
+pub live is_crowded = store.attempts.size > 600
+
 pub live real_mountain = peel(store.attempts, store.club.goal)
 pub live mountain = peel(without(store.attempts, @absent), store.club.goal)
 
@@ -68,7 +71,7 @@ pub action raise_all() {
   skip if running
 
   @wanted_depth = 0
-  while not @is_whole {
+  while not @is_whole and not @is_crowded {
     @wanted_terraces = @raised + @layer_count.ceil_div(25)
     await sleep(110ms)
   }

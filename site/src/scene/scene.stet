@@ -34,7 +34,7 @@ task follow_the_window {
 pub view Scene() {
   <svg
     class="scene"
-    class.crowded={@drawn.size > 600}
+    class.crowded={explore.is_crowded}
     viewBox="0 0 {@frame.width} {@frame.height}"
     role="img"
     aria-label="The mountain of records"
