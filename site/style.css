@@ -42,6 +42,8 @@ p { margin-bottom: 0 }
 .chapter > button { justify-self: center }
 .chapter p, .near { overflow-wrap: anywhere }
 .book { min-height: 24rem }
+.house-rules { padding-top: 20px; color: var(--muted-foreground) }
+.house-rules strong { display: block; color: var(--foreground) }
 .picture { overflow: hidden }
 .clear-sky { display: grid; gap: 14px; place-content: center; justify-items: center; min-height: 420px; padding: 24px; background: linear-gradient(#101637, #3a3568); text-align: center }
 

@@ -57,6 +57,7 @@ view Page() {
     </div>
     <NearChampions/>
     <Books/>
+    <HouseRules/>
     <AttemptDialog/>
     <ImportDialog/>
     <dialog.ConfirmDialog/>
@@ -104,4 +105,21 @@ view Books() {
       }
     </tabs.Panel>
   </section>
+}
+
+view HouseRules() {
+  <footer class="columns house-rules">
+    <p>
+      <strong>"A tie isn’t enough. "</strong>
+      "A record must beat everything before it. On one day, the order of entry counts."
+    </p>
+    <p>
+      <strong>"Every attempt has one terrace. "</strong>
+      "Peel off the records, and the records of what’s left are the next layer."
+    </p>
+    <p>
+      <strong>"Reigns are whole days. "</strong>
+      "Each runs from the day it’s set until it’s beaten, or until the closing date."
+    </p>
+  </footer>
 }

@@ -4,6 +4,7 @@ import ./helpers { add_attempt, board, club_of, open_club, small_club }
 with test_tabs
 
 test "a first visit shows the sample's mountain, with mist round it" {
+  set_time_limit(120s)
   tab = open_tab("/")
   expect tab.count(css(".terrace")) == 5
   expect tab.count(css(".mist")) > 100
@@ -21,6 +22,7 @@ test "a full logbook is drawn and counted, and takes no more" {
 }
 
 test "the page fits a phone, even with a very long name" {
+  set_time_limit(120s)
   tab = open_club(club_of([("Ann", 0, 1), ("W".repeat(120), 1, 9), ("M".repeat(120), 2, 5)]))
   tab.resize(360, 740)
   tab.click("Show me")

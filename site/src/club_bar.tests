@@ -20,6 +20,12 @@ test "reigns stop at the chosen closing date, which is remembered" {
   expect tab.is_visible("2 of 2 terraces") and tab.is_visible("Closing date: Jan 31, 2020")
 }
 
+test "the day slider follows the closing date when that moves later" {
+  tab = open_club(small_club())
+  set_closing(tab, "2021-01-01")
+  expect tab.value("Day shown") == "18628" and board(tab) == "Bo 356, Ann 10"
+}
+
 test "a closing date before the first attempt is explained" {
   tab = open_club(small_club())
   set_closing(tab, "2019-12-31")

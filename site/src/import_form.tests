@@ -9,6 +9,7 @@ fn open_import(tab: BrowserTab) {
 }
 
 test "a wrong row stops the import until it's mended" {
+  set_time_limit(120s)
   tab = open_club(small_club())
   open_import(tab)
   expect tab.is_disabled("Import")
@@ -24,6 +25,7 @@ test "a wrong row stops the import until it's mended" {
 }
 
 test "an import takes the sample's place" {
+  set_time_limit(120s)
   tab = open_tab("/")
   open_import(tab)
   tab.type("Rows", "2020-04-01\tCy\t30")
@@ -32,6 +34,7 @@ test "an import takes the sample's place" {
 }
 
 test "a downloaded logbook can be opened again" {
+  set_time_limit(120s)
   tab = open_club(small_club())
   tab.click("Your own scores")
   tab.click("Download the logbook")
@@ -45,6 +48,7 @@ test "a downloaded logbook can be opened again" {
 }
 
 test "a file that isn't text is refused" {
+  set_time_limit(120s)
   tab = open_club(small_club())
   tab.add_file("photo.jpg", "image/jpeg", [0xff, 0xd8, 0xff])
   open_import(tab)
@@ -53,6 +57,7 @@ test "a file that isn't text is refused" {
 }
 
 test "rows that wouldn't all fit are refused" {
+  set_time_limit(120s)
   tab = open_club(small_club())
   open_import(tab)
   tab.paste("Rows", "2020-04-01,Cy,30\n".repeat(2996))

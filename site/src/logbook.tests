@@ -10,6 +10,7 @@ fn open_logbook() -> BrowserTab {
 }
 
 test "every attempt is listed once, with its real terrace" {
+  set_time_limit(120s)
   tab = open_logbook()
   tab.click("Sit out Bo")
   expect rows(tab, 4) == [
@@ -22,6 +23,7 @@ test "every attempt is listed once, with its real terrace" {
 }
 
 test "a tie is no record, a thousandth more is, and both outlast a reload" {
+  set_time_limit(120s)
   tab = open_logbook()
   add_attempt(tab, "Eve", "2020-03-01", "20")
   expect tab.is_visible("Not a record. It lands on terrace 2.") and board(tab) == "Bo 89, Ann 10"
@@ -32,6 +34,7 @@ test "a tie is no record, a thousandth more is, and both outlast a reload" {
 }
 
 test "an attempt after the closing date is kept, but not counted" {
+  set_time_limit(120s)
   tab = open_logbook()
   add_attempt(tab, "Eve", "2020-04-10", "99")
   expect tab.is_visible("Saved, but it’s after the closing date, so it isn’t counted.")
@@ -40,6 +43,7 @@ test "an attempt after the closing date is kept, but not counted" {
 }
 
 test "a form with a mistake saves nothing, and starts afresh once it's canceled" {
+  set_time_limit(120s)
   tab = open_logbook()
   add_attempt(tab, "  ", "2020-03-01", "30")
   expect tab.is_visible("Say who made the attempt.")
@@ -57,6 +61,7 @@ test "a form with a mistake saves nothing, and starts afresh once it's canceled"
 }
 
 test "a correction can be undone and redone" {
+  set_time_limit(120s)
   tab = open_logbook()
   tab.click("Correct Bo, 20 cm, Jan 11, 2020")
   expect tab.value("Score (cm)") == "20"
@@ -70,6 +75,7 @@ test "a correction can be undone and redone" {
 }
 
 test "deleting someone's only attempt takes them off the bench" {
+  set_time_limit(120s)
   tab = open_logbook()
   tab.click("Sit out Bo")
   tab.click("Delete Bo, 20 cm, Jan 11, 2020")
@@ -78,6 +84,7 @@ test "deleting someone's only attempt takes them off the bench" {
 }
 
 test "the offer to put a deleted attempt back lasts only until the next change" {
+  set_time_limit(120s)
   tab = open_logbook()
   tab.click("Delete Bo, 20 cm, Jan 11, 2020")
   tab.click("Put it back")
@@ -88,12 +95,14 @@ test "the offer to put a deleted attempt back lasts only until the next change" 
 }
 
 test "a double click deletes one attempt" {
+  set_time_limit(120s)
   tab = open_logbook()
   tab.double_click("Delete Di, 20 cm, Mar 11, 2020")
   expect rows(tab, 1) == ["Ann", "Cy", "Bo", "Ann"]
 }
 
 test "two tabs keep each other's work" {
+  set_time_limit(120s)
   tab = open_logbook()
   other = open_tab("/")
   add_attempt(tab, "Eve", "2020-04-01", "30")

@@ -24,7 +24,7 @@ pub fn layer_at(mountain: [Layer], depth: Size) -> Layer {
 
 // Whether the attempt at `at` strictly beats every earlier one that's still there once `peeled`
 // layers have gone.
-pub spec fn beats_the_rest(
+spec fn beats_the_rest(
   attempts: [Attempt],
   goal: Goal,
   depths: [Size],
@@ -42,13 +42,20 @@ pub spec fn beats_the_rest(
 //
 // One pass is enough, since an attempt lands in the first layer whose holder it beats. No holder
 // beats the one above, so a binary search finds that layer.
-pub fn depths(attempts: [Attempt], goal: Goal) -> List<Size> {
+fn depths(attempts: [Attempt], goal: Goal) -> List<Size> {
   claim result.size == attempts.size
 
   // An attempt is a record once the layers above its own have gone, and no sooner.
   claim every at in 0..attempts.size { beats_the_rest(attempts, goal, result, at, result[at]) }
   claim every at in 0..attempts.size {
     every peeled in 0..result[at] { not beats_the_rest(attempts, goal, result, at, peeled) }
+  }
+
+  // Nobody is ever unseated by an equal score.
+  claim every later in 0..attempts.size {
+    every earlier in 0..later {
+      attempts[later].score != attempts[earlier].score or result[later] > result[earlier]
+    }
   }
 
   var found = List<Size>(), holders = List<Size>()
@@ -83,7 +90,7 @@ pub fn depths(attempts: [Attempt], goal: Goal) -> List<Size> {
 }
 
 // Returns each layer's attempts, as their positions.
-pub fn layers(attempts: [Attempt], goal: Goal) -> List<List<Size>> {
+fn layers(attempts: [Attempt], goal: Goal) -> List<List<Size>> {
   spec depth_of = depths(attempts, goal)
 
   // Every attempt is in its own layer, just once, and is in no other.
