@@ -2,7 +2,9 @@
 
 @palette { color: #f2b661 }
 
+/* It is always dusk on the mountain, even on a light device or on paper. */
 :root, .dark {
+  print-color-adjust: exact;
   --night: #141a33;
   --gold: #f6c777;
   --background: #0c1024;
@@ -16,6 +18,8 @@
   --border: #2a3259;
   --input: #707aa8;
   --primary: var(--gold);
+  --primary-text: var(--gold);
+  --sidebar: var(--night);
   --primary-foreground: #24170a;
   --font-heading: "Iowan Old Style", "Palatino Linotype", Palatino, Georgia, "Liberation Serif", serif;
 }
