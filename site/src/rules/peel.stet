@@ -63,18 +63,21 @@ fn depths(attempts: [Attempt], goal: Goal) -> List<Size> {
     invariant found.size == at
     invariant every d in 0..holders.size { holders[d] < at and found[holders[d]] == d }
     invariant every i in 0..at { found[i] < holders.size }
+    // No attempt beats the holder of its own layer, or of one above.
     invariant every i in 0..at {
       every d in 0..=found[i] {
         not goal.beats(attempts[i].score, attempts[holders[d]].score)
       }
     }
 
+    // Each attempt beats the earlier ones in its own layer and below.
     invariant every i in 0..at {
       every j in 0..i {
         found[j] < found[i] or goal.beats(attempts[i].score, attempts[j].score)
       }
     }
 
+    // Each attempt was held down by one in the layer just above.
     invariant every i in 0..at {
       found[i] == 0 or any j in 0..i {
         found[j] == found[i] - 1 and not goal.beats(attempts[i].score, attempts[j].score)

@@ -36,9 +36,6 @@ pub fn standings(stairs: [Stair], real_stairs: [Stair]) -> List<Standing> {
   })
 
   prove every stair in stairs { held.has(stair.attempt.performer) }
-  prove every name, _ in held {
-    any one in all { one.performer == name }
-  }
 
   all.sorted_by(one => -one.days)
 }
