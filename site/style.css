@@ -2,25 +2,22 @@
 
 @palette { color: #f2b661 }
 
-/* It is always dusk on the mountain, even on a light device or on paper. */
+/* The page is always dark on a screen. The light colors are for paper. */
 :root, .dark {
-  print-color-adjust: exact;
-  --night: #141a33;
-  --gold: #f6c777;
-  --background: #0c1024;
-  --foreground: #eef0fb;
+  --night: light-dark(#fff, #141a33);
+  --gold: light-dark(#8a5a00, #f6c777);
+  --background: light-dark(#fff, #0c1024);
+  --foreground: light-dark(#141a33, #eef0fb);
   --card: var(--night);
-  --popover: #1c2344;
-  --muted: #1c2344;
-  --accent: #272f57;
-  --secondary: #272f57;
-  --muted-foreground: #a9b1d6;
-  --border: #2a3259;
+  --popover: light-dark(#fff, #1c2344);
+  --muted: light-dark(#f6f7fc, #1c2344);
+  --accent: light-dark(#f6f7fc, #232a4f);
+  --secondary: light-dark(#f6f7fc, #232a4f);
+  --muted-foreground: light-dark(#4d5578, #a9b1d6);
+  --border: light-dark(#dcdfee, #2a3259);
   --input: #707aa8;
   --primary: var(--gold);
-  --primary-text: var(--gold);
-  --sidebar: var(--night);
-  --primary-foreground: #24170a;
+  --primary-foreground: light-dark(#fff, #24170a);
   --font-heading: "Iowan Old Style", "Palatino Linotype", Palatino, Georgia, "Liberation Serif", serif;
 }
 

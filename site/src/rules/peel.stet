@@ -63,6 +63,7 @@ fn depths(attempts: [Attempt], goal: Goal) -> List<Size> {
     invariant found.size == at
     invariant every d in 0..holders.size { holders[d] < at and found[holders[d]] == d }
     invariant every i in 0..at { found[i] < holders.size }
+
     // No attempt beats the holder of its own layer, or of one above.
     invariant every i in 0..at {
       every d in 0..=found[i] {

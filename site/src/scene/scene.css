@@ -4,6 +4,7 @@
   background:
     radial-gradient(ellipse 70% 75% at 80% 35%, #7a4a7a88, transparent),
     linear-gradient(#101637, #2c3265 70%);
+  print-color-adjust: exact;
   user-select: none;
 }
 
