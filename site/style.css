@@ -16,8 +16,8 @@
   --muted-foreground: light-dark(#4d5578, #a9b1d6);
   --border: light-dark(#dcdfee, #2a3259);
   --input: #707aa8;
-  --primary: var(--gold);
-  --primary-foreground: light-dark(#fff, #24170a);
+  --primary: #f6c777;
+  --primary-foreground: #24170a;
   --font-heading: "Iowan Old Style", "Palatino Linotype", Palatino, Georgia, "Liberation Serif", serif;
 }
 
