@@ -43,3 +43,19 @@ test "everyone can be sat out, and brought back" {
   tab.click("Bring back everyone")
   expect board(tab) == "Bo 89, Ann 10"
 }
+
+test "a double click sits out one champion, and not their successor too" {
+  set_time_limit(120s)
+  tab = open_club(small_club())
+  tab.click("Sit out Ann")
+  tab.click("Sit out Bo")
+  tab.double_click("Sit out Cy")
+  expect board(tab) == "Di 29"
+}
+
+test "a stair has its holder's color" {
+  tab = open_club(small_club())
+  expect tab.texts(css(".standings .ink-2 .name")) == ["Bo"]
+  expect tab.attribute(css(".scene .reign.ink-2"), "data-tip")
+    == "Bo, 20 cm, Jan 11, 2020 · 89 days"
+}

@@ -83,3 +83,18 @@ test "moving the slider stops a replay" {
   wait(2s)
   expect board(tab) == "Ann 10, Bo 5"
 }
+
+test "an attempt condenses on its own day" {
+  tab = open_club(small_club())
+  tab.type("Day shown", "{first_day + 9}")
+  expect board(tab) == "Ann 9" and tab.count(css(".mist")) == 4
+  tab.type("Day shown", "{first_day + 10}")
+  expect board(tab) == "Ann 10, Bo 0" and tab.count(css(".mist")) == 3
+}
+
+test "a lower terrace is compared with the real one at its own depth" {
+  tab = open_club(small_club())
+  tab.click("Peel a layer")
+  tab.click("Sit out Di")
+  expect board(tab) == "Cy 79" and tab.texts(css(".standings .gain")) == ["+29"]
+}

@@ -57,3 +57,9 @@ test "past four near champions, the rest are a click away" {
   tab.click("Show all 5")
   expect tab.texts(css(".near:last-child .lost")) == ["+1 day"]
 }
+
+test "a card's bar is solid for the share that was really held" {
+  tab = open_club(club_of([("Ann", 0, 10), ("Bo", 33, 20)]))
+  expect tab.texts(css(".near .lost")) == ["+66 days"]
+  expect tab.attribute(css(".might-have span"), "style") is some(style) and style.contains("33%")
+}

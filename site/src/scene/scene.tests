@@ -19,3 +19,8 @@ test "each attempt is drawn once, at its date and score" {
   expect tab.attribute(css(`.attempt[transform="translate(246 241)"] circle`), "data-tip")
     == "Cy, 15 cm, Jan 21, 2020 · terrace 2"
 }
+
+test "the hat stands at the end of the highest stair" {
+  tab = open_club(small_club())
+  expect tab.attribute(css(".hat"), "transform") == "translate(1044 53)"
+}
