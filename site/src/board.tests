@@ -1,5 +1,5 @@
 import test_tabs { css }
-import ./helpers { board, open_club, small_club }
+import ./helpers { board, club_of, open_club, small_club }
 
 with test_tabs
 
@@ -58,4 +58,11 @@ test "a stair has its holder's color" {
   expect tab.texts(css(".standings .ink-2 .name")) == ["Bo"]
   expect tab.attribute(css(".scene .reign.ink-2"), "data-tip")
     == "Bo, 20 cm, Jan 11, 2020 · 89 days"
+}
+
+test "a double click on a stair leaves the one that appears in its place" {
+  set_time_limit(120s)
+  tab = open_club(club_of([("Ann", 0, 10), ("Bo", 1, 10)]))
+  tab.double_click(css(".scene .reign"))
+  expect board(tab) == "Bo 98"
 }
