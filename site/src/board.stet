@@ -46,7 +46,7 @@ view Place(standing: Standing) {
       class="ghost icon small"
       aria-label="Sit out {standing.performer}"
       data-tip="Sit out"
-      on.click={if event.click_count < 2 { explore.sit_out(standing.performer) }}
+      on.click={explore.sit_out(standing.performer)}
     >
       <Icon name={icons.user_minus}/>
     </button>

@@ -66,12 +66,11 @@ view RowButtons(attempt: Attempt) {
     <Icon name={icons.pencil}/>
   </button>
 
-  // The second click of a double one would delete the row that has moved into this one's place.
   <button
     class="ghost icon small"
     aria-label="Delete {@described}"
     data-tip="Delete"
-    on.click={if event.click_count < 2 { store.remove(attempt) }}
+    on.click={store.remove(attempt)}
   >
     <Icon name={icons.trash_2}/>
   </button>

@@ -45,7 +45,7 @@ view Reign(stair: Stair, x: F64, y: F64, width: F64, height: F64) {
     role="presentation"
     class="reign ink-{inks.of(stair.attempt.performer)}"
     data-tip="{words.describe(stair.attempt, store.club.unit)} · {words.days(stair.days())}"
-    on.click={if event.click_count < 2 { explore.sit_out(stair.attempt.performer) }}
+    on.click={explore.sit_out(stair.attempt.performer)}
   >
     <rect class="reach" x={x} y={y - 6.0} width={width} height={height + 9.0}/>
     <rect class="tread" x={x} y={y} width={width} height={height} rx="2"/>
