@@ -21,13 +21,21 @@ pub fn Goal.beats(self, score: Score, other: Score) -> Bool {
   // A tie beats nothing.
   claim if score == other { not result }
 
+  // The other claims rely on this function, so these say which way it goes.
+  claim if score.units > other.units { result == (self == :highest) }
+  claim if score.units < other.units { result == (self == :lowest) }
+
   match self {
     :highest => score > other
     :lowest => score < other
   }
 }
 
-pub fn Attempt.day(self) -> time.DayNumber { @date.day_number() }
+pub fn Attempt.day(self) -> time.DayNumber {
+  claim time.Date.from_day_number(result) == @date
+
+  @date.day_number()
+}
 
 // Puts attempts in the order in which they happened. On one day, that's the order of entry.
 pub fn in_order(attempts: [Attempt]) -> List<Attempt> {

@@ -6,7 +6,12 @@ import ./peel { Layer }
 // A record, and the day on which its reign ended. Unless it was beaten, that's the closing day.
 pub data Stair { attempt: Attempt, until: DayNumber, is_beaten: Bool } where attempt.day() <= until
 
-pub fn Stair.days(self) -> Size { @until - @attempt.day() }
+pub fn Stair.days(self) -> Size {
+  // The day on which it was set counts, and the day on which it ended doesn't.
+  claim @attempt.day() + result == @until
+
+  @until - @attempt.day()
+}
 
 // Returns a stair for each of the layer's attempts that was made by the closing day.
 pub fn staircase(layer: Layer, closing: DayNumber) -> List<Stair> {

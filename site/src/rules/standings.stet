@@ -3,7 +3,11 @@ import ./reigns { Stair }
 
 pub data Standing { key performer: Text, days: Int, real_days: Int }
 
-pub fn Standing.gain(self) -> Int { @days - @real_days }
+pub fn Standing.gain(self) -> Int {
+  claim @real_days + result == @days
+
+  @days - @real_days
+}
 
 pub spec fn days_held(stairs: [Stair], performer: Str) -> Int {
   stairs.sum(stair => if stair.attempt.performer == performer { stair.days() } else { 0 })
