@@ -37,12 +37,37 @@ pub fn Attempt.day(self) -> time.DayNumber {
   @date.day_number()
 }
 
-// Puts attempts in the order in which they happened. On one day, that's the order of entry.
+// Attempts on one day count in their order of entry.
+pub spec fn Attempt.is_before(self, other: Attempt) -> Bool {
+  @day() < other.day() or (@day() == other.day() and @id < other.id)
+}
+
+// The brief's first rule: a record strictly beats everything earlier.
+pub spec fn Attempt.is_record(self, attempts: [Attempt], goal: Goal) -> Bool {
+  every other in attempts { not other.is_before(self) or goal.beats(@score, other.score) }
+}
+
+// Whether this came no later than the other, and is at least as good.
+pub spec fn Attempt.hides(self, other: Attempt, goal: Goal) -> Bool {
+  not other.is_before(self) and not goal.beats(other.score, @score)
+}
+
+// Whether these are in the order in which they happened, and each beats all that are before it.
+pub spec fn climbs(attempts: [Attempt], goal: Goal) -> Bool {
+  every later in 0..attempts.size {
+    every earlier in 0..later {
+      not attempts[later].is_before(attempts[earlier])
+        and goal.beats(attempts[later].score, attempts[earlier].score)
+    }
+  }
+}
+
+// Puts attempts in the order in which they happened.
 pub fn in_order(attempts: [Attempt]) -> List<Attempt> {
   claim is_permutation(result, attempts)
   claim is_in_order(result)
-  claim every i in 1..result.size {
-    result[i - 1].day() < result[i].day() or result[i - 1].id <= result[i].id
+  claim every later in 0..result.size {
+    every earlier in 0..later { not result[later].is_before(result[earlier]) }
   }
 
   attempts.sorted_by(attempt => (attempt.day(), attempt.id))

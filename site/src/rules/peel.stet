@@ -1,6 +1,8 @@
 // Peeling takes away the records, then the records of what's left, and so on until nothing is.
 // Layer 0 is the first to go.
-import ./attempt { Attempt, Goal, in_order, is_in_order }
+import ./attempt { Attempt, Goal, climbs, in_order, is_in_order }
+
+part proofs/peel
 
 pub type Layer { pub readonly attempts: List<Attempt> = [] }
   claim is_in_order(@attempts)
@@ -10,9 +12,58 @@ pub fn peel(attempts: [Attempt], goal: Goal) -> List<Layer> {
   spec history = in_order(attempts)
   claim result.map(layer => layer.attempts)
     == layers(history, goal).map(layer => layer.map(at => history[at]))
+  claim shares_out(result, attempts)
+  claim is_terraced(result, goal)
 
   ordered = in_order(attempts)
-  layers(ordered, goal).map(layer => Layer { attempts: layer.map(at => ordered[at]) })
+  places = layers(ordered, goal)
+  prove every layer in places { is_in_order(layer.map(at => ordered[at])) }
+
+  mountain = places.map(layer => Layer { attempts: layer.map(at => ordered[at]) })
+  proof peeling_shares_out(mountain, places, ordered, attempts)
+  proof peeling_makes_terraces(mountain, places, depths(ordered, goal), ordered, goal)
+  mountain
+}
+
+// No attempt is lost, repeated or made up, and no layer is empty.
+pub spec fn shares_out(mountain: [Layer], attempts: [Attempt]) -> Bool {
+  is_each_once = every attempt: Attempt {
+    mountain.sum(layer => layer.attempts.count_of(attempt)) == attempts.count_of(attempt)
+  }
+
+  has_all = every attempt in attempts {
+    any layer in mountain { layer.attempts.has(attempt) }
+  }
+
+  has_no_other = every layer in mountain {
+    every attempt in layer.attempts { attempts.has(attempt) }
+  }
+
+  is_each_once
+    and has_all
+    and has_no_other
+    and every layer in mountain { not layer.attempts.is_empty() }
+}
+
+// Each layer has the records of what's left once those above it have gone, and nothing else.
+pub spec fn is_terraced(mountain: [Layer], goal: Goal) -> Bool {
+  has_only_records = every lower in 0..mountain.size {
+    every upper in 0..=lower {
+      every attempt in mountain[upper].attempts {
+        attempt.is_record(mountain[lower].attempts, goal)
+      }
+    }
+  }
+
+  hides_the_rest = every lower in 0..mountain.size {
+    every upper in 0..lower {
+      every attempt in mountain[lower].attempts {
+        any holder in mountain[upper].attempts { holder.hides(attempt, goal) }
+      }
+    }
+  }
+
+  has_only_records and hides_the_rest and every layer in mountain { climbs(layer.attempts, goal) }
 }
 
 // Returns the layer at this depth, which is empty if the mountain doesn't go down so far.
@@ -51,6 +102,15 @@ fn depths(attempts: [Attempt], goal: Goal) -> List<Size> {
     every peeled in 0..result[at] { not beats_the_rest(attempts, goal, result, at, peeled) }
   }
 
+  // Each layer above an attempt's own has an earlier one that it didn't beat.
+  claim every at in 0..attempts.size {
+    every above in 0..result[at] {
+      any earlier in 0..at {
+        result[earlier] == above and not goal.beats(attempts[at].score, attempts[earlier].score)
+      }
+    }
+  }
+
   // Nobody is ever unseated by an equal score.
   claim every later in 0..attempts.size {
     every earlier in 0..later {
@@ -78,10 +138,12 @@ fn depths(attempts: [Attempt], goal: Goal) -> List<Size> {
       }
     }
 
-    // Each attempt was held down by one in the layer just above.
+    // Each attempt was held down by one in every layer above.
     invariant every i in 0..at {
-      found[i] == 0 or any j in 0..i {
-        found[j] == found[i] - 1 and not goal.beats(attempts[i].score, attempts[j].score)
+      every d in 0..found[i] {
+        any j in 0..i {
+          found[j] == d and not goal.beats(attempts[i].score, attempts[j].score)
+        }
       }
     }
 
@@ -103,12 +165,25 @@ fn layers(attempts: [Attempt], goal: Goal) -> List<List<Size>> {
     every at in result[depth] { at < attempts.size and depth_of[at] == depth }
   }
 
+  claim every layer in result { not layer.is_empty() }
   claim every layer in result {
-    every i in 1..layer.size { layer[i - 1] < layer[i] }
+    every later in 0..layer.size {
+      every earlier in 0..later { layer[earlier] < layer[later] }
+    }
+  }
+
+  claim every attempt: Attempt {
+    result.sum(layer => layer.count(at => attempts.get(at) == attempt))
+      == attempts.count_of(attempt)
   }
 
   var found = List<List<Size>>()
   for at, depth in depths(attempts, goal) {
+    invariant every attempt: Attempt {
+      found.sum(layer => layer.count(i => attempts.get(i) == attempt))
+        == attempts[..at].count_of(attempt)
+    }
+
     if depth == found.size { found.push([]) }
     found[depth].push(at)
   }
