@@ -62,6 +62,13 @@ pub spec fn climbs(attempts: [Attempt], goal: Goal) -> Bool {
   }
 }
 
+// Without this, it wouldn't be clear which of two attempts on one day came first.
+pub spec fn have_own_ids(attempts: [Attempt]) -> Bool {
+  every one in attempts {
+    every other in attempts { one.id != other.id or one == other }
+  }
+}
+
 // Puts attempts in the order in which they happened.
 pub fn in_order(attempts: [Attempt]) -> List<Attempt> {
   claim is_permutation(result, attempts)

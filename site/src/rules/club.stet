@@ -2,7 +2,7 @@
 import json { Json }
 import time
 import unicode
-import ./attempt { Attempt, Goal, Name, Score }
+import ./attempt { Attempt, Goal, Name, Score, have_own_ids }
 
 // Every attempt is drawn, and past this many the page is no longer quick.
 pub const max_attempts = 3000
@@ -27,6 +27,9 @@ pub type Logbook { pub readonly attempts: List<Attempt> = [] }
   claim every i in 1..@attempts.size { @attempts[i - 1].id < @attempts[i].id }
 
 pub Logbook is Json
+
+// The claims about records suppose this of their attempts.
+pub proof fn a_logbook_has_its_own_ids(logbook: Logbook) { claim have_own_ids(logbook.attempts) }
 
 pub fn Logbook.new() -> Logbook { Logbook {} }
 

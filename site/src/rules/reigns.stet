@@ -13,17 +13,20 @@ pub fn Stair.days(self) -> Size {
   @until - @attempt.day()
 }
 
+// A stair lasts until the next one, and the last until the closing day.
+pub spec fn run_on_to(stairs: [Stair], closing: DayNumber) -> Bool {
+  every i, stair in stairs {
+    stair.is_beaten == (i + 1 < stairs.size)
+      and stair.until == if i + 1 < stairs.size { stairs[i + 1].attempt.day() } else { closing }
+  }
+}
+
 // Returns a stair for each of the layer's attempts that was made by the closing day.
 pub fn staircase(layer: Layer, closing: DayNumber) -> List<Stair> {
   claim result.size <= layer.attempts.size
   claim every i, attempt in layer.attempts { (i < result.size) == (attempt.day() <= closing) }
   claim every i, stair in result { stair.attempt == layer.attempts[i] }
-
-  // A stair lasts until the next one, and the last until the closing day.
-  claim every i, stair in result {
-    stair.is_beaten == (i + 1 < result.size)
-      and stair.until == if i + 1 < result.size { result[i + 1].attempt.day() } else { closing }
-  }
+  claim run_on_to(result, closing)
 
   // No reign runs past the closing day, and no day since the first record is lost or counted twice.
   claim every stair in result { stair.until <= closing }

@@ -1,9 +1,11 @@
 // What would have happened if one champion had never turned up.
 import time { DayNumber }
-import ./attempt { Attempt, Goal }
-import ./peel { layer_at, peel }
-import ./reigns { Stair, staircase }
+import ./attempt { Attempt, Goal, climbs, have_own_ids }
+import ./peel { Layer, is_terraced, layer_at, peel, shares_out }
+import ./reigns { Stair, run_on_to, staircase }
 import ./standings { Standing, days_held, standings }
+
+part proofs/rivals
 
 // How one performer would have stood without `rival`.
 pub data WhatIf { rival: Text, standing: Standing }
@@ -19,7 +21,42 @@ pub fn without(attempts: [Attempt], absent: [Text]) -> List<Attempt> {
 }
 
 fn records(attempts: [Attempt], goal: Goal, closing: DayNumber) -> List<Stair> {
-  staircase(layer_at(peel(attempts, goal), 0), closing)
+  claim if have_own_ids(attempts) { are_the_records(result, attempts, goal, closing) }
+  claim run_on_to(result, closing)
+
+  // Nobody does better than the record of their day and goes unrecognized.
+  claim every attempt in attempts {
+    attempt.day() > closing or any stair in result { stair.attempt.hides(attempt, goal) }
+  }
+
+  mountain = peel(attempts, goal)
+  top = layer_at(mountain, 0)
+  proof the_top_layer_has_the_records(mountain, top.attempts, attempts, goal)
+  stairs = staircase(top, closing)
+  prove every i, attempt in top.attempts {
+    attempt.day() > closing or stairs.map(stair => stair.attempt)[i] == attempt
+  }
+
+  stairs
+}
+
+// There's a stair for each record that was set by the closing day, in order, and no other stair.
+spec fn are_the_records(
+  stairs: [Stair],
+  attempts: [Attempt],
+  goal: Goal,
+  closing: DayNumber,
+) -> Bool {
+  held = stairs.map(stair => stair.attempt)
+  has_only_records = every attempt in held {
+    attempts.has(attempt) and attempt.day() <= closing and attempt.is_record(attempts, goal)
+  }
+
+  has_all = every attempt in attempts {
+    if attempt.day() <= closing and attempt.is_record(attempts, goal) { held.has(attempt) }
+  }
+
+  has_only_records and has_all and climbs(held, goal)
 }
 
 // Takes away each champion in turn. Anyone else can be left out without changing a record.
