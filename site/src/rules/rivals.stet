@@ -17,6 +17,10 @@ pub fn without(attempts: [Attempt], absent: [Text]) -> List<Attempt> {
   claim every attempt in result { attempts.has(attempt) and not absent.has(attempt.performer) }
   claim every attempt in attempts { absent.has(attempt.performer) or result.has(attempt) }
 
+  // A repeated attempt would tie with itself, and make a terrace that isn't there.
+  claim every attempt in result { result.count_of(attempt) == attempts.count_of(attempt) }
+  claim if have_own_ids(attempts) { have_own_ids(result) }
+
   attempts.filter(attempt => not absent.has(attempt.performer))
 }
 

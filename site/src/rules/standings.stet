@@ -28,6 +28,10 @@ pub fn standings(stairs: [Stair], real_stairs: [Stair]) -> List<Standing> {
     any stair in stairs { one.performer == stair.attempt.performer }
   }
 
+  // Nobody is listed twice, and no day of a reign is lost or counted twice.
+  claim result.all_distinct(one => one.performer)
+  claim result.sum(one => one.days) == stairs.sum(stair => stair.days())
+
   claim every lower in 0..result.size {
     every upper in 0..lower { result[upper].days >= result[lower].days }
   }
@@ -46,6 +50,7 @@ pub fn standings(stairs: [Stair], real_stairs: [Stair]) -> List<Standing> {
 
 fn totals(stairs: [Stair]) -> Map<Text, Int> {
   claim every name: Text { (result.get(name) else 0) == days_held(stairs, name) }
+  claim result.values().sum() == stairs.sum(stair => stair.days())
   claim every name: Text {
     result.has(name) == stairs.any(stair => stair.attempt.performer == name)
   }
