@@ -94,7 +94,7 @@ fn what_ifs(rivalries: [Rivalry]) -> List<WhatIf> {
   }))
 }
 
-// Finds who would have reigned longest without one rival. A tie goes to the larger gain.
+// Finds who would have reigned longest without one rival.
 pub fn longest_reign(rivalries: [Rivalry]) -> WhatIf? {
   claim every one in rivalries {
     every other in one.others { result is some(best) and best.standing.days >= other.days }
@@ -106,7 +106,26 @@ pub fn longest_reign(rivalries: [Rivalry]) -> WhatIf? {
     }
   }
 
-  what_ifs(rivalries).max_by(one => (one.standing.days, one.standing.gain()))
+  claim if result is some(best) {
+    every one in rivalries {
+      every other in one.others { not wins_a_tie(other, best.standing) }
+    }
+  }
+
+  what_ifs(rivalries).min_by(one => {
+    first = one.standing.first_record
+    (-one.standing.days, -one.standing.gain(), first.day(), first.id)
+  })
+}
+
+// If two are level, the larger gain wins, and then whoever held a record first.
+spec fn wins_a_tie(one: Standing, other: Standing) -> Bool {
+  one.days == other.days
+    and if one.gain() == other.gain() {
+      one.first_record.is_before(other.first_record)
+    } else {
+      one.gain() > other.gain()
+    }
 }
 
 // A near champion lost more days to one rival than they ever held the record for. Each comes once,

@@ -23,6 +23,25 @@ test "a brief reign doesn't stop someone from being a near champion" {
   expect near_champions(rivalries(attempts, :highest, 21)).map(summary) == ["Ann 21 without Bo"]
 }
 
+test "of two level reigns, the one that gains more is named" {
+  attempts = history([("Ann", 0, 5), ("Bo", 4, 9), ("Cy", 4, 8)])
+  expect longest_reign(rivalries(attempts, :highest, 10)).map(summary) == "Cy 6 without Bo"
+}
+
+// Cy would have 15 days without Di, who ranks above Bo. Ann and Cy would each gain 5.
+test "if they gain alike too, the earlier holder is named, whoever their rival is" {
+  attempts = history([
+    ("Ann", 0, 10), ("Bo", 10, 20), ("Cy", 15, 30), ("Fay", 15, 25), ("Di", 25, 40),
+    ("Eve", 30, 35),
+  ])
+  expect longest_reign(rivalries(attempts, :highest, 31)).map(summary) == "Ann 15 without Bo"
+}
+
+test "level champions stand in the order of their first records" {
+  attempts = history([("Cy", 0, 1), ("Bo", 1, 2), ("Ann", 3, 3), ("Cy", 5, 4)])
+  expect rivalries(attempts, :highest, 6).map(one => one.rival.performer) == ["Cy", "Bo", "Ann"]
+}
+
 test "a lone performer has no rival" {
   expect longest_reign(rivalries(history([("Ann", 0, 5)]), :highest, 9)) is none
   expect longest_reign(rivalries([], :highest, 9)) is none

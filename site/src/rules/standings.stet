@@ -1,7 +1,8 @@
 // Adds up each performer's reigns, and compares them with what really happened.
+import ./attempt { Attempt }
 import ./reigns { Stair }
 
-pub data Standing { key performer: Text, days: Int, real_days: Int }
+pub data Standing { key performer: Text, days: Int, real_days: Int, first_record: Attempt }
 
 pub fn Standing.gain(self) -> Int {
   claim @real_days + result == @days
@@ -11,6 +12,10 @@ pub fn Standing.gain(self) -> Int {
 
 pub spec fn days_held(stairs: [Stair], performer: Str) -> Int {
   stairs.sum(stair => if stair.attempt.performer == performer { stair.days() } else { 0 })
+}
+
+spec fn first_held(stairs: [Stair], performer: Str) -> Attempt? {
+  stairs.first_where(stair => stair.attempt.performer == performer)?.attempt
 }
 
 // Ranks those who hold any of the `stairs`. If two are level, whoever held one first goes first.
@@ -36,16 +41,36 @@ pub fn standings(stairs: [Stair], real_stairs: [Stair]) -> List<Standing> {
     every upper in 0..lower { result[upper].days >= result[lower].days }
   }
 
-  (held, real) = (totals(stairs), totals(real_stairs))
+  claim every one in result { first_held(stairs, one.performer) == one.first_record }
+  claim every lower in 0..result.size {
+    every upper in 0..lower {
+      result[upper].days > result[lower].days
+        or not result[lower].first_record.is_before(result[upper].first_record)
+    }
+  }
+
+  (held, real, firsts) = (totals(stairs), totals(real_stairs), first_records(stairs))
   all = held.map((performer, days) => Standing {
     performer,
     days,
     real_days: real.get(performer) else 0,
+    first_record: firsts[performer],
   })
 
   prove every stair in stairs { held.has(stair.attempt.performer) }
 
-  all.sorted_by(one => -one.days)
+  all.sorted_by(one => (-one.days, one.first_record.day(), one.first_record.id))
+}
+
+fn first_records(stairs: [Stair]) -> Map<Text, Attempt> {
+  claim every name: Text { result.get(name) == first_held(stairs, name) }
+
+  var firsts = Map<Text, Attempt>()
+  for stair in stairs {
+    _ = firsts.get_or_insert(stair.attempt.performer, stair.attempt)
+  }
+
+  firsts
 }
 
 fn totals(stairs: [Stair]) -> Map<Text, Int> {
