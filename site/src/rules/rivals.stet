@@ -87,6 +87,10 @@ pub fn Rivalry.greatest_gain(self) -> Standing? {
   @others.filter(other => other.gain() > 0).max_by(other => other.gain())
 }
 
+spec fn WhatIf.is_among(self, rivalries: [Rivalry]) -> Bool {
+  any one in rivalries { one.rival.performer == @rival and one.others.has(@standing) }
+}
+
 fn what_ifs(rivalries: [Rivalry]) -> List<WhatIf> {
   rivalries.flat_map(one => one.others.map(standing => WhatIf {
     rival: one.rival.performer,
@@ -100,12 +104,7 @@ pub fn longest_reign(rivalries: [Rivalry]) -> WhatIf? {
     every other in one.others { result is some(best) and best.standing.days >= other.days }
   }
 
-  claim if result is some(best) {
-    any one in rivalries {
-      one.rival.performer == best.rival and one.others.has(best.standing)
-    }
-  }
-
+  claim if result is some(best) { best.is_among(rivalries) }
   claim if result is some(best) {
     every one in rivalries {
       every other in one.others { not wins_a_tie(other, best.standing) }
@@ -128,16 +127,54 @@ spec fn wins_a_tie(one: Standing, other: Standing) -> Bool {
     }
 }
 
-// A near champion lost more days to one rival than they ever held the record for. Each comes once,
-// with the rival who cost them most, and the greatest loss is first.
+// A near champion lost more days to one rival than they ever held the record for. So without that
+// rival, they'd have reigned for more than twice as long.
+spec fn is_near(standing: Standing) -> Bool { standing.days > 2 * standing.real_days }
+
 pub fn near_champions(rivalries: [Rivalry]) -> List<WhatIf> {
-  claim every one in result { one.standing.gain() > one.standing.real_days }
+  claim every one in result { is_near(one.standing) and one.is_among(rivalries) }
+
+  // Each of them comes once, with the rival who cost them most.
+  claim result.all_distinct(one => one.standing.performer)
+  claim every rivalry in rivalries {
+    every other in rivalry.others { not is_near(other) or lists_as_great_a_loss(result, other) }
+  }
+
+  // The greatest loss is first.
+  claim every lower in 0..result.size {
+    every upper in 0..lower {
+      result[upper].standing.gain() >= result[lower].standing.gain()
+    }
+  }
 
   hidden = what_ifs(rivalries).filter(one => one.standing.gain() > one.standing.real_days)
+  ranked = hidden.sorted_by(each => -each.standing.gain())
+  prove every rivalry in rivalries {
+    every other in rivalry.others {
+      not is_near(other) or any one in ranked { one.standing == other }
+    }
+  }
+
   var seen = Set<Text>(), found = List<WhatIf>()
-  for one in hidden.sorted_by(each => -each.standing.gain()) {
+  for at, one in ranked {
+    invariant every name in seen {
+      any kept in found { kept.standing.performer == name }
+    }
+
+    invariant every kept in found {
+      every i in at..ranked.size { kept.standing.gain() >= ranked[i].standing.gain() }
+    }
+
+    invariant every i in 0..at { lists_as_great_a_loss(found, ranked[i].standing) }
+
     if seen.add(one.standing.performer) { found.push(one) }
   }
 
   found
+}
+
+spec fn lists_as_great_a_loss(listed: [WhatIf], standing: Standing) -> Bool {
+  any one in listed {
+    one.standing.performer == standing.performer and one.standing.gain() >= standing.gain()
+  }
 }

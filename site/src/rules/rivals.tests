@@ -72,6 +72,25 @@ test "reigns match a walk through the calendar" (tries: List<Try>, goal: Goal, c
   }
 }
 
+test "near champions match the calendar too" (tries: List<Try>, goal: Goal, closing: Small) {
+  attempts = generated(tries).reversed()
+  found = near_champions(rivalries(attempts, goal, closing))
+  for who in Who.all {
+    real = days_by_calendar(attempts, goal, closing, who.name)
+
+    // This leaves out everyone in turn, and not just the champions.
+    var lost = 0
+    for rival in Who.all {
+      rest = attempts.filter(attempt => attempt.performer != rival.name)
+      lost = max(lost, days_by_calendar(rest, goal, closing, who.name) - real)
+    }
+
+    listed = found.filter(one => one.standing.performer == who.name)
+    expected: List<Int> = if lost > real { [real + lost] } else { [] }
+    expect listed.map(one => one.standing.days) == expected
+  }
+}
+
 test "only a champion's absence changes the records" (tries: List<Try>, goal: Goal, who: Who) {
   attempts = generated(tries)
   real = records(attempts, goal, 20)
