@@ -44,7 +44,7 @@ pub fn Logbook.add(edit self, entries: [Entry]) -> Bool {
   var spellings = spellings_in(@attempts)
   for entry in entries {
     id = (@attempts.last()?.id else 0) + 1
-    performer = spellings.get_or_insert(unicode.name_key(entry.performer), entry.performer)
+    performer = spellings.get_or_insert(performer_key(entry.performer), entry.performer)
     @attempts.push(Attempt { id, performer, date: entry.date, score: entry.score })
   }
 
@@ -60,7 +60,7 @@ pub fn Logbook.correct(edit self, attempt: Attempt, entry: Entry) -> Bool {
 
   at = @attempts.find(attempt) else return false
   spellings = spellings_in(@attempts.filter(other => other != attempt))
-  performer = spellings.get(unicode.name_key(entry.performer)) else entry.performer
+  performer = spellings.get(performer_key(entry.performer)) else entry.performer
   @attempts[at] = Attempt { id: attempt.id, performer, date: entry.date, score: entry.score }
   true
 }
@@ -73,8 +73,14 @@ pub fn Logbook.remove(edit self, attempt: Attempt) {
 
 // Someone who types "åse" means the Åse who's already in the logbook, so a name keeps its spelling.
 fn spellings_in(attempts: [Attempt]) -> Map<Text, Name> {
-  Map.of(attempts, attempt => (unicode.name_key(attempt.performer), attempt.performer))
+  Map.of(attempts, attempt => (performer_key(attempt.performer), attempt.performer))
 }
 
+// Names that differ only in case or spacing have the same key.
+fn performer_key(name: Str) -> Text { unicode.name_key(single_spaced(name)) }
+
 // Reads a name without its stray spaces. It's none if that leaves it blank or too long.
-pub fn read_name(typed: Str) -> Name? { Name.of(unicode.trim(typed).words().list().join(" ")) }
+pub fn read_name(typed: Str) -> Name? { Name.of(single_spaced(typed)) }
+
+// A name that's pasted from a web page or a spreadsheet often has a no-break space in it.
+fn single_spaced(name: Str) -> Text { unicode.words(name).join(" ") }

@@ -11,6 +11,7 @@ fn logbook_of(entries: [Entry]) -> Logbook {
 fn names(logbook: Logbook) -> Text { logbook.attempts.map(one => one.performer).join(", ") }
 
 expect read_name("\u{a0} Åse \t Lie ") == "Åse Lie"
+expect read_name("Åse\u{a0}Marie \u{3000}Lie") == "Åse Marie Lie"
 expect read_name("  ") is none
 expect read_name("a".repeat(121)) is none
 
@@ -18,6 +19,13 @@ test "a name keeps its first spelling" {
   var logbook = logbook_of([entry("Åse"), entry("ÅSE"), entry("Ase")])
   expect logbook.add([entry("åse")])
   expect names(logbook) == "Åse, Åse, Ase, Åse"
+}
+
+test "a name that was saved with a no-break space is still the same performer" {
+  var logbook = logbook_of([entry("Åse\u{a0}Lie"), entry("Åse Lie"), entry("Bo")])
+  last = logbook.attempts[2]
+  expect logbook.correct(last, entry("åse lie"))
+  expect logbook.attempts.all(one => one.performer == "Åse\u{a0}Lie")
 }
 
 test "a correction keeps its place, and can respell a name that's used once" {
