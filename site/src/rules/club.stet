@@ -21,6 +21,33 @@ pub Club is Json
 // An attempt as someone typed it, before it has a place in the logbook.
 pub data Entry { performer: Name, date: time.Date, score: Score }
 
+// The date and score are stored as they were typed. So is the name, unless one of the `others` is
+// by the same performer, and then it's spelled as it is there.
+spec fn Entry.is_stored_as(self, stored: Attempt, others: [Attempt]) -> Bool {
+  key = performer_key(@performer)
+  is_known = any other in others { performer_key(other.performer) == key }
+  is_spelled_right = if is_known {
+    any other in others { other.performer == stored.performer }
+  } else {
+    stored.performer == @performer
+  }
+
+  stored.date == @date
+    and stored.score == @score
+    and performer_key(stored.performer) == key
+    and is_spelled_right
+}
+
+// Reigns are added up by name, so a second spelling would split someone's days in two.
+spec fn nobody_is_split(attempts: [Attempt]) -> Bool {
+  every one in attempts {
+    every other in attempts {
+      performer_key(one.performer) != performer_key(other.performer)
+        or one.performer == other.performer
+    }
+  }
+}
+
 pub type Logbook { pub readonly attempts: List<Attempt> = [] }
   claim @attempts.size <= max_attempts
   // No two attempts share an id, so it's always clear which of them was entered first.
@@ -39,10 +66,24 @@ pub fn Logbook.add(edit self, entries: [Entry]) -> Bool {
   claim result == (before.size + entries.size <= max_attempts)
   claim @attempts.size == before.size + if result { entries.size } else { 0 }
   claim every i in 0..before.size { @attempts[i] == before[i] }
+  claim if result {
+    every at in before.size..@attempts.size {
+      entries[at - before.size].is_stored_as(@attempts[at], @attempts[..at])
+    }
+  }
+
+  claim if nobody_is_split(before) { nobody_is_split(@attempts) }
 
   if @attempts.size + entries.size > max_attempts { return false }
   var spellings = spellings_in(@attempts)
-  for entry in entries {
+  for done, entry in entries {
+    invariant @attempts.size == before.size + done and are_the_spellings(spellings, @attempts)
+    invariant every at in before.size..@attempts.size {
+      entries[at - before.size].is_stored_as(@attempts[at], @attempts[..at])
+    }
+
+    invariant if nobody_is_split(before) { nobody_is_split(@attempts) }
+
     id = (@attempts.last()?.id else 0) + 1
     performer = spellings.get_or_insert(performer_key(entry.performer), entry.performer)
     @attempts.push(Attempt { id, performer, date: entry.date, score: entry.score })
@@ -57,23 +98,49 @@ pub fn Logbook.correct(edit self, attempt: Attempt, entry: Entry) -> Bool {
   claim result == old @attempts.has(attempt)
   claim @attempts.size == old @attempts.size
   claim every i, other in old @attempts { other == attempt or @attempts[i] == other }
+  claim if (old @attempts).find(attempt) is some(at) {
+    @attempts[at].id == attempt.id
+      and entry.is_stored_as(@attempts[at], (old @attempts).filter(other => other != attempt))
+  }
+
+  claim if nobody_is_split(old @attempts) { nobody_is_split(@attempts) }
 
   at = @attempts.find(attempt) else return false
-  spellings = spellings_in(@attempts.filter(other => other != attempt))
+  others = @attempts.filter(other => other != attempt)
+  prove every i, other in @attempts { i == at or others.has(other) }
+
+  spellings = spellings_in(others)
   performer = spellings.get(performer_key(entry.performer)) else entry.performer
+  prove if nobody_is_split(@attempts) {
+    every other in others {
+      performer_key(other.performer) != performer_key(performer) or other.performer == performer
+    }
+  }
+
   @attempts[at] = Attempt { id: attempt.id, performer, date: entry.date, score: entry.score }
   true
 }
 
 pub fn Logbook.remove(edit self, attempt: Attempt) {
   claim every other in old @attempts { other == attempt or @attempts.has(other) }
+  claim not @attempts.has(attempt)
+  claim @attempts == (old @attempts).filter(other => other != attempt)
 
   if @attempts.find(attempt) is some(at) { _ = @attempts.remove(at) }
 }
 
 // Someone who types "åse" means the Åse who's already in the logbook, so a name keeps its spelling.
 fn spellings_in(attempts: [Attempt]) -> Map<Text, Name> {
+  claim are_the_spellings(result, attempts)
+
   Map.of(attempts, attempt => (performer_key(attempt.performer), attempt.performer))
+}
+
+spec fn are_the_spellings(spellings: Map<Text, Name>, attempts: [Attempt]) -> Bool {
+  has_all = every attempt in attempts { spellings.has(performer_key(attempt.performer)) }
+  has_all and every key, name in spellings {
+    performer_key(name) == key and any attempt in attempts { attempt.performer == name }
+  }
 }
 
 // Names that differ only in case or spacing have the same key.
