@@ -63,7 +63,29 @@ spec fn are_the_records(
   has_only_records and has_all and climbs(held, goal)
 }
 
-// Takes away each champion in turn. Anyone else can be left out without changing a record.
+// Someone who was never champion can be left out without changing a record. So a search that
+// only takes away champions misses nobody's rival.
+pub proof fn only_champions_hide_anyone(
+  attempts: [Attempt],
+  goal: Goal,
+  closing: DayNumber,
+  absent: [Text],
+) {
+  require have_own_ids(attempts)
+  require records(attempts, goal, closing) returns _
+  require without(attempts, absent) returns _
+  require records(without(attempts, absent), goal, closing) returns _
+  require every stair in records(attempts, goal, closing) {
+    not absent.has(stair.attempt.performer)
+  }
+
+  claim records(without(attempts, absent), goal, closing) == records(attempts, goal, closing)
+
+  (real, rest) = (records(attempts, goal, closing), without(attempts, absent))
+  the_records_stay(real, records(rest, goal, closing), attempts, rest, goal, closing)
+}
+
+// Takes away each champion in turn.
 pub fn rivalries(attempts: [Attempt], goal: Goal, closing: DayNumber) -> List<Rivalry> {
   spec actual = records(attempts, goal, closing)
   claim result.map(one => one.rival) == standings(actual, actual)
