@@ -25,7 +25,7 @@ pub fn club_of(rows: [(Name, Int, Int)]) -> Club {
   Club { name: "Small club", unit: "cm", closing: on_day(99), logbook }
 }
 
-fn on_day(day: Int) -> time.Date {
+pub fn on_day(day: Int) -> time.Date {
   time.Date { year: 2020, month: 1, day: 1 }.plus_days(day) else panic("not a date")
 }
 
