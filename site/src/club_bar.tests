@@ -1,5 +1,7 @@
-import test_tabs { BrowserTab, css, open_tab, wait }
+import json
+import test_tabs { BrowserTab, css, open_blank_tab, open_tab, wait }
 import ./helpers { add_attempt, board, open_club, rows, small_club }
+import ./rules/club { Club }
 
 with test_tabs
 
@@ -42,6 +44,16 @@ test "with no closing date, the last reign grows overnight" {
   expect board(tab) == "Bo {(days + 1).with_commas()}, Ann 10"
 }
 
+// A test begins at about 09:00 UTC on March 1, 2027, when it's still February 28 in Hawaii.
+test "today is the visitor's own day" {
+  tab = open_blank_tab()
+  tab.set_time_zone("Pacific/Honolulu")
+  tab.store(:local, "club", json.encode(Club { ..small_club(), closing: none }))
+  tab.visit("/")
+  expect tab.is_visible("As it happened, up to Feb 28, 2027")
+  expect board(tab) == "Bo 2,605, Ann 10"
+}
+
 test "a club can have the lowest score win" {
   tab = open_club(small_club())
   tab.click("Your own scores")
@@ -53,6 +65,21 @@ test "a club can have the lowest score win" {
   expect tab.texts(css(".facts")) == ["5 attempts · in s · lowest wins"]
   expect tab.attribute(css(".grid + * + .terrace .edge"), "d") == "M146 426H246V241H546V130H1046"
   expect rows(tab, 5) == ["Ann | Cy | 79 | Cy | 79"]
+}
+
+test "a new closing date and new settings can each be undone" {
+  tab = open_club(small_club())
+  set_closing(tab, "2020-01-31")
+  tab.click("Your own scores")
+  tab.click("Club settings…")
+  tab.type("The best score is", "lowest")
+  tab.click("Save")
+  expect board(tab) == "Ann 30"
+  tab.click("Undo")
+  expect board(tab) == "Bo 20, Ann 10"
+  tab.click("Undo")
+  tab.reload()
+  expect board(tab) == "Bo 89, Ann 10"
 }
 
 test "a new club starts empty, with nobody sitting out" {
@@ -84,6 +111,14 @@ test "going back to the sample asks first, and can be undone" {
 test "a saved club that can't be read is reported" {
   tab = open_tab("/")
   tab.store(:local, "club", "nonsense")
+  tab.reload()
+  expect tab.is_visible("The club that this browser saved couldn’t be read, so this is the sample.")
+}
+
+test "a saved club in which two attempts share an id is refused" {
+  tab = open_club(small_club())
+  saved = tab.stored(:local, "club") else panic("nothing was saved")
+  tab.store(:local, "club", saved.replace(`"id":2`, `"id":1`))
   tab.reload()
   expect tab.is_visible("The club that this browser saved couldn’t be read, so this is the sample.")
 }

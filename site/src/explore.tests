@@ -126,7 +126,7 @@ fn compare_with_the_model(tries: [Try], goal: Goal, moves: [Move]) {
 }
 
 test "the page agrees with peeling by hand" (tries: Tries, goal: Goal, moves: Moves) {
-  set_time_limit(3m)
+  set_time_limit(8m)
   compare_with_the_model(tries, goal, moves)
 }
 

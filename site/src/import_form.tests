@@ -1,5 +1,5 @@
 import test_tabs { BrowserTab, css, open_tab }
-import ./helpers { board, open_club, small_club }
+import ./helpers { board, club_of, open_club, small_club }
 
 with test_tabs
 
@@ -45,6 +45,19 @@ test "a downloaded logbook can be opened again" {
   tab.click("Import")
   expect board(tab) == "Bo 89, Ann 10"
   expect tab.texts(css(".caption strong, .facts")) == ["Small club", "5 attempts · in cm"]
+}
+
+test "a download has every attempt in its order of entry, which decides a tie on one day" {
+  tab = open_club(club_of([("Bo", 5, 10), ("Ann", 5, 10), ("Cy", 100, 30), ("Di", 0, 1)]))
+  tab.click("Sit out Bo")
+  tab.click("Your own scores")
+  tab.click("Download the logbook")
+  expect tab.downloads()[0].body.utf8_lossy().lines()[1..] == [
+    "2020-01-06,Bo,10",
+    "2020-01-06,Ann,10",
+    "2020-04-10,Cy,30",
+    "2020-01-01,Di,1",
+  ]
 }
 
 test "a file that isn't text is refused" {

@@ -1,5 +1,5 @@
 import test_tabs { BrowserTab, css, open_tab, role }
-import ./helpers { add_attempt, board, open_club, rows, small_club }
+import ./helpers { add_attempt, board, club_of, open_club, rows, small_club }
 
 with test_tabs
 
@@ -33,6 +33,25 @@ test "a tie is no record, a thousandth more is, and both outlast a reload" {
   expect board(tab) == "Bo 81, Ann 18" and tab.count(css(".attempt")) == 7
 }
 
+test "an attempt on the closing date counts, even if it's the only one" {
+  set_time_limit(120s)
+  tab = open_club(club_of([]))
+  add_attempt(tab, "Eve", "2020-04-09", "30")
+  expect tab.is_visible("A record for Eve!") and board(tab) == "Eve 0"
+  expect tab.count(css(".attempt")) == 1 and tab.texts(css(".facts")) == ["1 attempt · in cm"]
+  tab.click(role(:tab, "Logbook"))
+  expect rows(tab, 4) == ["Eve | Apr 9, 2020 | 30 cm | 1"]
+}
+
+test "the largest scores are still told apart by a thousandth, after a reload too" {
+  set_time_limit(120s)
+  tab = open_club(club_of([]))
+  add_attempt(tab, "Ann", "2020-04-01", "9223372036854775.806")
+  add_attempt(tab, "Bo", "2020-04-03", "9223372036854775.807")
+  tab.reload()
+  expect board(tab) == "Bo 6, Ann 2"
+}
+
 test "an attempt after the closing date is kept, but not counted" {
   set_time_limit(120s)
   tab = open_logbook()
@@ -47,6 +66,9 @@ test "a form with a mistake saves nothing, and starts afresh once it's canceled"
   tab = open_logbook()
   add_attempt(tab, "  ", "2020-03-01", "30")
   expect tab.is_visible("Say who made the attempt.")
+  tab.type("Performer", "e".repeat(121))
+  tab.click("Save")
+  expect tab.is_visible("That name is too long.")
   tab.type("Performer", "Eve")
   for score in ["", "high", "1.2345"] {
     tab.type("Score (cm)", score)

@@ -1,5 +1,5 @@
 import test_tabs { role }
-import ./helpers { open_club, rows, small_club }
+import ./helpers { club_of, open_club, rows, small_club }
 
 test "the table lists the stairs of the terrace that's on top" with test_tabs {
   tab = open_club(small_club())
@@ -13,4 +13,13 @@ test "the table lists the stairs of the terrace that's on top" with test_tabs {
     "Cy | 15 cm | Jan 21, 2020 | Mar 11, 2020 | 50",
     "Di | 20 cm | Mar 11, 2020 | Still stands | 29",
   ]
+}
+
+test "the last of many stairs and rivals can be reached" with test_tabs {
+  tab = open_club(club_of(List.filled_by(26, i => ("Dancer {i}", i, i))))
+  tab.click("Next page")
+  expect rows(tab, 1) == ["Dancer 24"]
+  tab.click(role(:tab, "Stairs"))
+  tab.click("Next page")
+  expect rows(tab, 1) == ["Dancer 25"]
 }
