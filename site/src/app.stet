@@ -14,6 +14,9 @@ import ./stairs_table { StairsTable }
 import ./store
 import ./what_ifs { NearChampions, Rivals }
 
+// Whatever is saved goes through the undo history, including any change that's added later.
+claim never uses Storage.set except [store.change, store.step_back, store.step_forward]
+
 table Book | title: Str {
   rivals   | "Rivals"
   stairs   | "Stairs"

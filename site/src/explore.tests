@@ -92,7 +92,7 @@ fn compare_with_the_model(tries: [Try], goal: Goal, moves: [Move]) {
   }
 
   tab.click(role(:tab, "Stairs"))
-  near_champions = tab.texts(css(".near .story"))
+  (near_champions, saved) = (tab.texts(css(".near .story")), tab.stored(:local, "club"))
   var sight = Sight {}
   expect_to_see(tab, tries, goal, sight)
   for move in moves {
@@ -122,6 +122,7 @@ fn compare_with_the_model(tries: [Try], goal: Goal, moves: [Move]) {
     sight.depth = min(sight.peeled, max(terraces(tries, goal, sight.absent).size - 1, 0))
     expect_to_see(tab, tries, goal, sight)
     expect tab.texts(css(".near .story")) == near_champions
+    expect tab.stored(:local, "club") == saved
   }
 }
 
