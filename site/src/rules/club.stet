@@ -78,6 +78,8 @@ pub fn Logbook.add(edit self, entries: [Entry]) -> Bool {
   var spellings = spellings_in(@attempts)
   for done, entry in entries {
     invariant @attempts.size == before.size + done and are_the_spellings(spellings, @attempts)
+
+    // Each entry so far took its spelling from the attempts before it, even those of this batch.
     invariant every at in before.size..@attempts.size {
       entries[at - before.size].is_stored_as(@attempts[at], @attempts[..at])
     }

@@ -120,7 +120,6 @@ fn depths(attempts: [Attempt], goal: Goal) -> List<Size> {
 
   var found = List<Size>(), holders = List<Size>()
   for at, attempt in attempts {
-    invariant found.size == at
     invariant every d in 0..holders.size { holders[d] < at and found[holders[d]] == d }
     invariant every i in 0..at { found[i] < holders.size }
 

@@ -37,8 +37,10 @@ pub fn staircase(layer: Layer, closing: DayNumber) -> List<Stair> {
   count = layer.attempts.partition_point(attempt => attempt.day() <= closing)
   var stairs = List<Stair>()
   for i in 0..count {
-    invariant i == 0
-      or stairs.sum(stair => stair.days()) == stairs[i - 1].until - layer.attempts[0].day()
+    // The stairs so far cover the days up to the next record, or to the closing day.
+    invariant count == 0
+      or layer.attempts[0].day() + stairs.sum(stair => stair.days())
+        == if i < count { layer.attempts[i].day() } else { closing }
 
     is_beaten = i + 1 < count
     until = if is_beaten { layer.attempts[i + 1].day() } else { closing }

@@ -187,6 +187,7 @@ pub fn near_champions(rivalries: [Rivalry]) -> List<WhatIf> {
       every i in at..ranked.size { kept.standing.gain() >= ranked[i].standing.gain() }
     }
 
+    // A loss is only passed over if its performer is already listed with one at least as great.
     invariant every i in 0..at { lists_as_great_a_loss(found, ranked[i].standing) }
 
     if seen.add(one.standing.performer) { found.push(one) }

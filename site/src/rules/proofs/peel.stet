@@ -31,7 +31,6 @@ proof fn peeling_shares_out(
     mountain.sum(layer => layer.attempts.count_of(attempt)) == attempts.count_of(attempt)
   } by {
     counted_by_place(mountain, places, history, attempt)
-    permutation_count_of(history, attempts, attempt)
   }
 }
 
@@ -47,11 +46,6 @@ proof fn counted_by_place(
     == places.sum(layer => layer.count(at => history.get(at) == attempt))
 
   if mountain.size > 0 {
-    prove every n in 0..=places[0].size {
-      mountain[0].attempts[..n].count_of(attempt)
-        == places[0][..n].count(at => history.get(at) == attempt)
-    }
-
     counted_by_place(mountain[1..], places[1..], history, attempt)
   }
 }

@@ -66,6 +66,4 @@ proof fn there_is_one_way_up(a: [Attempt], b: [Attempt], goal: Goal) {
   require every attempt in a { b.has(attempt) }
   require every attempt in b { a.has(attempt) }
   claim a == b
-
-  same_members_sorted(a, b, (lower, higher) => goal.beats(higher.score, lower.score))
 }
