@@ -19,7 +19,8 @@ scores will do. It's written in Stet, whose pages are experimental, and has only
 - **Add an attempt,** or use **Your own scores** to start a club, import rows of date, performer and
   score, or download them as CSV. Correct or delete an attempt in **Logbook**.
 
-One club is saved, in the browser only. Undo lasts until a reload, or until another tab changes the club.
+One club is saved, in the browser only. Undo goes back up to 100 changes, and lasts until a reload, or
+until another tab changes the club.
 
 ## Where the brief was silent
 
@@ -39,37 +40,54 @@ These are decisions that the owner may want to change.
 - Names that differ only in case or spacing are one performer.
 - An import takes every row or none, and its dates are written like 2024-05-17.
 - A logbook holds up to 3,000 attempts. A full one took two or three seconds to draw without a GPU,
-  and its replay is jerky. The worst case that was tried, 3,000 different champions, took 25 seconds.
+  and its replay is jerky. The worst case that was tried, 3,000 different champions, took 30 seconds.
 
 ## The rules, and what's proved
 
-The rules are in site/src/rules/. These are proved for every input, for calls that return.
+The rules are in site/src/rules/. These are proved for every logbook.
 
-- **A record strictly beats everything earlier.** An attempt is in the first layer in which it beats
-  every earlier attempt that's left. One that ties an earlier score always lands beneath it.
-- **Every attempt is in exactly one layer,** and is there once.
+- **A record strictly beats everything earlier,** and every attempt that does so is a record. To beat
+  a score is to be higher, or lower if the club has chosen that. A tie lands beneath the holder.
+- **Every attempt is in exactly one layer,** and is there once. Each layer has just the records of
+  what's left once those above it have gone, and none is empty.
 - **Reigns are whole days, and stop at the closing date.** Each stair lasts until the next one, and
   together they add up to the days from the first record to the closing date.
-- **The standings** list the holders and nobody else, with the sum of their reigns, longest first.
-- **The longest reign without one rival** is at least as long as anyone's with any one champion left out.
-- **The logbook** takes all of a batch or none of it, and adding, correcting or deleting an attempt
-  loses no other.
+- **The standings** list each holder once and nobody else, with the sum of their reigns. The longest
+  is first, and of two that are level, the one who held a record first.
+- **Sitting out** removes all of that performer's attempts, and keeps each other attempt once. If
+  they were never champion, it changes no record.
+- **The longest reign without one rival** is one that someone would have had, and nobody's is longer
+  with any one champion left out. Level reigns are decided as described above. Whoever is said to gain
+  most from a rival's absence does, and nobody is named only if nobody gains.
+- **The near champions** are all those who lost more days to one rival than they held, and nobody
+  else. Each comes once, with the rival who cost them most, and the greatest loss is first.
+- **The logbook** takes a whole batch if there's room, and otherwise none of it. Adding or correcting
+  stores the date, score and name that it's given, except that a name which matches another attempt's
+  takes that spelling. Deleting removes that attempt. None of these changes any other.
 
-These are only tested.
+The compiler also checks that the page saves only by a change that undo records, or by undo or redo.
+Each time a saved club is read, it's checked for ids that count up and for at most 3,000 attempts.
 
-- That leaving out someone who was never champion changes no record.
-- That the list of near champions is complete and in order, and how level reigns are ranked.
-- That an entry is stored as it was typed, and that a deleted one goes.
-- Matching names, reading and writing CSV, saving, undo, and two tabs at once.
+### Where the proofs stop
+
+They cover calls that return, so they don't rule out a panic or a long wait. Overflow and indexes are
+checked at run time where they aren't proved. The proofs begin once the text has been read, and end
+with the rules' answers, so these are only tested.
+
+- Reading a typed name, date or score, deciding which names match, and reading and writing CSV.
+- That the page gives the rules the right attempts, goal, layer and day, and which day today is.
+- Saving, undo, two tabs at once, and that exploring the mountain saves nothing.
 - All that the page draws and says. Page tests read back its figures, tables and SVG paths, and
   compare them with answers that were worked out by hand.
 
-Peeling and reigns are also compared with slow, plain versions, on generated histories full of ties.
+Peeling, reigns and near champions are also compared with slow, plain versions, on generated histories
+full of ties. So is the page itself, as a generated visitor sits people out, peels and winds back.
 
 ## The code
 
 In site/src/, store.stet has what's saved, and explore.stet and replay.stet have what's being looked
-at. scene/ draws the picture, and app.stet puts the other views round it.
+at. scene/ draws the picture, and app.stet puts the other views round it. rules/proofs/ has the lemmas
+that the rules' claims need.
 
 The page uses Stet's look, data table, undo, dialogs, toasts, tabs, menus, tooltips, combobox, uploads
 and icons. It leaves out extra/zoomable, since the picture has to stay lined up with the ribbons and
