@@ -59,6 +59,7 @@ test "winding back stops the reigns there, and leaves later attempts as mist" {
   tab.type("Day shown", "{first_day + 15}")
   expect board(tab) == "Ann 10, Bo 5" and tab.count(css(".mist")) == 3
   expect tab.is_visible("As it happened, up to Jan 16, 2020")
+  expect tab.attribute(css(".grid + .terrace .edge"), "d") == "M46 426H146V56H206"
 }
 
 test "a replay can be paused, and goes on to the closing date" {
@@ -97,4 +98,11 @@ test "a lower terrace is compared with the real one at its own depth" {
   tab.click("Peel a layer")
   tab.click("Sit out Di")
   expect board(tab) == "Cy 79" and tab.texts(css(".standings .gain")) == ["+29"]
+}
+
+test "someone who moves up a terrace loses days on the one beneath" {
+  tab = open_club(club_of([("Bo", 0, 9), ("Ann", 1, 5), ("Ann", 60, 4)]))
+  tab.click("Sit out Bo")
+  tab.click("Peel a layer")
+  expect board(tab) == "Ann 39" and tab.texts(css(".standings .loss")) == ["−59"]
 }
