@@ -37,6 +37,13 @@ pub fn staircase(layer: Layer, closing: DayNumber) -> List<Stair> {
   count = layer.attempts.partition_point(attempt => attempt.day() <= closing)
   var stairs = List<Stair>()
   for i in 0..count {
+    // Each stair so far ends where the next will begin.
+    invariant stairs.size == i and every at, stair in stairs {
+      stair.attempt == layer.attempts[at]
+        and stair.is_beaten == (at + 1 < count)
+        and stair.until == if at + 1 < count { layer.attempts[at + 1].day() } else { closing }
+    }
+
     // The stairs so far cover the days up to the next record, or to the closing day.
     invariant count == 0
       or layer.attempts[0].day() + stairs.sum(stair => stair.days())
