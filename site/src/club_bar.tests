@@ -1,15 +1,9 @@
 import json
-import test_tabs { BrowserTab, css, open_blank_tab, open_tab, wait }
-import ./helpers { add_attempt, board, open_club, rows, small_club }
+import test_tabs { css, open_blank_tab, open_tab, wait }
+import ./helpers { add_attempt, board, open_club, rows, set_closing, small_club }
 import ./rules/club { Club }
 
 with test_tabs
-
-fn set_closing(tab: BrowserTab, date: Str) {
-  tab.click(css(".caption button"))
-  tab.type("Reigns stop on", date)
-  tab.click("Set the date")
-}
 
 test "reigns stop at the chosen closing date, which is remembered" {
   tab = open_club(small_club())

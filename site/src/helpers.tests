@@ -58,3 +58,9 @@ pub fn add_attempt(tab: BrowserTab, performer: Str, date: Str, score: Str) {
   tab.type(css("dialog [inputmode=decimal]"), score)
   tab.click("Save")
 }
+
+pub fn set_closing(tab: BrowserTab, date: Str) {
+  tab.click(css(".caption button"))
+  tab.type("Reigns stop on", date)
+  tab.click("Set the date")
+}

@@ -1,13 +1,17 @@
 // What happens to the saved club when another tab changes it too.
 import json
 import test_tabs { BrowserTab }
-import ./helpers { add_attempt, board, club_of, open_club, small_club }
+import ./helpers { add_attempt, board, club_of, on_day, open_club, small_club }
 
 with test_tabs
 
 // A tab that's frozen, or is in the back/forward cache, doesn't hear of another's save.
 fn save_elsewhere(tab: BrowserTab, theirs: Club, is_heard: Bool) {
   tab.store(:local, "club", json.encode(theirs), is_heard: is_heard)
+}
+
+fn saved_club(tab: BrowserTab) -> Club {
+  json.decode<Club>(tab.stored(:local, "club") else panic("nothing was saved"))
 }
 
 test "Undo keeps another tab's work, even if this tab hadn't heard of it" {
@@ -18,4 +22,44 @@ test "Undo keeps another tab's work, even if this tab hadn't heard of it" {
   tab.click("Undo")
   tab.reload()
   expect board(tab) == "Fay 99"
+}
+
+type Step = change | undo | redo | add_elsewhere(is_heard: Bool)
+
+test "Undo and Redo take back just this tab's changes since another's" {
+  set_time_limit(5m)
+  var expected = small_club(), past = List<Club>(), future = List<Club>()
+  tab = open_club(expected)
+
+  // When the other tab saves, this one has something to undo and something to redo.
+  var steps: List<Step> = [:change, :change, :undo, :add_elsewhere(each(true, false))]
+  steps.push(each(Step.change, Step.undo, Step.redo))
+  steps.push(each(Step.change, Step.undo, Step.redo))
+  steps.extend([:undo, :undo, :redo])
+  for at, step in steps {
+    match step {
+      :change => {
+        helpers.set_closing(tab, "{on_day(at)}")
+        past.push(expected)
+        future.clear()
+        expected.closing = on_day(at)
+      }
+      :undo => {
+        if tab.is_enabled("Undo") { tab.click("Undo") }
+        if past.pop() is some(earlier) { future.push(replace(edit expected, earlier)) }
+      }
+      :redo => {
+        if tab.is_enabled("Redo") { tab.click("Redo") }
+        if future.pop() is some(later) { past.push(replace(edit expected, later)) }
+      }
+      :add_elsewhere(is_heard) => {
+        expect expected.logbook.add([Entry { performer: "Fay", date: on_day(at), score: 1 }])
+        save_elsewhere(tab, expected, is_heard)
+        past.clear()
+        future.clear()
+      }
+    }
+
+    expect saved_club(tab) == expected
+  }
 }
