@@ -63,13 +63,19 @@ action offer_undo(news: Text) {
 
 pub fn step_back() {
   var shown = copy @club
-  if @history.undo(edit shown) { @slot.set(shown) }
+  if @history.undo(edit shown) { restore(shown) }
   offer_undo.stop()
 }
 
 pub fn step_forward() {
   var shown = copy @club
-  if @history.redo(edit shown) { @slot.set(shown) }
+  if @history.redo(edit shown) { restore(shown) }
+}
+
+// A tab that was frozen may not have heard of another's change. If so, it only catches up.
+fn restore(version: Club) {
+  seen = copy @club
+  @slot.change(saved => if saved == seen { saved = version })
 }
 
 fn forget_history() {
