@@ -1,6 +1,6 @@
 // What happens to the saved club when another tab changes it too.
 import json
-import test_tabs { BrowserTab }
+import test_tabs { BrowserTab, open_tab }
 import ./helpers { add_attempt, board, club_of, on_day, open_club, small_club }
 
 with test_tabs
@@ -62,4 +62,24 @@ test "Undo and Redo take back just this tab's changes since another's" {
 
     expect saved_club(tab) == expected
   }
+}
+
+fn choose(tab: BrowserTab, item: Str) {
+  tab.click("Your own scores")
+  tab.click(item)
+}
+
+test "an import that was to replace the sample spares a club that's been started since" {
+  set_time_limit(120s)
+  tab = open_tab("/")
+  choose(tab, "Import from a spreadsheet…")
+  tab.type("Rows", "2020-04-01,Cy,30")
+  save_elsewhere(tab, small_club(), is_heard: true)
+  tab.click("Import")
+  expect board(tab) == "Bo 89, Ann 10"
+  expect tab.is_visible("The club has just changed, perhaps in another tab, so it wasn’t replaced.")
+
+  // The rows are still there, for someone who means it.
+  tab.click("Import")
+  expect board(tab) == "Cy 8"
 }
