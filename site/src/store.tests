@@ -1,6 +1,6 @@
 // What happens to the saved club when another tab changes it too.
 import json
-import test_tabs { BrowserTab, open_tab }
+import test_tabs { BrowserTab, css, open_tab, role }
 import ./helpers { add_attempt, board, club_of, on_day, open_club, small_club }
 
 with test_tabs
@@ -82,4 +82,70 @@ test "an import that was to replace the sample spares a club that's been started
   // The rows are still there, for someone who means it.
   tab.click("Import")
   expect board(tab) == "Cy 8"
+}
+
+type Form = add | correct | closing | settings | import_more | import_instead | new_club | go_back
+
+// Fills in the form, and returns the label of the button that sends it.
+fn fill_in(tab: BrowserTab, form: Form) -> Text {
+  match form {
+    :add => {
+      tab.click("Add an attempt")
+      tab.type("Performer", "Eve")
+      tab.type("Score (cm)", "7")
+      "Save"
+    }
+    :correct => {
+      tab.click(role(:tab, "Logbook"))
+      tab.click("Correct Bo, 20 cm, Jan 11, 2020")
+      tab.type("Score (cm)", "7")
+      "Save"
+    }
+    :closing => {
+      tab.click(css(".caption button"))
+      "Always today"
+    }
+    :settings => {
+      choose(tab, "Club settings…")
+      tab.type("Unit", "s")
+      "Save"
+    }
+    :import_more | :import_instead => {
+      choose(tab, "Import from a spreadsheet…")
+      tab.type("Rows", "2020-04-01,Eve,7")
+      if form == :import_instead { tab.click("Replace the attempts that are there now") }
+      "Import"
+    }
+    :new_club => {
+      choose(tab, "Start a new club…")
+      "Start"
+    }
+    :go_back => {
+      choose(tab, "Go back to the sample")
+      "Replace"
+    }
+  }
+}
+
+test "no form erases what another tab saved while it was open" {
+  set_time_limit(5m)
+  form = Form.all[each(0..Form.all.size)]
+  tab = open_club(small_club())
+  button = fill_in(tab, form)
+
+  var theirs = Club { ..small_club(), name: "Runners", goal: :lowest }
+  expect theirs.logbook.add([Entry { performer: "Fay", date: on_day(5), score: 1 }])
+  save_elsewhere(tab, theirs, is_heard: each(true, false))
+  tab.click(button)
+
+  saved = saved_club(tab)
+  expect (saved.name, saved.goal) == (theirs.name, theirs.goal)
+  expect saved.logbook.attempts.has(theirs.logbook.attempts[5])
+  match form {
+    :add | :correct | :import_more =>
+      expect saved.logbook.attempts.count(one => one.score == 7) == 1
+    :closing => expect saved == Club { ..theirs, closing: none }
+    :settings => expect saved == Club { ..theirs, unit: "s" }
+    :import_instead | :new_club | :go_back => expect saved == theirs
+  }
 }
