@@ -38,6 +38,7 @@ fn download() {
 action load_sample() {
   skip if running
 
+  seen = copy store.club
   if store.has_own_attempts {
     is_sure = await dialog.confirm(
       "Go back to the sample?",
@@ -48,8 +49,7 @@ action load_sample() {
     if not is_sure { return }
   }
 
-  store.replace_club(sample)
-  explore.start_over()
+  if store.replace_club(seen, sample) { explore.start_over() }
 }
 
 pub view Caption() {

@@ -9,15 +9,24 @@ pub view ClubDialog(is_new: Bool, on.close) {
   var name: Text = if is_new { "" } else { store.club.name }
   var unit: Text = if is_new { "" } else { store.club.unit }
   var goal = if is_new { Goal.highest } else { store.club.goal }
+  var seen = store.club
   live title = if is_new { "Start a new club" } else { "Club settings" }
 
   fn save() {
     chosen_name: Text = if @name.is_blank() { "My club" } else { @name.trim() }
     if is_new {
-      store.replace_club(Club { name: chosen_name, unit: @unit.trim(), goal: @goal })
+      if not store.replace_club(@seen, Club {
+        name: chosen_name,
+        unit: @unit.trim(),
+        goal: @goal,
+      }) {
+        @seen = store.club
+        return
+      }
+
       explore.start_over()
     } else {
-      store.set_details(chosen_name, @unit.trim(), @goal)
+      store.set_details(@seen, chosen_name, @unit.trim(), @goal)
     }
 
     on.close()

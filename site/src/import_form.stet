@@ -28,10 +28,16 @@ pub view ImportDialog() {
 view Form() {
   var text = ""
   var replaces = store.is_sample
+  var seen = store.club
   live reading =
     read_with_room(@text, max_attempts - if @replaces { 0 } else { store.attempts.size })
 
-  <form on.submit={if @reading is :ready(entries) { bring_in(entries, @replaces) }}>
+  fn submit() {
+    if @reading is :ready(entries) { bring_in(entries, @replaces, @seen) }
+    @seen = store.club
+  }
+
+  <form on.submit={submit()}>
     <h2>"Import scores"</h2>
     <p class="muted">
       "Paste three columns from a spreadsheet: date, performer and score. If they have those headings, any order will do."
@@ -93,21 +99,21 @@ fn read_with_room(text: Str, room: Int) -> Reading {
   )
 }
 
-fn bring_in(entries: [Entry], replaces: Bool) {
+fn bring_in(entries: [Entry], replaces: Bool, seen: Club) {
   if entries.is_empty() { return }
-  fits = if replaces { replace_attempts(entries) } else { store.add(entries) }
-  if not fits { return }
+  is_done = if replaces { replace_attempts(seen, entries) } else { store.add(entries) }
+  if not is_done { return }
   toasts.show("Imported {entries.size.with_noun("attempt", "attempts")}.")
   @is_open = false
 }
 
 // Someone's own club keeps its settings, but the sample's name and unit go with its attempts.
-fn replace_attempts(entries: [Entry]) -> Bool {
+fn replace_attempts(seen: Club, entries: [Entry]) -> Bool {
   var logbook = Logbook.new()
   if not logbook.add(entries) { return false }
-  is_untouched_sample = Club { ..store.club, closing: none } == sample
-  kept = if is_untouched_sample { Club { name: "My club", unit: "" } } else { store.club }
-  store.replace_club(Club { ..kept, logbook })
+  is_untouched_sample = Club { ..seen, closing: none } == sample
+  kept = if is_untouched_sample { Club { name: "My club", unit: "" } } else { seen }
+  if not store.replace_club(seen, Club { ..kept, logbook }) { return false }
   explore.start_over()
   true
 }

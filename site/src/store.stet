@@ -48,11 +48,34 @@ pub fn remove(attempt: Attempt) {
 
 pub fn set_closing(date: time.Date?) { change(saved => saved.closing = date) }
 
-pub fn set_details(name: Str, unit: Str, goal: Goal) {
-  change(saved => saved = Club { ..saved, name, unit, goal })
+// Saves just the details that differ from those `seen`, since another tab may have set the others.
+pub fn set_details(seen: Club, name: Str, unit: Str, goal: Goal) {
+  change(saved => {
+    if name != seen.name { saved.name = name }
+    if unit != seen.unit { saved.unit = unit }
+    if goal != seen.goal { saved.goal = goal }
+  })
 }
 
-pub fn replace_club(other: Club) { change(saved => saved = other) }
+// `seen` is the club that someone agreed to give up. If another is saved by now, this keeps that,
+// tells them so and returns false.
+pub fn replace_club(seen: Club, other: Club) -> Bool {
+  is_replaced = change(saved => replace_if_unchanged(edit saved, seen, other))
+  if not is_replaced {
+    toasts.show(
+      "The club has just changed, perhaps in another tab, so it wasn’t replaced.",
+      kind: :warning,
+    )
+  }
+
+  is_replaced
+}
+
+fn replace_if_unchanged(edit saved: Club, seen: Club, other: Club) -> Bool {
+  if saved != seen { return false }
+  saved = other
+  true
+}
 
 // Any other change stops this, since the button would then undo that instead.
 action offer_undo(news: Text) {
@@ -75,7 +98,7 @@ pub fn step_forward() {
 // A tab that was frozen may not have heard of another's change. If so, it only catches up.
 fn restore(version: Club) {
   seen = copy @club
-  @slot.change(saved => if saved == seen { saved = version })
+  _ = @slot.change(saved => replace_if_unchanged(edit saved, seen, version))
 }
 
 fn forget_history() {
