@@ -47,3 +47,8 @@ test "what's written reads back" (typed: List<Entry>) {
 
   expect read_rows(write_rows(attempts)) == entries
 }
+
+test "two ditto marks don't swallow the row between them" {
+  text = "date,name,score,place\n2024-05-17,Bo,1,Voss\n2024-05-18,Cy,2,\"\n2024-05-19,Di,3,\""
+  expect read_rows(text) fails BadRow { line: 3, .. }
+}
