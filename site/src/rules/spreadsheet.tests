@@ -52,3 +52,36 @@ test "two ditto marks don't swallow the row between them" {
   text = "date,name,score,place\n2024-05-17,Bo,1,Voss\n2024-05-18,Cy,2,\"\n2024-05-19,Di,3,\""
   expect read_rows(text) fails BadRow { line: 3, .. }
 }
+
+// A cell of an extra column, as it stands in the text.
+table Note  | written: Str         | is_sound: Bool {
+  blank     | ""                   | true
+  plain     | "Voss"               | true
+  two_lines | "\"Voss,\nindoors\"" | true
+  dated     | "2024-01-01"         | true
+  inches    | "hat 7\""            | true
+  ditto     | "\""                 | false
+  unclosed  | "\"Voss"             | false
+}
+
+type Notes = List<Note> where it.size <= 5
+
+test "an import takes every row or none, whatever is in the other columns" (notes: Notes) {
+  (separator, ending, note_at) = (each(",", ";", "\t"), each("\n", "\r\n", "\r"), each(0..4))
+  var heading: List<Text> = ["date", "name", "score"]
+  heading.insert(note_at, "note")
+  var lines: List<Text> = [heading.join(separator)], expected = List<Text>()
+  for i, note in notes {
+    var cells: List<Text> = ["2024-05-1{i}", "Bo", "{i}"]
+    expected.push(cells.join(" "))
+    cells.insert(note_at, note.written)
+    lines.push(cells.join(separator))
+  }
+
+  found = summary(lines.join(ending)) catch _ {
+    expect notes.any(note => not note.is_sound)
+    return
+  }
+
+  expect found == expected.join("; ")
+}
