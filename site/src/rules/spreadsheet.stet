@@ -16,6 +16,10 @@ pub fn read_rows(text: Str) -> List<Entry> fails BadRow {
   var reader = csv.reader(repaired, separator), entries = List<Entry>(), columns = Columns {}
   while next_row(edit reader) {
     if reader.row.all(cell => cell.is_blank()) { continue }
+    if reader.row.any(cell => has_swallowed_a_row(cell, separator)) {
+      fail BadRow { line: reader.line, reason: "a stray quotation mark joins it to the next row" }
+    }
+
     if read_heading(reader.row) is some(named) {
       columns = named
     } else {
@@ -30,6 +34,14 @@ fn next_row(edit reader: csv.Reader) -> Bool {
   reader.next() catch error {
     fail BadRow { line: error.line, reason: "it has a stray quotation mark or line break" }
   }
+}
+
+// Two stray quotation marks, such as dittos, make one cell of all that's between them. A note may
+// have several lines too, so it's a row's date among them that tells the two apart.
+fn has_swallowed_a_row(cell: Str, separator: csv.Separator) -> Bool {
+  text = cell.replace("\r", "\n")
+  pieces = text.lines().flat_map(line => line.split(separator).list())
+  text.has('\n') and pieces.any(piece => time.Date.parse(piece.trim()) is not none)
 }
 
 fn read_heading(cells: [Text]) -> Columns? {
