@@ -85,3 +85,7 @@ test "an import takes every row or none, whatever is in the other columns" (note
 
   expect found == expected.join("; ")
 }
+
+test "a column of performers counts before one that's just called Name" {
+  expect summary("Name,Date,Performer,Score\nSpring meet,2024-05-17,Bo,3") == "2024-05-17 Bo 3"
+}
