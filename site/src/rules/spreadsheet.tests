@@ -89,3 +89,25 @@ test "an import takes every row or none, whatever is in the other columns" (note
 test "a column of performers counts before one that's just called Name" {
   expect summary("Name,Date,Performer,Score\nSpring meet,2024-05-17,Bo,3") == "2024-05-17 Bo 3"
 }
+
+type Heading = date | performer | name | score | place
+type Headings = List<Heading> where it.size <= 3
+
+test "a column is never chosen by where it stands" (before: Headings, after: Headings) {
+  needed: List<Heading> = [:date, each(Heading.performer, Heading.name), :score]
+  headings = before + needed + after
+  cells = headings.map(heading => match heading {
+    :date => "2024-05-17"
+    :score => "3"
+    else => heading.name
+  })
+
+  text = "{headings.map(heading => heading.name).join(",")}\n{cells.join(",")}"
+
+  who = if headings.has(:performer) { Heading.performer } else { Heading.name }
+  if [Heading.date, who, Heading.score].all(used => headings.count(one => one == used) == 1) {
+    expect summary(text) == "2024-05-17 {who.name} 3"
+  } else {
+    expect read_rows(text) fails BadRow { line: 1, .. }
+  }
+}
