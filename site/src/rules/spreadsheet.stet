@@ -20,7 +20,7 @@ pub fn read_rows(text: Str) -> List<Entry> fails BadRow {
       fail BadRow { line: reader.line, reason: "a stray quotation mark joins it to the next row" }
     }
 
-    if read_heading(reader.row) is some(named) {
+    if read_heading(reader.row, reader.line) is some(named) {
       columns = named
     } else {
       entries.push(read_entry(reader.row, columns, reader.line))
@@ -44,14 +44,23 @@ fn has_swallowed_a_row(cell: Str, separator: csv.Separator) -> Bool {
   text.has('\n') and pieces.any(piece => time.Date.parse(piece.trim()) is not none)
 }
 
-fn read_heading(cells: [Text]) -> Columns? {
+fn read_heading(cells: [Text], line: Int) -> Columns? {
   names = cells.map(cell => cell.trim().lower_ascii())
-  Columns {
+  who: Text = if names.has("performer") { "performer" } else { "name" }
+  columns = Columns {
     date: try names.find("date"),
-    performer: try names.find_where(name => name is "performer" | "name"),
+    performer: try names.find(who),
     score: try names.find("score"),
     count: cells.size,
   }
+
+  for at in [columns.date, columns.performer, columns.score] {
+    if names.count(name => name == names[at]) > 1 {
+      fail BadRow { line, reason: "more than one column is called “{names[at]}”" }
+    }
+  }
+
+  columns
 }
 
 fn read_entry(cells: [Text], columns: Columns, line: Int) -> Entry {
