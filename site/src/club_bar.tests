@@ -1,6 +1,6 @@
 import json
 import test_tabs { css, open_blank_tab, open_tab, wait }
-import ./helpers { add_attempt, board, open_club, rows, set_closing, small_club }
+import ./helpers { add_attempt, board, club_of, open_club, rows, set_closing, small_club }
 import ./rules/club { Club }
 
 with test_tabs
@@ -115,4 +115,12 @@ test "a saved club in which two attempts share an id is refused" {
   tab.store(:local, "club", saved.replace(`"id":2`, `"id":1`))
   tab.reload()
   expect tab.is_visible("The club that this browser saved couldn’t be read, so this is the sample.")
+}
+
+test "someone who was saved under two spellings has their reigns added up" {
+  tab = open_club(club_of([("Åse Lie", 0, 1), ("Bo", 30, 2), ("Cy", 70, 3)]))
+  saved = tab.stored(:local, "club") else panic("nothing was saved")
+  tab.store(:local, "club", saved.replace("Cy", "Åse\u{a0}Lie"))
+  tab.reload()
+  expect tab.texts(css(".standings .days")) == ["59", "40"]
 }
