@@ -5,11 +5,11 @@ import time
 import extra/undo
 import widgets/toasts
 import ./rules/attempt { Attempt, Goal }
-import ./rules/club { Club, Entry }
+import ./rules/club { Club, Entry, read_club }
 import ./sample { sample }
 
 // Undo puts back a whole club, so after another tab's change it would erase that.
-live slot = storage.slot("club", sample, on.outside_change: forget_history())
+live slot = storage.slot("club", sample, from_text: read_club, on.outside_change: forget_history())
 var history = undo.History<Club>.new(max_steps: 100)
 
 pub var today = local_today()

@@ -18,6 +18,14 @@ pub data Club {
 
 pub Club is Json
 
+// Reads a club that was saved, perhaps by a version of the page that told more names apart.
+pub fn read_club(text: Str) -> Club? {
+  claim (result is none) == (json.try_decode<Club>(text) is none)
+  claim if result is some(club) { nobody_is_split(club.logbook.attempts) }
+
+  json.try_decode<Club>(text)
+}
+
 // An attempt as someone typed it, before it has a place in the logbook.
 pub data Entry { performer: Name, date: time.Date, score: Score }
 
