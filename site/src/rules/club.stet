@@ -22,8 +22,14 @@ pub Club is Json
 pub fn read_club(text: Str) -> Club? {
   claim (result is none) == (json.try_decode<Club>(text) is none)
   claim if result is some(club) { nobody_is_split(club.logbook.attempts) }
+  claim if result is some(club) and json.try_decode<Club>(text) is some(saved) {
+    Club { ..club, logbook: saved.logbook } == saved
+      and are_respelled(club.logbook.attempts, saved.logbook.attempts)
+  }
 
-  json.try_decode<Club>(text)
+  var club = try json.try_decode<Club>(text)
+  club.logbook.unite_spellings()
+  club
 }
 
 // An attempt as someone typed it, before it has a place in the logbook.
@@ -53,6 +59,15 @@ spec fn nobody_is_split(attempts: [Attempt]) -> Bool {
       performer_key(one.performer) != performer_key(other.performer)
         or one.performer == other.performer
     }
+  }
+}
+
+// Whether nothing has changed but how names are spelled, and no spelling is new.
+spec fn are_respelled(attempts: [Attempt], before: [Attempt]) -> Bool {
+  attempts.size == before.size and every i, one in attempts {
+    one == Attempt { ..before[i], performer: one.performer }
+      and performer_key(one.performer) == performer_key(before[i].performer)
+      and any other in before { other.performer == one.performer }
   }
 }
 
@@ -137,6 +152,14 @@ pub fn Logbook.remove(edit self, attempt: Attempt) {
   claim @attempts == (old @attempts).filter(other => other != attempt)
 
   if @attempts.find(attempt) is some(at) { _ = @attempts.remove(at) }
+}
+
+fn Logbook.unite_spellings(edit self) {
+  claim nobody_is_split(@attempts) and are_respelled(@attempts, old @attempts)
+
+  spellings = spellings_in(@attempts)
+  @attempts =
+    @attempts.map(one => Attempt { ..one, performer: spellings[performer_key(one.performer)] })
 }
 
 // Someone who types "åse" means the Åse who's already in the logbook, so a name keeps its spelling.
