@@ -28,6 +28,10 @@ test "a name that was saved with a no-break space is still the same performer" {
   expect logbook.attempts.all(one => one.performer == "Åse\u{a0}Lie")
 }
 
+test "a soft hyphen doesn't make a second performer" {
+  expect names(logbook_of([entry("Solheim"), entry("Sol\u{ad}heim")])) == "Solheim, Solheim"
+}
+
 test "a correction keeps its place, and can respell a name that's used once" {
   var logbook = logbook_of([entry("bo"), entry("Cy")])
   first = logbook.attempts[0]
