@@ -32,6 +32,39 @@ test "a soft hyphen doesn't make a second performer" {
   expect names(logbook_of([entry("Solheim"), entry("Sol\u{ad}heim")])) == "Solheim, Solheim"
 }
 
+// What can come along with a pasted name, and not show.
+table Unseen         | mark: Str {
+  nothing            | ""
+  soft_hyphen        | "\u{ad}"
+  zero_width_space   | "\u{200b}"
+  left_to_right_mark | "\u{200e}"
+  end_of_direction   | "\u{202c}"
+  word_joiner        | "\u{2060}"
+  variation_selector | "\u{fe0f}"
+}
+
+data Disguise { marks: List<Unseen>, is_shouted: Bool, is_decomposed: Bool, is_spaced_out: Bool }
+
+fn Disguise.put_on(self, name: Str) -> Text {
+  var plain: Text = " {name} ", pasted = ""
+  if @is_shouted { plain = unicode.upper(plain) }
+  if @is_decomposed { plain = unicode.nfd(plain) }
+  if @is_spaced_out { plain = plain.replace(" ", "\u{a0}\t") }
+  var marks = copy @marks
+  for letter in plain.chars { pasted.add("{marks.pop()?.mark else ""}{letter}") }
+
+  pasted
+}
+
+test "names are one performer just when they read alike" (disguise: Disguise) {
+  people: List<Name> = ["Åse Lie", "Ase Lie", "Åse Li", "Åsel Ie"]
+  person = people[each(0..people.size)]
+  var logbook = logbook_of(people.map(name => entry(name)))
+  expect logbook.add([entry(read_name(disguise.put_on(person)) else panic("a name was refused"))])
+  expect names(logbook) == "{people.join(", ")}, {person}"
+  expect read_name(disguise.put_on("")) is none
+}
+
 test "a correction keeps its place, and can respell a name that's used once" {
   var logbook = logbook_of([entry("bo"), entry("Cy")])
   first = logbook.attempts[0]
