@@ -1,14 +1,13 @@
 // The dialog in which an attempt is added or corrected.
 import text_search
 import time
-import unicode
 import widgets/combobox
 import widgets/dialog
 import widgets/toasts
 import ./explore
 import ./inks { Performer }
 import ./rules/attempt { Attempt }
-import ./rules/club { Entry, max_attempts, read_name }
+import ./rules/club { Entry, looks_blank, max_attempts, read_name }
 import ./rules/spreadsheet { plain_score, read_score }
 import ./store
 
@@ -43,10 +42,10 @@ view Form(title: Str, original: Attempt?) {
 
   fn save() {
     performer = read_name(@name) else {
-      @problem = if not unicode.trim(@name).is_empty() {
-        "That name is too long."
-      } else {
+      @problem = if looks_blank(@name) {
         "Say who made the attempt."
+      } else {
+        "That name is too long."
       }
 
       return

@@ -176,11 +176,18 @@ spec fn are_the_spellings(spellings: Map<Text, Name>, attempts: [Attempt]) -> Bo
   }
 }
 
-// Names that differ only in case or spacing have the same key.
-fn performer_key(name: Str) -> Text { unicode.name_key(single_spaced(name)) }
+// Names that differ only in case, in spacing or in marks that don't show have the same key.
+fn performer_key(name: Str) -> Text {
+  shown = unicode.split_where(name, unicode.is_default_ignorable).join("")
+  unicode.name_key(single_spaced(shown))
+}
+
+pub fn looks_blank(name: Str) -> Bool { performer_key(name).is_empty() }
 
 // Reads a name without its stray spaces. It's none if that leaves it blank or too long.
-pub fn read_name(typed: Str) -> Name? { Name.of(single_spaced(typed)) }
+pub fn read_name(typed: Str) -> Name? {
+  if looks_blank(typed) { none } else { Name.of(single_spaced(typed)) }
+}
 
 // A name that's pasted from a web page or a spreadsheet often has a no-break space in it.
 fn single_spaced(name: Str) -> Text { unicode.words(name).join(" ") }
