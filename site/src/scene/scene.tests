@@ -1,5 +1,5 @@
 import test_tabs { css }
-import ../helpers { open_club, small_club }
+import ../helpers { club_of, open_club, small_club }
 
 with test_tabs
 
@@ -23,4 +23,13 @@ test "each attempt is drawn once, at its date and score" {
 test "the hat stands at the end of the highest stair" {
   tab = open_club(small_club())
   expect tab.attribute(css(".hat"), "transform") == "translate(1044 53)"
+}
+
+test "large scores that are close together can be read off the axis" {
+  set_time_limit(120s)
+  tab = open_club(club_of([("Ann", 0, 100_001), ("Bo", 1, 100_002)]))
+  expect tab.texts(css(".scores text"))
+    == ["100001.0", "100001.2", "100001.4", "100001.6", "100001.8", "100002.0"]
+  edge = tab.bounding_box(css(".scene")).x
+  expect tab.bounding_boxes(css(".scores text")).all(label => label.x >= edge)
 }
