@@ -48,3 +48,19 @@ test "any attempts fit in the picture" (attempts: List<Attempt>, goal: Goal) {
   )
   expect 1 <= frame.date_ticks().size <= 13 and frame.score_ticks().size <= 7
 }
+
+test "a mark says the score at its height, briefly" (low: Score, spread: u32, goal: Goal) {
+  high = low.checked_add(Score.units(spread)) else low
+  attempt = history([("Ann", 0, 0)])[0]
+  frame = frame_of([Attempt { ..attempt, score: low }, Attempt { ..attempt, score: high }], 9, goal)
+  per_pixel = (frame.best - frame.worst) / 370.0
+  for tick in frame.score_ticks() {
+    said = tick.label.replace("K", "e3").replace("M", "e6").replace("B", "e9").to_float()
+      else panic("a mark isn't a number")
+
+    // A float has about 15 digits, which for the very largest scores is more than a pixel.
+    error = said - (frame.best - (tick.at - 56.0) * per_pixel)
+    expect error.abs() <= per_pixel.abs() + said.abs() * 1e-15
+    expect tick.label.size <= said.to_fixed(3).size
+  }
+}
