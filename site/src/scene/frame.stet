@@ -117,10 +117,15 @@ fn month_name(month: time.Month) -> Str { time.month_names[month - 1].first_byte
 
 // The margin has room for about five digits.
 fn short_number(number: F64, places: Int) -> Text {
+  in_full = number.to_fixed(places)
+  if with_letter(number) is some(short) and short.size < in_full.size { short } else { in_full }
+}
+
+fn with_letter(number: F64) -> Text? {
   if number.abs() >= 1e9 { return "{number / 1e9}B" }
   if number.abs() >= 1e6 { return "{number / 1e6}M" }
   if number.abs() >= 1e5 { return "{number / 1e3}K" }
-  number.to_fixed(places)
+  none
 }
 
 fn as_float(score: Score) -> F64 { F64(score.units) / 1000.0 }

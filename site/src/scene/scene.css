@@ -14,7 +14,7 @@
 
 .axis { pointer-events: none }
 .axis text { fill: #b9c1e4; font-size: 12px }
-.scores text { text-anchor: end }
+.scores text { text-anchor: end; stroke: #171c40; stroke-width: 3; stroke-linejoin: round; paint-order: stroke }
 .grid line { stroke: #ffffff14 }
 .dates text { text-anchor: middle }
 .dates line { stroke: #ffffff55 }

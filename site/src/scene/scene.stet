@@ -8,6 +8,9 @@ import ../words
 import ./frame { Frame, left_margin }
 import ./holders { Ribbon, Treads }
 
+// Text isn't measured, so this is a generous guess.
+const digit_width = 7.7
+
 var window_width = Window.size().0
 
 live drawn = store.attempts.filter(attempt => attempt.date <= store.closing)
@@ -48,9 +51,9 @@ pub view Scene() {
     <path class="valley" d={@frame.rock(explore.next_staircase)}/>
     <rect class="fog" y={@frame.height - 150.0} width={@frame.width} height="151"/>
     <Attempts/>
-    <ScoreAxis/>
     <DateAxis/>
     <Treads frame={@frame}/>
+    <ScoreAxis/>
   </svg>
   <Ribbon frame={@frame} stairs={explore.real_stairs} title="As it happened"/>
   if explore.is_imagined {
@@ -139,7 +142,9 @@ view Grid() {
 view ScoreAxis() {
   <g class="axis scores">
     for i, tick in @frame.score_ticks() key i {
-      <text x={left_margin - 7.0} y={tick.at + 4.0}>{tick.label}</text>
+      // A mark that's too long for the margin runs on into the picture.
+      right = max(left_margin - 7.0, F64(tick.label.size) * digit_width)
+      <text x={right} y={tick.at + 4.0}>{tick.label}</text>
     }
   </g>
 }
