@@ -149,3 +149,11 @@ test "no form erases what another tab saved while it was open" {
     :import_instead | :new_club | :go_back => expect saved == theirs
   }
 }
+
+test "an attempt that couldn't be saved isn't said to be" {
+  set_time_limit(120s)
+  tab = open_club(small_club())
+  tab.set_storage_full(true)
+  add_attempt(tab, "Eve", "2020-04-10", "30")
+  expect tab.is_visible("Added, but it’s after the closing date, so it isn’t counted.")
+}
