@@ -157,3 +157,20 @@ test "an attempt that couldn't be saved isn't said to be" {
   add_attempt(tab, "Eve", "2020-04-10", "30")
   expect tab.is_visible("Added, but it’s after the closing date, so it isn’t counted.")
 }
+
+test "a change that doesn't fit is reported, and is saved with the next that does" {
+  set_time_limit(5m)
+  tab = open_club(small_club())
+  tab.set_storage_full(true)
+  tab.click(fill_in(tab, Form.all[each(0..Form.all.size)]))
+  expect saved_club(tab) == small_club()
+  expect tab.screen().lines().filter(line => line.lower_ascii().contains("saved"))
+    == ["Your changes couldn't be saved on this device. [Dismiss]"]
+
+  shown = tab.texts(css(".caption, .standings"))
+  tab.set_storage_full(false)
+  helpers.set_closing(tab, "2020-01-31")
+  tab.click("Undo")
+  tab.reload()
+  expect saved_club(tab) != small_club() and tab.texts(css(".caption, .standings")) == shown
+}
