@@ -116,7 +116,7 @@ fn submit(original: Attempt?, entry: Entry) -> Text? {
 
 fn news_of(attempt: Attempt) -> Text {
   if attempt.date > store.closing {
-    return "Saved, but it’s after the closing date, so it isn’t counted."
+    return "Added, but it’s after the closing date, so it isn’t counted."
   }
 
   depth = explore.real_mountain.find_where(layer => layer.attempts.has(attempt))

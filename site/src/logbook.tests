@@ -56,7 +56,7 @@ test "an attempt after the closing date is kept, but not counted" {
   set_time_limit(120s)
   tab = open_logbook()
   add_attempt(tab, "Eve", "2020-04-10", "99")
-  expect tab.is_visible("Saved, but it’s after the closing date, so it isn’t counted.")
+  expect tab.is_visible("Added, but it’s after the closing date, so it isn’t counted.")
   expect rows(tab, 4)[0] == "Eve | Apr 10, 2020 (after closing) | 99 cm | 1"
   expect board(tab) == "Bo 89, Ann 10" and tab.count(css(".attempt")) == 5
 }
