@@ -174,3 +174,13 @@ test "a change that doesn't fit is reported, and is saved with the next that doe
   tab.reload()
   expect saved_club(tab) != small_club() and tab.texts(css(".caption, .standings")) == shown
 }
+
+test "an attempt that another tab has corrected isn't said to be deleted" {
+  set_time_limit(120s)
+  tab = open_club(club_of([("Bo", 10, 20)]))
+  tab.click(role(:tab, "Logbook"))
+  save_elsewhere(tab, club_of([("Bo", 10, 21)]), is_heard: false)
+  tab.click("Delete Bo, 20 cm, Jan 11, 2020")
+  expect board(tab) == "Bo 89" and not tab.is_visible("Put it back")
+  expect tab.is_visible("This attempt has been changed in another tab.")
+}
