@@ -146,12 +146,16 @@ pub fn Logbook.correct(edit self, attempt: Attempt, entry: Entry) -> Bool {
   true
 }
 
-pub fn Logbook.remove(edit self, attempt: Attempt) {
+// Returns false if the attempt is no longer there as it was.
+pub fn Logbook.remove(edit self, attempt: Attempt) -> Bool {
+  claim result == old @attempts.has(attempt)
   claim every other in old @attempts { other == attempt or @attempts.has(other) }
   claim not @attempts.has(attempt)
   claim @attempts == (old @attempts).filter(other => other != attempt)
 
-  if @attempts.find(attempt) is some(at) { _ = @attempts.remove(at) }
+  at = @attempts.find(attempt) else return false
+  _ = @attempts.remove(at)
+  true
 }
 
 fn Logbook.unite_spellings(edit self) {

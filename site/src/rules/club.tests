@@ -79,8 +79,8 @@ test "a correction keeps its place, and can respell a name that's used once" {
 test "removing an attempt twice removes only that one" {
   var logbook = logbook_of([entry("Bo"), entry("Bo"), entry("Cy")])
   first = logbook.attempts[0]
-  logbook.remove(first)
-  logbook.remove(first)
+  expect logbook.remove(first)
+  expect not logbook.remove(first)
   expect names(logbook) == "Bo, Cy"
 }
 
