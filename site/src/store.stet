@@ -42,8 +42,11 @@ pub fn correct(attempt: Attempt, entry: Entry) -> Bool {
 }
 
 pub fn remove(attempt: Attempt) {
-  change(saved => saved.logbook.remove(attempt))
-  offer_undo("Deleted {attempt.performer}’s attempt.")
+  if change(saved => saved.logbook.remove(attempt)) {
+    offer_undo("Deleted {attempt.performer}’s attempt.")
+  } else {
+    toasts.show("This attempt has been changed in another tab.", kind: :warning)
+  }
 }
 
 pub fn set_closing(date: time.Date?) { change(saved => saved.closing = date) }
