@@ -20,7 +20,27 @@ scores will do. It's written in Stet, whose pages are experimental, and has only
   score, or download them as CSV. Correct or delete an attempt in **Logbook**.
 
 One club is saved, in the browser only. Undo goes back up to 100 changes, and lasts until a reload, or
-until another tab changes the club.
+until another tab changes the club. A form that would replace the club stops and says so if the club
+has changed since the form opened.
+
+## Questions for the owner
+
+- **Should a save outlast a crash?** A browser that's killed can lose its last minute of changes.
+  Stet's `:unsent` storage would keep them, but saved clubs would have to move there, where an older
+  version of the page wouldn't find them.
+- **Should a club that can't be read be offered for download?** The page warns and shows the sample.
+  At the next change, the warning goes, and the old text moves to the browser's `club.unread` key,
+  which the page never shows.
+- **Should a download hold the settings too?** It has only the attempts, so a club in which the lowest
+  score wins comes back, in another browser, as one in which the highest does.
+- **Should an import skip attempts that are already there?** Importing a file twice doubles them. That
+  changes no record, but each copy ties with its original and makes false terraces.
+- **Should correcting a name's capitals rename the performer?** Changing "ann" to "Ann" does nothing,
+  and says nothing, while she has another attempt.
+- **Should only a day's best attempt be a record?** A meet's results that are entered from worst to
+  best make everyone a champion for 0 days. With 3,000 performers, as in a race that's imported while
+  the highest score wins, the page then takes half a minute to a minute each time that it opens or
+  the logbook changes. With 300, it adds a second or two.
 
 ## Where the brief was silent
 
@@ -37,10 +57,12 @@ These are decisions that the owner may want to change.
 - The picture, the standings and Stairs follow the day slider, the peeling and who's sitting out. The
   near champions, Rivals and Logbook always start from what really happened.
 - A club can have the lowest score win. Scores are exact, with up to three decimals.
-- Names that differ only in case or spacing are one performer.
-- An import takes every row or none, and its dates are written like 2024-05-17.
+- Names that differ only in case, in spacing or in marks that don't show are one performer. Accents
+  and punctuation count, so O'Brien and O’Brien are two.
+- An import takes every row or none, and its dates are written like 2024-05-17. A Performer column
+  counts before a Name, and a sheet with two columns of dates, performers or scores is refused.
 - A logbook holds up to 3,000 attempts. A full one took two or three seconds to draw without a GPU,
-  and its replay is jerky. The worst case that was tried, 3,000 different champions, took 30 seconds.
+  and its replay is jerky.
 
 ## The rules, and what's proved
 
@@ -64,19 +86,23 @@ The rules are in site/src/rules/. These are proved for every logbook.
 - **The logbook** takes a whole batch if there's room, and otherwise none of it. Adding or correcting
   stores the date, score and name that it's given, except that a name which matches another attempt's
   takes that spelling. Deleting removes that attempt. None of these changes any other.
+- **Names that match have one spelling** once a saved club has been read, and adding or correcting
+  keeps it so. Giving them that spelling changes nothing else.
 
-The compiler also checks that the page saves only by a change that undo records, or by undo or redo.
+The compiler also checks that the page saves only through three functions, for a change, an undo and
+a redo. That those keep the right history is only tested.
+
 Each time a saved club is read, it's checked for ids that count up and for at most 3,000 attempts.
 
 ### Where the proofs stop
 
 They cover calls that return, so they don't rule out a panic or a long wait. Overflow and indexes are
-checked at run time where they aren't proved. The proofs begin once the text has been read, and end
+checked at run time where they aren't proved. The proofs begin once the text has been parsed, and end
 with the rules' answers, so these are only tested.
 
 - Reading a typed name, date or score, deciding which names match, and reading and writing CSV.
 - That the page gives the rules the right attempts, goal, layer and day, and which day today is.
-- Saving, undo, two tabs at once, and that exploring the mountain saves nothing.
+- Saving, undo, two tabs at once, full storage, and that exploring the mountain saves nothing.
 - All that the page draws and says. Page tests read back its figures, tables and SVG paths, and
   compare them with answers that were worked out by hand.
 

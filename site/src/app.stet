@@ -14,7 +14,7 @@ import ./stairs_table { StairsTable }
 import ./store
 import ./what_ifs { NearChampions, Rivals }
 
-// Whatever is saved goes through the undo history, including any change that's added later.
+// Only the functions that keep the undo history may save, so a later change can't go round them.
 claim never uses Storage.set except [store.change, store.step_back, store.step_forward]
 
 table Book | title: Str {
