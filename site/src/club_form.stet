@@ -15,11 +15,8 @@ pub view ClubDialog(is_new: Bool, on.close) {
   fn save() {
     chosen_name: Text = if @name.is_blank() { "My club" } else { @name.trim() }
     if is_new {
-      if not store.replace_club(@seen, Club {
-        name: chosen_name,
-        unit: @unit.trim(),
-        goal: @goal,
-      }) {
+      started = Club { name: chosen_name, unit: @unit.trim(), goal: @goal }
+      if not store.replace_club(@seen, started) {
         @seen = store.club
         return
       }

@@ -84,6 +84,20 @@ test "an import that was to replace the sample spares a club that's been started
   expect board(tab) == "Cy 8"
 }
 
+test "a new club that was stopped says what it would now replace, and can be sent again" {
+  set_time_limit(120s)
+  tab = open_club(small_club())
+  choose(tab, "Start a new club…")
+  other = open_tab("/")
+  choose(other, "Club settings…")
+  other.type("Name", "Runners")
+  other.click("Save")
+  tab.click("Start")
+  expect tab.has_text(css("dialog"), "This replaces Runners and its 5 attempts.")
+  tab.click("Start")
+  expect saved_club(tab) == Club { name: "My club", unit: "" }
+}
+
 type Form = add | correct | closing | settings | import_more | import_instead | new_club | go_back
 
 // Fills in the form, and returns the label of the button that sends it.
