@@ -38,6 +38,10 @@ pub fn open_club(club: Club) -> BrowserTab {
   tab
 }
 
+pub fn saved_club(tab: BrowserTab) -> Club {
+  json.decode<Club>(tab.stored(:local, "club") else panic("nothing was saved"))
+}
+
 // The standings, as in "Bo 89, Ann 10".
 pub fn board(tab: BrowserTab) -> Text {
   tab.texts(css(".standings .name, .standings .days"))

@@ -1,5 +1,5 @@
 import test_tabs { BrowserTab, css, open_tab }
-import ./helpers { board, club_of, open_club, small_club }
+import ./helpers { board, club_of, on_day, open_club, saved_club, small_club }
 
 with test_tabs
 
@@ -77,4 +77,33 @@ test "rows that wouldn't all fit are refused" {
   expect tab.texts(css(".reading")) == ["The logbook has room for only 2,995 of these 2,996."]
   tab.click("Replace the attempts that are there now")
   expect not tab.is_disabled("Import")
+}
+
+fn harriers() -> Club {
+  var club = Club { name: `Harriers, "B" team`, unit: "s", goal: :lowest, closing: on_day(30) }
+  expect club.logbook.add([
+    Entry { performer: "Ann", date: on_day(0), score: 12.5 },
+    Entry { performer: "Bo", date: on_day(10), score: 12.1 },
+  ])
+  club
+}
+
+fn download(tab: BrowserTab) -> Text {
+  tab.click("Your own scores")
+  tab.click("Download the logbook")
+  tab.downloads()[0].body.utf8_lossy()
+}
+
+test "a download brings its settings to a fresh browser, as one step of Undo" {
+  set_time_limit(120s)
+  file = download(open_club(harriers()))
+  tab = open_tab("/", browser: "fresh")
+  tab.add_file("logbook.csv", "text/csv", file.bytes)
+  open_import(tab)
+  tab.drop_files(css(".source"), ["logbook.csv"])
+  tab.click("Import")
+  expect board(tab) == "Bo 20, Ann 10"
+  expect saved_club(tab) == harriers()
+  tab.click("Undo")
+  expect saved_club(tab) == sample and tab.is_disabled("Undo")
 }

@@ -1,17 +1,13 @@
 // What happens to the saved club when another tab changes it too.
 import json
 import test_tabs { BrowserTab, css, open_tab, role }
-import ./helpers { add_attempt, board, club_of, on_day, open_club, small_club }
+import ./helpers { add_attempt, board, club_of, on_day, open_club, saved_club, small_club }
 
 with test_tabs
 
 // A tab that's frozen, or is in the back/forward cache, doesn't hear of another's save.
 fn save_elsewhere(tab: BrowserTab, theirs: Club, is_heard: Bool) {
   tab.store(:local, "club", json.encode(theirs), is_heard: is_heard)
-}
-
-fn saved_club(tab: BrowserTab) -> Club {
-  json.decode<Club>(tab.stored(:local, "club") else panic("nothing was saved"))
 }
 
 test "Undo keeps another tab's work, even if this tab hadn't heard of it" {
