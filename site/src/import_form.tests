@@ -1,5 +1,7 @@
 import test_tabs { BrowserTab, css, open_tab }
 import ./helpers { board, club_of, on_day, open_club, saved_club, small_club }
+import ./rules/attempt { Goal }
+import ./rules/examples { Small, Try }
 
 with test_tabs
 
@@ -106,4 +108,42 @@ test "a download brings its settings to a fresh browser, as one step of Undo" {
   expect saved_club(tab) == harriers()
   tab.click("Undo")
   expect saved_club(tab) == sample and tab.is_disabled("Undo")
+}
+
+// What a name or a unit could be mistaken for in a sheet.
+table Wording | text: Str {
+  plain       | "Åse"
+  quoted      | `"A", B`
+  separators  | "a;b;c\td|e"
+  formula     | "=1,-x"
+  escaped     | "'=1"
+  date        | "Date"
+  score       | "score"
+}
+
+type Tries = List<Try> where 1 <= it.size <= 5
+data Drawn { name: Wording, unit: Wording?, goal: Goal, closing: Small?, tries: Tries }
+
+fn Drawn.club(self) -> Club {
+  Club {
+    ..club_of(@tries.map(one => (one.who.name, Int(one.day), Int(one.score)))),
+    name: @name.text,
+    unit: @unit?.text else "",
+    goal: @goal,
+    closing: @closing.map(day => on_day(day)),
+  }
+}
+
+test "a download gives back the whole club, in place of any other" (ours: Drawn, theirs: Drawn) {
+  set_time_limit(8m)
+  home = open_club(ours.club())
+  (file, standings) = (download(home), board(home))
+  home.close()
+  tab = open_club(theirs.club())
+  open_import(tab)
+  tab.paste("Rows", file)
+  tab.click("Replace the attempts that are there now")
+  tab.click("Import")
+  expect saved_club(tab) == ours.club()
+  expect board(tab) == standings
 }
