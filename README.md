@@ -23,6 +23,17 @@ One club is saved, in the browser only. Undo goes back up to 100 changes, and la
 until another tab changes the club. A form that would replace the club stops and says so if the club
 has changed since the form opened.
 
+## Downloads and imports
+
+- **A download is a whole backup.** Beside its attempt, each row has `club name`, `score unit`,
+  `best score is` (highest or lowest) and `closing date` (blank for today). Imported in place of any
+  club, it gives back the same settings, attempts and records. A club with no attempts has no rows,
+  and so no backup.
+- **A sheet with all four headings brings its settings** if it replaces the attempts or the logbook
+  is empty, and the form says so first. Added to other attempts, it leaves the club's settings.
+- Either way, such a sheet is refused, by its line, if a setting differs between rows or is one that
+  the club's forms wouldn't take. A name is one line of 1 to 60 characters, and a unit has up to 12.
+
 ## Questions for the owner
 
 - **Should a save outlast a crash?** A browser that's killed can lose its last minute of changes.
@@ -31,8 +42,6 @@ has changed since the form opened.
 - **Should a club that can't be read be offered for download?** The page warns and shows the sample.
   At the next change, the warning goes, and the old text moves to the browser's `club.unread` key,
   which the page never shows.
-- **Should a download hold the settings too?** It has only the attempts, so a club in which the lowest
-  score wins comes back, in another browser, as one in which the highest does.
 - **Should an import skip attempts that are already there?** Importing a file twice doubles them. That
   changes no record, but each copy ties with its original and makes false terraces.
 - **Should correcting a name's capitals rename the performer?** Changing "ann" to "Ann" does nothing,

@@ -32,7 +32,7 @@ pub view ClubMenu() {
 }
 
 fn download() {
-  Files.download(File([write_rows(store.attempts)], "logbook.csv"))
+  Files.download(File([write_rows(store.club)], "logbook.csv"))
 }
 
 action load_sample() {

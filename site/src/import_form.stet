@@ -1,17 +1,18 @@
 // The dialog that takes attempts from a spreadsheet.
+import locale
 import uploads
 import widgets/dialog
 import widgets/toasts
 import ./explore
-import ./rules/club { Club, Entry, Logbook, max_attempts }
-import ./rules/spreadsheet { read_rows }
+import ./rules/club { Club, Logbook, max_attempts }
+import ./rules/spreadsheet { Sheet, read_rows }
 import ./sample { sample }
 import ./store
 
 // A full logbook is far smaller than this, and a much larger file would freeze the text box.
 const max_file_bytes = 2_000_000
 
-type Reading = ready(List<Entry>) | refused(Text)
+type Reading = ready(Sheet) | refused(Text)
 
 var is_open = false
 
@@ -33,7 +34,7 @@ view Form() {
     read_with_room(@text, max_attempts - if @replaces { 0 } else { store.attempts.size })
 
   fn submit() {
-    if @reading is :ready(entries) { bring_in(entries, @replaces, @seen) }
+    if @reading is :ready(sheet) { bring_in(sheet, @replaces, @seen) }
     @seen = store.club
   }
 
@@ -54,14 +55,24 @@ view Form() {
       </label>
     }
     match @reading {
-      :ready(entries) => <p class="reading muted" role="status">
-        "{entries.size.with_noun("attempt", "attempts")} found."
+      :ready(sheet) => <p class="reading muted" role="status">
+        "{sheet.entries.size.with_noun("attempt", "attempts")} found."
+        if settings_to_take(sheet, @replaces) is some(settings) {
+          " The club will take the sheet’s settings: {describe(settings)}."
+        } else if sheet.settings is not none {
+          " The club will keep its own settings."
+        }
       </p>
       :refused(reason) => <p class="reading alert danger" role="status">{reason}</p>
     }
     <footer>
       <button type="button" on.click={@is_open = false}>"Cancel"</button>
-      <button class="primary" disabled={@reading is :refused(_) | :ready([])}>"Import"</button>
+      <button
+        class="primary"
+        disabled={@reading is :refused(_) | :ready(Sheet { entries: [], .. })}
+      >
+        "Import"
+      </button>
     </footer>
   </form>
 }
@@ -92,28 +103,45 @@ view Source(edit text: Text) {
 }
 
 fn read_with_room(text: Str, room: Int) -> Reading {
-  entries = read_rows(text) catch bad { return :refused("Line {bad.line}: {bad.reason}.") }
-  if entries.size <= room { return :ready(entries) }
-  :refused(
-    "The logbook has room for only {room.with_commas()} of these {entries.size.with_commas()}."
-  )
+  sheet = read_rows(text) catch bad { return :refused("Line {bad.line}: {bad.reason}.") }
+  count = sheet.entries.size
+  if count <= room { return :ready(sheet) }
+  :refused("The logbook has room for only {room.with_commas()} of these {count.with_commas()}.")
 }
 
-fn bring_in(entries: [Entry], replaces: Bool, seen: Club) {
-  if entries.is_empty() { return }
-  is_done = if replaces { replace_attempts(seen, entries) } else { store.add(entries) }
+// Attempts that stay in the logbook keep the settings that they were entered under.
+fn settings_to_take(sheet: Sheet, replaces: Bool) -> Club? {
+  if replaces or store.attempts.is_empty() { sheet.settings } else { none }
+}
+
+fn describe(settings: Club) -> Text {
+  unit: Text = if settings.unit.is_empty() { "no unit" } else { "in {settings.unit}" }
+  closing = settings.closing.map(date => locale.date(date)) else "today"
+  "{settings.name} · {unit} · {settings.goal.name} wins · closing date {closing}"
+}
+
+fn bring_in(sheet: Sheet, replaces: Bool, seen: Club) {
+  if sheet.entries.is_empty() { return }
+  is_done = if replaces or settings_to_take(sheet, replaces) is not none {
+    replace_club(seen, sheet)
+  } else {
+    store.add(sheet.entries)
+  }
+
   if not is_done { return }
-  toasts.show("Imported {entries.size.with_noun("attempt", "attempts")}.")
+  toasts.show("Imported {sheet.entries.size.with_noun("attempt", "attempts")}.")
   @is_open = false
 }
 
-// Someone's own club keeps its settings, but the sample's name and unit go with its attempts.
-fn replace_attempts(seen: Club, entries: [Entry]) -> Bool {
+// If the sheet has no settings, someone's own club keeps those it has, but the sample's name and
+// unit go with its attempts.
+fn replace_club(seen: Club, sheet: Sheet) -> Bool {
   var logbook = Logbook.new()
-  if not logbook.add(entries) { return false }
+  if not logbook.add(sheet.entries) { return false }
   is_untouched_sample = Club { ..seen, closing: none } == sample
   kept = if is_untouched_sample { Club { name: "My club", unit: "" } } else { seen }
-  if not store.replace_club(seen, Club { ..kept, logbook }) { return false }
+  settings = sheet.settings else kept
+  if not store.replace_club(seen, Club { ..settings, logbook }) { return false }
   explore.start_over()
   true
 }

@@ -1,6 +1,8 @@
+import json
 import test_tabs { BrowserTab, css, open_tab }
 import ./helpers { board, club_of, on_day, open_club, saved_club, small_club }
 import ./rules/attempt { Goal }
+import ./rules/club { Entry }
 import ./rules/examples { Small, Try }
 
 with test_tabs
@@ -55,10 +57,10 @@ test "a download has every attempt in its order of entry, which decides a tie on
   tab.click("Your own scores")
   tab.click("Download the logbook")
   expect tab.downloads()[0].body.utf8_lossy().lines()[1..] == [
-    "2020-01-06,Bo,10",
-    "2020-01-06,Ann,10",
-    "2020-04-10,Cy,30",
-    "2020-01-01,Di,1",
+    "2020-01-06,Bo,10,Small club,cm,highest,2020-04-09",
+    "2020-01-06,Ann,10,Small club,cm,highest,2020-04-09",
+    "2020-04-10,Cy,30,Small club,cm,highest,2020-04-09",
+    "2020-01-01,Di,1,Small club,cm,highest,2020-04-09",
   ]
 }
 
@@ -90,6 +92,8 @@ fn harriers() -> Club {
   club
 }
 
+const takes_settings = `The club will take the sheet’s settings: Harriers, "B" team · in s · lowest wins · closing date Jan 31, 2020.`
+
 fn download(tab: BrowserTab) -> Text {
   tab.click("Your own scores")
   tab.click("Download the logbook")
@@ -103,11 +107,66 @@ test "a download brings its settings to a fresh browser, as one step of Undo" {
   tab.add_file("logbook.csv", "text/csv", file.bytes)
   open_import(tab)
   tab.drop_files(css(".source"), ["logbook.csv"])
+  expect tab.has_text(css(".reading"), takes_settings)
   tab.click("Import")
   expect board(tab) == "Bo 20, Ann 10"
   expect saved_club(tab) == harriers()
   tab.click("Undo")
   expect saved_club(tab) == sample and tab.is_disabled("Undo")
+}
+
+test "a download whose rows disagree about a setting is refused" {
+  set_time_limit(120s)
+  tab = open_club(harriers())
+  file = download(tab)
+  lines = file.lines()
+  open_import(tab)
+  if each(true, false) { tab.click("Replace the attempts that are there now") }
+  tab.paste("Rows", "{lines[0]}\n{lines[1]}\n{lines[2].replace("lowest", "highest")}")
+  expect tab.texts(css(".reading"))
+    == ["Line 3: the club’s settings differ from those in the rows above."]
+  expect tab.is_disabled("Import")
+}
+
+test "a download that's added to other attempts leaves the club's settings" {
+  set_time_limit(120s)
+  file = download(open_club(harriers()))
+  var ours = Club { name: "Ours", unit: "m", closing: on_day(30) }
+  expect ours.logbook.add([Entry { performer: "Cy", date: on_day(5), score: 12.3 }])
+  tab = open_club(ours)
+  open_import(tab)
+  tab.paste("Rows", file)
+  expect tab.has_text(css(".reading"), "The club will keep its own settings.")
+  tab.click("Import")
+  expect board(tab) == "Ann 30"
+  expect Club { ..saved_club(tab), logbook: ours.logbook } == ours
+}
+
+test "an empty logbook takes a download's settings, unless another tab has just filled it" {
+  set_time_limit(120s)
+  file = download(open_club(harriers()))
+  tab = open_club(club_of([]))
+  open_import(tab)
+  tab.paste("Rows", file)
+  expect tab.has_text(css(".reading"), takes_settings)
+  is_filled = each(false, true)
+  if is_filled {
+    tab.store(:local, "club", json.encode(small_club()), is_heard: false)
+  }
+
+  tab.click("Import")
+  expect saved_club(tab) == if is_filled { small_club() } else { harriers() }
+}
+
+test "an old download takes the place of a club's attempts, and leaves its settings" {
+  set_time_limit(120s)
+  tab = open_club(harriers())
+  open_import(tab)
+  tab.paste("Rows", "\u{feff}date,performer,score\r\n2020-01-06,Cy,10\r\n")
+  tab.click("Replace the attempts that are there now")
+  expect tab.texts(css(".reading")) == ["1 attempt found."]
+  tab.click("Import")
+  expect saved_club(tab) == Club { ..harriers(), logbook: club_of([("Cy", 5, 10)]).logbook }
 }
 
 // What a name or a unit could be mistaken for in a sheet.

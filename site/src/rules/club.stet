@@ -7,6 +7,9 @@ import ./attempt { Attempt, Goal, Name, Score, have_own_ids }
 // Every attempt is drawn, and past this many the page is no longer quick.
 pub const max_attempts = 3000
 
+pub const max_club_name_chars = 60
+pub const max_unit_chars = 12
+
 pub data Club {
   name: Text,
   unit: Text,

@@ -1,33 +1,57 @@
 // Attempts as rows of a spreadsheet, whether they're in a CSV file or pasted.
 import csv
 import time
-import ./attempt { Attempt, Score }
-import ./club { Entry, read_name }
+import ./attempt { Goal, Score }
+import ./club { Club, Entry, max_club_name_chars, max_unit_chars, read_name }
 
+const setting_headings: List<Text> = ["club name", "score unit", "best score is", "closing date"]
+
+// The settings are those of a download, as a club with no attempts. Other sheets have none.
+pub data Sheet { entries: List<Entry> = [], settings: Club? = none }
 pub data BadRow { line: Int, reason: Text }
 
-type Columns { date: Size = 0, performer: Size = 1, score: Size = 2, count: Size = 3 }
+type Columns {
+  date: Size = 0,
+  performer: Size = 1,
+  score: Size = 2,
+  settings: SettingColumns? = none,
+  count: Size = 3,
+}
+
+type SettingColumns { name: Size, unit: Size, goal: Size, closing: Size }
 
 // Reads every row, or fails at the first that's wrong. Without a heading, a row has a date, a
 // performer and a score. With one, they can come in any order, among other columns.
-pub fn read_rows(text: Str) -> List<Entry> fails BadRow {
+pub fn read_rows(text: Str) -> Sheet fails BadRow {
   separator = csv.guess_separator(text)
   repaired = csv.repair(text, separator, csv.Leniency { quotes: :allow_bare })
-  var reader = csv.reader(repaired, separator), entries = List<Entry>(), columns = Columns {}
+  var reader = csv.reader(repaired, separator), sheet = Sheet {}, columns = Columns {}
   while next_row(edit reader) {
     if reader.row.all(cell => cell.is_blank()) { continue }
     if reader.row.any(cell => has_swallowed_a_row(cell, separator)) {
       fail BadRow { line: reader.line, reason: "a stray quotation mark joins it to the next row" }
     }
 
-    if read_heading(reader.row, reader.line) is some(named) {
+    if not is_downloaded_row(reader.row, columns)
+        and read_heading(reader.row, reader.line) is some(named) {
       columns = named
     } else {
-      entries.push(read_entry(reader.row, columns, reader.line))
+      sheet.add_row(reader.row, columns, reader.line)
     }
   }
 
-  entries
+  sheet
+}
+
+fn Sheet.add_row(edit self, cells: [Text], columns: Columns, line: Int) {
+  @entries.push(read_entry(cells, columns, line))
+  places = columns.settings else return
+  settings = read_settings(cells, places, line)
+  if @settings is some(earlier) and earlier != settings {
+    fail BadRow { line, reason: "the club’s settings differ from those in the rows above" }
+  }
+
+  @settings = settings
 }
 
 fn next_row(edit reader: csv.Reader) -> Bool {
@@ -44,6 +68,11 @@ fn has_swallowed_a_row(cell: Str, separator: csv.Separator) -> Bool {
   text.has('\n') and pieces.any(piece => time.Date.parse(piece.trim()) is not none)
 }
 
+// In a club that's called Date and counts in "score", a row could otherwise pass for a heading.
+fn is_downloaded_row(cells: [Text], columns: Columns) -> Bool {
+  columns.settings is not none and cells.any(cell => time.Date.parse(cell.trim()) is not none)
+}
+
 fn read_heading(cells: [Text], line: Int) -> Columns? {
   names = cells.map(cell => cell.trim().lower_ascii())
   who: Text = if names.has("performer") { "performer" } else { "name" }
@@ -51,16 +80,54 @@ fn read_heading(cells: [Text], line: Int) -> Columns? {
     date: try names.find("date"),
     performer: try names.find(who),
     score: try names.find("score"),
+    settings: find_settings(names),
     count: cells.size,
   }
 
-  for at in [columns.date, columns.performer, columns.score] {
-    if names.count(name => name == names[at]) > 1 {
-      fail BadRow { line, reason: "more than one column is called “{names[at]}”" }
+  var used: List<Text> = ["date", who, "score"]
+  if columns.settings is not none { used.extend(setting_headings) }
+  for name in used {
+    if names.count(other => other == name) > 1 {
+      fail BadRow { line, reason: "more than one column is called “{name}”" }
     }
   }
 
   columns
+}
+
+fn find_settings(names: [Text]) -> SettingColumns? {
+  [name, unit, goal, closing] =
+    setting_headings.filter_map(heading => names.find(heading)) else return none
+  SettingColumns { name, unit, goal, closing }
+}
+
+// A setting is valid if the club's own forms would have taken it.
+fn read_settings(cells: [Text], columns: SettingColumns, line: Int) -> Club {
+  name = read_label(cells[columns.name], "club name", max_club_name_chars, line)
+  if name.is_empty() { fail BadRow { line, reason: "the club name is missing" } }
+  (goal, closing) = (cells[columns.goal].trim(), cells[columns.closing].trim())
+  Club {
+    name,
+    unit: read_label(cells[columns.unit], "score unit", max_unit_chars, line),
+    goal: Goal.from_name(goal.lower_ascii()) else fail BadRow {
+      line,
+      reason: "the best score is “highest” or “lowest”, and not “{goal}”",
+    },
+    closing: if closing.is_empty() { none } else { read_date(closing, line) },
+  }
+}
+
+fn read_label(cell: Str, what: Str, max_chars: Int, line: Int) -> Text {
+  label: Text = csv.unescape_formula(cell).trim()
+  if label.char_count() > max_chars or label.has('\n') or label.has('\r') {
+    fail BadRow { line, reason: "the {what} has to be one line of up to {max_chars} characters" }
+  }
+
+  label
+}
+
+fn read_date(text: Str, line: Int) -> time.Date {
+  time.Date.parse(text) else fail BadRow { line, reason: "“{text}” isn’t a date like 2024-05-17" }
 }
 
 fn read_entry(cells: [Text], columns: Columns, line: Int) -> Entry {
@@ -74,8 +141,7 @@ fn read_entry(cells: [Text], columns: Columns, line: Int) -> Entry {
 
   (date, score) = (cells[columns.date].trim(), cells[columns.score].trim())
   Entry {
-    date: time.Date.parse(date)
-      else fail BadRow { line, reason: "“{date}” isn’t a date like 2024-05-17" },
+    date: read_date(date, line),
     performer: read_name(csv.unescape_formula(cells[columns.performer]))
       else fail BadRow { line, reason: "the name is missing or too long" },
     score: read_score(score) else fail BadRow {
@@ -91,12 +157,23 @@ pub fn read_score(text: Str) -> Score? {
   Score.read(text.replace(",", "."))
 }
 
-// The rows are in the order given, which decides between attempts on one day when they're read.
-pub fn write_rows(attempts: [Attempt]) -> Text {
+// The rows are in their order of entry, which decides between attempts on one day when they're
+// read.
+pub fn write_rows(club: Club) -> Text {
   var writer = csv.Writer.for_people(',')
-  writer.write_row(["date", "performer", "score"])
-  for attempt in attempts {
-    writer.write_row(["{attempt.date}", attempt.performer, plain_score(attempt.score)])
+  headings: List<Text> = ["date", "performer", "score"]
+  writer.write_row(headings + setting_headings)
+  closing = club.closing.map(date => "{date}") else ""
+  for attempt in club.logbook.attempts {
+    writer.write_row([
+      "{attempt.date}",
+      attempt.performer,
+      plain_score(attempt.score),
+      club.name,
+      club.unit,
+      club.goal.name,
+      closing,
+    ])
   }
 
   // Without this mark, Excel gets accented letters wrong.

@@ -1,5 +1,7 @@
 fn summary(text: Str) -> Text {
-  read_rows(text).map(one => "{one.date} {one.performer} {plain_score(one.score)}").join("; ")
+  read_rows(text).entries
+    .map(one => "{one.date} {one.performer} {plain_score(one.score)}")
+    .join("; ")
 }
 
 expect summary("") == ""
@@ -24,28 +26,113 @@ test "a wrong row is refused, by its line" {
   expect read_rows("2024-05-17,Ann,1\n\n{row}") fails BadRow { line: 3, .. }
 }
 
-test "a name can't run as a formula" {
-  attempt = Attempt {
-    id: 1,
-    performer: "=1+1",
-    date: time.Date { year: 2024, month: 5, day: 17 },
-    score: -3,
-  }
-
-  expect write_rows([attempt])
-    == "\u{feff}date,performer,score\r\n\"2024-05-17\",\"'=1+1\",\"-3\"\r\n"
+fn with_entries(take club: Club, entries: [Entry]) -> Club {
+  expect club.logbook.add(entries)
+  club
 }
 
-test "what's written reads back" (typed: List<Entry>) {
+const may_17 = time.Date { year: 2024, month: 5, day: 17 }
+
+test "a name or a unit can't run as a formula" {
+  entry = Entry { performer: "=1+1", date: may_17, score: -3 }
+  expect write_rows(with_entries(Club { name: "=2+2", unit: "@m" }, [entry]))
+    == "\u{feff}date,performer,score,club name,score unit,best score is,closing date\r\n"
+      + `"2024-05-17","'=1+1","-3","'=2+2","'@m","highest",""`
+      + "\r\n"
+}
+
+test "what's written reads back" (typed: List<Entry>, goal: Goal, closing: time.Date?) {
   entries = typed.filter_map(one => Entry { ..one, performer: try read_name(one.performer) })
-  attempts = entries.map(one => Attempt {
-    id: 0,
+  expect_to_read_back(Club { name: "Ours", unit: "", goal, closing }, entries)
+}
+
+fn expect_to_read_back(settings: Club, entries: [Entry]) {
+  club = with_entries(settings, entries)
+  sheet = read_rows(write_rows(club))
+  expect sheet.entries == club.logbook.attempts.map(one => Entry {
     performer: one.performer,
     date: one.date,
     score: one.score,
   })
 
-  expect read_rows(write_rows(attempts)) == entries
+  expect sheet.settings == if entries.is_empty() { none } else { some(settings) }
+}
+
+const awkward: List<Text> = [
+  "å",
+  " ",
+  ",",
+  ";",
+  "\t",
+  "|",
+  "\"",
+  "'",
+  "=",
+  "-",
+  "+",
+  "@",
+  "1",
+  "\u{a0}",
+  "\u{feff}",
+  "🎩",
+]
+
+type Pick = Int where 0 <= it < 16
+type Picks = List<Pick> where it.size <= 12
+
+fn as_typed(picks: [Pick]) -> Text { picks.map(at => awkward[at]).join("").trim() }
+
+test "any name and unit that can be typed read back" (name: Picks, unit: Picks, who: Picks) {
+  club_name: Text = if as_typed(name).is_empty() { "My club" } else { as_typed(name) }
+  entry = Entry { performer: read_name(as_typed(who)) else "Bo", date: may_17, score: 1.5 }
+  expect_to_read_back(
+    Club { name: club_name, unit: as_typed(unit) },
+    List.filled(each(1, 2, 25), entry),
+  )
+}
+
+test "a downloaded row isn't taken for a heading" {
+  entry = Entry { performer: "Name", date: may_17, score: 1 }
+  expect_to_read_back(Club { name: "Date", unit: "score" }, [entry])
+}
+
+const all_headings = "date,performer,score,club name,score unit,best score is,closing date"
+
+test "settings are read in any order and any case" {
+  text = "Closing Date;Name;Best score is;Date;Score unit;Score; CLUB NAME\n ;Bo; Lowest;2024-05-17;s;3; Ours"
+  expect read_rows(text).settings == Club { name: "Ours", unit: "s", goal: :lowest }
+  expect summary(text) == "2024-05-17 Bo 3"
+}
+
+test "without all four headings, the others are columns like any other" {
+  text = "{all_headings.replace(setting_headings[each(0..4)], "note")}\n2024-05-17,Bo,3,,?,?,?"
+  expect read_rows(text).settings is none and summary(text) == "2024-05-17 Bo 3"
+}
+
+test "an invalid setting is refused, by its line" {
+  settings: Text = each(
+    ",s,lowest,",
+    "{"å".repeat(61)},s,lowest,",
+    "\"Two\nlines\",s,lowest,",
+    "Ours,{"å".repeat(13)},lowest,",
+    "Ours,s,,",
+    "Ours,s,fastest,",
+    "Ours,s,lowest,2024-02-30",
+  )
+  expect read_rows("{all_headings}\n2024-05-17,Bo,3,{settings}") fails BadRow { line: 2, .. }
+}
+
+expect read_rows(
+  "{all_headings}\n2024-05-17,Bo,3,{"å".repeat(60)},{"å".repeat(12)},lowest,"
+) succeeds
+
+expect read_rows("{all_headings},score unit") fails BadRow { line: 1, .. }
+
+test "a setting that differs between rows is refused, by its line" {
+  other = each("ours,s,lowest,", "Ours,,lowest,", "Ours,s,highest,", "Ours,s,lowest,2024-06-01")
+  expect read_rows(
+    "{all_headings}\n2024-05-17,Bo,3,Ours,s,lowest,\n2024-05-18,Cy,4,{other}"
+  ) fails BadRow { line: 3, .. }
 }
 
 test "two ditto marks don't swallow the row between them" {
