@@ -1,5 +1,6 @@
-import test_tabs { css }
-import ./helpers { board, club_of, open_club, small_club }
+import test_tabs { BrowserTab, css, role }
+import ./helpers { board, club_of, january_club, open_club, rows, small_club }
+import ./rules/club { Club }
 
 with test_tabs
 
@@ -65,4 +66,33 @@ test "a double click on a stair leaves the one that appears in its place" {
   tab = open_club(club_of([("Ann", 0, 10), ("Bo", 1, 10)]))
   tab.double_click(css(".scene .reign"))
   expect board(tab) == "Bo 98"
+}
+
+fn meet() -> Club {
+  january_club([("Ann", 0, 10), ("Bo", 0, 30), ("Cy", 0, 30), ("Di", 0, 20), ("Ann", 10, 25)])
+}
+
+// Peels the whole mountain, and reads each terrace's stairs.
+fn terraces(tab: BrowserTab) -> List<Text> {
+  tab.click(role(:tab, "Stairs"))
+  var found = List<Text>()
+  loop {
+    found.push(rows(tab, 2).join(", "))
+    if tab.is_disabled("Peel a layer") { return found }
+    tab.click("Peel a layer")
+  }
+}
+
+test "only a meet's best score is a record, and the first entered wins a tie" {
+  tab = open_club(meet())
+  expect board(tab) == "Bo 30"
+  expect tab.texts(css(".near .story"))
+    == ["Without Bo, Cy would have reigned for 30 days instead of none."]
+  expect terraces(tab) == ["Bo | 30 cm", "Cy | 30 cm", "Di | 20 cm, Ann | 25 cm", "Ann | 10 cm"]
+}
+
+test "where the lowest score wins, that's the meet's best" {
+  tab = open_club(Club { ..meet(), goal: :lowest })
+  expect board(tab) == "Ann 30"
+  expect terraces(tab) == ["Ann | 10 cm", "Di | 20 cm", "Bo | 30 cm, Ann | 25 cm", "Cy | 30 cm"]
 }
