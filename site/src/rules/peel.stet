@@ -6,6 +6,8 @@ part proofs/peel
 
 pub type Layer { pub readonly attempts: List<Attempt> = [] }
   claim is_in_order(@attempts)
+  // Two attempts from one day would make a champion of someone who lost on that day.
+  claim @attempts.all_distinct(attempt => attempt.day())
 
 // Returns every layer, from the top down. The attempts may come in any order.
 pub fn peel(attempts: [Attempt], goal: Goal) -> List<Layer> {

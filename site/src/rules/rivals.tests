@@ -97,3 +97,27 @@ test "only a champion's absence changes the records" (tries: List<Try>, goal: Go
   is_champion = real.any(stair => stair.attempt.performer == who.name)
   expect (records(without(attempts, [who.name]), goal, 20) != real) == is_champion
 }
+
+// All that the rules say of a history, apart from its ids.
+fn verdicts(tries: [Try], goal: Goal, closing: Int) -> List<Text> {
+  attempts = generated(tries)
+  found = rivalries(attempts, goal, closing)
+  terraces = peel(attempts, goal)
+    .map(layer => layer.attempts.map(one => "{one.performer} {one.date} {one.score}").join(", "))
+  terraces
+    + found.map(one => "{one.rival.performer} {one.rival.days}")
+    + what_ifs(found).map(summary)
+    + near_champions(found).map(summary)
+    + [longest_reign(found).map(summary) else "nobody"]
+}
+
+test "the order of entry matters only between equal scores on one day" (
+  tries: List<Try>,
+  goal: Goal,
+  closing: Small,
+) {
+  // Sorts are stable, so these leave each day's ties in their order.
+  sign = each(1, -1)
+  reentered = tries.sorted_by(one => (sign * one.score, one.day))
+  expect verdicts(reentered, goal, closing) == verdicts(tries, goal, closing)
+}
