@@ -46,17 +46,13 @@ has changed since the form opened.
   changes no record, but each copy ties with its original and makes false terraces.
 - **Should correcting a name's capitals rename the performer?** Changing "ann" to "Ann" does nothing,
   and says nothing, while she has another attempt.
-- **Should only a day's best attempt be a record?** A meet's results that are entered from worst to
-  best make everyone a champion for 0 days. With 3,000 performers, as in a race that's imported while
-  the highest score wins, the page then takes half a minute to a minute each time that it opens or
-  the logbook changes. With 300, it adds a second or two.
 
 ## Where the brief was silent
 
 These are decisions that the owner may want to change.
 
-- Attempts on one day count in their order of entry. So a record can reign for 0 days, as does one
-  that's set on the closing date.
+- On one day, better scores count as earlier, and only equal ones go by their order of entry. That
+  holds on every terrace, whoever sits out. A record that's set on the closing date reigns for 0 days.
 - "Reigned longest" adds up all of a performer's reigns. If two are level, the one who gains more
   from the rival's absence is named, and then the one who held a record first.
 - Sitting out removes all of one performer's attempts. Peeling removes one layer, whoever holds it.
@@ -81,6 +77,7 @@ The rules are in site/src/rules/. These are proved for every logbook.
   a score is to be higher, or lower if the club has chosen that. A tie lands beneath the holder.
 - **Every attempt is in exactly one layer,** and is there once. Each layer has just the records of
   what's left once those above it have gone, and none is empty.
+- **No layer has two attempts from one day.**
 - **Reigns are whole days, and stop at the closing date.** Each stair lasts until the next one, and
   together they add up to the days from the first record to the closing date.
 - **The standings** list each holder once and nobody else, with the sum of their reigns. The longest
@@ -111,6 +108,7 @@ with the rules' answers, so these are only tested.
 
 - Reading a typed name, date or score, deciding which names match, and reading and writing CSV.
 - That the page gives the rules the right attempts, goal, layer and day, and which day today is.
+- That the order of entry changes no terrace, standing or rival, except between equal scores on one day.
 - Saving, undo, two tabs at once, full storage, and that exploring the mountain saves nothing.
 - All that the page draws and says. Page tests read back its figures, tables and SVG paths, and
   compare them with answers that were worked out by hand.

@@ -114,7 +114,7 @@ view HouseRules() {
   <footer class="columns house-rules">
     <p>
       <strong>"A tie isn’t enough. "</strong>
-      "A record must beat everything before it. On one day, the order of entry counts."
+      "A record must beat everything before it. On one day, better scores count as earlier, and equal ones go by order of entry."
     </p>
     <p>
       <strong>"Every attempt has one terrace. "</strong>

@@ -32,8 +32,12 @@ pub view ClubDialog(is_new: Bool, on.close) {
   <dialog.AlertDialog aria-label={@title} on.close={on.close()}>
     <form on.submit={save()}>
       <h2>{@title}</h2>
-      <label>"Name" <input maxlength={max_club_name_chars} placeholder="My club" value={edit @name}/></label>
-      <label>"Unit" <input maxlength={max_unit_chars} placeholder="cm, kg, points…" value={edit @unit}/></label>
+      <label>
+        "Name" <input maxlength={max_club_name_chars} placeholder="My club" value={edit @name}/>
+      </label>
+      <label>
+        "Unit" <input maxlength={max_unit_chars} placeholder="cm, kg, points…" value={edit @unit}/>
+      </label>
       <label>
         "The best score is"
         <select value={edit @goal}>

@@ -22,7 +22,7 @@ type Held { who: Who, days: Int }
 
 fn peeled_by_hand(tries: [Try], goal: Goal) -> List<List<Try>> {
   sign = if goal == :highest { 1 } else { -1 }
-  var left = tries.sorted_by(one => one.day), layers = List<List<Try>>()
+  var left = tries.sorted_by(one => (one.day, -sign * one.score)), layers = List<List<Try>>()
   while not left.is_empty() {
     var records = List<Try>(), rest = List<Try>()
     for at, one in left {

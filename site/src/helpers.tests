@@ -26,7 +26,9 @@ pub fn club_of(rows: [(Name, Int, Int)]) -> Club {
 }
 
 // This one closes on day 30, which is January 31.
-pub fn january_club(rows: [(Name, Int, Int)]) -> Club { Club { ..club_of(rows), closing: on_day(30) } }
+pub fn january_club(rows: [(Name, Int, Int)]) -> Club {
+  Club { ..club_of(rows), closing: on_day(30) }
+}
 
 pub fn on_day(day: Int) -> time.Date {
   time.Date { year: 2020, month: 1, day: 1 }.plus_days(day) else panic("not a date")

@@ -1,6 +1,6 @@
 import json
 import test_tabs { BrowserTab, css, open_tab }
-import ./helpers { board, club_of, on_day, open_club, saved_club, small_club }
+import ./helpers { board, club_of, january_club, on_day, open_club, saved_club, small_club }
 import ./rules/attempt { Goal }
 import ./rules/club { Entry }
 import ./rules/examples { Small, Try }
@@ -81,6 +81,16 @@ test "rows that wouldn't all fit are refused" {
   expect tab.texts(css(".reading")) == ["The logbook has room for only 2,995 of these 2,996."]
   tab.click("Replace the attempts that are there now")
   expect not tab.is_disabled("Import")
+}
+
+test "a meet of 3,000 has one champion, whichever way its rows run" {
+  set_time_limit(5m)
+  rows = List.filled_by(3000, i => "2020-01-01,Runner {i + 1},{5001 + i}")
+  tab = open_club(january_club([]))
+  open_import(tab)
+  tab.paste("Rows", if each(true, false) { rows.join("\n") } else { rows.reversed().join("\n") })
+  tab.click("Import")
+  expect board(tab) == "Runner 3000 30"
 }
 
 fn harriers() -> Club {

@@ -78,7 +78,7 @@ pub data RivalRow { rival: Text, successor: Text?, days: Int?, gainer: Text?, ga
 pub RivalRow is fields.Fields
 
 fn rival_row(rivalry: Rivalry) -> RivalRow {
-  longest = longest_reign([rivalry]).map(what_if => what_if.standing)
+  longest = longest_reign([rivalry], store.club.goal).map(what_if => what_if.standing)
   gainer = rivalry.greatest_gain()
   RivalRow {
     rival: rivalry.rival.performer,
@@ -100,7 +100,7 @@ pub view Rivals() {
   ]
   live table = data_table.table(@all_rivalries.map(rival_row), row => row.rival, @columns)
 
-  if longest_reign(@all_rivalries) is some(longest) {
+  if longest_reign(@all_rivalries, store.club.goal) is some(longest) {
     <p class="verdict"><strong>"The longest of all. "</strong>{story(longest)}</p>
   }
   <data_table.Table table={@table} label="Rivals" empty="There are no champions yet.">

@@ -37,47 +37,56 @@ pub fn Attempt.day(self) -> time.DayNumber {
   @date.day_number()
 }
 
-// Attempts on one day count in their order of entry.
-pub spec fn Attempt.is_before(self, other: Attempt) -> Bool {
-  @day() < other.day() or (@day() == other.day() and @id < other.id)
+// On one day, better scores count as earlier, and equal ones go by their order of entry.
+pub spec fn Attempt.is_before(self, other: Attempt, goal: Goal) -> Bool {
+  if @day() != other.day() { return @day() < other.day() }
+  if @score != other.score { goal.beats(@score, other.score) } else { @id < other.id }
+}
+
+// Sorts attempts as `is_before` does.
+pub fn Attempt.order_key(self, goal: Goal) -> (Int, Int, Int) {
+  // Plain negation would overflow at the lowest score there is.
+  (@day(), if goal == :highest { -1 - @score.units } else { @score.units }, @id)
 }
 
 // The brief's first rule: a record strictly beats everything earlier.
 pub spec fn Attempt.is_record(self, attempts: [Attempt], goal: Goal) -> Bool {
-  every other in attempts { not other.is_before(self) or goal.beats(@score, other.score) }
+  every other in attempts {
+    not other.is_before(self, goal) or goal.beats(@score, other.score)
+  }
 }
 
 // Whether this came no later than the other, and is at least as good.
 pub spec fn Attempt.hides(self, other: Attempt, goal: Goal) -> Bool {
-  not other.is_before(self) and not goal.beats(other.score, @score)
+  not other.is_before(self, goal) and not goal.beats(other.score, @score)
 }
 
-// Whether these are in the order in which they happened, and each beats all that are before it.
+// Whether these are in the order in which they count, and each beats all that are before it.
 pub spec fn climbs(attempts: [Attempt], goal: Goal) -> Bool {
   every later in 0..attempts.size {
     every earlier in 0..later {
-      not attempts[later].is_before(attempts[earlier])
+      not attempts[later].is_before(attempts[earlier], goal)
         and goal.beats(attempts[later].score, attempts[earlier].score)
     }
   }
 }
 
-// Without this, it wouldn't be clear which of two attempts on one day came first.
+// Without this, it wouldn't be clear which of two equal scores on one day came first.
 pub spec fn have_own_ids(attempts: [Attempt]) -> Bool {
   every one in attempts {
     every other in attempts { one.id != other.id or one == other }
   }
 }
 
-// Puts attempts in the order in which they happened.
-pub fn in_order(attempts: [Attempt]) -> List<Attempt> {
+// Puts attempts in the order in which they count.
+pub fn in_order(attempts: [Attempt], goal: Goal) -> List<Attempt> {
   claim is_permutation(result, attempts)
   claim is_in_order(result)
   claim every later in 0..result.size {
-    every earlier in 0..later { not result[later].is_before(result[earlier]) }
+    every earlier in 0..later { not result[later].is_before(result[earlier], goal) }
   }
 
-  attempts.sorted_by(attempt => (attempt.day(), attempt.id))
+  attempts.sorted_by(attempt => attempt.order_key(goal))
 }
 
 pub spec fn is_in_order(attempts: [Attempt]) -> Bool {

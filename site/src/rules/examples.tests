@@ -1,6 +1,6 @@
 // Small histories for the tests of the rules.
 import time
-import ./attempt { Attempt, Score, in_order }
+import ./attempt { Attempt, Score }
 
 // Few performers, days and scores, so that generated attempts often tie or share a day.
 pub type Who = ann | bo | cy | di
@@ -9,14 +9,14 @@ pub data Try { who: Who, day: Small, score: Small }
 
 pub fn on_day(day: time.DayNumber) -> time.Date { time.Date.from_day_number(day) }
 
-// Each row is a performer, a day and a whole score.
+// Each row is a performer, a day and a whole score. They stay in their order of entry.
 pub fn history(rows: [(Str, Int, Int)]) -> List<Attempt> {
   var attempts = List<Attempt>()
   for id, (performer, day, score) in rows {
     attempts.push(Attempt { id, performer, date: on_day(day), score: Score.units(score * 1000) })
   }
 
-  in_order(attempts)
+  attempts
 }
 
 pub fn generated(tries: [Try]) -> List<Attempt> {

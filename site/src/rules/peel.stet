@@ -11,13 +11,13 @@ pub type Layer { pub readonly attempts: List<Attempt> = [] }
 
 // Returns every layer, from the top down. The attempts may come in any order.
 pub fn peel(attempts: [Attempt], goal: Goal) -> List<Layer> {
-  spec history = in_order(attempts)
+  spec history = in_order(attempts, goal)
   claim result.map(layer => layer.attempts)
     == layers(history, goal).map(layer => layer.map(at => history[at]))
   claim shares_out(result, attempts)
   claim is_terraced(result, goal)
 
-  ordered = in_order(attempts)
+  ordered = in_order(attempts, goal)
   places = layers(ordered, goal)
   prove every layer in places { is_in_order(layer.map(at => ordered[at])) }
 
@@ -91,7 +91,7 @@ spec fn beats_the_rest(
   }
 }
 
-// Returns the number of each attempt's layer. They have to be in the order in which they happened.
+// Returns the number of each attempt's layer. They have to be in the order in which they count.
 //
 // One pass is enough, since an attempt lands in the first layer whose holder it beats. No holder
 // beats the one above, so a binary search finds that layer.

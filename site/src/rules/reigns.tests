@@ -13,8 +13,8 @@ test "a tie leaves the holder in place" {
   expect reigns([("Ann", 0, 5), ("Bo", 3, 5), ("Cy", 7, 6)], 10) == ["Ann 7", "Cy 3"]
 }
 
-test "a record that falls on its own day reigns for no days" {
-  expect reigns([("Ann", 2, 5), ("Bo", 2, 6)], 10) == ["Ann 0", "Bo 8"]
+test "a score that's beaten on its own day never reigns" {
+  expect reigns([("Ann", 2, 5), ("Bo", 2, 6)], 10) == ["Bo 8"]
 }
 
 test "reigns stop at the closing day" {

@@ -121,7 +121,7 @@ fn what_ifs(rivalries: [Rivalry]) -> List<WhatIf> {
 }
 
 // Finds who would have reigned longest without one rival.
-pub fn longest_reign(rivalries: [Rivalry]) -> WhatIf? {
+pub fn longest_reign(rivalries: [Rivalry], goal: Goal) -> WhatIf? {
   claim every one in rivalries {
     every other in one.others { result is some(best) and best.standing.days >= other.days }
   }
@@ -129,21 +129,20 @@ pub fn longest_reign(rivalries: [Rivalry]) -> WhatIf? {
   claim if result is some(best) { best.is_among(rivalries) }
   claim if result is some(best) {
     every one in rivalries {
-      every other in one.others { not wins_a_tie(other, best.standing) }
+      every other in one.others { not wins_a_tie(other, best.standing, goal) }
     }
   }
 
-  what_ifs(rivalries).min_by(one => {
-    first = one.standing.first_record
-    (-one.standing.days, -one.standing.gain(), first.day(), first.id)
-  })
+  what_ifs(rivalries).min_by(
+    one => (-one.standing.days, -one.standing.gain(), one.standing.first_record.order_key(goal))
+  )
 }
 
 // If two are level, the larger gain wins, and then whoever held a record first.
-spec fn wins_a_tie(one: Standing, other: Standing) -> Bool {
+spec fn wins_a_tie(one: Standing, other: Standing, goal: Goal) -> Bool {
   one.days == other.days
     and if one.gain() == other.gain() {
-      one.first_record.is_before(other.first_record)
+      one.first_record.is_before(other.first_record, goal)
     } else {
       one.gain() > other.gain()
     }

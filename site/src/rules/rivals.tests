@@ -8,7 +8,7 @@ test "one great result hides two near champions" {
   attempts = history([("Ann", 0, 5), ("Bo", 10, 9), ("Cy", 15, 6), ("Di", 70, 7), ("Cy", 90, 8)])
   found = rivalries(attempts, :highest, 100)
   expect found.map(one => "{one.rival.performer} {one.rival.days}") == ["Bo 90", "Ann 10"]
-  expect longest_reign(found).map(summary) == "Bo 90 without Ann"
+  expect longest_reign(found, :highest).map(summary) == "Bo 90 without Ann"
   expect near_champions(found).map(summary) == ["Cy 65 without Bo", "Di 20 without Bo"]
 }
 
@@ -25,7 +25,8 @@ test "a brief reign doesn't stop someone from being a near champion" {
 
 test "of two level reigns, the one that gains more is named" {
   attempts = history([("Ann", 0, 5), ("Bo", 4, 9), ("Cy", 4, 8)])
-  expect longest_reign(rivalries(attempts, :highest, 10)).map(summary) == "Cy 6 without Bo"
+  expect longest_reign(rivalries(attempts, :highest, 10), :highest).map(summary)
+    == "Cy 6 without Bo"
 }
 
 // Cy would have 15 days without Di, who ranks above Bo. Ann and Cy would each gain 5.
@@ -34,7 +35,15 @@ test "if they gain alike too, the earlier holder is named, whoever their rival i
     ("Ann", 0, 10), ("Bo", 10, 20), ("Cy", 15, 30), ("Fay", 15, 25), ("Di", 25, 40),
     ("Eve", 30, 35),
   ])
-  expect longest_reign(rivalries(attempts, :highest, 31)).map(summary) == "Ann 15 without Bo"
+  expect longest_reign(rivalries(attempts, :highest, 31), :highest).map(summary)
+    == "Ann 15 without Bo"
+}
+
+// Each really has 5 days, and would have 10 without the other.
+test "if their first records are on one day too, the better one is named" {
+  (goal, sign) = each((Goal.highest, 1), (Goal.lowest, -1))
+  attempts = history([("Ann", 0, sign), ("Bo", 0, 2 * sign), ("Ann", 5, 3 * sign)])
+  expect longest_reign(rivalries(attempts, goal, 10), goal).map(summary) == "Bo 10 without Ann"
 }
 
 test "level champions stand in the order of their first records" {
@@ -43,8 +52,8 @@ test "level champions stand in the order of their first records" {
 }
 
 test "a lone performer has no rival" {
-  expect longest_reign(rivalries(history([("Ann", 0, 5)]), :highest, 9)) is none
-  expect longest_reign(rivalries([], :highest, 9)) is none
+  expect longest_reign(rivalries(history([("Ann", 0, 5)]), :highest, 9), :highest) is none
+  expect longest_reign(rivalries([], :highest, 9), :highest) is none
 }
 
 // Asks who holds the record at the end of each day before the closing one.
@@ -108,7 +117,7 @@ fn verdicts(tries: [Try], goal: Goal, closing: Int) -> List<Text> {
     + found.map(one => "{one.rival.performer} {one.rival.days}")
     + what_ifs(found).map(summary)
     + near_champions(found).map(summary)
-    + [longest_reign(found).map(summary) else "nobody"]
+    + [longest_reign(found, goal).map(summary) else "nobody"]
 }
 
 test "the order of entry matters only between equal scores on one day" (

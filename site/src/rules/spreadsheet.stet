@@ -157,8 +157,7 @@ pub fn read_score(text: Str) -> Score? {
   Score.read(text.replace(",", "."))
 }
 
-// The rows are in their order of entry, which decides between attempts on one day when they're
-// read.
+// The rows are in their order of entry, which decides between equal scores on one day.
 pub fn write_rows(club: Club) -> Text {
   var writer = csv.Writer.for_people(',')
   headings: List<Text> = ["date", "performer", "score"]

@@ -45,7 +45,7 @@ pub fn standings(stairs: [Stair], real_stairs: [Stair]) -> List<Standing> {
   claim every lower in 0..result.size {
     every upper in 0..lower {
       result[upper].days > result[lower].days
-        or not result[lower].first_record.is_before(result[upper].first_record)
+        or result[upper].first_record.day() <= result[lower].first_record.day()
     }
   }
 
@@ -59,7 +59,7 @@ pub fn standings(stairs: [Stair], real_stairs: [Stair]) -> List<Standing> {
 
   prove every stair in stairs { held.has(stair.attempt.performer) }
 
-  all.sorted_by(one => (-one.days, one.first_record.day(), one.first_record.id))
+  all.sorted_by(one => (-one.days, one.first_record.day()))
 }
 
 fn first_records(stairs: [Stair]) -> Map<Text, Attempt> {

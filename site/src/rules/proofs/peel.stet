@@ -62,7 +62,7 @@ proof fn peeling_makes_terraces(
   require depths(history, goal) returns _, depths(history, goal) == depth_of
   require layers(history, goal) returns _, layers(history, goal) == places
   require every later in 0..history.size {
-    every earlier in 0..later { not history[later].is_before(history[earlier]) }
+    every earlier in 0..later { not history[later].is_before(history[earlier], goal) }
   }
 
   claim is_terraced(mountain, goal)
