@@ -93,6 +93,23 @@ test "a meet of 3,000 has one champion, whichever way its rows run" {
   expect board(tab) == "Runner 3000 30"
 }
 
+fn import_rows(tab: BrowserTab, text: Str) {
+  open_import(tab)
+  tab.paste("Rows", text)
+  tab.click(if tab.is_enabled("Import") { "Import" } else { "Cancel" })
+}
+
+test "an import skips as many copies of a row as the logbook has" {
+  set_time_limit(120s)
+  tab = open_club(club_of([("Ann", 0, 10)]))
+  sheet = "2020-01-01,ann,10.0\n2020-01-01,Ann,10\n2020-01-11,Bo,20"
+  import_rows(tab, sheet)
+  expect saved_club(tab) == club_of([("Ann", 0, 10), ("Ann", 0, 10), ("Bo", 10, 20)])
+  import_rows(tab, sheet)
+  tab.click("Undo")
+  expect saved_club(tab) == club_of([("Ann", 0, 10)]) and tab.is_disabled("Undo")
+}
+
 fn harriers() -> Club {
   var club = Club { name: `Harriers, "B" team`, unit: "s", goal: :lowest, closing: on_day(30) }
   expect club.logbook.add([
