@@ -233,3 +233,22 @@ test "a download gives back the whole club, in place of any other" (ours: Drawn,
   expect saved_club(tab) == ours.club()
   expect board(tab) == standings
 }
+
+// With only eight different rows, a sheet often repeats one.
+data Row { is_ann: Bool, is_later: Bool, is_higher: Bool }
+type Meet = List<Row> where it.size <= 6
+
+test "importing a sheet as it grows, and again, leaves just its rows" (first: Meet, second: Meet) {
+  set_time_limit(8m)
+  tab = open_club(club_of([]))
+  for sheet in [first, first + second, first + second] {
+    expected = club_of(
+      sheet.map(
+        row => (if row.is_ann { "Ann" } else { "Bo" }, Int(row.is_later), Int(row.is_higher))
+      )
+    )
+    lines = expected.logbook.attempts.map(one => "{one.date},{one.performer},{one.score}")
+    import_rows(tab, lines.join("\n"))
+    expect saved_club(tab) == expected
+  }
+}
