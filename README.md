@@ -33,6 +33,9 @@ has changed since the form opened.
   is empty, and the form says so first. Added to other attempts, it leaves the club's settings.
 - Either way, such a sheet is refused, by its line, if a setting differs between rows or is one that
   the club's forms wouldn't take. A name is one line of 1 to 60 characters, and a unit has up to 12.
+- **An import that adds skips the rows that are already there,** by date, performer and score. Copies
+  are counted, so if the sheet has three and the logbook one, the first is skipped and two are added.
+  Only new rows need room, and if there are none, Import is off. **Add an attempt** takes repeats.
 
 ## Questions for the owner
 
@@ -42,8 +45,6 @@ has changed since the form opened.
 - **Should a club that can't be read be offered for download?** The page warns and shows the sample.
   At the next change, the warning goes, and the old text moves to the browser's `club.unread` key,
   which the page never shows.
-- **Should an import skip attempts that are already there?** Importing a file twice doubles them. That
-  changes no record, but each copy ties with its original and makes false terraces.
 - **Should correcting a name's capitals rename the performer?** Changing "ann" to "Ann" does nothing,
   and says nothing, while she has another attempt.
 
@@ -92,6 +93,9 @@ The rules are in site/src/rules/. These are proved for every logbook.
 - **The logbook** takes a whole batch if there's room, and otherwise none of it. Adding or correcting
   stores the date, score and name that it's given, except that a name which matches another attempt's
   takes that spelling. Deleting removes that attempt. None of these changes any other.
+- **Adding a sheet loses no row and doubles none.** If its new rows fit, the logbook then has as many
+  copies of each as it or the sheet had, whichever is more, and nothing in that sheet is new any longer.
+  Which copies are skipped, and the order of the rest, is only tested.
 - **Names that match have one spelling** once a saved club has been read, and adding or correcting
   keeps it so. Giving them that spelling changes nothing else.
 

@@ -12,7 +12,7 @@ import ./store
 // A full logbook is far smaller than this, and a much larger file would freeze the text box.
 const max_file_bytes = 2_000_000
 
-type Reading = ready(Sheet) | refused(Text)
+type Reading = ready(sheet: Sheet, new_count: Size) | refused(Text)
 
 var is_open = false
 
@@ -30,11 +30,10 @@ view Form() {
   var text = ""
   var replaces = store.is_sample
   var seen = store.club
-  live reading =
-    read_with_room(@text, max_attempts - if @replaces { 0 } else { store.attempts.size })
+  live reading = read_for(@text, if @replaces { Logbook.new() } else { store.club.logbook })
 
   fn submit() {
-    if @reading is :ready(sheet) { bring_in(sheet, @replaces, @seen) }
+    if @reading is :ready(sheet, _) { bring_in(sheet, @replaces, @seen) }
     @seen = store.club
   }
 
@@ -55,8 +54,9 @@ view Form() {
       </label>
     }
     match @reading {
-      :ready(sheet) => <p class="reading muted" role="status">
+      :ready(sheet, new_count) => <p class="reading muted" role="status">
         "{sheet.entries.size.with_noun("attempt", "attempts")} found."
+        if not @replaces and not sheet.entries.is_empty() { " {tally(sheet, new_count)}" }
         if settings_to_take(sheet, @replaces) is some(settings) {
           " The club will take the sheet’s settings: {describe(settings)}."
         } else if sheet.settings is not none {
@@ -67,12 +67,7 @@ view Form() {
     }
     <footer>
       <button type="button" on.click={@is_open = false}>"Cancel"</button>
-      <button
-        class="primary"
-        disabled={@reading is :refused(_) | :ready(Sheet { entries: [], .. })}
-      >
-        "Import"
-      </button>
+      <button class="primary" disabled={@reading is :refused(_) | :ready(_, 0)}>"Import"</button>
     </footer>
   </form>
 }
@@ -102,11 +97,24 @@ view Source(edit text: Text) {
   </uploads.DropZone>
 }
 
-fn read_with_room(text: Str, room: Int) -> Reading {
+fn read_for(text: Str, logbook: Logbook) -> Reading {
   sheet = read_rows(text) catch bad { return :refused("Line {bad.line}: {bad.reason}.") }
-  count = sheet.entries.size
-  if count <= room { return :ready(sheet) }
-  :refused("The logbook has room for only {room.with_commas()} of these {count.with_commas()}.")
+  new_count = logbook.new_among(sheet.entries).size
+  room = max_attempts - logbook.attempts.size
+  if new_count <= room { return :ready(sheet, new_count) }
+  shortage = "The logbook has room for only {room.with_commas()}"
+  :refused(
+    if new_count == sheet.entries.size {
+      "{shortage} of these {new_count.with_commas()}."
+    } else {
+      "{tally(sheet, new_count)} {shortage} more."
+    }
+  )
+}
+
+fn tally(sheet: Sheet, new_count: Size) -> Text {
+  skipped = sheet.entries.size - new_count
+  "{new_count.with_commas()} new, and {skipped.with_commas()} skipped as already in the logbook."
 }
 
 // Attempts that stay in the logbook keep the settings that they were entered under.
@@ -122,14 +130,14 @@ fn describe(settings: Club) -> Text {
 
 fn bring_in(sheet: Sheet, replaces: Bool, seen: Club) {
   if sheet.entries.is_empty() { return }
-  is_done = if replaces or settings_to_take(sheet, replaces) is not none {
-    replace_club(seen, sheet)
+  count = if replaces or settings_to_take(sheet, replaces) is not none {
+    if not replace_club(seen, sheet) { return }
+    sheet.entries.size
   } else {
-    store.add(sheet.entries)
+    store.add_new(sheet.entries) else return
   }
 
-  if not is_done { return }
-  toasts.show("Imported {sheet.entries.size.with_noun("attempt", "attempts")}.")
+  toasts.show("Imported {count.with_noun("attempt", "attempts")}.")
   @is_open = false
 }
 

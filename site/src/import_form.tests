@@ -21,7 +21,8 @@ test "a wrong row stops the import until it's mended" {
   expect tab.texts(css(".reading")) == ["Line 2: “2020-04-31” isn’t a date like 2024-05-17."]
   expect tab.is_disabled("Import")
   tab.type("Rows", "2020-04-01,cy,30\n2020-04-03,Eve,40")
-  expect tab.texts(css(".reading")) == ["2 attempts found."]
+  expect tab.texts(css(".reading"))
+    == ["2 attempts found. 2 new, and 0 skipped as already in the logbook."]
   tab.click("Import")
   expect board(tab) == "Bo 81, Ann 10, Eve 6, Cy 2"
   tab.click("Undo")
@@ -108,6 +109,49 @@ test "an import skips as many copies of a row as the logbook has" {
   import_rows(tab, sheet)
   tab.click("Undo")
   expect saved_club(tab) == club_of([("Ann", 0, 10)]) and tab.is_disabled("Undo")
+}
+
+test "the form says how many rows are new, and how many are skipped" {
+  set_time_limit(120s)
+  tab = open_club(club_of([("Ann", 0, 10)]))
+  sheet = "2020-01-01,ann,10.0\n2020-01-01,Ann,10\n2020-01-11,Bo,20"
+  open_import(tab)
+  tab.paste("Rows", sheet)
+  expect tab.texts(css(".reading"))
+    == ["3 attempts found. 2 new, and 1 skipped as already in the logbook."]
+  tab.click("Import")
+  expect tab.is_visible("Imported 2 attempts.")
+  open_import(tab)
+  tab.paste("Rows", sheet)
+  expect tab.texts(css(".reading"))
+    == ["3 attempts found. 0 new, and 3 skipped as already in the logbook."]
+  expect tab.is_disabled("Import")
+  tab.click("Replace the attempts that are there now")
+  expect tab.texts(css(".reading")) == ["3 attempts found."] and tab.is_enabled("Import")
+}
+
+test "only the new rows need room" {
+  set_time_limit(120s)
+  tab = open_club(club_of([("Ann", 0, 10), ("Bo", 0, 20)]))
+  open_import(tab)
+  tab.paste("Rows", "2020-01-01,Ann,10\n".repeat(3000))
+  expect tab.texts(css(".reading")) == [
+    "2,999 new, and 1 skipped as already in the logbook. The logbook has room for only 2,998 more.",
+  ]
+  tab.type("Rows", "")
+  tab.paste("Rows", "2020-01-01,Ann,10\n".repeat(2999))
+  expect tab.is_enabled("Import")
+}
+
+test "rows that another tab has just imported are skipped too" {
+  set_time_limit(120s)
+  tab = open_club(club_of([("Ann", 0, 10)]))
+  open_import(tab)
+  tab.paste("Rows", "2020-01-11,Bo,20\n2020-01-21,Cy,30")
+  tab.store(:local, "club", json.encode(club_of([("Ann", 0, 10), ("Bo", 10, 20)])), is_heard: false)
+  tab.click("Import")
+  expect saved_club(tab) == club_of([("Ann", 0, 10), ("Bo", 10, 20), ("Cy", 20, 30)])
+  expect tab.is_visible("Imported 1 attempt.")
 }
 
 fn harriers() -> Club {

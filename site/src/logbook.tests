@@ -33,6 +33,13 @@ test "a tie is no record, a thousandth more is, and both outlast a reload" {
   expect board(tab) == "Bo 81, Ann 18" and tab.count(css(".attempt")) == 7
 }
 
+test "an attempt that's added by hand can repeat another" {
+  set_time_limit(120s)
+  tab = open_club(club_of([("Ann", 0, 10)]))
+  add_attempt(tab, "Ann", "2020-01-01", "10")
+  expect tab.count(css(".attempt")) == 2
+}
+
 test "an attempt on the closing date counts, even if it's the only one" {
   set_time_limit(120s)
   tab = open_club(club_of([]))

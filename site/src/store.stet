@@ -36,6 +36,9 @@ fn local_today() -> time.Date { locale.local_date(Clock.now()) else time.date(Cl
 // Returns false if there isn't room for them all.
 pub fn add(entries: [Entry]) -> Bool { change(saved => saved.logbook.add(entries)) }
 
+// Returns how many of them were new, or none if there isn't room for those.
+pub fn add_new(entries: [Entry]) -> Size? { change(saved => saved.logbook.add_new(entries)) }
+
 // Returns false if the attempt is no longer as it was.
 pub fn correct(attempt: Attempt, entry: Entry) -> Bool {
   change(saved => saved.logbook.correct(attempt, entry))

@@ -4,6 +4,8 @@ import time
 import unicode
 import ./attempt { Attempt, Goal, Name, Score, have_own_ids }
 
+part proofs/club
+
 // Every attempt is drawn, and past this many the page is no longer quick.
 pub const max_attempts = 3000
 
@@ -37,6 +39,29 @@ pub fn read_club(text: Str) -> Club? {
 
 // An attempt as someone typed it, before it has a place in the logbook.
 pub data Entry { performer: Name, date: time.Date, score: Score }
+
+// What a row of a sheet and an attempt have in common if one is a copy of the other.
+type Likeness { performer: Text, date: time.Date, score: Score }
+
+fn Entry.likeness(self) -> Likeness {
+  Likeness { performer: performer_key(@performer), date: @date, score: @score }
+}
+
+fn likeness_of(attempt: Attempt) -> Likeness {
+  Entry { performer: attempt.performer, date: attempt.date, score: attempt.score }.likeness()
+}
+
+spec fn Likeness.fits(self, performer: Str, date: time.Date, score: Score) -> Bool {
+  performer_key(performer) == @performer and date == @date and score == @score
+}
+
+spec fn Likeness.rows_in(self, entries: [Entry]) -> Int {
+  entries.count(one => @fits(one.performer, one.date, one.score))
+}
+
+spec fn Likeness.attempts_in(self, attempts: [Attempt]) -> Int {
+  attempts.count(one => @fits(one.performer, one.date, one.score))
+}
 
 // The date and score are stored as they were typed. So is the name, unless one of the `others` is
 // by the same performer, and then it's spelled as it is there.
@@ -118,6 +143,65 @@ pub fn Logbook.add(edit self, entries: [Entry]) -> Bool {
   }
 
   true
+}
+
+// Returns the entries that aren't here yet. Each attempt accounts for one copy, from the first on.
+pub fn Logbook.new_among(self, entries: [Entry]) -> List<Entry> {
+  claim every like: Likeness {
+    like.rows_in(result) == max(like.rows_in(entries) - like.attempts_in(@attempts), 0)
+  }
+
+  claim result.is_empty()
+    or any like: Likeness { like.rows_in(entries) > like.attempts_in(@attempts) }
+
+  var unmatched = Map<Likeness, Int>(), found = List<Entry>()
+  for at, attempt in @attempts {
+    invariant every like: Likeness {
+      (unmatched.get(like) else 0) == like.attempts_in(@attempts[..at])
+    }
+
+    unmatched.get_or_insert(likeness_of(attempt), 0) += 1
+  }
+
+  for at, entry in entries {
+    invariant every like: Likeness {
+      left = like.attempts_in(@attempts) - like.rows_in(entries[..at])
+      (unmatched.get(like) else 0) == left and like.rows_in(found) == max(-left, 0)
+    }
+
+    edit copies = unmatched.get_or_insert(entry.likeness(), 0)
+    copies -= 1
+    if copies < 0 { found.push(entry) }
+  }
+
+  found
+}
+
+// Adds the entries that aren't here yet, and returns how many. If they don't all fit, it adds
+// nothing and returns none.
+pub fn Logbook.add_new(edit self, entries: [Entry]) -> Size? {
+  spec before = old @attempts
+  claim (result is none) == (before.size + (old self).new_among(entries).size > max_attempts)
+  claim @attempts.size == before.size + (result else 0)
+  claim every i in 0..before.size { @attempts[i] == before[i] }
+
+  // No row is lost, and none is doubled.
+  claim result is none or every like: Likeness {
+    like.attempts_in(@attempts) == max(like.attempts_in(before), like.rows_in(entries))
+  }
+
+  // The same sheet would add nothing a second time.
+  claim result is none or @new_among(entries).is_empty()
+
+  fresh = @new_among(entries)
+  if not @add(fresh) { return none }
+  prove every like: Likeness {
+    like.attempts_in(@attempts) == like.attempts_in(before) + like.rows_in(fresh)
+  } by {
+    copies_add_up(like, @attempts, before, fresh)
+  }
+
+  fresh.size
 }
 
 // Returns false if the attempt is no longer there as it was. It keeps its place in the order of

@@ -91,6 +91,30 @@ test "entries that don't all fit are all refused" {
   expect logbook.attempts.size == 3000
 }
 
+data Row { is_ann: Bool, is_shouted: Bool, is_later: Bool, is_higher: Bool }
+
+fn Row.entry(self) -> Entry {
+  name = if @is_ann { "Ann" } else { "Bo" }
+  Entry {
+    performer: if @is_shouted { name.upper_ascii() } else { name },
+    date: on_day(Int(@is_later)),
+    score: if @is_higher { 1.001 } else { 1 },
+  }
+}
+
+test "each attempt crosses out the first row that's like it" (logged: List<Row>, sheet: List<Row>) {
+  var left = copy sheet
+  for row in logged {
+    if left.find_where(other => Row { ..other, is_shouted: row.is_shouted } == row) is some(at) {
+      _ = left.remove(at)
+    }
+  }
+
+  var logbook = logbook_of(logged.map(row => row.entry()))
+  expect logbook.add_new(sheet.map(row => row.entry())) == left.size
+  expect logbook == logbook_of((logged + left).map(row => row.entry()))
+}
+
 test "a club reads back as it was saved" (entries: List<Entry>, goal: Goal, closing: time.Date?) {
   club = Club { name: "Ours", unit: "s", goal, closing, logbook: logbook_of(entries) }
   expect json.decode<Club>(json.encode(club)) == club
