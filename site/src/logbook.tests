@@ -1,5 +1,5 @@
 import test_tabs { BrowserTab, css, open_tab, role }
-import ./helpers { add_attempt, board, club_of, open_club, rows, small_club }
+import ./helpers { add_attempt, board, club_of, january_club, open_club, rows, small_club }
 
 with test_tabs
 
@@ -143,4 +143,28 @@ test "two tabs keep each other's work" {
   tab.click("Cancel")
   expect tab.is_disabled("Undo")
   expect board(tab) == "Cy 50, Di 21, Ann 20, Eve 8" and board(other) == board(tab)
+}
+
+fn open_with_lowercase_ann() -> BrowserTab {
+  tab = open_club(january_club([("ann", 0, 10), ("ann", 10, 20), ("Bo", 20, 5)]))
+  tab.click(role(:tab, "Logbook"))
+  tab
+}
+
+fn correct_her_second(tab: BrowserTab, name: Str) {
+  tab.click("Correct ann, 20 cm, Jan 11, 2020")
+  tab.type("Performer", name)
+  tab.click("Save")
+}
+
+test "a new spelling goes to all of her attempts, but another's name moves just one" {
+  set_time_limit(120s)
+  tab = open_with_lowercase_ann()
+  correct_her_second(tab, "Ann")
+  expect rows(tab, 1) == ["Bo", "Ann", "Ann"]
+  expect board(tab) == "Ann 30"
+  tab.click("Undo")
+  expect rows(tab, 1) == ["Bo", "ann", "ann"] and tab.is_disabled("Undo")
+  correct_her_second(tab, "BO")
+  expect board(tab) == "Bo 20, ann 10"
 }
