@@ -209,10 +209,25 @@ pub fn Logbook.add_new(edit self, entries: [Entry]) -> Size? {
 pub fn Logbook.correct(edit self, attempt: Attempt, entry: Entry) -> Bool {
   claim result == old @attempts.has(attempt)
   claim @attempts.size == old @attempts.size
-  claim every i, other in old @attempts { other == attempt or @attempts[i] == other }
+
+  // Only somebody else's spelling can overrule the one that was typed.
   claim if (old @attempts).find(attempt) is some(at) {
     @attempts[at].id == attempt.id
-      and entry.is_stored_as(@attempts[at], (old @attempts).filter(other => other != attempt))
+      and entry.is_stored_as(
+        @attempts[at],
+        (old @attempts).filter(other => not names_match(other.performer, attempt.performer)),
+      )
+  }
+
+  // If it's still the same performer's, their other attempts follow its spelling. Nothing else
+  // changes.
+  claim every i, other in old @attempts {
+    follows = result
+      and names_match(attempt.performer, entry.performer)
+      and names_match(other.performer, entry.performer)
+    other == attempt
+      or @attempts[i]
+        == if follows { Attempt { ..other, performer: entry.performer } } else { other }
   }
 
   claim if nobody_is_split(old @attempts) { nobody_is_split(@attempts) }
@@ -272,6 +287,8 @@ fn performer_key(name: Str) -> Text {
   shown = unicode.split_where(name, unicode.is_default_ignorable).join("")
   unicode.name_key(single_spaced(shown))
 }
+
+fn names_match(one: Str, other: Str) -> Bool { performer_key(one) == performer_key(other) }
 
 pub fn looks_blank(name: Str) -> Bool { performer_key(name).is_empty() }
 
