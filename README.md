@@ -45,8 +45,6 @@ has changed since the form opened.
 - **Should a club that can't be read be offered for download?** The page warns and shows the sample.
   At the next change, the warning goes, and the old text moves to the browser's `club.unread` key,
   which the page never shows.
-- **Should correcting a name's capitals rename the performer?** Changing "ann" to "Ann" does nothing,
-  and says nothing, while she has another attempt.
 
 ## Where the brief was silent
 
@@ -65,6 +63,9 @@ These are decisions that the owner may want to change.
 - A club can have the lowest score win. Scores are exact, with up to three decimals.
 - Names that differ only in case, in spacing or in marks that don't show are one performer. Accents
   and punctuation count, so O'Brien and O’Brien are two.
+- Correcting a name to another spelling of itself respells all of that performer's attempts, as one
+  step of Undo, and someone who's sitting out stays out. Correcting it to somebody else's moves only
+  that attempt, and takes their spelling.
 - An import takes every row or none, and its dates are written like 2024-05-17. A Performer column
   counts before a Name, and a sheet with two columns of dates, performers or scores is refused.
 - A logbook holds up to 3,000 attempts. A full one took two or three seconds to draw without a GPU,
@@ -91,8 +92,9 @@ The rules are in site/src/rules/. These are proved for every logbook.
 - **The near champions** are all those who lost more days to one rival than they held, and nobody
   else. Each comes once, with the rival who cost them most, and the greatest loss is first.
 - **The logbook** takes a whole batch if there's room, and otherwise none of it. Adding or correcting
-  stores the date, score and name that it's given, except that a name which matches another attempt's
-  takes that spelling. Deleting removes that attempt. None of these changes any other.
+  stores the date, score and name that it's given, except that an attempt which joins a performer's
+  others takes their spelling. A correction that respells its own performer does so on all of their
+  attempts. Deleting removes that attempt. None of these changes anything else.
 - **Adding a sheet loses no row and doubles none.** If its new rows fit, the logbook then has as many
   copies of each as it or the sheet had, whichever is more, and nothing in that sheet is new any longer.
   Which copies are skipped, and the order of the rest, is only tested.

@@ -1,6 +1,6 @@
 // What the visitor is looking at. None of this is saved, and none of it changes the logbook.
 import ./replay
-import ./rules/club { max_attempts }
+import ./rules/club { max_attempts, performer_key, spellings_in }
 import ./rules/peel { layer_at, peel }
 import ./rules/reigns { staircase }
 import ./rules/rivals { without }
@@ -12,10 +12,14 @@ const terraces_at_first = 5
 
 var wanted_terraces: Size = terraces_at_first
 var wanted_depth: Size = 0
+
+// These are performers' keys, so someone stays out when their name is respelled.
 var sitting_out = List<Text>()
 
+live spellings = spellings_in(store.attempts)
+
 // Someone whose attempts have all been deleted is no longer missed.
-pub live absent = @sitting_out.filter(name => store.attempts.any(one => one.performer == name))
+pub live absent = @sitting_out.filter_map(key => @spellings.get(key))
 pub live is_imagined = not @absent.is_empty()
 pub live premise = if @is_imagined { "Without {words.people(@absent)}" } else { "As it happened" }
 
@@ -44,10 +48,11 @@ pub live real_stairs = staircase(layer_at(@real_mountain, @depth), replay.day)
 pub live next_staircase = staircase(layer_at(@mountain, @raised), replay.day)
 
 pub fn sit_out(performer: Str) {
-  if not @sitting_out.has(performer) { @sitting_out.push(performer) }
+  key = performer_key(performer)
+  if not @sitting_out.has(key) { @sitting_out.push(key) }
 }
 
-pub fn bring_back(performer: Str) { @sitting_out.retain(name => name != performer) }
+pub fn bring_back(performer: Str) { @sitting_out.retain(key => key != performer_key(performer)) }
 
 pub fn bring_everyone_back() { @sitting_out.clear() }
 
@@ -82,7 +87,7 @@ pub action raise_all() {
 
 // Shows the records up to the closing date, with only this rival left out.
 pub fn show_without(rival: Str) {
-  @sitting_out = [rival]
+  @sitting_out = [performer_key(rival)]
   @wanted_depth = 0
   replay.finish()
   Window.scroll_into_view("picture")

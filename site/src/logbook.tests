@@ -168,3 +168,19 @@ test "a new spelling goes to all of her attempts, but another's name moves just 
   correct_her_second(tab, "BO")
   expect board(tab) == "Bo 20, ann 10"
 }
+
+test "she stays out when she's respelled, in every tab, and through Undo and Redo" {
+  set_time_limit(120s)
+  tab = open_with_lowercase_ann()
+  other = open_tab("/")
+  other.click("Sit out ann")
+  tab.click("Sit out ann")
+  correct_her_second(tab, "Ann")
+  expect board(tab) == "Bo 10" and tab.is_visible("Bring back Ann")
+  expect board(other) == "Bo 10" and other.is_visible("Bring back Ann")
+  tab.click("Undo")
+  expect board(tab) == "Bo 10" and tab.is_visible("Bring back ann")
+  tab.click("Redo")
+  tab.click("Bring back Ann")
+  expect board(tab) == "Ann 30"
+}

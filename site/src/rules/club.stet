@@ -233,15 +233,15 @@ pub fn Logbook.correct(edit self, attempt: Attempt, entry: Entry) -> Bool {
   claim if nobody_is_split(old @attempts) { nobody_is_split(@attempts) }
 
   at = @attempts.find(attempt) else return false
-  others = @attempts.filter(other => other != attempt)
-  prove every i, other in @attempts { i == at or others.has(other) }
-
+  others = @attempts.filter(other => not names_match(other.performer, attempt.performer))
   spellings = spellings_in(others)
   performer = spellings.get(performer_key(entry.performer)) else entry.performer
-  prove if nobody_is_split(@attempts) {
-    every other in others {
-      performer_key(other.performer) != performer_key(performer) or other.performer == performer
-    }
+  if names_match(attempt.performer, performer) {
+    @attempts = @attempts.map(one => if names_match(one.performer, performer) {
+      Attempt { ..one, performer }
+    } else {
+      one
+    })
   }
 
   @attempts[at] = Attempt { id: attempt.id, performer, date: entry.date, score: entry.score }
@@ -269,7 +269,7 @@ fn Logbook.unite_spellings(edit self) {
 }
 
 // Someone who types "åse" means the Åse who's already in the logbook, so a name keeps its spelling.
-fn spellings_in(attempts: [Attempt]) -> Map<Text, Name> {
+pub fn spellings_in(attempts: [Attempt]) -> Map<Text, Name> {
   claim are_the_spellings(result, attempts)
 
   Map.of(attempts, attempt => (performer_key(attempt.performer), attempt.performer))
@@ -283,7 +283,7 @@ spec fn are_the_spellings(spellings: Map<Text, Name>, attempts: [Attempt]) -> Bo
 }
 
 // Names that differ only in case, in spacing or in marks that don't show have the same key.
-fn performer_key(name: Str) -> Text {
+pub fn performer_key(name: Str) -> Text {
   shown = unicode.split_where(name, unicode.is_default_ignorable).join("")
   unicode.name_key(single_spaced(shown))
 }

@@ -76,6 +76,13 @@ test "a correction keeps its place, and can respell a name that's used once" {
   expect names(logbook) == "Bo, Bo"
 }
 
+test "a correction that respells someone changes only that attempt's score" {
+  var logbook = logbook_of([entry("åse"), entry("Ase"), entry("åse")])
+  first = logbook.attempts[0]
+  expect logbook.correct(first, entry("Åse", 2))
+  expect logbook == logbook_of([entry("Åse", 2), entry("Ase"), entry("Åse")])
+}
+
 test "removing an attempt twice removes only that one" {
   var logbook = logbook_of([entry("Bo"), entry("Bo"), entry("Cy")])
   first = logbook.attempts[0]
