@@ -109,6 +109,29 @@ test "a saved club that can't be read is reported" {
   expect tab.is_visible("The club that this browser saved couldn’t be read, so this is the sample.")
 }
 
+test "a saved club that can't be read can be downloaded, even after a change and a reload" {
+  set_time_limit(120s)
+  damaged = `{"name":"Harriers","logb`
+  tab = open_blank_tab()
+  tab.store(:local, "club", damaged)
+  tab.visit("/")
+  expect tab.is_visible("Fjellbygda Hat Kickers")
+  tab.click(css(".alert.warning button"))
+  add_attempt(tab, "Eve", "2020-01-01", "1")
+  tab.reload()
+  expect tab.count(css(".alert.warning")) == 0
+  tab.click("Your own scores")
+  tab.click("Download the unreadable club")
+  expect tab.downloads().map(file => file.body.utf8_lossy()) == [damaged, damaged]
+}
+
+test "a browser that never had an unreadable club offers none" {
+  tab = open_club(small_club())
+  add_attempt(tab, "Eve", "2020-01-01", "1")
+  tab.click("Your own scores")
+  expect tab.is_visible("Download the logbook") and not tab.screen().contains("unreadable")
+}
+
 test "a saved club in which two attempts share an id is refused" {
   tab = open_club(small_club())
   saved = tab.stored(:local, "club") else panic("nothing was saved")
