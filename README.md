@@ -23,6 +23,10 @@ One club is saved, in the browser only. Undo goes back up to 100 changes, and la
 until another tab changes the club. A form that would replace the club stops and says so if the club
 has changed since the form opened.
 
+If the saved club can't be read, the page warns and shows the sample. Its exact text can be downloaded
+beside the warning, and from **Your own scores** for as long as the browser keeps it. If that has
+happened more than once, the menu offers each text, with the latest last.
+
 ## Downloads and imports
 
 - **A download is a whole backup.** Beside its attempt, each row has `club name`, `score unit`,
@@ -42,9 +46,6 @@ has changed since the form opened.
 - **Should a save outlast a crash?** A browser that's killed can lose its last minute of changes.
   Stet's `:unsent` storage would keep them, but saved clubs would have to move there, where an older
   version of the page wouldn't find them.
-- **Should a club that can't be read be offered for download?** The page warns and shows the sample.
-  At the next change, the warning goes, and the old text moves to the browser's `club.unread` key,
-  which the page never shows.
 
 ## Where the brief was silent
 

@@ -5,7 +5,7 @@ import widgets/toasts
 import widgets/tooltips
 import ./attempt_form { AttemptDialog }
 import ./board { Board }
-import ./club_bar { Caption, ClubMenu }
+import ./club_bar { Caption, ClubMenu, UnreadableWarning }
 import ./controls { Peeler, Timeline }
 import ./import_form { ImportDialog }
 import ./logbook { LogbookTable, UndoButtons }
@@ -40,11 +40,7 @@ view Page() {
         </button>
       </div>
     </header>
-    if store.is_unreadable {
-      <p class="alert warning">
-        "The club that this browser saved couldn’t be read, so this is the sample."
-      </p>
-    }
+    if store.is_unreadable { <UnreadableWarning/> }
     <div class="stage">
       <section id="picture" class="panel picture" aria-label="The mountain">
         <Caption/>

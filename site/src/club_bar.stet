@@ -23,6 +23,15 @@ pub view ClubMenu() {
     <menus.MenuItem on.click={@opened = :new_club}>"Start a new club…"</menus.MenuItem>
     <menus.MenuItem on.click={begin_importing()}>"Import from a spreadsheet…"</menus.MenuItem>
     <menus.MenuItem on.click={download()}>"Download the logbook"</menus.MenuItem>
+    for i, text in store.unreadable_clubs key i {
+      <menus.MenuItem on.click={download_unreadable(text)}>
+        if store.unreadable_clubs.size == 1 {
+          "Download the unreadable club"
+        } else {
+          "Download unreadable club {i + 1}"
+        }
+      </menus.MenuItem>
+    }
     <menus.MenuItem on.click={@opened = :settings}>"Club settings…"</menus.MenuItem>
     <menus.MenuItem on.click={load_sample()}>"Go back to the sample"</menus.MenuItem>
   </menus.Menu>
@@ -34,6 +43,17 @@ pub view ClubMenu() {
 fn download() {
   Files.download(File([write_rows(store.club)], "logbook.csv"))
 }
+
+pub view UnreadableWarning() {
+  <p class="alert warning unreadable">
+    <span>"The club that this browser saved couldn’t be read, so this is the sample."</span>
+    if store.unreadable_clubs.last() is some(text) {
+      <button class="small" on.click={download_unreadable(text)}>"Download its text"</button>
+    }
+  </p>
+}
+
+fn download_unreadable(text: Str) { Files.download(File([text], "unreadable-club.txt")) }
 
 action load_sample() {
   skip if running

@@ -14,6 +14,10 @@ var history = undo.History<Club>.new(max_steps: 100)
 
 pub var today = local_today()
 
+// Each saved text that couldn't be read and that the browser still keeps, with the latest last.
+pub var unreadable_clubs = List<Text>()
+live other_tabs = storage.watch("club", on.outside_change: find_unreadable_clubs())
+
 pub live club = @slot.value
 pub live attempts = @club.logbook.attempts
 pub live closing = @club.closing else @today
@@ -32,6 +36,24 @@ task follow_the_calendar {
 }
 
 fn local_today() -> time.Date { locale.local_date(Clock.now()) else time.date(Clock.now()) }
+
+task follow_the_saves {
+  restart on @club, @is_unreadable
+
+  find_unreadable_clubs()
+}
+
+// Before the slot saves over such a text, it copies it to "club.unread", or if that's taken, to
+// "club.unread.2" and so on.
+fn find_unreadable_clubs() {
+  keys = Storage.keys(:local).filter(key => key.starts_with("club.unread"))
+  @unreadable_clubs =
+    keys.sorted_by(key => (key.size, key)).filter_map(key => Storage.get(:local, key))
+  if @is_unreadable and Storage.get(:local, "club") is some(text) {
+    @unreadable_clubs.retain(other => other != text)
+    @unreadable_clubs.push(text)
+  }
+}
 
 // Returns false if there isn't room for them all.
 pub fn add(entries: [Entry]) -> Bool { change(saved => saved.logbook.add(entries)) }
