@@ -41,20 +41,13 @@ happened more than once, the menu offers each text, with the latest last.
   are counted, so if the sheet has three and the logbook one, the first is skipped and two are added.
   Only new rows need room, and if there are none, Import is off. **Add an attempt** takes repeats.
 
-## Questions for the owner
-
-- **Should a save outlast a crash?** A browser that's killed can lose its last minute of changes.
-  Stet's `:unsent` storage would keep them, but saved clubs would have to move there, where an older
-  version of the page wouldn't find them.
-
 ## Where the brief was silent
-
-These are decisions that the owner may want to change.
 
 - On one day, better scores count as earlier, and only equal ones go by their order of entry. That
   holds on every terrace, whoever sits out. A record that's set on the closing date reigns for 0 days.
 - "Reigned longest" adds up all of a performer's reigns. If two are level, the one who gains more
   from the rival's absence is named, and then the one who held a record first.
+- If two gain equally, "Gains most" names the one who would have stood higher in the standings.
 - Sitting out removes all of one performer's attempts. Peeling removes one layer, whoever holds it.
 - A near champion lost more days to one rival than they really held the record for.
 - The closing date is today until one is chosen. A later attempt has a layer and is in the logbook,
@@ -69,8 +62,13 @@ These are decisions that the owner may want to change.
   that attempt, and takes their spelling.
 - An import takes every row or none, and its dates are written like 2024-05-17. A Performer column
   counts before a Name, and a sheet with two columns of dates, performers or scores is refused.
+
+## Limits
+
 - A logbook holds up to 3,000 attempts. A full one took two or three seconds to draw without a GPU,
   and its replay is jerky.
+- Thousands of different champions, on different days, may be slow.
+- A killed browser may lose its last minute of changes.
 
 ## The rules, and what's proved
 
@@ -89,7 +87,8 @@ The rules are in site/src/rules/. These are proved for every logbook.
   they were never champion, it changes no record.
 - **The longest reign without one rival** is one that someone would have had, and nobody's is longer
   with any one champion left out. Level reigns are decided as described above. Whoever is said to gain
-  most from a rival's absence does, and nobody is named only if nobody gains.
+  most from a rival's absence does, and stands highest of those who gain as much. Nobody is named
+  only if nobody gains.
 - **The near champions** are all those who lost more days to one rival than they held, and nobody
   else. Each comes once, with the rival who cost them most, and the greatest loss is first.
 - **The logbook** takes a whole batch if there's room, and otherwise none of it. Adding or correcting

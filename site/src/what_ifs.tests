@@ -27,6 +27,13 @@ test "whoever gains most needn't be the one who'd reign longest" {
   expect rows(tab, 5)[1] == "Ann | Bo | 69 | Cy | 25"
 }
 
+test "of two who gain equally, the one who'd stand higher is named" {
+  tab = open_club(club_of([("Ann", 0, 10), ("Bo", 5, 30), ("Cy", 15, 20), ("Cy", 25, 40)]))
+  expect rows(tab, 5)[1] == "Bo | Cy | 84 | Cy | 10"
+  tab.click("Sit out Bo")
+  expect board(tab) == "Cy 84, Ann 15" and tab.texts(css(".standings .gain")) == ["+10", "+10"]
+}
+
 test "a card shows just what it says, whatever was on show before" {
   tab = open_club(small_club())
   tab.click("Sit out Ann")
