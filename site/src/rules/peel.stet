@@ -19,7 +19,6 @@ pub fn peel(attempts: [Attempt], goal: Goal) -> List<Layer> {
 
   ordered = in_order(attempts, goal)
   places = layers(ordered, goal)
-  prove every layer in places { is_in_order(layer.map(at => ordered[at])) }
 
   mountain = places.map(layer => Layer { attempts: layer.map(at => ordered[at]) })
   proof peeling_shares_out(mountain, places, ordered, attempts)

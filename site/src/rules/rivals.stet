@@ -107,7 +107,9 @@ pub fn Rivalry.greatest_gain(self) -> Standing? {
   claim if result is some(best) { @others.has(best) and best.gain() > 0 }
 
   // If two gain equally, it's the one who would have stood higher.
-  claim if result is some(best) { @others.first_where(other => other.gain() == best.gain()) == best }
+  claim if result is some(best) {
+    @others.first_where(other => other.gain() == best.gain()) == best
+  }
 
   @others.filter(other => other.gain() > 0).max_by(other => other.gain())
 }
