@@ -45,6 +45,7 @@ happened more than once, the menu offers each text, with the latest last.
 
 - On one day, better scores count as earlier, and only equal ones go by their order of entry. That
   holds on every terrace, whoever sits out. A record that's set on the closing date reigns for 0 days.
+  Logbook lists a day's attempts with the last entered first.
 - "Reigned longest" adds up all of a performer's reigns. If two are level, the one who gains more
   from the rival's absence is named, and then the one who held a record first.
 - If two gain equally, "Gains most" names the one who would have stood higher in the standings.
@@ -68,6 +69,8 @@ happened more than once, the menu offers each text, with the latest last.
 - A logbook holds up to 3,000 attempts. A full one took two or three seconds to draw without a GPU,
   and its replay is jerky.
 - Thousands of different champions, on different days, may be slow.
+- A download's names are read like any others. So if an early version of the page saved a no-break
+  space in one, it comes back as a plain space, and a name that shows as blank has to be corrected.
 - A killed browser may lose its last minute of changes.
 
 ## The rules, and what's proved
@@ -115,6 +118,7 @@ with the rules' answers, so these are only tested.
 - Reading a typed name, date or score, deciding which names match, and reading and writing CSV.
 - That the page gives the rules the right attempts, goal, layer and day, and which day today is.
 - That the order of entry changes no terrace, standing or rival, except between equal scores on one day.
+- That a download restores its club, and that an unreadable club stays on offer.
 - Saving, undo, two tabs at once, full storage, and that exploring the mountain saves nothing.
 - All that the page draws and says. Page tests read back its figures, tables and SVG paths, and
   compare them with answers that were worked out by hand.
