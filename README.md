@@ -27,19 +27,50 @@ If the saved club can't be read, the page warns and shows the sample. Its exact 
 beside the warning, and from **Your own scores** for as long as the browser keeps it. If that has
 happened more than once, the menu offers each text, with the latest last.
 
+## Events
+
+- **A club has 1 to 50 events,** listed alphabetically. Each has a name, a unit, and highest or lowest
+  wins. A name is one line of 1 to 40 characters. Names match as performers' do, and no two may match.
+- The club's name, its closing date, its performers' spellings and its limit of 3,000 attempts cover
+  all events. A new club, the sample and a club saved before there were events begin with Main.
+- **Choose the event above the picture.** The picture, the standings, the near champions, the record
+  books, **Add an attempt** and the unit and direction in **Club settings** follow it.
+- Switching saves nothing. It brings everyone back, puts back peeled layers and winds to the closing
+  date. The page opens on the first event, goes there if the shown one disappears, and stays there if
+  Undo brings that back. It stays on an event that's renamed, and goes to one that you add.
+- **Edit events** adds, renames, changes and deletes them, each as one step of Undo. Deleting asks
+  first, and stops if the event's attempts change meanwhile. The last event can't be deleted.
+- Correcting an attempt can move it to another event, where it keeps its order of entry.
+- If another tab deletes a form's event, the form says so and saves nothing.
+- **Record board** has each event's real holder at the closing date, whoever is sitting out.
+
 ## Downloads and imports
 
-- **A download is a whole backup.** Beside its attempt, each row has `club name`, `score unit`,
-  `best score is` (highest or lowest) and `closing date` (blank for today). Imported in place of any
-  club, it gives back the same settings, attempts and records. A club with no attempts has no rows,
-  and so no backup.
-- **A sheet with all four headings brings its settings** if it replaces the attempts or the logbook
-  is empty, and the form says so first. Added to other attempts, it leaves the club's settings.
-- Either way, such a sheet is refused, by its line, if a setting differs between rows or is one that
-  the club's forms wouldn't take. A name is one line of 1 to 60 characters, and a unit has up to 12.
-- **An import that adds skips the rows that are already there,** by date, performer and score. Copies
-  are counted, so if the sheet has three and the logbook one, the first is skipped and two are added.
-  Only new rows need room, and if there are none, Import is off. **Add an attempt** takes repeats.
+- **A download is a whole backup.** Beside its attempt, each row has `club name`, its event's
+  `score unit` and `best score is` (highest or lowest), `closing date` (blank for today) and `event`.
+  After the attempts, each empty event has a row with no date, performer or score. Imported in place
+  of any club, a download gives back the same events, settings, attempts and records.
+- **Any sheet with those first four headings counts as a download.** It's refused, by its line, if the
+  club's name or closing date differs between rows, if a unit or direction differs within an event, or
+  if the club's forms wouldn't take a setting. A club's name is one line of 1 to 60 characters, and a
+  unit has up to 12.
+- **An `event` column sends each row to that event.** A bad or blank name, or a 51st event, refuses the
+  import by its line. Without the column, rows go to the shown event. A tick box ignores the column,
+  and with it a download's rows for empty events.
+- The form lists each new event. Its unit and direction come from a download. Otherwise they're set
+  there, and start from the shown event's.
+- **An import that adds skips the rows that are already there,** by event, date, performer and score.
+  Copies are counted, so if the sheet has three and the logbook one, the first is skipped and two are
+  added. Only new rows need room, and if no row or event is new, Import is off. **Add an attempt**
+  takes repeats.
+- The form says beforehand what will go. An import is one step of Undo, and then shows its first
+  row's event.
+
+| The sheet | If it's added | If it replaces |
+|-|-|-|
+| A download | Nothing goes, and no setting changes. But if no event has attempts, it replaces. | The whole club goes. One with no `event` column becomes Main. |
+| Another that names events | Nothing goes, except a club's only event, if that's empty and the sheet names only others. | Every attempt goes. Just the sheet's events are left, and those that existed keep their settings. |
+| Any other | Nothing goes. | Only the shown event's attempts go. |
 
 ## Where the brief was silent
 
@@ -61,8 +92,10 @@ happened more than once, the menu offers each text, with the latest last.
 - Correcting a name to another spelling of itself respells all of that performer's attempts, as one
   step of Undo, and someone who's sitting out stays out. Correcting it to somebody else's moves only
   that attempt, and takes their spelling.
+- Each champion is named on the picture once, where there's room, before anyone is named twice.
+- Colors are dealt within an event, and its first twelve real champions all differ.
 - An import takes every row or none, and its dates are written like 2024-05-17. A Performer column
-  counts before a Name, and a sheet with two columns of dates, performers or scores is refused.
+  counts before a Name, and a sheet with two columns of dates, performers, scores or events is refused.
 
 ## Limits
 
