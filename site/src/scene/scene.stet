@@ -55,10 +55,14 @@ pub view Scene() {
     <Treads frame={@frame}/>
     <ScoreAxis/>
   </svg>
-  <Ribbon frame={@frame} stairs={explore.real_stairs} title="As it happened"/>
+  <Ribbon frame={@frame} stairs={explore.real_stairs} title={ribbon_title("As it happened")}/>
   if explore.is_imagined {
-    <Ribbon frame={@frame} stairs={explore.stairs} title={explore.premise}/>
+    <Ribbon frame={@frame} stairs={explore.stairs} title={ribbon_title(explore.premise)}/>
   }
+}
+
+fn ribbon_title(premise: Str) -> Text {
+  if explore.depth == 0 { premise } else { "Terrace {explore.depth + 1} · {premise}" }
 }
 
 view Paints() {

@@ -33,3 +33,13 @@ test "large scores that are close together can be read off the axis" {
   edge = tab.bounding_box(css(".scene")).x
   expect tab.bounding_boxes(css(".scores text")).all(label => label.x >= edge)
 }
+
+test "after a peel, the ribbons name their terrace" {
+  tab = open_club(small_club())
+  tab.click("Peel a layer")
+  expect tab.texts(css(".ribbon text")) == ["Terrace 2 · As it happened"]
+  tab.click("Sit out Di")
+  expect tab.texts(css(".ribbon text")) == ["Terrace 2 · As it happened", "Terrace 2 · Without Di"]
+  tab.click("Put one back")
+  expect tab.texts(css(".ribbon text")) == ["As it happened", "Without Di"]
+}
