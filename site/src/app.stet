@@ -10,6 +10,7 @@ import ./controls { Peeler, Timeline }
 import ./import_form { ImportDialog }
 import ./logbook { LogbookTable, UndoButtons }
 import ./scene/scene { Scene }
+import ./shown
 import ./stairs_table { StairsTable }
 import ./store
 import ./what_ifs { NearChampions, Rivals }
@@ -44,7 +45,7 @@ view Page() {
     <div class="stage">
       <section id="picture" class="panel picture" aria-label="The mountain">
         <Caption/>
-        if store.attempts.any(attempt => attempt.date <= store.closing) {
+        if shown.attempts.any(attempt => attempt.date <= store.closing) {
           <Scene/>
           <Timeline/>
           <Peeler/>
@@ -68,7 +69,7 @@ view Page() {
 view ClearSky() {
   <div class="clear-sky">
     <h2>"The sky is clear."</h2>
-    if store.attempts.is_empty() {
+    if shown.attempts.is_empty() {
       <p>"Any dated scores will do, and the first one is sure to be a record."</p>
       <div class="row">
         <button class="primary" on.click={attempt_form.begin_adding()}>

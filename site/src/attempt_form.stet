@@ -9,6 +9,7 @@ import ./inks { Performer }
 import ./rules/attempt { Attempt }
 import ./rules/club { Entry, looks_blank, max_attempts, read_name }
 import ./rules/spreadsheet { plain_score, read_score }
+import ./shown
 import ./store
 
 type Job = add | correct(Attempt)
@@ -57,7 +58,8 @@ view Form(title: Str, original: Attempt?) {
     }
 
     day = @date else return
-    @problem = submit(original, Entry { performer, date: day, score: amount }) else ""
+    @problem =
+      submit(original, Entry { event: shown.event.id, performer, date: day, score: amount }) else ""
   }
 
   <dialog.AlertDialog aria-label={title} on.close={@job = none}>
@@ -76,7 +78,7 @@ view Form(title: Str, original: Attempt?) {
       </label>
       <label>"Date" <input type="date" required value={edit @date}/></label>
       <label>
-        if store.club.unit.is_empty() { "Score" } else { "Score ({store.club.unit})" }
+        if shown.event.unit.is_empty() { "Score" } else { "Score ({shown.event.unit})" }
         <input inputmode="decimal" required value={edit @score}/>
       </label>
       if not @problem.is_empty() { <p class="alert danger" role="alert">{@problem}</p> }

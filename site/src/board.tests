@@ -1,5 +1,5 @@
 import test_tabs { BrowserTab, css, role }
-import ./helpers { board, club_of, january_club, open_club, rows, small_club }
+import ./helpers { board, club_of, january_club, open_club, rows, scored, small_club }
 import ./rules/club { Club }
 
 with test_tabs
@@ -92,7 +92,7 @@ test "only a meet's best score is a record, and the first entered wins a tie" {
 }
 
 test "where the lowest score wins, that's the meet's best" {
-  tab = open_club(Club { ..meet(), goal: :lowest })
+  tab = open_club(scored(meet(), "cm", :lowest))
   expect board(tab) == "Ann 30"
   expect terraces(tab) == ["Ann | 10 cm", "Di | 20 cm", "Bo | 30 cm, Ann | 25 cm", "Cy | 30 cm"]
 }

@@ -11,6 +11,7 @@ import ./import_form { begin_importing }
 import ./replay
 import ./rules/spreadsheet { write_rows }
 import ./sample { sample }
+import ./shown
 import ./store
 
 type Opened = nothing | settings | new_club
@@ -90,11 +91,11 @@ pub view Caption() {
 }
 
 fn facts() -> List<Text> {
-  var found: List<Text> = [store.attempts.size.with_noun("attempt", "attempts")]
-  late = store.attempts.count(attempt => attempt.date > store.closing)
+  var found: List<Text> = [shown.attempts.size.with_noun("attempt", "attempts")]
+  late = shown.attempts.count(attempt => attempt.date > store.closing)
   if late > 0 { found.push("{late} after closing") }
-  if not store.club.unit.is_empty() { found.push("in {store.club.unit}") }
-  if store.club.goal == :lowest { found.push("lowest wins") }
+  if not shown.event.unit.is_empty() { found.push("in {shown.event.unit}") }
+  if shown.event.goal == :lowest { found.push("lowest wins") }
   if store.is_sample { found.push("a made-up club of folk dancers") }
   found
 }

@@ -1,6 +1,8 @@
 import json
 import test_tabs { css, open_blank_tab, open_tab, wait }
-import ./helpers { add_attempt, board, club_of, open_club, rows, set_closing, small_club }
+import ./helpers {
+  add_attempt, board, club_of, open_club, rows, saved_before_events, set_closing, small_club,
+}
 import ./rules/club { Club }
 
 with test_tabs
@@ -146,4 +148,15 @@ test "someone who was saved under two spellings has their reigns added up" {
   tab.store(:local, "club", saved.replace("Cy", "Åse\u{a0}Lie"))
   tab.reload()
   expect tab.texts(css(".standings .days")) == ["59", "40"]
+}
+
+test "a club that was saved before there were events opens with the same records" {
+  tab = open_blank_tab()
+  tab.store(:local, "club", saved_before_events)
+  tab.visit("/")
+  expect tab.count(css(".alert.warning")) == 0 and board(tab) == "Bo 20, Ann 10"
+  expect tab.texts(css(".facts")) == ["2 attempts · in s · lowest wins"]
+  add_attempt(tab, "Cy", "2020-01-21", "12")
+  tab.reload()
+  expect board(tab) == "Ann 10, Bo 10, Cy 10"
 }

@@ -1,21 +1,25 @@
 // The dialog in which a club is started, or its settings are changed.
 import widgets/dialog
+import ./event_form { GoneWarning }
 import ./explore
 import ./rules/attempt { Goal }
-import ./rules/club { Club, max_club_name_chars, max_unit_chars }
+import ./rules/club { Club, Event, Logbook, main_event, max_club_name_chars, max_unit_chars }
+import ./shown
 import ./store
 
 pub view ClubDialog(is_new: Bool, on.close) {
   var name: Text = if is_new { "" } else { store.club.name }
-  var unit: Text = if is_new { "" } else { store.club.unit }
-  var goal = if is_new { Goal.highest } else { store.club.goal }
+  var unit: Text = if is_new { "" } else { shown.event.unit }
+  var goal = if is_new { Goal.highest } else { shown.event.goal }
   var seen = store.club
+  var event = shown.event
   live title = if is_new { "Start a new club" } else { "Club settings" }
 
   fn save() {
     chosen_name: Text = if @name.is_blank() { "My club" } else { @name.trim() }
     if is_new {
-      started = Club { name: chosen_name, unit: @unit.trim(), goal: @goal }
+      first = main_event(store.unused_event_id(), @unit.trim(), @goal)
+      started = Club { name: chosen_name, logbook: Logbook(first) }
       if not store.replace_club(@seen, started) {
         @seen = store.club
         return
@@ -23,7 +27,8 @@ pub view ClubDialog(is_new: Bool, on.close) {
 
       explore.start_over()
     } else {
-      store.set_details(@seen, chosen_name, @unit.trim(), @goal)
+      wanted = Event { ..@event, unit: @unit.trim(), goal: @goal }
+      store.set_details(@seen.name, chosen_name, @event, wanted) catch _ { return }
     }
 
     on.close()
@@ -46,6 +51,7 @@ pub view ClubDialog(is_new: Bool, on.close) {
         </select>
       </label>
       if is_new and store.has_own_attempts { <p class="alert warning">{replacement_warning()}</p> }
+      if not is_new { <GoneWarning event={@event}/> }
       <footer>
         <button type="button" on.click={on.close()}>"Cancel"</button>
         <button class="primary">

@@ -4,6 +4,7 @@ import ./rules/club { max_attempts, performer_key, spellings_in }
 import ./rules/peel { layer_at, peel }
 import ./rules/reigns { staircase }
 import ./rules/rivals { without }
+import ./shown
 import ./store
 import ./words
 
@@ -16,7 +17,7 @@ var wanted_depth: Size = 0
 // These are performers' keys, so someone stays out when their name is respelled.
 var sitting_out = List<Text>()
 
-live spellings = spellings_in(store.attempts)
+live spellings = spellings_in(shown.attempts)
 
 // Someone whose attempts have all been deleted is no longer missed.
 pub live absent = @sitting_out.filter_map(key => @spellings.get(key))
@@ -24,10 +25,10 @@ pub live is_imagined = not @absent.is_empty()
 pub live premise = if @is_imagined { "Without {words.people(@absent)}" } else { "As it happened" }
 
 // With this many attempts, animation would only stutter.
-pub live is_crowded = store.attempts.size > 600
+pub live is_crowded = shown.attempts.size > 600
 
-pub live real_mountain = peel(store.attempts, store.club.goal)
-pub live mountain = peel(without(store.attempts, @absent), store.club.goal)
+pub live real_mountain = peel(shown.attempts, shown.event.goal)
+pub live mountain = peel(without(shown.attempts, @absent), shown.event.goal)
 
 // How many layers had begun by the closing date, and how many of those are out of the mist.
 pub live layer_count =

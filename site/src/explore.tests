@@ -1,7 +1,7 @@
 // The proofs stop at the rules. This checks that the page asks them the right questions, by
 // comparing it with a slow model that calls none of them.
 import test_tabs { BrowserTab, css, role }
-import ./helpers { board, club_of, on_day, open_club }
+import ./helpers { board, club_of, on_day, open_club, scored }
 import ./rules/attempt { Goal }
 import ./rules/club { Club }
 import ./rules/examples { Small, Try, Who }
@@ -85,7 +85,7 @@ fn expect_to_see(tab: BrowserTab, tries: [Try], goal: Goal, sight: Sight) {
 
 fn compare_with_the_model(tries: [Try], goal: Goal, moves: [Move]) {
   club = club_of(tries.map(one => (one.who.name, Int(one.day), Int(one.score))))
-  tab = open_club(Club { ..club, goal, closing: on_day(closing) })
+  tab = open_club(Club { ..scored(club, "cm", goal), closing: on_day(closing) })
   first_day = tries.map(one => Int(one.day)).filter(day => day <= closing).min() else {
     expect tab.is_visible("The sky is clear.")
     return

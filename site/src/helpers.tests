@@ -2,8 +2,8 @@
 import json
 import test_tabs { BrowserTab, css, open_blank_tab }
 import time
-import ./rules/attempt { Name, Score }
-import ./rules/club { Club, Entry, Logbook }
+import ./rules/attempt { Attempt, Goal, Name, Score }
+import ./rules/club { Club, Entry, Event, Logbook, main_event }
 
 // Days count from January 1, 2020, and the club closes on day 99, which is April 9.
 //
@@ -15,14 +15,15 @@ pub fn small_club() -> Club {
 }
 
 pub fn club_of(rows: [(Name, Int, Int)]) -> Club {
-  var logbook = Logbook.new()
+  var logbook = Logbook(main_event(0, "cm", :highest))
   expect logbook.add(rows.map(((performer, day, score)) => Entry {
+    event: 0,
     performer,
     date: on_day(day),
     score: Score.units(score * 1000),
   }))
 
-  Club { name: "Small club", unit: "cm", closing: on_day(99), logbook }
+  Club { name: "Small club", closing: on_day(99), logbook }
 }
 
 // This one closes on day 30, which is January 31.
@@ -30,9 +31,40 @@ pub fn january_club(rows: [(Name, Int, Int)]) -> Club {
   Club { ..club_of(rows), closing: on_day(30) }
 }
 
+// Changes the unit and the direction of a club's first event.
+pub fn scored(take club: Club, unit: Str, goal: Goal) -> Club {
+  club.logbook.change_event(Event { ..club.logbook.events[0], unit, goal })
+  club
+}
+
+// All that's in a club, except for its events' ids and their order, which nobody sees.
+pub data Contents {
+  name: Text,
+  closing: time.Date?,
+  events: List<Event>,
+  attempts: List<(Text, Attempt)>,
+}
+
+pub fn contents(club: Club) -> Contents {
+  Contents {
+    name: club.name,
+    closing: club.closing,
+    events: club.logbook.events.map(event => Event { ..event, id: 0 }).sorted_by(one => one.name),
+    attempts: club.logbook.attempts.map(
+      one => (
+        club.logbook.event(one.event)?.name else panic("no such event"),
+        Attempt { ..one, event: 0 },
+      )
+    ),
+  }
+}
+
 pub fn on_day(day: Int) -> time.Date {
   time.Date { year: 2020, month: 1, day: 1 }.plus_days(day) else panic("not a date")
 }
+
+// A club as the page saved it before there were events.
+pub const saved_before_events = `{"name":"Harriers","unit":"s","goal":"lowest","closing":"2020-01-31","logbook":{"attempts":[{"id":1,"performer":"Ann","date":"2020-01-01","score":12.500},{"id":2,"performer":"Bo","date":"2020-01-11","score":12.100}]}}`
 
 // In this window, day d is at x = 46 + 10d, and the scores from 10 to 20 go from y = 426 up to 56.
 pub fn open_club(club: Club) -> BrowserTab {

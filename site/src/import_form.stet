@@ -4,9 +4,10 @@ import uploads
 import widgets/dialog
 import widgets/toasts
 import ./explore
-import ./rules/club { Club, Logbook, max_attempts }
+import ./rules/club { Club, Entry, Logbook, main_event, max_attempts }
 import ./rules/spreadsheet { Sheet, read_rows }
 import ./sample { sample }
+import ./shown
 import ./store
 
 // A full logbook is far smaller than this, and a much larger file would freeze the text box.
@@ -30,7 +31,7 @@ view Form() {
   var text = ""
   var replaces = store.is_sample
   var seen = store.club
-  live reading = read_for(@text, if @replaces { Logbook.new() } else { store.club.logbook })
+  live reading = read_for(@text, if @replaces { Logbook(shown.event) } else { store.club.logbook })
 
   fn submit() {
     if @reading is :ready(sheet, _) { bring_in(sheet, @replaces, @seen) }
@@ -99,7 +100,7 @@ view Source(edit text: Text) {
 
 fn read_for(text: Str, logbook: Logbook) -> Reading {
   sheet = read_rows(text) catch bad { return :refused("Line {bad.line}: {bad.reason}.") }
-  new_count = logbook.new_among(sheet.entries).size
+  new_count = logbook.new_among(entries_for(sheet, shown.event.id)).size
   room = max_attempts - logbook.attempts.size
   if new_count <= room { return :ready(sheet, new_count) }
   shortage = "The logbook has room for only {room.with_commas()}"
@@ -110,6 +111,10 @@ fn read_for(text: Str, logbook: Logbook) -> Reading {
       "{tally(sheet, new_count)} {shortage} more."
     }
   )
+}
+
+fn entries_for(sheet: Sheet, event: Int) -> List<Entry> {
+  sheet.entries.map(entry => Entry { ..entry, event })
 }
 
 fn tally(sheet: Sheet, new_count: Size) -> Text {
@@ -123,9 +128,10 @@ fn settings_to_take(sheet: Sheet, replaces: Bool) -> Club? {
 }
 
 fn describe(settings: Club) -> Text {
-  unit: Text = if settings.unit.is_empty() { "no unit" } else { "in {settings.unit}" }
+  event = settings.logbook.events[0]
+  unit: Text = if event.unit.is_empty() { "no unit" } else { "in {event.unit}" }
   closing = settings.closing.map(date => locale.date(date)) else "today"
-  "{settings.name} · {unit} · {settings.goal.name} wins · closing date {closing}"
+  "{settings.name} · {unit} · {event.goal.name} wins · closing date {closing}"
 }
 
 fn bring_in(sheet: Sheet, replaces: Bool, seen: Club) {
@@ -134,7 +140,7 @@ fn bring_in(sheet: Sheet, replaces: Bool, seen: Club) {
     if not replace_club(seen, sheet) { return }
     sheet.entries.size
   } else {
-    store.add_new(sheet.entries) else return
+    store.add_new(entries_for(sheet, shown.event.id)) else return
   }
 
   toasts.show("Imported {count.with_noun("attempt", "attempts")}.")
@@ -144,12 +150,18 @@ fn bring_in(sheet: Sheet, replaces: Bool, seen: Club) {
 // If the sheet has no settings, someone's own club keeps those it has, but the sample's name and
 // unit go with its attempts.
 fn replace_club(seen: Club, sheet: Sheet) -> Bool {
-  var logbook = Logbook.new()
-  if not logbook.add(sheet.entries) { return false }
   is_untouched_sample = Club { ..seen, closing: none } == sample
-  kept = if is_untouched_sample { Club { name: "My club", unit: "" } } else { seen }
-  settings = sheet.settings else kept
-  if not store.replace_club(seen, Club { ..settings, logbook }) { return false }
+  var club = sheet.settings
+    else if is_untouched_sample {
+      Club { name: "My club", logbook: Logbook(main_event(0, "", :highest)) }
+    } else {
+      seen
+    }
+
+  event = club.logbook.events[0].id
+  club.logbook.clear_event(event)
+  if not club.logbook.add(entries_for(sheet, event)) { return false }
+  if not store.replace_club(seen, club) { return false }
   explore.start_over()
   true
 }

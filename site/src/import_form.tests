@@ -1,9 +1,8 @@
 import json
 import test_tabs { BrowserTab, css, open_tab }
-import ./helpers { board, club_of, january_club, on_day, open_club, saved_club, small_club }
+import ./helpers { board, club_of, january_club, on_day, open_club, saved_club, scored, small_club }
 import ./rules/attempt { Goal }
-import ./rules/club { Entry }
-import ./rules/examples { Small, Try }
+import ./rules/examples { Small, Try, empty_club }
 
 with test_tabs
 
@@ -155,10 +154,10 @@ test "rows that another tab has just imported are skipped too" {
 }
 
 fn harriers() -> Club {
-  var club = Club { name: `Harriers, "B" team`, unit: "s", goal: :lowest, closing: on_day(30) }
+  var club = empty_club(`Harriers, "B" team`, "s", goal: :lowest, closing: on_day(30))
   expect club.logbook.add([
-    Entry { performer: "Ann", date: on_day(0), score: 12.5 },
-    Entry { performer: "Bo", date: on_day(10), score: 12.1 },
+    Entry { event: 0, performer: "Ann", date: on_day(0), score: 12.5 },
+    Entry { event: 0, performer: "Bo", date: on_day(10), score: 12.1 },
   ])
   club
 }
@@ -202,8 +201,8 @@ test "a download whose rows disagree about a setting is refused" {
 test "a download that's added to other attempts leaves the club's settings" {
   set_time_limit(120s)
   file = download(open_club(harriers()))
-  var ours = Club { name: "Ours", unit: "m", closing: on_day(30) }
-  expect ours.logbook.add([Entry { performer: "Cy", date: on_day(5), score: 12.3 }])
+  var ours = empty_club("Ours", "m", closing: on_day(30))
+  expect ours.logbook.add([Entry { event: 0, performer: "Cy", date: on_day(5), score: 12.3 }])
   tab = open_club(ours)
   open_import(tab)
   tab.paste("Rows", file)
@@ -211,6 +210,7 @@ test "a download that's added to other attempts leaves the club's settings" {
   tab.click("Import")
   expect board(tab) == "Ann 30"
   expect Club { ..saved_club(tab), logbook: ours.logbook } == ours
+  expect saved_club(tab).logbook.events == ours.logbook.events
 }
 
 test "an empty logbook takes a download's settings, unless another tab has just filled it" {
@@ -237,7 +237,8 @@ test "an old download takes the place of a club's attempts, and leaves its setti
   tab.click("Replace the attempts that are there now")
   expect tab.texts(css(".reading")) == ["1 attempt found."]
   tab.click("Import")
-  expect saved_club(tab) == Club { ..harriers(), logbook: club_of([("Cy", 5, 10)]).logbook }
+  expect saved_club(tab)
+    == Club { ..harriers(), logbook: scored(club_of([("Cy", 5, 10)]), "s", :lowest).logbook }
 }
 
 // What a name or a unit could be mistaken for in a sheet.
@@ -255,11 +256,10 @@ type Tries = List<Try> where 1 <= it.size <= 5
 data Drawn { name: Wording, unit: Wording?, goal: Goal, closing: Small?, tries: Tries }
 
 fn Drawn.club(self) -> Club {
+  club = club_of(@tries.map(one => (one.who.name, Int(one.day), Int(one.score))))
   Club {
-    ..club_of(@tries.map(one => (one.who.name, Int(one.day), Int(one.score)))),
+    ..scored(club, @unit?.text else "", @goal),
     name: @name.text,
-    unit: @unit?.text else "",
-    goal: @goal,
     closing: @closing.map(day => on_day(day)),
   }
 }

@@ -2,11 +2,11 @@
 import ./explore
 import ./rules/attempt { Attempt }
 import ./rules/peel { layer_at }
-import ./store
+import ./shown
 
 const ink_count = 12
 
-live inks = dealt(store.attempts, layer_at(explore.real_mountain, 0).attempts)
+live inks = dealt(shown.attempts, layer_at(explore.real_mountain, 0).attempts)
 
 pub fn of(performer: Str) -> Int { @inks.get(performer) else 0 }
 

@@ -9,22 +9,31 @@ import ./explore
 import ./inks { Performer }
 import ./rules/attempt { Attempt, Name, Score }
 import ./rules/peel { Layer }
+import ./shown
 import ./store
 import ./words
 
-pub data LogRow { id: Int, performer: Name, date: time.Date, score: Score, terrace: Int }
+pub data LogRow {
+  id: Int,
+  event: Int,
+  performer: Name,
+  date: time.Date,
+  score: Score,
+  terrace: Int,
+}
+
 pub LogRow is fields.Fields
 
 fn LogRow.attempt(self) -> Attempt {
-  Attempt { id: @id, performer: @performer, date: @date, score: @score }
+  Attempt { id: @id, event: @event, performer: @performer, date: @date, score: @score }
 }
 
 // The latest attempt is first.
 fn log_rows(mountain: [Layer]) -> List<LogRow> {
   var rows = List<LogRow>()
   for depth, layer in mountain {
-    for Attempt { id, performer, date, score } in layer.attempts {
-      rows.push(LogRow { id, performer, date, score, terrace: depth + 1 })
+    for Attempt { id, event, performer, date, score } in layer.attempts {
+      rows.push(LogRow { id, event, performer, date, score, terrace: depth + 1 })
     }
   }
 
@@ -46,7 +55,7 @@ pub view LogbookTable() {
       match field {
         "performer" => <Performer name={row.performer}/>
         "date" => "{locale.date(row.date)}{if row.date > store.closing { " (after closing)" } else { "" }}"
-        "score" => "{words.score(row.score, store.club.unit)}"
+        "score" => "{words.score(row.score, shown.event.unit)}"
         "terrace" => "{row.terrace}"
         else => <RowButtons attempt={row.attempt()}/>
       }
@@ -55,7 +64,7 @@ pub view LogbookTable() {
 }
 
 view RowButtons(attempt: Attempt) {
-  live described = words.describe(attempt, store.club.unit)
+  live described = words.describe(attempt, shown.event.unit)
 
   <button
     class="ghost icon small"

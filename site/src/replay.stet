@@ -1,5 +1,6 @@
 // Winding the picture back to an earlier day, and playing it forward from there.
 import time { DayNumber }
+import ./shown
 import ./store
 
 const whole_replay_ms = 12000.0
@@ -8,7 +9,7 @@ const whole_replay_ms = 12000.0
 var playhead: DayNumber? = none
 
 pub live last_day = store.closing.day_number()
-pub live first_day = min(store.attempts.map(one => one.day()).min() else @last_day, @last_day)
+pub live first_day = min(shown.attempts.map(one => one.day()).min() else @last_day, @last_day)
 
 // The day up to which the picture is drawn.
 pub live day: DayNumber = (@playhead else @last_day).clamp(@first_day, @last_day)

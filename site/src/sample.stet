@@ -3,7 +3,7 @@
 import random
 import time
 import ./rules/attempt { Name, Score }
-import ./rules/club { Club, Entry, Logbook }
+import ./rules/club { Club, Entry, Logbook, main_event }
 
 // A dancer's best possible kick grows from `start` to `peak` centimeters over their years in the
 // club.
@@ -21,7 +21,7 @@ table Dancer | full_name: Name  | from: Int | to: Int | start: Int | peak: Int {
   tuva       | "Tuva Eide"      | 2023      | 2026    | 220        | 258
 }
 
-pub const sample = Club { name: "Fjellbygda Hat Kickers", unit: "cm", logbook: sample_logbook() }
+pub const sample = Club { name: "Fjellbygda Hat Kickers", logbook: sample_logbook() }
 
 fn sample_logbook() -> Logbook {
   // A guest kicks once, at midsummer. Eight years on that's tied, and it takes ten to beat.
@@ -35,7 +35,7 @@ fn sample_logbook() -> Logbook {
   var rng = random.new(7)
   for dancer in Dancer.all { kicks.append(career(dancer, edit rng)) }
 
-  var logbook = Logbook.new()
+  var logbook = Logbook(main_event(0, "cm", :highest))
   if not logbook.add(kicks.sorted_by(entry => entry.date)) { panic("the sample is too large") }
   logbook
 }
@@ -56,5 +56,5 @@ fn career(dancer: Dancer, edit rng: random.Rng) -> List<Entry> {
 
 fn kick(performer: Name, year: Int, month: Int, day: Int, height: Int) -> Entry {
   date = time.Date.of(year, month, day) else panic("the sample has a date that doesn't exist")
-  Entry { performer, date, score: Score.units(height * 1000) }
+  Entry { event: 0, performer, date, score: Score.units(height * 1000) }
 }

@@ -8,7 +8,7 @@ import ./inks { Performer }
 import ./replay
 import ./rules/attempt { Score }
 import ./rules/reigns { Stair }
-import ./store
+import ./shown
 import ./words
 
 pub data StairRow {
@@ -50,7 +50,7 @@ pub view StairsTable() {
     view cell(row, field) {
       match field {
         "holder" => <Performer name={row.holder}/>
-        "score" => "{words.score(row.score, store.club.unit)}"
+        "score" => "{words.score(row.score, shown.event.unit)}"
         "set_on" => "{locale.date(row.set_on)}"
         "beaten_on" => "{row.beaten_on.map(date => locale.date(date)) else "Still stands"}"
         else => "{row.days.with_commas()}"

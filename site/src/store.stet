@@ -4,8 +4,8 @@ import storage
 import time
 import extra/undo
 import widgets/toasts
-import ./rules/attempt { Attempt, Goal }
-import ./rules/club { Club, Entry, read_club }
+import ./rules/attempt { Attempt }
+import ./rules/club { Club, Entry, Event, EventRefusal, read_club }
 import ./sample { sample }
 
 // Undo puts back a whole club, so after another tab's change it would erase that.
@@ -21,7 +21,10 @@ live other_tabs = storage.watch("club", on.outside_change: find_unreadable_clubs
 pub live club = @slot.value
 pub live attempts = @club.logbook.attempts
 pub live closing = @club.closing else @today
-pub live is_sample = @attempts == sample.logbook.attempts
+
+pub live is_sample = @club.logbook.events.size == 1
+  and @attempts.map(one => Attempt { ..one, event: 0 }) == sample.logbook.attempts
+
 pub live has_own_attempts = not @is_sample and not @attempts.is_empty()
 pub live is_unreadable = @slot.is_unreadable
 pub live can_undo = @history.can_undo()
@@ -55,13 +58,13 @@ fn find_unreadable_clubs() {
   }
 }
 
-// Returns false if there isn't room for them all.
+// Returns false if there isn't room for them all, or an event has gone.
 pub fn add(entries: [Entry]) -> Bool { change(saved => saved.logbook.add(entries)) }
 
-// Returns how many of them were new, or none if there isn't room for those.
+// Returns how many of them were new, or none if there isn't room for those or an event has gone.
 pub fn add_new(entries: [Entry]) -> Size? { change(saved => saved.logbook.add_new(entries)) }
 
-// Returns false if the attempt is no longer as it was.
+// Returns false if the attempt is no longer as it was, or the entry's event has gone.
 pub fn correct(attempt: Attempt, entry: Entry) -> Bool {
   change(saved => saved.logbook.correct(attempt, entry))
 }
@@ -77,13 +80,22 @@ pub fn remove(attempt: Attempt) {
 pub fn set_closing(date: time.Date?) { change(saved => saved.closing = date) }
 
 // Saves just the details that differ from those `seen`, since another tab may have set the others.
-pub fn set_details(seen: Club, name: Str, unit: Str, goal: Goal) {
+pub fn set_details(seen_name: Str, name: Str, seen: Event, wanted: Event) fails EventRefusal {
   change(saved => {
-    if name != seen.name { saved.name = name }
-    if unit != seen.unit { saved.unit = unit }
-    if goal != seen.goal { saved.goal = goal }
+    revise_event(edit saved, seen, wanted)
+    if name != seen_name { saved.name = name }
   })
 }
+
+fn revise_event(edit saved: Club, seen: Event, wanted: Event) {
+  var event = saved.logbook.event(seen.id) else fail EventRefusal.gone
+  if wanted.name != seen.name { event.name = wanted.name }
+  if wanted.unit != seen.unit { event.unit = wanted.unit }
+  if wanted.goal != seen.goal { event.goal = wanted.goal }
+  saved.logbook.change_event(event)
+}
+
+pub fn unused_event_id() -> Int { @club.logbook.unused_id(Clock.now().ms()) }
 
 // `seen` is the club that someone agreed to give up. If another is saved by now, this keeps that,
 // tells them so and returns false.
@@ -134,7 +146,7 @@ fn forget_history() {
   offer_undo.stop()
 }
 
-fn change<R: Owned>(make_change: pure fn(edit Club) -> R) -> R {
+fn change<R: Owned, E>(make_change: pure fn(edit Club) -> R fails E) -> R fails E {
   (before, answer) = @slot.change(saved => (copy saved, make_change(edit saved)))
   if before != @club { @history.record(before) }
   offer_undo.stop()

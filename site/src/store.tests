@@ -1,7 +1,11 @@
 // What happens to the saved club when another tab changes it too.
 import json
 import test_tabs { BrowserTab, css, open_tab, role, wait }
-import ./helpers { add_attempt, board, club_of, on_day, open_club, saved_club, small_club }
+import ./helpers {
+  add_attempt, board, club_of, contents, on_day, open_club, saved_club, scored, small_club,
+}
+import ./rules/attempt { Goal }
+import ./rules/examples { empty_club }
 
 with test_tabs
 
@@ -49,7 +53,9 @@ test "Undo and Redo take back just this tab's changes since another's" {
         if future.pop() is some(later) { past.push(replace(edit expected, later)) }
       }
       :add_elsewhere(is_heard) => {
-        expect expected.logbook.add([Entry { performer: "Fay", date: on_day(at), score: 1 }])
+        expect expected.logbook.add([
+          Entry { event: 0, performer: "Fay", date: on_day(at), score: 1 },
+        ])
         save_elsewhere(tab, expected, is_heard)
         past.clear()
         future.clear()
@@ -91,7 +97,7 @@ test "a new club that was stopped says what it would now replace, and can be sen
   tab.click("Start")
   expect tab.has_text(css("dialog"), "This replaces Runners and its 5 attempts.")
   tab.click("Start")
-  expect saved_club(tab) == Club { name: "My club", unit: "" }
+  expect contents(saved_club(tab)) == contents(empty_club("My club", ""))
 }
 
 type Form = add | correct | closing | settings | import_more | import_instead | new_club | go_back
@@ -143,19 +149,19 @@ test "no form erases what another tab saved while it was open" {
   tab = open_club(small_club())
   button = fill_in(tab, form)
 
-  var theirs = Club { ..small_club(), name: "Runners", goal: :lowest }
-  expect theirs.logbook.add([Entry { performer: "Fay", date: on_day(5), score: 1 }])
+  var theirs = Club { ..scored(small_club(), "cm", :lowest), name: "Runners" }
+  expect theirs.logbook.add([Entry { event: 0, performer: "Fay", date: on_day(5), score: 1 }])
   save_elsewhere(tab, theirs, is_heard: each(true, false))
   tab.click(button)
 
   saved = saved_club(tab)
-  expect (saved.name, saved.goal) == (theirs.name, theirs.goal)
+  expect (saved.name, saved.logbook.events[0].goal) == (theirs.name, Goal.lowest)
   expect saved.logbook.attempts.has(theirs.logbook.attempts[5])
   match form {
     :add | :correct | :import_more =>
       expect saved.logbook.attempts.count(one => one.score == 7) == 1
     :closing => expect saved == Club { ..theirs, closing: none }
-    :settings => expect saved == Club { ..theirs, unit: "s" }
+    :settings => expect saved == scored(theirs, "s", :lowest)
     :import_instead | :new_club | :go_back => expect saved == theirs
   }
 }

@@ -4,10 +4,11 @@ import extra/data_table
 import ./explore
 import ./inks { Performer }
 import ./rules/rivals { Rivalry, WhatIf, longest_reign, near_champions, rivalries }
+import ./shown
 import ./store
 import ./words
 
-live all_rivalries = rivalries(store.attempts, store.club.goal, store.closing.day_number())
+live all_rivalries = rivalries(shown.attempts, shown.event.goal, store.closing.day_number())
 live hidden = near_champions(@all_rivalries)
 
 // An invitation to try the most striking case.
@@ -35,7 +36,7 @@ fn story(what_if: WhatIf) -> Text {
 
 pub view NearChampions() {
   var shows_all = false
-  live shown = if @shows_all { @hidden.size } else { min(@hidden.size, 4) }
+  live listed = if @shows_all { @hidden.size } else { min(@hidden.size, 4) }
 
   <section class="chapter">
     <hgroup>
@@ -49,9 +50,9 @@ pub view NearChampions() {
       </p>
     </hgroup>
     <div class="cards">
-      for what_if in @hidden[..@shown] key what_if.standing.performer { <Card what_if={what_if}/> }
+      for what_if in @hidden[..@listed] key what_if.standing.performer { <Card what_if={what_if}/> }
     </div>
-    if @shown < @hidden.size {
+    if @listed < @hidden.size {
       <button on.click={@shows_all = true}>"Show all {@hidden.size}"</button>
     }
   </section>
@@ -78,7 +79,7 @@ pub data RivalRow { rival: Text, successor: Text?, days: Int?, gainer: Text?, ga
 pub RivalRow is fields.Fields
 
 fn rival_row(rivalry: Rivalry) -> RivalRow {
-  longest = longest_reign([rivalry], store.club.goal).map(what_if => what_if.standing)
+  longest = longest_reign([rivalry], shown.event.goal).map(what_if => what_if.standing)
   gainer = rivalry.greatest_gain()
   RivalRow {
     rival: rivalry.rival.performer,
@@ -100,7 +101,7 @@ pub view Rivals() {
   ]
   live table = data_table.table(@all_rivalries.map(rival_row), row => row.rival, @columns)
 
-  if longest_reign(@all_rivalries, store.club.goal) is some(longest) {
+  if longest_reign(@all_rivalries, shown.event.goal) is some(longest) {
     <p class="verdict"><strong>"The longest of all. "</strong>{story(longest)}</p>
   }
   <data_table.Table table={@table} label="Rivals" empty="There are no champions yet.">

@@ -9,8 +9,8 @@ pub type Name = Text where 1 <= it.size <= max_name_bytes
 // Scores are exact, so that a tie is always seen as one.
 pub type Score = Decimal(3)
 
-// Ids count up in the order in which attempts were entered.
-pub data Attempt { key id: Int, performer: Name, date: time.Date, score: Score }
+// Ids count up in the order in which attempts were entered, whatever their event.
+pub data Attempt { key id: Int, event: Int, performer: Name, date: time.Date, score: Score }
 pub Attempt is Json
 
 // Whether the highest score wins, as in a hat kick, or the lowest, as in a race.

@@ -4,6 +4,8 @@ import time
 import unicode
 import ./attempt { Attempt, Goal, Name, Score, have_own_ids }
 
+part before_events
+part events
 part proofs/club
 
 // Every attempt is drawn, and past this many the page is no longer quick.
@@ -14,56 +16,62 @@ pub const max_unit_chars = 12
 
 pub data Club {
   name: Text,
-  unit: Text,
-  goal: Goal = :highest,
   // With no closing date, reigns run to today.
   closing: time.Date? = none,
-  logbook: Logbook = Logbook {},
+  logbook: Logbook,
 }
 
-pub Club is Json
+pub Club is Json {
+  is_saved = true
+  version = 2
+  fn upgrade(take old: ClubV1) -> Club { old.upgraded() }
+}
 
 // Reads a club that was saved, perhaps by a version of the page that told more names apart.
 pub fn read_club(text: Str) -> Club? {
-  claim (result is none) == (json.try_decode<Club>(text) is none)
+  claim (result is not none)
+    == (json.try_decode<Club>(text) is some(saved) and have_own_names(saved.logbook.events))
   claim if result is some(club) { nobody_is_split(club.logbook.attempts) }
   claim if result is some(club) and json.try_decode<Club>(text) is some(saved) {
     Club { ..club, logbook: saved.logbook } == saved
+      and club.logbook.events == saved.logbook.events
       and are_respelled(club.logbook.attempts, saved.logbook.attempts)
   }
 
   var club = try json.try_decode<Club>(text)
+  if not names_differ(club.logbook.events) { return none }
   club.logbook.unite_spellings()
   club
 }
 
 // An attempt as someone typed it, before it has a place in the logbook.
-pub data Entry { performer: Name, date: time.Date, score: Score }
+pub data Entry { event: Int, performer: Name, date: time.Date, score: Score }
 
 // What a row of a sheet and an attempt have in common if one is a copy of the other.
-type Likeness { performer: Text, date: time.Date, score: Score }
+type Likeness { event: Int, performer: Text, date: time.Date, score: Score }
 
 fn Entry.likeness(self) -> Likeness {
-  Likeness { performer: performer_key(@performer), date: @date, score: @score }
+  Likeness { event: @event, performer: performer_key(@performer), date: @date, score: @score }
 }
 
 fn likeness_of(attempt: Attempt) -> Likeness {
-  Entry { performer: attempt.performer, date: attempt.date, score: attempt.score }.likeness()
+  Attempt { event, performer, date, score, .. } = attempt
+  Entry { event, performer, date, score }.likeness()
 }
 
-spec fn Likeness.fits(self, performer: Str, date: time.Date, score: Score) -> Bool {
-  performer_key(performer) == @performer and date == @date and score == @score
+spec fn Likeness.fits(self, event: Int, performer: Str, date: time.Date, score: Score) -> Bool {
+  event == @event and performer_key(performer) == @performer and date == @date and score == @score
 }
 
 spec fn Likeness.rows_in(self, entries: [Entry]) -> Int {
-  entries.count(one => @fits(one.performer, one.date, one.score))
+  entries.count(one => @fits(one.event, one.performer, one.date, one.score))
 }
 
 spec fn Likeness.attempts_in(self, attempts: [Attempt]) -> Int {
-  attempts.count(one => @fits(one.performer, one.date, one.score))
+  attempts.count(one => @fits(one.event, one.performer, one.date, one.score))
 }
 
-// The date and score are stored as they were typed. So is the name, unless one of the `others` is
+// The event, date and score are stored as given. So is the name, unless one of the `others` is
 // by the same performer, and then it's spelled as it is there.
 spec fn Entry.is_stored_as(self, stored: Attempt, others: [Attempt]) -> Bool {
   key = performer_key(@performer)
@@ -74,7 +82,8 @@ spec fn Entry.is_stored_as(self, stored: Attempt, others: [Attempt]) -> Bool {
     stored.performer == @performer
   }
 
-  stored.date == @date
+  stored.event == @event
+    and stored.date == @date
     and stored.score == @score
     and performer_key(stored.performer) == key
     and is_spelled_right
@@ -99,7 +108,17 @@ spec fn are_respelled(attempts: [Attempt], before: [Attempt]) -> Bool {
   }
 }
 
-pub type Logbook { pub readonly attempts: List<Attempt> = [] }
+pub type Logbook { pub readonly events: List<Event>, pub readonly attempts: List<Attempt> = [] }
+  claim 1 <= @events.size <= max_events
+  // No two events share an id, so every attempt is in exactly one.
+  // allow(slow-guard): There are at most 50 events.
+  claim every i in 0..@events.size {
+    every j in 0..i { @events[i].id != @events[j].id }
+  }
+  // allow(slow-guard): There are at most 50 events.
+  claim every attempt in @attempts {
+    any event in @events { event.id == attempt.event }
+  }
   claim @attempts.size <= max_attempts
   // No two attempts share an id, so it's always clear which of them was entered first.
   claim every i in 1..@attempts.size { @attempts[i - 1].id < @attempts[i].id }
@@ -109,12 +128,18 @@ pub Logbook is Json
 // The claims about records suppose this of their attempts.
 pub proof fn a_logbook_has_its_own_ids(logbook: Logbook) { claim have_own_ids(logbook.attempts) }
 
-pub fn Logbook.new() -> Logbook { Logbook {} }
+pub fn Logbook.new(first: Event) -> Logbook { Logbook { events: [first] } }
 
-// Adds all of the entries, or returns false and adds none if there isn't room.
+fn Logbook.has_events_for(self, entries: [Entry]) -> Bool {
+  entries.all(entry => @has_event(entry.event))
+}
+
+// Adds all of the entries, or returns false and adds none if there isn't room or an event has gone.
 pub fn Logbook.add(edit self, entries: [Entry]) -> Bool {
   spec before = old @attempts
-  claim result == (before.size + entries.size <= max_attempts)
+  claim result
+    == (before.size + entries.size <= max_attempts and (old self).has_events_for(entries))
+  claim @events == old @events
   claim @attempts.size == before.size + if result { entries.size } else { 0 }
   claim every i in 0..before.size { @attempts[i] == before[i] }
   claim if result {
@@ -125,7 +150,7 @@ pub fn Logbook.add(edit self, entries: [Entry]) -> Bool {
 
   claim if nobody_is_split(before) { nobody_is_split(@attempts) }
 
-  if @attempts.size + entries.size > max_attempts { return false }
+  if @attempts.size + entries.size > max_attempts or not @has_events_for(entries) { return false }
   var spellings = spellings_in(@attempts)
   for done, entry in entries {
     invariant @attempts.size == before.size + done and are_the_spellings(spellings, @attempts)
@@ -139,7 +164,13 @@ pub fn Logbook.add(edit self, entries: [Entry]) -> Bool {
 
     id = (@attempts.last()?.id else 0) + 1
     performer = spellings.get_or_insert(performer_key(entry.performer), entry.performer)
-    @attempts.push(Attempt { id, performer, date: entry.date, score: entry.score })
+    @attempts.push(Attempt {
+      id,
+      event: entry.event,
+      performer,
+      date: entry.date,
+      score: entry.score,
+    })
   }
 
   true
@@ -151,6 +182,7 @@ pub fn Logbook.new_among(self, entries: [Entry]) -> List<Entry> {
     like.rows_in(result) == max(like.rows_in(entries) - like.attempts_in(@attempts), 0)
   }
 
+  claim every entry in result { entries.has(entry) }
   claim result.is_empty()
     or any like: Likeness { like.rows_in(entries) > like.attempts_in(@attempts) }
 
@@ -177,11 +209,13 @@ pub fn Logbook.new_among(self, entries: [Entry]) -> List<Entry> {
   found
 }
 
-// Adds the entries that aren't here yet, and returns how many. If they don't all fit, it adds
-// nothing and returns none.
+// Adds the entries that aren't here yet, and returns how many. If they don't all fit, or an event
+// has gone, it adds nothing and returns none.
 pub fn Logbook.add_new(edit self, entries: [Entry]) -> Size? {
   spec before = old @attempts
-  claim (result is none) == (before.size + (old self).new_among(entries).size > max_attempts)
+  spec fits = before.size + (old self).new_among(entries).size <= max_attempts
+  claim (result is not none) == (fits and (old self).has_events_for(entries))
+  claim @events == old @events
   claim @attempts.size == before.size + (result else 0)
   claim every i in 0..before.size { @attempts[i] == before[i] }
 
@@ -193,6 +227,7 @@ pub fn Logbook.add_new(edit self, entries: [Entry]) -> Size? {
   // The same sheet would add nothing a second time.
   claim result is none or @new_among(entries).is_empty()
 
+  if not @has_events_for(entries) { return none }
   fresh = @new_among(entries)
   if not @add(fresh) { return none }
   prove every like: Likeness {
@@ -204,14 +239,15 @@ pub fn Logbook.add_new(edit self, entries: [Entry]) -> Size? {
   fresh.size
 }
 
-// Returns false if the attempt is no longer there as it was. It keeps its place in the order of
-// entry.
+// Returns false if the attempt is no longer there as it was, or the entry's event has gone. It
+// keeps its place in the order of entry.
 pub fn Logbook.correct(edit self, attempt: Attempt, entry: Entry) -> Bool {
-  claim result == old @attempts.has(attempt)
-  claim @attempts.size == old @attempts.size
+  claim result == (old @attempts.has(attempt) and (old self).has_event(entry.event))
+  claim @attempts.size == old @attempts.size and @events == old @events
+  claim result or @attempts == old @attempts
 
   // Only somebody else's spelling can overrule the one that was typed.
-  claim if (old @attempts).find(attempt) is some(at) {
+  claim if result and (old @attempts).find(attempt) is some(at) {
     @attempts[at].id == attempt.id
       and entry.is_stored_as(
         @attempts[at],
@@ -233,6 +269,7 @@ pub fn Logbook.correct(edit self, attempt: Attempt, entry: Entry) -> Bool {
   claim if nobody_is_split(old @attempts) { nobody_is_split(@attempts) }
 
   at = @attempts.find(attempt) else return false
+  if not @has_event(entry.event) { return false }
   others = @attempts.filter(other => not names_match(other.performer, attempt.performer))
   spellings = spellings_in(others)
   performer = spellings.get(performer_key(entry.performer)) else entry.performer
@@ -244,7 +281,14 @@ pub fn Logbook.correct(edit self, attempt: Attempt, entry: Entry) -> Bool {
     })
   }
 
-  @attempts[at] = Attempt { id: attempt.id, performer, date: entry.date, score: entry.score }
+  @attempts[at] = Attempt {
+    id: attempt.id,
+    event: entry.event,
+    performer,
+    date: entry.date,
+    score: entry.score,
+  }
+
   true
 }
 
@@ -253,7 +297,7 @@ pub fn Logbook.remove(edit self, attempt: Attempt) -> Bool {
   claim result == old @attempts.has(attempt)
   claim every other in old @attempts { other == attempt or @attempts.has(other) }
   claim not @attempts.has(attempt)
-  claim @attempts == (old @attempts).filter(other => other != attempt)
+  claim @attempts == (old @attempts).filter(other => other != attempt) and @events == old @events
 
   at = @attempts.find(attempt) else return false
   _ = @attempts.remove(at)
@@ -262,6 +306,7 @@ pub fn Logbook.remove(edit self, attempt: Attempt) -> Bool {
 
 fn Logbook.unite_spellings(edit self) {
   claim nobody_is_split(@attempts) and are_respelled(@attempts, old @attempts)
+  claim @events == old @events
 
   spellings = spellings_in(@attempts)
   @attempts =

@@ -1,9 +1,11 @@
-import ./examples { on_day }
+import ./examples { empty_club, on_day }
 
-fn entry(performer: Name, score: Score = 1) -> Entry { Entry { performer, date: on_day(0), score } }
+fn entry(performer: Name, score: Score = 1) -> Entry {
+  Entry { event: 0, performer, date: on_day(0), score }
+}
 
 fn logbook_of(entries: [Entry]) -> Logbook {
-  var logbook = Logbook {}
+  var logbook = Logbook(main_event(0, "s", :highest))
   expect logbook.add(entries)
   logbook
 }
@@ -103,6 +105,7 @@ data Row { is_ann: Bool, is_shouted: Bool, is_later: Bool, is_higher: Bool }
 fn Row.entry(self) -> Entry {
   name = if @is_ann { "Ann" } else { "Bo" }
   Entry {
+    event: 0,
     performer: if @is_shouted { name.upper_ascii() } else { name },
     date: on_day(Int(@is_later)),
     score: if @is_higher { 1.001 } else { 1 },
@@ -123,6 +126,36 @@ test "each attempt crosses out the first row that's like it" (logged: List<Row>,
 }
 
 test "a club reads back as it was saved" (entries: List<Entry>, goal: Goal, closing: time.Date?) {
-  club = Club { name: "Ours", unit: "s", goal, closing, logbook: logbook_of(entries) }
+  var club = empty_club("Ours", "s", goal: goal, closing: closing)
+  expect club.logbook.add(entries.map(one => Entry { ..one, event: 0 }))
   expect json.decode<Club>(json.encode(club)) == club
+}
+
+test "an entry for an event that isn't there changes nothing" {
+  var logbook = logbook_of([entry("Bo")])
+  (before, lost) = (copy logbook, Entry { ..entry("BO"), event: 7 })
+  expect not logbook.add([entry("Cy"), lost]) and logbook.add_new([entry("Cy"), lost]) is none
+  expect not logbook.correct(before.attempts[0], lost) and logbook == before
+}
+
+test "a club that was saved before there were events has them all in Main" (old: ClubV1) {
+  club = read_club(json.encode(old)) else panic("it wasn't read")
+  expect club.logbook.events == [Event { id: 0, name: "Main", unit: old.unit, goal: old.goal }]
+  expect club.logbook.attempts_of(0).map(one => (one.id, one.date, one.score))
+    == old.logbook.attempts.map(one => (one.id, one.date, one.score))
+}
+
+test "a saved club is refused unless each attempt has one event, whose name is its own" {
+  main = `{"id":0,"name":"Main","unit":"s","goal":"highest"}`
+  saved = json.encode(Club { name: "Ours", logbook: logbook_of([entry("Bo")]) })
+  other = main.replace("0", "1").replace("Main", "Other")
+  expect read_club(saved.replace(main, "{main},{other}")) is not none
+  events: Text = each(
+    "",
+    other,
+    "{main},{main.replace("Main", "Other")}",
+    "{main},{other.replace("Other", "MAIN")}",
+    "{main},{other.replace("Other", "")}",
+  )
+  expect read_club(saved.replace(main, events)) is none
 }

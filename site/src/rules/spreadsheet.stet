@@ -2,7 +2,7 @@
 import csv
 import time
 import ./attempt { Goal, Score }
-import ./club { Club, Entry, max_club_name_chars, max_unit_chars, read_name }
+import ./club { Club, Entry, Logbook, main_event, max_club_name_chars, max_unit_chars, read_name }
 
 const setting_headings: List<Text> = ["club name", "score unit", "best score is", "closing date"]
 
@@ -106,13 +106,13 @@ fn read_settings(cells: [Text], columns: SettingColumns, line: Int) -> Club {
   name = read_label(cells[columns.name], "club name", max_club_name_chars, line)
   if name.is_empty() { fail BadRow { line, reason: "the club name is missing" } }
   (goal, closing) = (cells[columns.goal].trim(), cells[columns.closing].trim())
+  unit = read_label(cells[columns.unit], "score unit", max_unit_chars, line)
+  best = Goal.from_name(goal.lower_ascii())
+    else fail BadRow { line, reason: "the best score is “highest” or “lowest”, and not “{goal}”" }
+
   Club {
     name,
-    unit: read_label(cells[columns.unit], "score unit", max_unit_chars, line),
-    goal: Goal.from_name(goal.lower_ascii()) else fail BadRow {
-      line,
-      reason: "the best score is “highest” or “lowest”, and not “{goal}”",
-    },
+    logbook: Logbook(main_event(0, unit, best)),
     closing: if closing.is_empty() { none } else { read_date(closing, line) },
   }
 }
@@ -141,6 +141,7 @@ fn read_entry(cells: [Text], columns: Columns, line: Int) -> Entry {
 
   (date, score) = (cells[columns.date].trim(), cells[columns.score].trim())
   Entry {
+    event: 0,
     date: read_date(date, line),
     performer: read_name(csv.unescape_formula(cells[columns.performer]))
       else fail BadRow { line, reason: "the name is missing or too long" },
@@ -164,13 +165,14 @@ pub fn write_rows(club: Club) -> Text {
   writer.write_row(headings + setting_headings)
   closing = club.closing.map(date => "{date}") else ""
   for attempt in club.logbook.attempts {
+    event = club.logbook.event(attempt.event) else panic("every attempt is in an event")
     writer.write_row([
       "{attempt.date}",
       attempt.performer,
       plain_score(attempt.score),
       club.name,
-      club.unit,
-      club.goal.name,
+      event.unit,
+      event.goal.name,
       closing,
     ])
   }

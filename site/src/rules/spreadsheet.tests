@@ -1,3 +1,5 @@
+import ./examples { empty_club }
+
 fn summary(text: Str) -> Text {
   read_rows(text).entries
     .map(one => "{one.date} {one.performer} {plain_score(one.score)}")
@@ -34,22 +36,24 @@ fn with_entries(take club: Club, entries: [Entry]) -> Club {
 const may_17 = time.Date { year: 2024, month: 5, day: 17 }
 
 test "a name or a unit can't run as a formula" {
-  entry = Entry { performer: "=1+1", date: may_17, score: -3 }
-  expect write_rows(with_entries(Club { name: "=2+2", unit: "@m" }, [entry]))
+  entry = Entry { event: 0, performer: "=1+1", date: may_17, score: -3 }
+  expect write_rows(with_entries(empty_club("=2+2", "@m"), [entry]))
     == "\u{feff}date,performer,score,club name,score unit,best score is,closing date\r\n"
       + `"2024-05-17","'=1+1","-3","'=2+2","'@m","highest",""`
       + "\r\n"
 }
 
 test "what's written reads back" (typed: List<Entry>, goal: Goal, closing: time.Date?) {
-  entries = typed.filter_map(one => Entry { ..one, performer: try read_name(one.performer) })
-  expect_to_read_back(Club { name: "Ours", unit: "", goal, closing }, entries)
+  entries =
+    typed.filter_map(one => Entry { ..one, event: 0, performer: try read_name(one.performer) })
+  expect_to_read_back(empty_club("Ours", "", goal: goal, closing: closing), entries)
 }
 
 fn expect_to_read_back(settings: Club, entries: [Entry]) {
   club = with_entries(settings, entries)
   sheet = read_rows(write_rows(club))
   expect sheet.entries == club.logbook.attempts.map(one => Entry {
+    event: 0,
     performer: one.performer,
     date: one.date,
     score: one.score,
@@ -84,23 +88,26 @@ fn as_typed(picks: [Pick]) -> Text { picks.map(at => awkward[at]).join("").trim(
 
 test "any name and unit that can be typed read back" (name: Picks, unit: Picks, who: Picks) {
   club_name: Text = if as_typed(name).is_empty() { "My club" } else { as_typed(name) }
-  entry = Entry { performer: read_name(as_typed(who)) else "Bo", date: may_17, score: 1.5 }
-  expect_to_read_back(
-    Club { name: club_name, unit: as_typed(unit) },
-    List.filled(each(1, 2, 25), entry),
-  )
+  entry = Entry {
+    event: 0,
+    performer: read_name(as_typed(who)) else "Bo",
+    date: may_17,
+    score: 1.5,
+  }
+
+  expect_to_read_back(empty_club(club_name, as_typed(unit)), List.filled(each(1, 2, 25), entry))
 }
 
 test "a downloaded row isn't taken for a heading" {
-  entry = Entry { performer: "Name", date: may_17, score: 1 }
-  expect_to_read_back(Club { name: "Date", unit: "score" }, [entry])
+  entry = Entry { event: 0, performer: "Name", date: may_17, score: 1 }
+  expect_to_read_back(empty_club("Date", "score"), [entry])
 }
 
 const all_headings = "date,performer,score,club name,score unit,best score is,closing date"
 
 test "settings are read in any order and any case" {
   text = "Closing Date;Name;Best score is;Date;Score unit;Score; CLUB NAME\n ;Bo; Lowest;2024-05-17;s;3; Ours"
-  expect read_rows(text).settings == Club { name: "Ours", unit: "s", goal: :lowest }
+  expect read_rows(text).settings == empty_club("Ours", "s", goal: :lowest)
   expect summary(text) == "2024-05-17 Bo 3"
 }
 

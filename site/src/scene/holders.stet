@@ -2,7 +2,7 @@
 import ../explore
 import ../inks
 import ../rules/reigns { Stair }
-import ../store
+import ../shown
 import ../words
 import ./frame { Frame, left_margin }
 import ./labels { labels }
@@ -44,7 +44,7 @@ view Reign(stair: Stair, x: F64, y: F64, width: F64, height: F64) {
   <g
     role="presentation"
     class="reign ink-{inks.of(stair.attempt.performer)}"
-    data-tip="{words.describe(stair.attempt, store.club.unit)} · {words.days(stair.days())}"
+    data-tip="{words.describe(stair.attempt, shown.event.unit)} · {words.days(stair.days())}"
     on.click={explore.sit_out(stair.attempt.performer)}
   >
     <rect class="reach" x={x} y={y - 6.0} width={width} height={height + 9.0}/>

@@ -3,6 +3,7 @@ import ../explore
 import ../replay
 import ../rules/attempt { Attempt }
 import ../rules/reigns { Stair }
+import ../shown
 import ../store
 import ../words
 import ./frame { Frame, left_margin }
@@ -13,7 +14,7 @@ const digit_width = 7.7
 
 var window_width = Window.size().0
 
-live drawn = store.attempts.filter(attempt => attempt.date <= store.closing)
+live drawn = shown.attempts.filter(attempt => attempt.date <= store.closing)
 
 // The picture is scaled to fit its box. Drawing it at about that size keeps its text readable.
 live width = if @window_width > 1000 {
@@ -22,7 +23,7 @@ live width = if @window_width > 1000 {
   max(@window_width - 26, 280)
 }
 
-live frame = Frame.around(@drawn, store.club.goal, store.closing.day_number(), F64(@width))
+live frame = Frame.around(@drawn, shown.event.goal, store.closing.day_number(), F64(@width))
 
 // Puffs shrink as they multiply, or the mist would be a white sheet.
 live puff_radius = min((@frame.width * @frame.height / F64(@drawn.size + 1)).sqrt() * 1.35, 80.0)
@@ -130,7 +131,7 @@ view Droplet(attempt: Attempt, depth: Size) {
     <ellipse rx={@puff_radius} ry={@puff_radius * 0.42}/>
     <circle
       r={if @puff_radius < 35.0 { 1.2 } else { 2.0 }}
-      data-tip="{words.describe(attempt, store.club.unit)} · terrace {depth + 1}"
+      data-tip="{words.describe(attempt, shown.event.unit)} · terrace {depth + 1}"
     />
   </g>
 }

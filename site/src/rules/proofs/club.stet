@@ -6,8 +6,8 @@ proof fn copies_add_up(like: Likeness, attempts: [Attempt], before: [Attempt], a
   require every i in 0..before.size { attempts[i] == before[i] }
   require every at in before.size..attempts.size {
     (stored, entry) = (attempts[at], added[at - before.size])
-    like.fits(stored.performer, stored.date, stored.score)
-      == like.fits(entry.performer, entry.date, entry.score)
+    like.fits(stored.event, stored.performer, stored.date, stored.score)
+      == like.fits(entry.event, entry.performer, entry.date, entry.score)
   }
 
   claim like.attempts_in(attempts) == like.attempts_in(before) + like.rows_in(added)

@@ -1,0 +1,84 @@
+// A club's events. Each has its own unit, its own direction and its own mountain.
+part of club
+
+pub const max_events = 50
+pub const max_event_name_chars = 40
+
+pub type EventName = Text where 1 <= it.char_count() <= max_event_name_chars
+
+// The id stays when an event is renamed, so its attempts and any open form still find it.
+pub data Event { key id: Int, name: EventName, unit: Text, goal: Goal }
+pub Event is Json
+
+pub type EventRefusal = gone | name_taken
+
+spec fn have_own_names(events: [Event]) -> Bool {
+  events.all_distinct(event => performer_key(event.name))
+}
+
+fn names_differ(events: [Event]) -> Bool {
+  claim result == have_own_names(events)
+
+  var keys = Set<Text>()
+  for event in events {
+    if not keys.add(performer_key(event.name)) { return false }
+  }
+
+  true
+}
+
+// The event that a club begins with.
+pub fn main_event(id: Int, unit: Str, goal: Goal) -> Event {
+  Event { id, name: "Main", unit, goal }
+}
+
+pub fn Logbook.event(self, id: Int) -> Event? { @events.first_where(event => event.id == id) }
+
+pub fn Logbook.has_event(self, id: Int) -> Bool { @events.any(event => event.id == id) }
+
+// All that an event's mountain is made from.
+pub fn Logbook.attempts_of(self, event: Int) -> List<Attempt> {
+  claim every attempt in result { attempt.event == event and @attempts.has(attempt) }
+  claim every attempt in @attempts { attempt.event != event or result.count_of(attempt) == 1 }
+  claim have_own_ids(result)
+
+  @attempts.filter(attempt => attempt.event == event)
+}
+
+// Returns an id that's above those here. Given the time, it's above those of deleted events too, so
+// that a form in another tab can't take a new event for its own.
+pub fn Logbook.unused_id(self, now_ms: Int) -> Int {
+  claim result >= now_ms and every event in @events { event.id < result }
+
+  max(now_ms, (@events.map(event => event.id).max() else 0) + 1)
+}
+
+// Gives the event that has this id the name, the unit and the direction.
+pub fn Logbook.change_event(edit self, changed: Event) fails EventRefusal {
+  spec is_taken = any other in old @events {
+    other.id != changed.id and names_match(other.name, changed.name)
+  }
+
+  claim succeeds == ((old self).has_event(changed.id) and not is_taken)
+  claim @attempts == old @attempts and @events.size == old @events.size
+  claim every i, event in old @events {
+    @events[i] == if succeeds and event.id == changed.id { changed } else { event }
+  }
+
+  claim if have_own_names(old @events) { have_own_names(@events) }
+
+  at = @events.find_where(event => event.id == changed.id) else fail EventRefusal.gone
+  if @events.any(other => other.id != changed.id and names_match(other.name, changed.name)) {
+    fail EventRefusal.name_taken
+  }
+
+  @events[at] = changed
+}
+
+// Removes all of an event's attempts.
+pub fn Logbook.clear_event(edit self, id: Int) {
+  claim @attempts == (old @attempts).filter(attempt => attempt.event != id)
+  claim @events == old @events
+
+  @attempts = @attempts.filter(attempt => attempt.event != id)
+}
