@@ -7,6 +7,7 @@ import ./attempt_form { AttemptDialog }
 import ./board { Board }
 import ./club_bar { Caption, ClubMenu, UnreadableWarning }
 import ./controls { Peeler, Timeline }
+import ./event_bar { EventBar }
 import ./import_form { ImportDialog }
 import ./logbook { LogbookTable, UndoButtons }
 import ./scene/scene { Scene }
@@ -45,6 +46,7 @@ view Page() {
     <div class="stage">
       <section id="picture" class="panel picture" aria-label="The mountain">
         <Caption/>
+        <EventBar/>
         if shown.attempts.any(attempt => attempt.date <= store.closing) {
           <Scene/>
           <Timeline/>
@@ -55,7 +57,7 @@ view Page() {
       </section>
       <Board/>
     </div>
-    <NearChampions/>
+    <NearChampions key={shown.event.id}/>
     <Books/>
     <HouseRules/>
     <AttemptDialog/>
@@ -99,9 +101,9 @@ view Books() {
     </tabs.Tabs>
     <tabs.Panel id="books" class="book">
       match @open {
-        :rivals => <Rivals/>
-        :stairs => <StairsTable/>
-        :logbook => <LogbookTable/>
+        :rivals => <Rivals key={shown.event.id}/>
+        :stairs => <StairsTable key={shown.event.id}/>
+        :logbook => <LogbookTable key={shown.event.id}/>
       }
     </tabs.Panel>
   </section>

@@ -4,6 +4,7 @@ import time
 import widgets/combobox
 import widgets/dialog
 import widgets/toasts
+import ./event_form { GoneWarning, is_gone }
 import ./explore
 import ./inks { Performer }
 import ./rules/attempt { Attempt }
@@ -39,7 +40,9 @@ view Form(title: Str, original: Attempt?) {
   var name: Text = original?.performer else ""
   var date: time.Date? = original?.date else (@last_date else store.today)
   var score: Text = original.map(attempt => plain_score(attempt.score)) else ""
+  var event = shown.event
   var problem = ""
+  live unit = (store.club.logbook.event(@event.id) else @event).unit
 
   fn save() {
     performer = read_name(@name) else {
@@ -58,13 +61,14 @@ view Form(title: Str, original: Attempt?) {
     }
 
     day = @date else return
-    @problem =
-      submit(original, Entry { event: shown.event.id, performer, date: day, score: amount }) else ""
+    refusal = submit(original, Entry { event: @event.id, performer, date: day, score: amount })
+    @problem = if is_gone(@event) { "" } else { refusal else "" }
   }
 
   <dialog.AlertDialog aria-label={title} on.close={@job = none}>
     <form on.submit={save()}>
       <h2>{title}</h2>
+      if shown.events.size > 1 { <p class="muted">"In {@event.name}."</p> }
       <label>
         "Performer"
         <combobox.Combobox
@@ -78,9 +82,10 @@ view Form(title: Str, original: Attempt?) {
       </label>
       <label>"Date" <input type="date" required value={edit @date}/></label>
       <label>
-        if shown.event.unit.is_empty() { "Score" } else { "Score ({shown.event.unit})" }
+        if @unit.is_empty() { "Score" } else { "Score ({@unit})" }
         <input inputmode="decimal" required value={edit @score}/>
       </label>
+      <GoneWarning event={@event}/>
       if not @problem.is_empty() { <p class="alert danger" role="alert">{@problem}</p> }
       <footer>
         <button type="button" on.click={@job = none}>"Cancel"</button>
@@ -108,6 +113,7 @@ fn submit(original: Attempt?, entry: Entry) -> Text? {
       return "The logbook is full, at {max_attempts.with_commas()} attempts."
     }
 
+    if entry.event != shown.event.id { explore.show_event(entry.event) }
     toasts.show(news_of(store.attempts.last() else panic("an attempt was just added")))
   }
 

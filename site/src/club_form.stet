@@ -40,6 +40,7 @@ pub view ClubDialog(is_new: Bool, on.close) {
       <label>
         "Name" <input maxlength={max_club_name_chars} placeholder="My club" value={edit @name}/>
       </label>
+      if not is_new and shown.events.size > 1 { <p class="muted">"For the event {@event.name}:"</p> }
       <label>
         "Unit" <input maxlength={max_unit_chars} placeholder="cm, kg, points…" value={edit @unit}/>
       </label>

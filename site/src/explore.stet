@@ -94,9 +94,21 @@ pub fn show_without(rival: Str) {
   Window.scroll_into_view("picture")
 }
 
-pub fn start_over() {
+pub fn show_event(id: Int) {
+  shown.choose(id)
   bring_everyone_back()
   @wanted_depth = 0
-  raise_to(terraces_at_first)
   replay.finish()
+}
+
+// Once the page has gone to the first event it stays there, even if another comes to be first.
+task settle_on_an_event {
+  restart on shown.is_standing_in
+
+  if shown.is_standing_in { show_event(shown.event.id) }
+}
+
+pub fn start_over() {
+  show_event(shown.event.id)
+  raise_to(terraces_at_first)
 }

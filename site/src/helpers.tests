@@ -31,6 +31,39 @@ pub fn january_club(rows: [(Name, Int, Int)]) -> Club {
   Club { ..club_of(rows), closing: on_day(30) }
 }
 
+// The events' ids count from 0, and each is in cm with highest wins. A row is an event's id, a
+// performer, a day and a score. The club closes on January 31.
+pub fn events_club(names: [Text], rows: [(Int, Name, Int, Score)]) -> Club {
+  var logbook = Logbook(Event { id: 0, name: names[0], unit: "cm", goal: :highest })
+  for id in 1..names.size {
+    logbook.add_event(Event { id, name: names[id], unit: "cm", goal: :highest })
+  }
+
+  expect logbook.add(
+    rows.map(((event, performer, day, score)) => Entry { event, performer, date: on_day(day), score })
+  )
+
+  Club { name: "My club", closing: on_day(30), logbook }
+}
+
+pub const juniors = 0
+pub const seniors = 1
+pub const sprint = 2
+
+pub fn three_events() -> Club {
+  var club = events_club(["Juniors", "Seniors", "Sprint"], [
+    (juniors, "Bo", 0, 200),
+    (seniors, "Ann", 0, 250),
+    (sprint, "Ann", 0, 12.5),
+    (seniors, "Cy", 5, 240),
+    (juniors, "Cy", 10, 210),
+    (juniors, "Di", 20, 205),
+    (sprint, "Bo", 15, 12.1),
+  ])
+  club.logbook.change_event(Event { id: sprint, name: "Sprint", unit: "s", goal: :lowest })
+  club
+}
+
 // Changes the unit and the direction of a club's first event.
 pub fn scored(take club: Club, unit: Str, goal: Goal) -> Club {
   club.logbook.change_event(Event { ..club.logbook.events[0], unit, goal })
@@ -105,3 +138,11 @@ pub fn set_closing(tab: BrowserTab, date: Str) {
   tab.type("Reigns stop on", date)
   tab.click("Set the date")
 }
+
+pub fn event_names(tab: BrowserTab) -> List<Text> { tab.texts(css(".event-bar option")) }
+
+pub fn shown_event(tab: BrowserTab) -> Text {
+  tab.texts(css(`.event-bar option[value="` + tab.value(css(".event-bar select")) + `"]`))[0]
+}
+
+pub fn show(tab: BrowserTab, event: Str) { tab.type(css(".event-bar select"), event) }

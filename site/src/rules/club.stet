@@ -1,5 +1,6 @@
 // A club's logbook and its settings, which are all that the page saves.
 import json { Json }
+import locale
 import time
 import unicode
 import ./attempt { Attempt, Goal, Name, Score, have_own_ids }

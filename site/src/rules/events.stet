@@ -10,7 +10,7 @@ pub type EventName = Text where 1 <= it.char_count() <= max_event_name_chars
 pub data Event { key id: Int, name: EventName, unit: Text, goal: Goal }
 pub Event is Json
 
-pub type EventRefusal = gone | name_taken
+pub type EventRefusal = gone | name_taken | too_many
 
 spec fn have_own_names(events: [Event]) -> Bool {
   events.all_distinct(event => performer_key(event.name))
@@ -36,6 +36,12 @@ pub fn Logbook.event(self, id: Int) -> Event? { @events.first_where(event => eve
 
 pub fn Logbook.has_event(self, id: Int) -> Bool { @events.any(event => event.id == id) }
 
+pub fn Logbook.alphabetical_events(self) -> List<Event> {
+  var sorted = copy @events
+  locale.sort_by(edit sorted, event => event.name)
+  sorted
+}
+
 // All that an event's mountain is made from.
 pub fn Logbook.attempts_of(self, event: Int) -> List<Attempt> {
   claim every attempt in result { attempt.event == event and @attempts.has(attempt) }
@@ -51,6 +57,19 @@ pub fn Logbook.unused_id(self, now_ms: Int) -> Int {
   claim result >= now_ms and every event in @events { event.id < result }
 
   max(now_ms, (@events.map(event => event.id).max() else 0) + 1)
+}
+
+pub fn Logbook.add_event(edit self, event: Event) fails EventRefusal {
+  require not @has_event(event.id)
+  spec is_taken = any other in old @events { names_match(other.name, event.name) }
+  claim succeeds == (old @events.size < max_events and not is_taken)
+  claim @attempts == old @attempts
+  claim if fails { @events == old @events } else { @events == old @events + [event] }
+  claim if have_own_names(old @events) { have_own_names(@events) }
+
+  if @events.size == max_events { fail EventRefusal.too_many }
+  if @events.any(other => names_match(other.name, event.name)) { fail EventRefusal.name_taken }
+  @events.push(event)
 }
 
 // Gives the event that has this id the name, the unit and the direction.
