@@ -1,9 +1,9 @@
 // The dialog in which a club is started, or its settings are changed.
 import widgets/dialog
-import ./event_form { GoneWarning }
+import ./event_form { GoneWarning, ScoringFields }
 import ./explore
 import ./rules/attempt { Goal }
-import ./rules/club { Club, Event, Logbook, main_event, max_club_name_chars, max_unit_chars }
+import ./rules/club { Club, Event, Logbook, main_event, max_club_name_chars }
 import ./shown
 import ./store
 
@@ -28,6 +28,8 @@ pub view ClubDialog(is_new: Bool, on.close) {
       explore.start_over()
     } else {
       wanted = Event { ..@event, unit: @unit.trim(), goal: @goal }
+
+      // Only an event that has gone can stop this, and GoneWarning says so.
       store.set_details(@seen.name, chosen_name, @event, wanted) catch _ { return }
     }
 
@@ -40,17 +42,10 @@ pub view ClubDialog(is_new: Bool, on.close) {
       <label>
         "Name" <input maxlength={max_club_name_chars} placeholder="My club" value={edit @name}/>
       </label>
-      if not is_new and shown.events.size > 1 { <p class="muted">"For the event {@event.name}:"</p> }
-      <label>
-        "Unit" <input maxlength={max_unit_chars} placeholder="cm, kg, points…" value={edit @unit}/>
-      </label>
-      <label>
-        "The best score is"
-        <select value={edit @goal}>
-          <option value="highest">"the highest, as in a hat kick"</option>
-          <option value="lowest">"the lowest, as in a race"</option>
-        </select>
-      </label>
+      if not is_new and shown.events.size > 1 {
+        <p class="muted">"For the event {@event.name}:"</p>
+      }
+      <ScoringFields unit={edit @unit} goal={edit @goal}/>
       if is_new and store.has_own_attempts { <p class="alert warning">{replacement_warning()}</p> }
       if not is_new { <GoneWarning event={@event}/> }
       <footer>

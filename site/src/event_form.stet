@@ -1,6 +1,80 @@
-// What the forms that concern one event have in common.
-import ./rules/club { Event }
+// The dialog in which an event is added or changed, and what other forms share with it.
+import widgets/dialog
+import ./explore
+import ./rules/attempt { Goal }
+import ./rules/club {
+  Event, EventRefusal, max_event_name_chars, max_events, max_unit_chars, read_event_name,
+}
+import ./shown
 import ./store
+
+pub view EventDialog(is_new: Bool, on.close) {
+  var seen = shown.event
+  var name: Text = if is_new { "" } else { shown.event.name }
+  var unit = shown.event.unit
+  var goal = shown.event.goal
+  var problem = ""
+  live title = if is_new { "Add an event" } else { "Change an event" }
+
+  fn save() {
+    chosen_name = read_event_name(@name) else {
+      @problem = "An event’s name is one line of 1 to {max_event_name_chars} characters."
+      return
+    }
+
+    wanted = Event { id: @seen.id, name: chosen_name, unit: @unit.trim(), goal: @goal }
+    submit(is_new, @seen, wanted) catch refusal {
+      @problem = explain(refusal)
+      return
+    }
+
+    on.close()
+  }
+
+  <dialog.AlertDialog aria-label={@title} on.close={on.close()}>
+    <form on.submit={save()}>
+      <h2>{@title}</h2>
+      <label>"Name" <input placeholder="Juniors, Sprint…" value={edit @name}/></label>
+      <ScoringFields unit={edit @unit} goal={edit @goal}/>
+      if not is_new { <GoneWarning event={@seen}/> }
+      if not @problem.is_empty() { <p class="alert danger" role="alert">{@problem}</p> }
+      <footer>
+        <button type="button" on.click={on.close()}>"Cancel"</button>
+        <button class="primary">
+          if is_new { "Add" } else { "Save" }
+        </button>
+      </footer>
+    </form>
+  </dialog.AlertDialog>
+}
+
+fn submit(is_new: Bool, seen: Event, wanted: Event) {
+  if is_new {
+    explore.show_event(store.add_event(wanted.name, wanted.unit, wanted.goal))
+  } else {
+    store.change_event(seen, wanted)
+  }
+}
+
+table explain(refusal: EventRefusal) -> Text {
+  :name_taken => "Another event has that name."
+  :too_many   => "A club can have up to {max_events} events."
+  // GoneWarning says so, for as long as it's true.
+  :gone       => ""
+}
+
+pub view ScoringFields(edit unit: Text, edit goal: Goal) {
+  <label>
+    "Unit" <input maxlength={max_unit_chars} placeholder="cm, kg, points…" value={edit @unit}/>
+  </label>
+  <label>
+    "The best score is"
+    <select value={edit @goal}>
+      <option value="highest">"the highest, as in a hat kick"</option>
+      <option value="lowest">"the lowest, as in a race"</option>
+    </select>
+  </label>
+}
 
 pub fn is_gone(event: Event) -> Bool { not store.club.logbook.has_event(event.id) }
 

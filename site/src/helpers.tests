@@ -39,9 +39,12 @@ pub fn events_club(names: [Text], rows: [(Int, Name, Int, Score)]) -> Club {
     logbook.add_event(Event { id, name: names[id], unit: "cm", goal: :highest })
   }
 
-  expect logbook.add(
-    rows.map(((event, performer, day, score)) => Entry { event, performer, date: on_day(day), score })
-  )
+  expect logbook.add(rows.map(((event, performer, day, score)) => Entry {
+    event,
+    performer,
+    date: on_day(day),
+    score,
+  }))
 
   Club { name: "My club", closing: on_day(30), logbook }
 }
@@ -51,15 +54,18 @@ pub const seniors = 1
 pub const sprint = 2
 
 pub fn three_events() -> Club {
-  var club = events_club(["Juniors", "Seniors", "Sprint"], [
-    (juniors, "Bo", 0, 200),
-    (seniors, "Ann", 0, 250),
-    (sprint, "Ann", 0, 12.5),
-    (seniors, "Cy", 5, 240),
-    (juniors, "Cy", 10, 210),
-    (juniors, "Di", 20, 205),
-    (sprint, "Bo", 15, 12.1),
-  ])
+  var club = events_club(
+    ["Juniors", "Seniors", "Sprint"],
+    [
+      (juniors, "Bo", 0, 200),
+      (seniors, "Ann", 0, 250),
+      (sprint, "Ann", 0, 12.5),
+      (seniors, "Cy", 5, 240),
+      (juniors, "Cy", 10, 210),
+      (juniors, "Di", 20, 205),
+      (sprint, "Bo", 15, 12.1),
+    ],
+  )
   club.logbook.change_event(Event { id: sprint, name: "Sprint", unit: "s", goal: :lowest })
   club
 }
@@ -146,3 +152,16 @@ pub fn shown_event(tab: BrowserTab) -> Text {
 }
 
 pub fn show(tab: BrowserTab, event: Str) { tab.type(css(".event-bar select"), event) }
+
+pub fn edit_events(tab: BrowserTab, item: Str) {
+  tab.click("Edit events")
+  tab.click(item)
+}
+
+pub fn add_event(tab: BrowserTab, name: Str, unit: Str, goal: Str) {
+  edit_events(tab, "Add an event…")
+  tab.type("Name", name)
+  tab.type("Unit", unit)
+  tab.type("The best score is", goal)
+  tab.click("Add")
+}

@@ -4,8 +4,8 @@ import storage
 import time
 import extra/undo
 import widgets/toasts
-import ./rules/attempt { Attempt }
-import ./rules/club { Club, Entry, Event, EventRefusal, read_club }
+import ./rules/attempt { Attempt, Goal }
+import ./rules/club { Club, Entry, Event, EventName, EventRefusal, read_club }
 import ./sample { sample }
 
 // Undo puts back a whole club, so after another tab's change it would erase that.
@@ -85,6 +85,35 @@ pub fn set_details(seen_name: Str, name: Str, seen: Event, wanted: Event) fails 
     revise_event(edit saved, seen, wanted)
     if name != seen_name { saved.name = name }
   })
+}
+
+// Returns the new event's id.
+pub fn add_event(name: EventName, unit: Str, goal: Goal) -> Int fails EventRefusal {
+  now_ms = Clock.now().ms()
+  change(saved => {
+    id = saved.logbook.unused_id(now_ms)
+    saved.logbook.add_event(Event { id, name, unit, goal })
+    id
+  })
+}
+
+pub fn change_event(seen: Event, wanted: Event) fails EventRefusal {
+  change(saved => revise_event(edit saved, seen, wanted))
+}
+
+// `seen` are the attempts that someone agreed to give up with the event.
+pub fn remove_event(event: Event, seen: [Attempt]) {
+  is_removed = change(
+    saved => saved.logbook.attempts_of(event.id) == seen and saved.logbook.remove_event(event.id)
+  )
+  if is_removed {
+    offer_undo("Deleted {event.name}.")
+  } else {
+    toasts.show(
+      "The club has just changed, perhaps in another tab, so {event.name} wasn’t deleted.",
+      kind: :warning,
+    )
+  }
 }
 
 fn revise_event(edit saved: Club, seen: Event, wanted: Event) {

@@ -27,6 +27,13 @@ fn names_differ(events: [Event]) -> Bool {
   true
 }
 
+// Reads a name as a performer's is read. It's none if it's blank, too long or on several lines.
+pub fn read_event_name(typed: Str) -> EventName? {
+  line = typed.trim()
+  if looks_blank(line) or line.has('\n') or line.has('\r') { return none }
+  EventName.of(single_spaced(line))
+}
+
 // The event that a club begins with.
 pub fn main_event(id: Int, unit: Str, goal: Goal) -> Event {
   Event { id, name: "Main", unit, goal }
@@ -100,4 +107,22 @@ pub fn Logbook.clear_event(edit self, id: Int) {
   claim @events == old @events
 
   @attempts = @attempts.filter(attempt => attempt.event != id)
+}
+
+// Removes an event with its attempts. Returns false if it isn't there, or is the last.
+pub fn Logbook.remove_event(edit self, id: Int) -> Bool {
+  claim result == ((old self).has_event(id) and old @events.size > 1)
+  claim result or self == old self
+  claim if result {
+    @events == (old @events).filter(event => event.id != id)
+      and @attempts == (old @attempts).filter(attempt => attempt.event != id)
+  }
+
+  claim if have_own_names(old @events) { have_own_names(@events) }
+
+  at = @events.find_where(event => event.id == id) else return false
+  if @events.size == 1 { return false }
+  @clear_event(id)
+  _ = @events.remove(at)
+  true
 }
