@@ -8,7 +8,7 @@ import ./event_form { GoneWarning, is_gone }
 import ./explore
 import ./inks { Performer }
 import ./rules/attempt { Attempt }
-import ./rules/club { Entry, looks_blank, max_attempts, read_name }
+import ./rules/club { Entry, Event, looks_blank, max_attempts, read_name }
 import ./rules/spreadsheet { plain_score, read_score }
 import ./shown
 import ./store
@@ -68,7 +68,11 @@ view Form(title: Str, original: Attempt?) {
   <dialog.AlertDialog aria-label={title} on.close={@job = none}>
     <form on.submit={save()}>
       <h2>{title}</h2>
-      if shown.events.size > 1 { <p class="muted">"In {@event.name}."</p> }
+      if original is not none and (shown.events.size > 1 or is_gone(@event)) {
+        <EventField event={edit @event}/>
+      } else if shown.events.size > 1 {
+        <p class="muted">"In {@event.name}."</p>
+      }
       <label>
         "Performer"
         <combobox.Combobox
@@ -93,6 +97,16 @@ view Form(title: Str, original: Attempt?) {
       </footer>
     </form>
   </dialog.AlertDialog>
+}
+
+view EventField(edit event: Event) {
+  <label>
+    "Event"
+    <select value={@event.id} on.change={@event = store.club.logbook.event(value) else @event}>
+      for one in shown.events { <option value={one.id}>{one.name}</option> }
+      if is_gone(@event) { <option value={@event.id} disabled>{@event.name}</option> }
+    </select>
+  </label>
 }
 
 fn performers_like(typed: Str) -> List<Text> {

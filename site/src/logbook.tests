@@ -1,5 +1,9 @@
+import json
 import test_tabs { BrowserTab, css, open_tab, role }
-import ./helpers { add_attempt, board, club_of, january_club, open_club, rows, small_club }
+import ./helpers {
+  add_attempt, board, club_of, events_club, january_club, open_club, rows, saved_club, seniors,
+  show, small_club, three_events,
+}
 
 with test_tabs
 
@@ -183,4 +187,55 @@ test "she stays out when she's respelled, in every tab, and through Undo and Red
   tab.click("Redo")
   tab.click("Bring back Ann")
   expect board(tab) == "Ann 30"
+}
+
+fn move_to(tab: BrowserTab, attempt: Str, event: Str) {
+  tab.click(role(:tab, "Logbook"))
+  tab.click("Correct {attempt}")
+  tab.type(css("dialog select"), event)
+}
+
+test "a correction can move an attempt, and a new spelling reaches every event" {
+  set_time_limit(120s)
+  tab = open_club(three_events())
+  move_to(tab, "Cy, 210 cm, Jan 11, 2020", "Seniors")
+  tab.click("Save")
+  expect board(tab) == "Bo 20, Di 10"
+  show(tab, "Seniors")
+  expect board(tab) == "Ann 30" and rows(tab, 1) == ["Cy", "Cy", "Ann"]
+  show(tab, "Sprint")
+  tab.click("Correct Bo, 12.1 s, Jan 16, 2020")
+  tab.type("Performer", "BO")
+  tab.click("Save")
+  show(tab, "Juniors")
+  expect board(tab) == "BO 20, Di 10"
+  tab.click("Undo")
+  tab.click("Undo")
+  expect saved_club(tab) == three_events() and tab.is_disabled("Undo")
+}
+
+test "an attempt that's moved keeps its order of entry, which decides a tie" {
+  set_time_limit(120s)
+  tab = open_club(events_club(["A", "B"], [(0, "Ann", 0, 5), (1, "Bo", 0, 5)]))
+  move_to(tab, "Ann, 5 cm, Jan 1, 2020", "B")
+  tab.click("Save")
+  show(tab, "B")
+  expect board(tab) == "Ann 30"
+}
+
+test "an attempt isn't moved to an event that another tab has deleted, but can go elsewhere" {
+  set_time_limit(120s)
+  tab = open_club(three_events())
+  move_to(tab, "Cy, 210 cm, Jan 11, 2020", "Seniors")
+  var theirs = three_events()
+  expect theirs.logbook.remove_event(seniors)
+  tab.store(:local, "club", json.encode(theirs), is_heard: each(true, false))
+  tab.click("Save")
+  expect tab.texts(css("dialog .alert"))
+    == ["The event Seniors has been deleted in another tab, so this can’t be saved."]
+  expect saved_club(tab) == theirs
+  tab.type(css("dialog select"), "Sprint")
+  expect tab.value("Score (s)") == "210"
+  tab.click("Save")
+  expect board(tab) == "Bo 20, Di 10"
 }
