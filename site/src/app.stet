@@ -10,6 +10,7 @@ import ./controls { Peeler, Timeline }
 import ./event_bar { EventBar }
 import ./import_form { ImportDialog }
 import ./logbook { LogbookTable, UndoButtons }
+import ./record_board { RecordBoard }
 import ./scene/scene { Scene }
 import ./shown
 import ./stairs_table { StairsTable }
@@ -23,6 +24,7 @@ table Book | title: Str {
   rivals   | "Rivals"
   stairs   | "Stairs"
   logbook  | "Logbook"
+  records  | "Record board"
 }
 
 view Page() {
@@ -104,6 +106,7 @@ view Books() {
         :rivals => <Rivals key={shown.event.id}/>
         :stairs => <StairsTable key={shown.event.id}/>
         :logbook => <LogbookTable key={shown.event.id}/>
+        :records => <RecordBoard/>
       }
     </tabs.Panel>
   </section>

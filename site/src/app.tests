@@ -1,5 +1,5 @@
 import test_tabs { css, open_tab, role }
-import ./helpers { add_attempt, board, club_of, open_club, small_club }
+import ./helpers { add_attempt, board, club_of, events_club, open_club, show, small_club }
 
 with test_tabs
 
@@ -26,7 +26,7 @@ test "the page fits a phone, even with a very long name" {
   tab = open_club(club_of([("Ann", 0, 1), ("W".repeat(120), 1, 9), ("M".repeat(120), 2, 5)]))
   tab.resize(360, 740)
   tab.click("Show me")
-  for book in ["Rivals", "Stairs", "Logbook"] {
+  for book in ["Rivals", "Stairs", "Logbook", "Record board"] {
     tab.click(role(:tab, book))
     expect not tab.overflows_horizontally(css("html"))
   }
@@ -37,4 +37,15 @@ test "clicking and typing at random breaks nothing" {
   tab = open_club(small_club())
   tab.run_random_steps(120)
   expect tab.texts(css("h1")) == ["The Staircase of Records"]
+}
+
+test "an event can be chosen on a phone, even with a very long name" {
+  set_time_limit(120s)
+  long = "W".repeat(40)
+  tab = open_club(events_club(["Juniors", long], [(1, "Ann", 0, 5)]))
+  tab.resize(360, 740)
+  show(tab, long)
+  tab.click(role(:tab, "Record board"))
+  expect board(tab) == "Ann 30" and not tab.overflows_horizontally(css("html"))
+  expect not tab.overflows_horizontally(css(".event-bar"))
 }

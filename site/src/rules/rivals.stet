@@ -44,6 +44,24 @@ fn records(attempts: [Attempt], goal: Goal, closing: DayNumber) -> List<Stair> {
   stairs
 }
 
+// Returns the record that stands on the closing day.
+pub fn standing_record(attempts: [Attempt], goal: Goal, closing: DayNumber) -> Stair? {
+  proved require have_own_ids(attempts)
+  claim (result is none) == every attempt in attempts { attempt.day() > closing }
+  claim if result is some(top) {
+    attempts.has(top.attempt) and top.attempt.is_record(attempts, goal) and top.until == closing
+  }
+
+  // Nobody who had done better by then is passed over.
+  claim if result is some(top) {
+    every attempt in attempts {
+      attempt.day() > closing or not goal.beats(attempt.score, top.attempt.score)
+    }
+  }
+
+  records(attempts, goal, closing).last()
+}
+
 // There's a stair for each record that was set by the closing day, in order, and no other stair.
 spec fn are_the_records(
   stairs: [Stair],
