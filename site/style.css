@@ -95,4 +95,4 @@ p { margin-bottom: 0 }
 
 .source { display: grid; gap: 8px; justify-items: start }
 .source textarea { width: 100%; min-height: 8rem; max-height: 30vh; font-family: ui-monospace, monospace }
-.reading { overflow-wrap: anywhere }
+.reading, .losses { overflow-wrap: anywhere }

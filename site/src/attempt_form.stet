@@ -104,7 +104,9 @@ view EventField(edit event: Event) {
     "Event"
     <select value={@event.id} on.change={@event = store.club.logbook.event(value) else @event}>
       for one in shown.events { <option value={one.id}>{one.name}</option> }
-      if is_gone(@event) { <option value={@event.id} disabled>{@event.name}</option> }
+      if is_gone(@event) {
+        <option value={@event.id} disabled>{@event.name}</option>
+      }
     </select>
   </label>
 }

@@ -78,10 +78,12 @@ pub view ScoringFields(edit unit: Text, edit goal: Goal) {
 
 pub fn is_gone(event: Event) -> Bool { not store.club.logbook.has_event(event.id) }
 
+pub fn gone_warning(event: Event) -> Text {
+  "The event {event.name} has been deleted in another tab, so this can’t be saved."
+}
+
 pub view GoneWarning(event: Event) {
   if is_gone(event) {
-    <p class="alert danger" role="alert">
-      "The event {event.name} has been deleted in another tab, so this can’t be saved."
-    </p>
+    <p class="alert danger" role="alert">{gone_warning(event)}</p>
   }
 }

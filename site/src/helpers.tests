@@ -165,3 +165,8 @@ pub fn add_event(tab: BrowserTab, name: Str, unit: Str, goal: Str) {
   tab.type("The best score is", goal)
   tab.click("Add")
 }
+
+pub fn open_import(tab: BrowserTab) {
+  tab.click("Your own scores")
+  tab.click("Import from a spreadsheet…")
+}

@@ -3,17 +3,21 @@ import locale
 import uploads
 import widgets/dialog
 import widgets/toasts
+import ./event_form { gone_warning }
 import ./explore
-import ./rules/club { Club, Entry, Logbook, main_event, max_attempts }
-import ./rules/spreadsheet { Sheet, read_rows }
+import ./rules/club { Club, Event, Logbook }
+import ./rules/importing { Import, Outcome, Refusal, scope_of }
+import ./rules/spreadsheet { BadRow, Settings, Sheet, read_rows }
 import ./sample { sample }
 import ./shown
 import ./store
+import ./words
 
 // A full logbook is far smaller than this, and a much larger file would freeze the text box.
 const max_file_bytes = 2_000_000
 
-type Reading = ready(sheet: Sheet, new_count: Size) | refused(Text)
+type Reading = read(Sheet) | refused(Text)
+type Preview = ready(wanted: Import, outcome: Outcome) | refused(Text)
 
 var is_open = false
 
@@ -31,20 +35,22 @@ view Form() {
   var text = ""
   var replaces = store.is_sample
   var seen = store.club
-  live reading = read_for(@text, if @replaces { Logbook(shown.event) } else { store.club.logbook })
+  var event = shown.event
+  live reading = read(@text)
+  live preview = preview_of(@reading, @replaces, store.club.logbook.event(@event.id) else @event)
 
   fn submit() {
-    if @reading is :ready(sheet, _) { bring_in(sheet, @replaces, @seen) }
+    if @preview is :ready(wanted, _) and @preview.has_news() { bring_in(wanted, @seen) }
     @seen = store.club
   }
 
   <form on.submit={submit()}>
     <h2>"Import scores"</h2>
     <p class="muted">
-      "Paste three columns from a spreadsheet: date, performer and score. If they have those headings, any order will do."
+      "Paste three columns from a spreadsheet: date, performer and score. If they have those headings, any order will do, and an “event” column can say where each row goes."
     </p>
     <Source text={edit @text}/>
-    if not store.attempts.is_empty() {
+    if not store.attempts.is_empty() or shown.events.size > 1 {
       <label>
         <input type="checkbox" checked={edit @replaces}/>
         if store.is_sample {
@@ -54,21 +60,18 @@ view Form() {
         }
       </label>
     }
-    match @reading {
-      :ready(sheet, new_count) => <p class="reading muted" role="status">
-        "{sheet.entries.size.with_noun("attempt", "attempts")} found."
-        if not @replaces and not sheet.entries.is_empty() { " {tally(sheet, new_count)}" }
-        if settings_to_take(sheet, @replaces) is some(settings) {
-          " The club will take the sheet’s settings: {describe(settings)}."
-        } else if sheet.settings is not none {
-          " The club will keep its own settings."
+    match @preview {
+      :ready(wanted, outcome) => {
+        <p class="reading muted" role="status">{summary(wanted, outcome, @replaces)}</p>
+        if losses(wanted, outcome) is some(warning) {
+          <p class="losses alert warning" role="status">{warning}</p>
         }
-      </p>
+      }
       :refused(reason) => <p class="reading alert danger" role="status">{reason}</p>
     }
     <footer>
       <button type="button" on.click={@is_open = false}>"Cancel"</button>
-      <button class="primary" disabled={@reading is :refused(_) | :ready(_, 0)}>"Import"</button>
+      <button class="primary" disabled={not @preview.has_news()}>"Import"</button>
     </footer>
   </form>
 }
@@ -98,23 +101,59 @@ view Source(edit text: Text) {
   </uploads.DropZone>
 }
 
-fn read_for(text: Str, logbook: Logbook) -> Reading {
-  sheet = read_rows(text) catch bad { return :refused("Line {bad.line}: {bad.reason}.") }
-  new_count = logbook.new_among(entries_for(sheet, shown.event.id)).size
-  room = max_attempts - logbook.attempts.size
-  if new_count <= room { return :ready(sheet, new_count) }
-  shortage = "The logbook has room for only {room.with_commas()}"
-  :refused(
-    if new_count == sheet.entries.size {
-      "{shortage} of these {new_count.with_commas()}."
-    } else {
-      "{tally(sheet, new_count)} {shortage} more."
-    }
-  )
+fn read(text: Str) -> Reading {
+  :read(read_rows(text) catch bad { return :refused(describe_row(bad)) })
 }
 
-fn entries_for(sheet: Sheet, event: Int) -> List<Entry> {
-  sheet.entries.map(entry => Entry { ..entry, event })
+fn describe_row(bad: BadRow) -> Text { "Line {bad.line}: {bad.reason}." }
+
+fn preview_of(reading: Reading, replaces: Bool, event: Event) -> Preview {
+  sheet = match reading {
+    :read(found) => found
+    :refused(reason) => return :refused(reason)
+  }
+
+  wanted = Import { sheet, scope: scope_of(store.club, sheet, replaces), shown: event }
+  outcome = wanted.apply(store.club, 0) catch refusal { return :refused(explain(refusal, wanted)) }
+  :ready(wanted, outcome)
+}
+
+fn Preview.has_news(self) -> Bool {
+  self is :ready(wanted, outcome) and (wanted.scope != :nothing or outcome.club != store.club)
+}
+
+fn explain(refusal: Refusal, wanted: Import) -> Text {
+  match refusal {
+    :bad_row(bad) => describe_row(bad)
+    :event_gone => gone_warning(wanted.shown)
+    :no_room(new_count, room) => {
+      shortage = "The logbook has room for only {room.with_commas()}"
+      if new_count == wanted.sheet.entries.size {
+        "{shortage} of these {new_count.with_commas()}."
+      } else {
+        "{tally(wanted.sheet, new_count)} {shortage} more."
+      }
+    }
+  }
+}
+
+fn summary(wanted: Import, outcome: Outcome, replaces: Bool) -> Text {
+  sheet = wanted.sheet
+  var text = "{sheet.entries.size.with_noun("attempt", "attempts")} found"
+  if wanted.scope != :whole_club
+      and shown.events.size > 1
+      and sheet.events.map(one => one.name) == [none] {
+    text.add(" for {wanted.shown.name}")
+  }
+
+  text.add(".")
+  if not replaces and not sheet.entries.is_empty() { text.add(" {tally(sheet, outcome.added)}") }
+  settings = sheet.settings else return text
+  if wanted.scope == :whole_club {
+    "{text} The club will take the sheet’s settings: {describe(settings)}."
+  } else {
+    "{text} The club will keep its own settings."
+  }
 }
 
 fn tally(sheet: Sheet, new_count: Size) -> Text {
@@ -122,46 +161,67 @@ fn tally(sheet: Sheet, new_count: Size) -> Text {
   "{new_count.with_commas()} new, and {skipped.with_commas()} skipped as already in the logbook."
 }
 
-// Attempts that stay in the logbook keep the settings that they were entered under.
-fn settings_to_take(sheet: Sheet, replaces: Bool) -> Club? {
-  if replaces or store.attempts.is_empty() { sheet.settings } else { none }
+fn describe(settings: Settings) -> Text {
+  "{settings.name} · closing date {settings.closing.map(date => locale.date(date)) else "today"}"
 }
 
-fn describe(settings: Club) -> Text {
-  event = settings.logbook.events[0]
-  unit: Text = if event.unit.is_empty() { "no unit" } else { "in {event.unit}" }
-  closing = settings.closing.map(date => locale.date(date)) else "today"
-  "{settings.name} · {unit} · {event.goal.name} wins · closing date {closing}"
-}
-
-fn bring_in(sheet: Sheet, replaces: Bool, seen: Club) {
-  if sheet.entries.is_empty() { return }
-  count = if replaces or settings_to_take(sheet, replaces) is not none {
-    if not replace_club(seen, sheet) { return }
-    sheet.entries.size
-  } else {
-    store.add_new(entries_for(sheet, shown.event.id)) else return
+// Says what will go, if anything will.
+fn losses(wanted: Import, outcome: Outcome) -> Text? {
+  if wanted.scope == :nothing { return none }
+  if wanted.scope == :shown_attempts {
+    count = store.club.logbook.attempts_of(wanted.shown.id).size
+    if count == 0 { return none }
+    return "{words.possessive(wanted.shown.name)} {count.with_noun("attempt", "attempts")} will go."
   }
 
-  toasts.show("Imported {count.with_noun("attempt", "attempts")}.")
+  var going = shown.events
+    .filter(event => outcome.club.logbook.event_named(event.name) is none)
+    .map(event => Text(event.name))
+  match store.attempts.size {
+    0 => {}
+    1 => going.insert(0, "The only attempt")
+    else => going.insert(0, "All {store.attempts.size.with_commas()} attempts")
+  }
+
+  if going.is_empty() { none } else { "{words.list(going)} will go." }
+}
+
+fn bring_in(wanted: Import, seen: Club) {
+  outcome = (if wanted.scope == :nothing { add_to_club(wanted) } else { make_way(wanted, seen) })
+    else return
+  first = outcome.event_ids[0]
+  if first != shown.event.id { explore.show_event(first) }
+  toasts.show("Imported {outcome.added.with_noun("attempt", "attempts")}.")
   @is_open = false
 }
 
-// If the sheet has no settings, someone's own club keeps those it has, but the sample's name and
-// unit go with its attempts.
-fn replace_club(seen: Club, sheet: Sheet) -> Bool {
-  is_untouched_sample = Club { ..seen, closing: none } == sample
-  var club = sheet.settings
-    else if is_untouched_sample {
-      Club { name: "My club", logbook: Logbook(main_event(0, "", :highest)) }
-    } else {
-      seen
-    }
+fn add_to_club(wanted: Import) -> Outcome? {
+  outcome = store.add_sheet(wanted)
+  if outcome is none {
+    toasts.show(
+      "The club has just changed, perhaps in another tab, so nothing was imported.",
+      kind: :warning,
+    )
+  }
 
-  event = club.logbook.events[0].id
-  club.logbook.clear_event(event)
-  if not club.logbook.add(entries_for(sheet, event)) { return false }
-  if not store.replace_club(seen, club) { return false }
+  outcome
+}
+
+fn make_way(wanted: Import, seen: Club) -> Outcome? {
+  outcome = wanted.apply(club_before(wanted), Clock.now().ms()) catch _ { return none }
+  if not store.replace_club(seen, outcome.club) { return none }
   explore.start_over()
-  true
+  outcome
+}
+
+// Someone's own club keeps its settings, but the sample's name goes with its attempts. So does its
+// unit, unless the sheet names events.
+fn club_before(wanted: Import) -> Club {
+  main = store.club.logbook.events[0]
+  is_untouched_sample = store.is_sample
+    and store.club.name == sample.name
+    and Event { ..main, id: 0 } == sample.logbook.events[0]
+  if not is_untouched_sample { return store.club }
+  unit = if wanted.scope == :shown_attempts { "" } else { main.unit }
+  Club { name: "My club", logbook: Logbook(Event { ..main, unit }) }
 }

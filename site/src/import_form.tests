@@ -1,15 +1,14 @@
 import json
 import test_tabs { BrowserTab, css, open_tab }
-import ./helpers { board, club_of, january_club, on_day, open_club, saved_club, scored, small_club }
+import ./helpers {
+  board, club_of, contents, january_club, on_day, open_club, open_import, saved_club, scored,
+  small_club,
+}
 import ./rules/attempt { Goal }
+import ./rules/club { Entry }
 import ./rules/examples { Small, Try, empty_club }
 
 with test_tabs
-
-fn open_import(tab: BrowserTab) {
-  tab.click("Your own scores")
-  tab.click("Import from a spreadsheet…")
-}
 
 test "a wrong row stops the import until it's mended" {
   set_time_limit(120s)
@@ -162,7 +161,8 @@ fn harriers() -> Club {
   club
 }
 
-const takes_settings = `The club will take the sheet’s settings: Harriers, "B" team · in s · lowest wins · closing date Jan 31, 2020.`
+const takes_settings =
+  `The club will take the sheet’s settings: Harriers, "B" team · closing date Jan 31, 2020.`
 
 fn download(tab: BrowserTab) -> Text {
   tab.click("Your own scores")
@@ -180,7 +180,7 @@ test "a download brings its settings to a fresh browser, as one step of Undo" {
   expect tab.has_text(css(".reading"), takes_settings)
   tab.click("Import")
   expect board(tab) == "Bo 20, Ann 10"
-  expect saved_club(tab) == harriers()
+  expect contents(saved_club(tab)) == contents(harriers())
   tab.click("Undo")
   expect saved_club(tab) == sample and tab.is_disabled("Undo")
 }
@@ -226,7 +226,7 @@ test "an empty logbook takes a download's settings, unless another tab has just 
   }
 
   tab.click("Import")
-  expect saved_club(tab) == if is_filled { small_club() } else { harriers() }
+  expect contents(saved_club(tab)) == contents(if is_filled { small_club() } else { harriers() })
 }
 
 test "an old download takes the place of a club's attempts, and leaves its settings" {
@@ -274,7 +274,7 @@ test "a download gives back the whole club, in place of any other" (ours: Drawn,
   tab.paste("Rows", file)
   tab.click("Replace the attempts that are there now")
   tab.click("Import")
-  expect saved_club(tab) == ours.club()
+  expect contents(saved_club(tab)) == contents(ours.club())
   expect board(tab) == standings
 }
 

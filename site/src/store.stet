@@ -6,6 +6,7 @@ import extra/undo
 import widgets/toasts
 import ./rules/attempt { Attempt, Goal }
 import ./rules/club { Club, Entry, Event, EventName, EventRefusal, read_club }
+import ./rules/importing { Import, Outcome }
 import ./sample { sample }
 
 // Undo puts back a whole club, so after another tab's change it would erase that.
@@ -61,8 +62,19 @@ fn find_unreadable_clubs() {
 // Returns false if there isn't room for them all, or an event has gone.
 pub fn add(entries: [Entry]) -> Bool { change(saved => saved.logbook.add(entries)) }
 
-// Returns how many of them were new, or none if there isn't room for those or an event has gone.
-pub fn add_new(entries: [Entry]) -> Size? { change(saved => saved.logbook.add_new(entries)) }
+// Adds a sheet to whatever is saved by now. It returns none and adds nothing if that's refused, or
+// if the events have other names than the form went by.
+pub fn add_sheet(wanted: Import) -> Outcome? {
+  (seen, now_ms) = (event_names(@club), Clock.now().ms())
+  change(saved => {
+    if event_names(saved) != seen { return none }
+    outcome = wanted.apply(saved, now_ms) catch _ { return none }
+    saved = outcome.club
+    some(outcome)
+  })
+}
+
+fn event_names(one: Club) -> List<EventName> { one.logbook.events.map(event => event.name) }
 
 // Returns false if the attempt is no longer as it was, or the entry's event has gone.
 pub fn correct(attempt: Attempt, entry: Entry) -> Bool {

@@ -25,3 +25,12 @@ pub fn signed(count: Int) -> Text {
 pub fn people(names: [Text]) -> Text {
   if names.size <= 2 { names.join(" and ") } else { "{names[0]} and {names.size - 1} others" }
 }
+
+pub fn possessive(name: Str) -> Text {
+  if name.ends_with("s") { "{name}’" } else { "{name}’s" }
+}
+
+pub fn list(items: [Text]) -> Text {
+  if items.size < 2 { return items.join("") }
+  "{items[..items.size - 1].join(", ")} and {items[items.size - 1]}"
+}

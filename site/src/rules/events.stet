@@ -34,12 +34,19 @@ pub fn read_event_name(typed: Str) -> EventName? {
   EventName.of(single_spaced(line))
 }
 
+pub const main_name: EventName = "Main"
+
 // The event that a club begins with.
 pub fn main_event(id: Int, unit: Str, goal: Goal) -> Event {
-  Event { id, name: "Main", unit, goal }
+  Event { id, name: main_name, unit, goal }
 }
 
 pub fn Logbook.event(self, id: Int) -> Event? { @events.first_where(event => event.id == id) }
+
+pub fn Logbook.event_named(self, name: Str) -> Event? {
+  key = performer_key(name)
+  @events.first_where(event => performer_key(event.name) == key)
+}
 
 pub fn Logbook.has_event(self, id: Int) -> Bool { @events.any(event => event.id == id) }
 

@@ -2,18 +2,31 @@
 import csv
 import time
 import ./attempt { Goal, Score }
-import ./club { Club, Entry, Logbook, main_event, max_club_name_chars, max_unit_chars, read_name }
+import ./club {
+  Club, Entry, EventName, max_club_name_chars, max_event_name_chars, max_unit_chars, performer_key,
+  read_event_name, read_name,
+}
 
 const setting_headings: List<Text> = ["club name", "score unit", "best score is", "closing date"]
 
-// The settings are those of a download, as a club with no attempts. Other sheets have none.
-pub data Sheet { entries: List<Entry> = [], settings: Club? = none }
+// An entry's event is a position in `events`. Only a download has settings.
+pub data Sheet {
+  events: List<SheetEvent> = [],
+  entries: List<Entry> = [],
+  settings: Settings? = none,
+}
+
+// Rows with no `event` column are in one that has no name. The line is that of its first row.
+pub data SheetEvent { name: EventName?, line: Int, scoring: Scoring? = none }
+pub data Scoring { unit: Text, goal: Goal }
+pub data Settings { name: Text, closing: time.Date? }
 pub data BadRow { line: Int, reason: Text }
 
 type Columns {
   date: Size = 0,
   performer: Size = 1,
   score: Size = 2,
+  event: Size? = none,
   settings: SettingColumns? = none,
   count: Size = 3,
 }
@@ -26,6 +39,7 @@ pub fn read_rows(text: Str) -> Sheet fails BadRow {
   separator = csv.guess_separator(text)
   repaired = csv.repair(text, separator, csv.Leniency { quotes: :allow_bare })
   var reader = csv.reader(repaired, separator), sheet = Sheet {}, columns = Columns {}
+  var event_places = Map<Text, Size>()
   while next_row(edit reader) {
     if reader.row.all(cell => cell.is_blank()) { continue }
     if reader.row.any(cell => has_swallowed_a_row(cell, separator)) {
@@ -36,22 +50,48 @@ pub fn read_rows(text: Str) -> Sheet fails BadRow {
         and read_heading(reader.row, reader.line) is some(named) {
       columns = named
     } else {
-      sheet.add_row(reader.row, columns, reader.line)
+      sheet.add_row(reader.row, columns, reader.line, edit event_places)
     }
   }
 
   sheet
 }
 
-fn Sheet.add_row(edit self, cells: [Text], columns: Columns, line: Int) {
-  @entries.push(read_entry(cells, columns, line))
+// `event_places` has the position of each event so far, by its name's key.
+fn Sheet.add_row(
+  edit self,
+  cells: [Text],
+  columns: Columns,
+  line: Int,
+  edit event_places: Map<Text, Size>,
+) {
+  // An extra cell could be the decimals of a score such as 2,75, so it's never just dropped.
+  if cells.size != columns.count {
+    fail BadRow {
+      line,
+      reason: "it has {cells.size.with_noun("cell", "cells")}, and should have {columns.count}",
+    }
+  }
+
+  name = columns.event.map(at => read_event(cells[at], line))
+  event = event_places.get_or_insert(performer_key(name else ""), @events.size)
+  if event == @events.size { @events.push(SheetEvent { name, line }) }
+  @entries.push(read_entry(cells, columns, event, line))
+
   places = columns.settings else return
-  settings = read_settings(cells, places, line)
-  if @settings is some(earlier) and earlier != settings {
-    fail BadRow { line, reason: "the club’s settings differ from those in the rows above" }
+  (settings, scoring) = (read_settings(cells, places, line), read_scoring(cells, places, line))
+  if @settings is some(earlier) and earlier != settings { fail settings_differ(none, line) }
+  if @events[event].scoring is some(earlier) and earlier != scoring {
+    fail settings_differ(@events[event].name, line)
   }
 
   @settings = settings
+  @events[event].scoring = scoring
+}
+
+pub fn settings_differ(event: EventName?, line: Int) -> BadRow {
+  whose = event.map(name => "the settings of {name}") else "the club’s settings"
+  BadRow { line, reason: "{whose} differ from those in the rows above" }
 }
 
 fn next_row(edit reader: csv.Reader) -> Bool {
@@ -80,11 +120,13 @@ fn read_heading(cells: [Text], line: Int) -> Columns? {
     date: try names.find("date"),
     performer: try names.find(who),
     score: try names.find("score"),
+    event: names.find("event"),
     settings: find_settings(names),
     count: cells.size,
   }
 
   var used: List<Text> = ["date", who, "score"]
+  if columns.event is not none { used.push("event") }
   if columns.settings is not none { used.extend(setting_headings) }
   for name in used {
     if names.count(other => other == name) > 1 {
@@ -102,18 +144,28 @@ fn find_settings(names: [Text]) -> SettingColumns? {
 }
 
 // A setting is valid if the club's own forms would have taken it.
-fn read_settings(cells: [Text], columns: SettingColumns, line: Int) -> Club {
+fn read_settings(cells: [Text], columns: SettingColumns, line: Int) -> Settings {
   name = read_label(cells[columns.name], "club name", max_club_name_chars, line)
   if name.is_empty() { fail BadRow { line, reason: "the club name is missing" } }
-  (goal, closing) = (cells[columns.goal].trim(), cells[columns.closing].trim())
-  unit = read_label(cells[columns.unit], "score unit", max_unit_chars, line)
-  best = Goal.from_name(goal.lower_ascii())
-    else fail BadRow { line, reason: "the best score is “highest” or “lowest”, and not “{goal}”" }
+  closing = cells[columns.closing].trim()
+  Settings { name, closing: if closing.is_empty() { none } else { read_date(closing, line) } }
+}
 
-  Club {
-    name,
-    logbook: Logbook(main_event(0, unit, best)),
-    closing: if closing.is_empty() { none } else { read_date(closing, line) },
+fn read_scoring(cells: [Text], columns: SettingColumns, line: Int) -> Scoring {
+  goal = cells[columns.goal].trim()
+  Scoring {
+    unit: read_label(cells[columns.unit], "score unit", max_unit_chars, line),
+    goal: Goal.from_name(goal.lower_ascii()) else fail BadRow {
+      line,
+      reason: "the best score is “highest” or “lowest”, and not “{goal}”",
+    },
+  }
+}
+
+fn read_event(cell: Str, line: Int) -> EventName {
+  read_event_name(csv.unescape_formula(cell)) else fail BadRow {
+    line,
+    reason: "the event has to be one line of 1 to {max_event_name_chars} characters",
   }
 }
 
@@ -130,18 +182,10 @@ fn read_date(text: Str, line: Int) -> time.Date {
   time.Date.parse(text) else fail BadRow { line, reason: "“{text}” isn’t a date like 2024-05-17" }
 }
 
-fn read_entry(cells: [Text], columns: Columns, line: Int) -> Entry {
-  // An extra cell could be the decimals of a score such as 2,75, so it's never just dropped.
-  if cells.size != columns.count {
-    fail BadRow {
-      line,
-      reason: "it has {cells.size.with_noun("cell", "cells")}, and should have {columns.count}",
-    }
-  }
-
+fn read_entry(cells: [Text], columns: Columns, event: Size, line: Int) -> Entry {
   (date, score) = (cells[columns.date].trim(), cells[columns.score].trim())
   Entry {
-    event: 0,
+    event,
     date: read_date(date, line),
     performer: read_name(csv.unescape_formula(cells[columns.performer]))
       else fail BadRow { line, reason: "the name is missing or too long" },

@@ -59,7 +59,12 @@ fn expect_to_read_back(settings: Club, entries: [Entry]) {
     score: one.score,
   })
 
-  expect sheet.settings == if entries.is_empty() { none } else { some(settings) }
+  if not entries.is_empty() {
+    main = settings.logbook.events[0]
+    expect sheet.settings == Settings { name: settings.name, closing: settings.closing }
+    expect sheet.events.map(event => event.scoring)
+      == [Scoring { unit: main.unit, goal: main.goal }]
+  }
 }
 
 const awkward: List<Text> = [
@@ -107,7 +112,8 @@ const all_headings = "date,performer,score,club name,score unit,best score is,cl
 
 test "settings are read in any order and any case" {
   text = "Closing Date;Name;Best score is;Date;Score unit;Score; CLUB NAME\n ;Bo; Lowest;2024-05-17;s;3; Ours"
-  expect read_rows(text).settings == empty_club("Ours", "s", goal: :lowest)
+  expect read_rows(text).settings == Settings { name: "Ours", closing: none }
+  expect read_rows(text).events[0].scoring == Scoring { unit: "s", goal: :lowest }
   expect summary(text) == "2024-05-17 Bo 3"
 }
 
@@ -204,4 +210,34 @@ test "a column is never chosen by where it stands" (before: Headings, after: Hea
   } else {
     expect read_rows(text) fails BadRow { line: 1, .. }
   }
+}
+
+test "rows whose events' names match are in one, which has the first spelling" {
+  sheet = read_rows(
+    "date,Event,name,score\n2024-05-17, Hat  kick,Bo,1\n2024-05-17,Run,Bo,2\n2024-05-17,HAT KICK,Bo,3"
+  )
+  expect sheet.events
+    == [SheetEvent { name: "Hat kick", line: 2 }, SheetEvent { name: "Run", line: 3 }]
+  expect sheet.entries.map(entry => entry.event) == [0, 1, 0]
+}
+
+test "a bad or blank event is refused, by its line" {
+  above = "date,name,score,event\n2024-05-17,Bo,1,{"å".repeat(40)}"
+  event: Text = each("", " \u{200b}", "å".repeat(41), "\"Two\nlines\"")
+  expect read_rows("{above}\n2024-05-17,Bo,1,{event}") fails BadRow { line: 3, .. }
+}
+
+expect read_rows("date,event,name,score,event") fails BadRow { line: 1, .. }
+
+test "a unit and a direction need agree only within an event, but the club's settings across all" {
+  above =
+    "{all_headings},event\n2024-05-17,Bo,3,Ours,s,lowest,,Run\n2024-05-17,Bo,3,Ours,m,highest,,Kick"
+  expect read_rows(above) succeeds
+  other = each(
+    "Ours,m,lowest,,run",
+    "Ours,s,highest,,Run",
+    "Theirs,s,lowest,,New",
+    "Ours,s,lowest,2024-06-01,New",
+  )
+  expect read_rows("{above}\n2024-05-18,Cy,4,{other}") fails BadRow { line: 4, .. }
 }
