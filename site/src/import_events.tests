@@ -2,8 +2,8 @@
 import json
 import test_tabs { BrowserTab, css }
 import ./helpers {
-  board, event_names, juniors, open_club, open_import, saved_club, seniors, show, shown_event,
-  sprint, three_events,
+  board, contents, event_names, juniors, open_club, open_import, saved_club, seniors, set_closing,
+  show, shown_event, small_club, sprint, three_events,
 }
 
 with test_tabs
@@ -13,6 +13,66 @@ const replace_box = "Replace the attempts that are there now"
 fn paste_sheet(tab: BrowserTab, text: Str) {
   open_import(tab)
   tab.paste("Rows", text)
+}
+
+const meet = """
+  date,event,performer,score
+  2020-01-01,Juniors,Bo,200
+  2020-01-01,Seniors,Ann,250
+  2020-01-01,Sprint,Ann,12.5
+  2020-01-06,Seniors,Cy,240
+  2020-01-11,Juniors,Cy,210
+  2020-01-21,Juniors,Di,205
+  2020-01-16,Sprint,Bo,12.1
+  """
+
+fn start_a_club() -> BrowserTab {
+  tab = open_club(small_club())
+  tab.click("Your own scores")
+  tab.click("Start a new club…")
+  tab.type("Unit", "cm")
+  tab.click("Start")
+  set_closing(tab, "2020-01-31")
+  tab
+}
+
+test "a sheet's events take the place of a new club's Main, as they're set in the form" {
+  set_time_limit(3m)
+  tab = start_a_club()
+  before = saved_club(tab)
+  paste_sheet(tab, meet)
+  expect tab.texts(css(".new-events .title"))
+    == ["Juniors: 3 attempts", "Seniors: 2 attempts", "Sprint: 2 attempts"]
+  expect tab.texts(css(".losses")) == ["Main will go."] and tab.value("Unit of Sprint") == "cm"
+  tab.type("Unit of Sprint", " s ")
+  tab.type("Best score in Sprint", "lowest")
+  tab.click("Import")
+  expect contents(saved_club(tab)) == contents(three_events())
+  expect shown_event(tab) == "Juniors" and board(tab) == "Cy 20, Bo 10"
+  tab.click("Undo")
+  expect saved_club(tab) == before
+}
+
+test "with the event column ignored, Main takes every row" {
+  set_time_limit(3m)
+  tab = start_a_club()
+  paste_sheet(tab, if each(false, true) { meet.replace("Juniors", "") } else { meet })
+  tab.click("Ignore the event column")
+  expect tab.count(css(".new-events, .losses")) == 0
+  tab.click("Import")
+  expect event_names(tab) == ["Main"] and board(tab) == "Ann 30"
+  expect tab.texts(css(".facts")) == ["7 attempts · in cm"]
+}
+
+test "a new event starts from the shown one's settings, and the first row's event is then shown" {
+  set_time_limit(120s)
+  tab = open_club(three_events())
+  show(tab, "Sprint")
+  paste_sheet(tab, "date,event,name,score\n2020-01-21,Swim,Eve,40\n2020-01-21,Juniors,Eve,1")
+  expect tab.texts(css(".new-events .title, .losses")) == ["Swim: 1 attempt"]
+  tab.click("Import")
+  expect shown_event(tab) == "Swim"
+    and tab.texts(css(".facts")) == ["1 attempt · in s · lowest wins"]
 }
 
 test "repeats are judged within an event" {

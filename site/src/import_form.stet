@@ -5,9 +5,10 @@ import widgets/dialog
 import widgets/toasts
 import ./event_form { gone_warning }
 import ./explore
+import ./new_events { NewEvents }
 import ./rules/club { Club, Event, Logbook }
 import ./rules/importing { Import, Outcome, Refusal, scope_of }
-import ./rules/spreadsheet { BadRow, Settings, Sheet, read_rows }
+import ./rules/spreadsheet { BadRow, Scoring, Settings, Sheet, read_rows }
 import ./sample { sample }
 import ./shown
 import ./store
@@ -36,8 +37,11 @@ view Form() {
   var replaces = store.is_sample
   var seen = store.club
   var event = shown.event
-  live reading = read(@text)
-  live preview = preview_of(@reading, @replaces, store.club.logbook.event(@event.id) else @event)
+  var ignores_events = false
+  var chosen = Map<Text, Scoring>()
+  live reading = read(@text, @ignores_events)
+  live preview =
+    preview_of(@reading, @replaces, store.club.logbook.event(@event.id) else @event, @chosen)
 
   fn submit() {
     if @preview is :ready(wanted, _) and @preview.has_news() { bring_in(wanted, @seen) }
@@ -50,6 +54,12 @@ view Form() {
       "Paste three columns from a spreadsheet: date, performer and score. If they have those headings, any order will do, and an “event” column can say where each row goes."
     </p>
     <Source text={edit @text}/>
+    // This can't wait for the sheet to be read, since the column may be why it's refused.
+    if @text.lower_ascii().contains("event") {
+      <label>
+        <input type="checkbox" checked={edit @ignores_events}/>"Ignore the event column"
+      </label>
+    }
     if not store.attempts.is_empty() or shown.events.size > 1 {
       <label>
         <input type="checkbox" checked={edit @replaces}/>
@@ -63,6 +73,7 @@ view Form() {
     match @preview {
       :ready(wanted, outcome) => {
         <p class="reading muted" role="status">{summary(wanted, outcome, @replaces)}</p>
+        <NewEvents wanted={wanted} outcome={outcome} chosen={edit @chosen}/>
         if losses(wanted, outcome) is some(warning) {
           <p class="losses alert warning" role="status">{warning}</p>
         }
@@ -101,19 +112,26 @@ view Source(edit text: Text) {
   </uploads.DropZone>
 }
 
-fn read(text: Str) -> Reading {
-  :read(read_rows(text) catch bad { return :refused(describe_row(bad)) })
+fn read(text: Str, ignores_events: Bool) -> Reading {
+  :read(read_rows(text, ignores_events: ignores_events) catch bad {
+    return :refused(describe_row(bad))
+  })
 }
 
 fn describe_row(bad: BadRow) -> Text { "Line {bad.line}: {bad.reason}." }
 
-fn preview_of(reading: Reading, replaces: Bool, event: Event) -> Preview {
+fn preview_of(
+  reading: Reading,
+  replaces: Bool,
+  event: Event,
+  chosen: Map<Text, Scoring>,
+) -> Preview {
   sheet = match reading {
     :read(found) => found
     :refused(reason) => return :refused(reason)
   }
 
-  wanted = Import { sheet, scope: scope_of(store.club, sheet, replaces), shown: event }
+  wanted = Import { sheet, scope: scope_of(store.club, sheet, replaces), shown: event, chosen }
   outcome = wanted.apply(store.club, 0) catch refusal { return :refused(explain(refusal, wanted)) }
   :ready(wanted, outcome)
 }

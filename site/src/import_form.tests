@@ -178,6 +178,7 @@ test "a download brings its settings to a fresh browser, as one step of Undo" {
   open_import(tab)
   tab.drop_files(css(".source"), ["logbook.csv"])
   expect tab.has_text(css(".reading"), takes_settings)
+  expect tab.texts(css(".new-events span")) == ["Main: 2 attempts", "in s · lowest wins"]
   tab.click("Import")
   expect board(tab) == "Bo 20, Ann 10"
   expect contents(saved_club(tab)) == contents(harriers())

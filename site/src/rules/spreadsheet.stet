@@ -35,7 +35,7 @@ type SettingColumns { name: Size, unit: Size, goal: Size, closing: Size }
 
 // Reads every row, or fails at the first that's wrong. Without a heading, a row has a date, a
 // performer and a score. With one, they can come in any order, among other columns.
-pub fn read_rows(text: Str) -> Sheet fails BadRow {
+pub fn read_rows(text: Str, ignores_events: Bool = false) -> Sheet fails BadRow {
   separator = csv.guess_separator(text)
   repaired = csv.repair(text, separator, csv.Leniency { quotes: :allow_bare })
   var reader = csv.reader(repaired, separator), sheet = Sheet {}, columns = Columns {}
@@ -47,7 +47,7 @@ pub fn read_rows(text: Str) -> Sheet fails BadRow {
     }
 
     if not is_downloaded_row(reader.row, columns)
-        and read_heading(reader.row, reader.line) is some(named) {
+        and read_heading(reader.row, reader.line, ignores_events) is some(named) {
       columns = named
     } else {
       sheet.add_row(reader.row, columns, reader.line, edit event_places)
@@ -113,14 +113,14 @@ fn is_downloaded_row(cells: [Text], columns: Columns) -> Bool {
   columns.settings is not none and cells.any(cell => time.Date.parse(cell.trim()) is not none)
 }
 
-fn read_heading(cells: [Text], line: Int) -> Columns? {
+fn read_heading(cells: [Text], line: Int, ignores_events: Bool) -> Columns? {
   names = cells.map(cell => cell.trim().lower_ascii())
   who: Text = if names.has("performer") { "performer" } else { "name" }
   columns = Columns {
     date: try names.find("date"),
     performer: try names.find(who),
     score: try names.find("score"),
-    event: names.find("event"),
+    event: if ignores_events { none } else { names.find("event") },
     settings: find_settings(names),
     count: cells.size,
   }

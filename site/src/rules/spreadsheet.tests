@@ -241,3 +241,8 @@ test "a unit and a direction need agree only within an event, but the club's set
   )
   expect read_rows("{above}\n2024-05-18,Cy,4,{other}") fails BadRow { line: 4, .. }
 }
+
+test "an event column that's ignored can hold anything" {
+  text = "date,event,name,score,event\n2024-05-17,,Bo,1,{"å".repeat(41)}"
+  expect read_rows(text, ignores_events: true).events == [SheetEvent { name: none, line: 2 }]
+}
