@@ -170,3 +170,9 @@ pub fn open_import(tab: BrowserTab) {
   tab.click("Your own scores")
   tab.click("Import from a spreadsheet…")
 }
+
+pub fn download(tab: BrowserTab) -> Text {
+  tab.click("Your own scores")
+  tab.click("Download the logbook")
+  tab.downloads()[0].body.utf8_lossy()
+}

@@ -1,10 +1,13 @@
 // Imports and downloads, in a club with several events.
 import json
-import test_tabs { BrowserTab, css }
+import test_tabs { BrowserTab, css, open_blank_tab, open_tab }
 import ./helpers {
-  board, contents, event_names, juniors, open_club, open_import, saved_club, seniors, set_closing,
-  show, shown_event, small_club, sprint, three_events,
+  add_event, board, contents, download, event_names, events_club, juniors, open_club, open_import,
+  saved_before_events, saved_club, scored, seniors, set_closing, show, shown_event, small_club,
+  sprint, three_events,
 }
+import ./rules/club { Club, Event }
+import ./sample { sample }
 
 with test_tabs
 
@@ -154,4 +157,96 @@ test "an import makes no event that the form didn't list" {
     "The club has just changed, perhaps in another tab, so nothing was imported."
   )
   expect tab.stored(:local, "club") == renamed
+}
+
+fn with_veterans() -> Club {
+  var club = three_events()
+  club.logbook.add_event(Event { id: 3, name: "Veterans", unit: "m", goal: :highest })
+  club
+}
+
+test "a download has every event, and brings them all to a fresh browser" {
+  set_time_limit(3m)
+  home = open_club(three_events())
+  add_event(home, "Veterans", "m", "highest")
+  file = download(home)
+  expect file.starts_with("\u{feff}")
+  expect file.lines() == [
+    "date,performer,score,club name,score unit,best score is,closing date,event",
+    "2020-01-01,Bo,200,My club,cm,highest,2020-01-31,Juniors",
+    "2020-01-01,Ann,250,My club,cm,highest,2020-01-31,Seniors",
+    "2020-01-01,Ann,12.5,My club,s,lowest,2020-01-31,Sprint",
+    "2020-01-06,Cy,240,My club,cm,highest,2020-01-31,Seniors",
+    "2020-01-11,Cy,210,My club,cm,highest,2020-01-31,Juniors",
+    "2020-01-21,Di,205,My club,cm,highest,2020-01-31,Juniors",
+    "2020-01-16,Bo,12.1,My club,s,lowest,2020-01-31,Sprint",
+    ",,,My club,m,highest,2020-01-31,Veterans",
+  ]
+
+  tab = open_tab("/", browser: "fresh")
+  paste_sheet(tab, file.replace("12.1,My club,s,lowest", "12.1,My club,s,highest"))
+  expect tab.texts(css(".reading"))
+    == ["Line 8: the settings of Sprint differ from those in the rows above."]
+  tab.type("Rows", "")
+  tab.paste("Rows", file)
+  expect tab.texts(css(".losses")) == ["All 277 attempts and Main will go."]
+  expect tab.texts(css(".new-events li:last-child span"))
+    == ["Veterans: 0 attempts", "in m · highest wins"]
+  tab.click("Import")
+  expect contents(saved_club(tab)) == contents(with_veterans())
+  for (event, standings) in [
+    ("Juniors", "Cy 20, Bo 10"), ("Seniors", "Ann 30"), ("Sprint", "Ann 15, Bo 15"),
+  ] {
+    show(tab, event)
+    expect board(tab) == standings
+  }
+
+  tab.click("Undo")
+  expect saved_club(tab) == sample and tab.is_disabled("Undo")
+}
+
+test "a club with no attempts has a backup too" {
+  set_time_limit(120s)
+  ours = events_club(["Kick", "Sprint"], [])
+  home = open_club(ours)
+  file = download(home)
+  home.close()
+  tab = open_club(three_events())
+  paste_sheet(tab, file)
+  tab.click(replace_box)
+  tab.click("Import")
+  expect contents(saved_club(tab)) == contents(ours)
+}
+
+test "a download that's added brings its new events, even empty ones, and changes no other" {
+  set_time_limit(120s)
+  home = open_club(Club { ..scored(with_veterans(), "in", :lowest), name: "Theirs" })
+  file = download(home)
+  home.close()
+  tab = open_club(three_events())
+  paste_sheet(tab, file)
+  expect tab.texts(css(".new-events .title, .losses")) == ["Veterans: 0 attempts"]
+  tab.click("Import")
+  expect contents(saved_club(tab)) == contents(with_veterans())
+}
+
+test "a club and its download from before there were events both become Main" {
+  set_time_limit(120s)
+  old_tab = open_blank_tab(browser: "old")
+  old_tab.store(:local, "club", saved_before_events)
+  old_tab.visit("/")
+  expect event_names(old_tab) == ["Main"]
+
+  tab = open_club(three_events())
+  paste_sheet(
+    tab,
+    "\u{feff}date,performer,score,club name,score unit,best score is,closing date\r\n"
+      + "2020-01-01,Ann,12.5,Harriers,s,lowest,2020-01-31\r\n"
+      + "2020-01-11,Bo,12.1,Harriers,s,lowest,2020-01-31\r\n",
+  )
+  tab.click(replace_box)
+  expect tab.texts(css(".losses")) == ["All 7 attempts, Juniors, Seniors and Sprint will go."]
+  tab.click("Import")
+  expect board(tab) == "Bo 20, Ann 10"
+    and contents(saved_club(tab)) == contents(saved_club(old_tab))
 }

@@ -14,8 +14,8 @@ import ./shown
 import ./store
 import ./words
 
-// A full logbook is far smaller than this, and a much larger file would freeze the text box.
-const max_file_bytes = 2_000_000
+// The largest download is smaller than this, and a much larger file would freeze the text box.
+const max_file_bytes = 3_000_000
 
 type Reading = read(Sheet) | refused(Text)
 type Preview = ready(wanted: Import, outcome: Outcome) | refused(Text)
@@ -95,7 +95,7 @@ view Source(edit text: Text) {
     if Files.size(file) <= max_file_bytes and await Files.read_text(file) is some(contents) {
       @text = contents
     } else {
-      toasts.show("That file can’t be read. It has to be UTF-8 text, and under 2 MB.", kind: :error)
+      toasts.show("That file can’t be read. It has to be UTF-8 text, and under 3 MB.", kind: :error)
     }
   }
 

@@ -1,12 +1,14 @@
 import json
+import messages
 import test_tabs { BrowserTab, css, open_tab }
 import ./helpers {
-  board, club_of, contents, january_club, on_day, open_club, open_import, saved_club, scored,
-  small_club,
+  board, club_of, contents, download, events_club, january_club, on_day, open_club, open_import,
+  saved_club, scored, small_club,
 }
 import ./rules/attempt { Goal }
 import ./rules/club { Entry }
 import ./rules/examples { Small, Try, empty_club }
+import ./rules/spreadsheet { write_rows }
 
 with test_tabs
 
@@ -56,10 +58,10 @@ test "a download has every attempt in its order of entry, which decides a tie on
   tab.click("Your own scores")
   tab.click("Download the logbook")
   expect tab.downloads()[0].body.utf8_lossy().lines()[1..] == [
-    "2020-01-06,Bo,10,Small club,cm,highest,2020-04-09",
-    "2020-01-06,Ann,10,Small club,cm,highest,2020-04-09",
-    "2020-04-10,Cy,30,Small club,cm,highest,2020-04-09",
-    "2020-01-01,Di,1,Small club,cm,highest,2020-04-09",
+    "2020-01-06,Bo,10,Small club,cm,highest,2020-04-09,Main",
+    "2020-01-06,Ann,10,Small club,cm,highest,2020-04-09,Main",
+    "2020-04-10,Cy,30,Small club,cm,highest,2020-04-09,Main",
+    "2020-01-01,Di,1,Small club,cm,highest,2020-04-09,Main",
   ]
 }
 
@@ -69,7 +71,7 @@ test "a file that isn't text is refused" {
   tab.add_file("photo.jpg", "image/jpeg", [0xff, 0xd8, 0xff])
   open_import(tab)
   tab.drop_files(css(".source"), ["photo.jpg"])
-  expect tab.is_visible("That file can’t be read. It has to be UTF-8 text, and under 2 MB.")
+  expect tab.is_visible("That file can’t be read. It has to be UTF-8 text, and under 3 MB.")
 }
 
 test "rows that wouldn't all fit are refused" {
@@ -164,12 +166,6 @@ fn harriers() -> Club {
 const takes_settings =
   `The club will take the sheet’s settings: Harriers, "B" team · closing date Jan 31, 2020.`
 
-fn download(tab: BrowserTab) -> Text {
-  tab.click("Your own scores")
-  tab.click("Download the logbook")
-  tab.downloads()[0].body.utf8_lossy()
-}
-
 test "a download brings its settings to a fresh browser, as one step of Undo" {
   set_time_limit(120s)
   file = download(open_club(harriers()))
@@ -195,7 +191,7 @@ test "a download whose rows disagree about a setting is refused" {
   if each(true, false) { tab.click("Replace the attempts that are there now") }
   tab.paste("Rows", "{lines[0]}\n{lines[1]}\n{lines[2].replace("lowest", "highest")}")
   expect tab.texts(css(".reading"))
-    == ["Line 3: the club’s settings differ from those in the rows above."]
+    == ["Line 3: the settings of Main differ from those in the rows above."]
   expect tab.is_disabled("Import")
 }
 
@@ -296,4 +292,23 @@ test "importing a sheet as it grows, and again, leaves just its rows" (first: Me
     import_rows(tab, lines.join("\n"))
     expect saved_club(tab) == expected
   }
+}
+
+test "the largest download is a file that can be opened" with Intl = messages.English {} {
+  set_time_limit(120s)
+  wide = "🎩".repeat(40)
+  var club = scored(events_club([wide], []), "🎩".repeat(12), :highest)
+  club.name = "🎩".repeat(60)
+  entry = Entry {
+    event: 0,
+    performer: `"`.repeat(120),
+    date: on_day(0),
+    score: -9223372036854775.807,
+  }
+
+  expect club.logbook.add(List.filled(3000, entry))
+  size = write_rows(club).size
+
+  // The rest is for the rows of 49 empty events.
+  expect 2_000_000 < size and size + size / 3000 * 49 < max_file_bytes
 }

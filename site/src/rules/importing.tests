@@ -1,7 +1,11 @@
 // Compares imports with a slow model, in which a club is just two lists and events go by name.
+import messages
+import ../helpers { contents }
 import ./attempt { Goal, Score }
 import ./examples { empty_club, on_day }
-import ./spreadsheet { read_rows }
+import ./spreadsheet { read_rows, write_rows }
+
+with Intl = messages.English {}
 
 type Race = main | kick | sprint | relay
 data Row { race: Race, is_ann: Bool, is_higher: Bool }
@@ -173,4 +177,17 @@ test "an older download and a newer one in one sheet have to agree about Main" {
   club = empty_club("Ours", "cm")
   expect imported(club, text, true) fails Refusal.bad_row(BadRow { line: 4, .. })
   expect imported(club, text.replace(",m,", ",s,"), true).logbook.events.size == 1
+}
+
+data Drawn { events: Races, rows: Rows, is_theirs: Bool }
+
+fn Drawn.club(self) -> Club {
+  whose = if @is_theirs { "theirs" } else { "ours" }
+  units = distinct(@events).map(race => (race, "{whose}{Int(race)}"))
+  club = Plain { name: whose, units, rows: @rows.filter(row => @events.has(row.race)) }.club()
+  Club { ..club, closing: if @is_theirs { on_day(9) } else { none } }
+}
+
+test "a download gives back every event, in place of any club" (ours: Drawn, other: Drawn) {
+  expect contents(imported(other.club(), write_rows(ours.club()), true)) == contents(ours.club())
 }

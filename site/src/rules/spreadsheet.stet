@@ -3,8 +3,8 @@ import csv
 import time
 import ./attempt { Goal, Score }
 import ./club {
-  Club, Entry, EventName, max_club_name_chars, max_event_name_chars, max_unit_chars, performer_key,
-  read_event_name, read_name,
+  Club, Entry, Event, EventName, max_club_name_chars, max_event_name_chars, max_unit_chars,
+  performer_key, read_event_name, read_name,
 }
 
 const setting_headings: List<Text> = ["club name", "score unit", "best score is", "closing date"]
@@ -26,7 +26,9 @@ type Columns {
   date: Size = 0,
   performer: Size = 1,
   score: Size = 2,
+  // There's no event column to read if it's ignored, but the sheet still has one.
   event: Size? = none,
+  has_events: Bool = false,
   settings: SettingColumns? = none,
   count: Size = 3,
 }
@@ -73,10 +75,12 @@ fn Sheet.add_row(
     }
   }
 
+  is_empty = is_empty_event(cells, columns)
+  if is_empty and columns.event is none { return }
   name = columns.event.map(at => read_event(cells[at], line))
   event = event_places.get_or_insert(performer_key(name else ""), @events.size)
   if event == @events.size { @events.push(SheetEvent { name, line }) }
-  @entries.push(read_entry(cells, columns, event, line))
+  if not is_empty { @entries.push(read_entry(cells, columns, event, line)) }
 
   places = columns.settings else return
   (settings, scoring) = (read_settings(cells, places, line), read_scoring(cells, places, line))
@@ -110,7 +114,16 @@ fn has_swallowed_a_row(cell: Str, separator: csv.Separator) -> Bool {
 
 // In a club that's called Date and counts in "score", a row could otherwise pass for a heading.
 fn is_downloaded_row(cells: [Text], columns: Columns) -> Bool {
-  columns.settings is not none and cells.any(cell => time.Date.parse(cell.trim()) is not none)
+  if columns.settings is none { return false }
+  is_empty_event(cells, columns) or cells.any(cell => time.Date.parse(cell.trim()) is not none)
+}
+
+// A download has one such row for each event that has no attempts.
+fn is_empty_event(cells: [Text], columns: Columns) -> Bool {
+  columns.settings is not none
+    and columns.has_events
+    and cells.size == columns.count
+    and [columns.date, columns.performer, columns.score].all(at => cells[at].is_blank())
 }
 
 fn read_heading(cells: [Text], line: Int, ignores_events: Bool) -> Columns? {
@@ -121,6 +134,7 @@ fn read_heading(cells: [Text], line: Int, ignores_events: Bool) -> Columns? {
     performer: try names.find(who),
     score: try names.find("score"),
     event: if ignores_events { none } else { names.find("event") },
+    has_events: names.has("event"),
     settings: find_settings(names),
     count: cells.size,
   }
@@ -206,23 +220,28 @@ pub fn read_score(text: Str) -> Score? {
 pub fn write_rows(club: Club) -> Text {
   var writer = csv.Writer.for_people(',')
   headings: List<Text> = ["date", "performer", "score"]
-  writer.write_row(headings + setting_headings)
-  closing = club.closing.map(date => "{date}") else ""
-  for attempt in club.logbook.attempts {
-    event = club.logbook.event(attempt.event) else panic("every attempt is in an event")
-    writer.write_row([
+  writer.write_row(headings + setting_headings + ["event"])
+  logbook = club.logbook
+  for attempt in logbook.attempts {
+    event = logbook.event(attempt.event) else panic("every attempt is in an event")
+    writer.write_row(row(club, event, [
       "{attempt.date}",
       attempt.performer,
       plain_score(attempt.score),
-      club.name,
-      event.unit,
-      event.goal.name,
-      closing,
-    ])
+    ]))
+  }
+
+  for event in logbook.alphabetical_events() {
+    if logbook.attempts_of(event.id).is_empty() { writer.write_row(row(club, event, ["", "", ""])) }
   }
 
   // Without this mark, Excel gets accented letters wrong.
   "\u{feff}{writer.take_text()}"
+}
+
+fn row(club: Club, event: Event, take cells: List<Text>) -> List<Text> {
+  closing = club.closing.map(date => "{date}") else ""
+  cells + [club.name, event.unit, event.goal.name, closing, event.name]
 }
 
 // In much of Europe, a spreadsheet would take 281.000 for 281 thousand.

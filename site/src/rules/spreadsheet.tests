@@ -1,4 +1,7 @@
+import messages
 import ./examples { empty_club }
+
+with Intl = messages.English {}
 
 fn summary(text: Str) -> Text {
   read_rows(text).entries
@@ -38,8 +41,8 @@ const may_17 = time.Date { year: 2024, month: 5, day: 17 }
 test "a name or a unit can't run as a formula" {
   entry = Entry { event: 0, performer: "=1+1", date: may_17, score: -3 }
   expect write_rows(with_entries(empty_club("=2+2", "@m"), [entry]))
-    == "\u{feff}date,performer,score,club name,score unit,best score is,closing date\r\n"
-      + `"2024-05-17","'=1+1","-3","'=2+2","'@m","highest",""`
+    == "\u{feff}date,performer,score,club name,score unit,best score is,closing date,event\r\n"
+      + `"2024-05-17","'=1+1","-3","'=2+2","'@m","highest","","Main"`
       + "\r\n"
 }
 
@@ -59,12 +62,11 @@ fn expect_to_read_back(settings: Club, entries: [Entry]) {
     score: one.score,
   })
 
-  if not entries.is_empty() {
-    main = settings.logbook.events[0]
-    expect sheet.settings == Settings { name: settings.name, closing: settings.closing }
-    expect sheet.events.map(event => event.scoring)
-      == [Scoring { unit: main.unit, goal: main.goal }]
-  }
+  main = settings.logbook.events[0]
+  expect sheet.settings == Settings { name: settings.name, closing: settings.closing }
+  expect sheet.events == [
+    SheetEvent { name: main.name, line: 2, scoring: Scoring { unit: main.unit, goal: main.goal } },
+  ]
 }
 
 const awkward: List<Text> = [
@@ -106,6 +108,21 @@ test "any name and unit that can be typed read back" (name: Picks, unit: Picks, 
 test "a downloaded row isn't taken for a heading" {
   entry = Entry { event: 0, performer: "Name", date: may_17, score: 1 }
   expect_to_read_back(empty_club("Date", "score"), [entry])
+}
+
+fn with_event_name(take club: Club, name: EventName) -> Club {
+  club.logbook.change_event(Event { ..club.logbook.events[0], name })
+  club
+}
+
+test "nor is the row of an empty event" {
+  expect_to_read_back(with_event_name(empty_club("Date", "score"), "Name"), [])
+}
+
+test "any event's name that can be typed reads back" (name: Picks) {
+  club = with_event_name(empty_club("Ours", "s"), read_event_name(as_typed(name)) else "Run")
+  entry = Entry { event: 0, performer: "Bo", date: may_17, score: 1.5 }
+  expect_to_read_back(club, List.filled(each(0, 1, 25), entry))
 }
 
 const all_headings = "date,performer,score,club name,score unit,best score is,closing date"
@@ -245,4 +262,22 @@ test "a unit and a direction need agree only within an event, but the club's set
 test "an event column that's ignored can hold anything" {
   text = "date,event,name,score,event\n2024-05-17,,Bo,1,{"å".repeat(41)}"
   expect read_rows(text, ignores_events: true).events == [SheetEvent { name: none, line: 2 }]
+}
+
+test "only a download with an event column can have a row with no attempt, and all of it is blank" {
+  text: Text = each(
+    "date,event,performer,score\n,Run,,",
+    "{all_headings}\n,,,Ours,s,lowest,",
+    "{all_headings},event\n,,,Ours,s,lowest,,",
+    "{all_headings},event\n,Bo,,Ours,s,lowest,,Run",
+    "{all_headings},event\n,,1,Ours,s,lowest,,Run",
+    "{all_headings},event\n2024-05-17,,,Ours,s,lowest,,Run",
+  )
+  expect read_rows(text) fails BadRow { line: 2, .. }
+}
+
+test "an empty event's row is ignored with the event column" {
+  text = "{all_headings},event\n2024-05-17,Bo,3,Ours,s,lowest,,Run\n,,,Ours,m,highest,,Kick"
+  sheet = read_rows(text, ignores_events: true)
+  expect sheet.entries.size == 1 and sheet.events.map(event => event.name) == [none]
 }
