@@ -2,9 +2,9 @@
 import json
 import test_tabs { BrowserTab, css, open_blank_tab, open_tab }
 import ./helpers {
-  add_event, board, contents, download, event_names, events_club, juniors, open_club, open_import,
-  saved_before_events, saved_club, scored, seniors, set_closing, show, shown_event, small_club,
-  sprint, three_events,
+  add_event, board, club_of, contents, download, event_names, events_club, juniors, on_day,
+  open_club, open_import, saved_before_events, saved_club, scored, seniors, set_closing, show,
+  shown_event, small_club, sprint, three_events,
 }
 import ./rules/club { Club, Event }
 import ./sample { sample }
@@ -249,4 +249,29 @@ test "a club and its download from before there were events both become Main" {
   tab.click("Import")
   expect board(tab) == "Bo 20, Ann 10"
     and contents(saved_club(tab)) == contents(saved_club(old_tab))
+}
+
+// Each of 50 events has 60 attempts, by 60 champions.
+fn largest_sheet() -> Text {
+  rows = List.filled_by(3000, i => "{on_day(i / 50)},{heat(i % 50)},{"Å".repeat(50)} {i / 50},{i}")
+  "date,event,performer,score\n{rows.join("\n")}"
+}
+
+fn heat(number: Int) -> Text { "{"Ø".repeat(37)} {number.zero_pad(2)}" }
+
+test "fifty events with 3,000 attempts are imported, and are restored from their download" {
+  set_time_limit(5m)
+  home = open_club(club_of([]))
+  paste_sheet(home, largest_sheet())
+  home.type("Best score in {heat(49)}", "lowest")
+  home.click("Import")
+  show(home, heat(49))
+  expect board(home) == "{"Å".repeat(50)} 0 99" and home.count(css(".attempt")) == 60
+  (ours, file) = (saved_club(home), download(home))
+  expect ours.logbook.events.size == 50 and ours.logbook.attempts.size == 3000
+
+  tab = open_tab("/", browser: "fresh")
+  paste_sheet(tab, file)
+  tab.click("Import")
+  expect contents(saved_club(tab)) == contents(ours)
 }

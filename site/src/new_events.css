@@ -5,3 +5,7 @@ li { display: flex; flex-wrap: wrap; gap: 4px 8px; align-items: center }
 .title { flex: 1 1 10rem; overflow-wrap: anywhere }
 input { width: 5rem }
 select { width: auto }
+
+@media (width <= 440px) {
+  .title { flex-basis: 100% }
+}

@@ -1,0 +1,1 @@
+.row-link { color: var(--gold) }
