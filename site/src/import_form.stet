@@ -40,11 +40,15 @@ view Form() {
   var ignores_events = false
   var chosen = Map<Text, Scoring>()
   live reading = read(@text, @ignores_events)
-  live preview =
-    preview_of(@reading, @replaces, store.club.logbook.event(@event.id) else @event, @chosen)
+
+  // This leaves out what's chosen for new events, so that typing a unit doesn't redo the import.
+  live preview = preview_of(@reading, @replaces, store.club.logbook.event(@event.id) else @event)
 
   fn submit() {
-    if @preview is :ready(wanted, _) and @preview.has_news() { bring_in(wanted, @seen) }
+    if @preview is :ready(wanted, _) and @preview.has_news() {
+      bring_in(Import { ..wanted, chosen: @chosen }, @seen)
+    }
+
     @seen = store.club
   }
 
@@ -120,18 +124,13 @@ fn read(text: Str, ignores_events: Bool) -> Reading {
 
 fn describe_row(bad: BadRow) -> Text { "Line {bad.line}: {bad.reason}." }
 
-fn preview_of(
-  reading: Reading,
-  replaces: Bool,
-  event: Event,
-  chosen: Map<Text, Scoring>,
-) -> Preview {
+fn preview_of(reading: Reading, replaces: Bool, event: Event) -> Preview {
   sheet = match reading {
     :read(found) => found
     :refused(reason) => return :refused(reason)
   }
 
-  wanted = Import { sheet, scope: scope_of(store.club, sheet, replaces), shown: event, chosen }
+  wanted = Import { sheet, scope: scope_of(store.club, sheet, replaces), shown: event }
   outcome = wanted.apply(store.club, 0) catch refusal { return :refused(explain(refusal, wanted)) }
   :ready(wanted, outcome)
 }

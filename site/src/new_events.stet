@@ -21,7 +21,8 @@ pub view NewEvents(wanted: Import, outcome: Outcome, edit chosen: Map<Text, Scor
           if wanted.sheet.settings is none {
             <Fields
               name={event.name}
-              scoring={wanted.scoring_for(event.name)}
+              scoring={@chosen.get(performer_key(event.name))
+                else Scoring { unit: event.unit, goal: event.goal }}
               on.change={@chosen[performer_key(event.name)] = value}
             />
           } else {

@@ -90,12 +90,9 @@ fn Import.event_for(self, listed: SheetEvent, club: Club, id: Int) -> Event {
   }
 
   name = listed.name else main_name
-  scoring = listed.scoring else @scoring_for(name)
+  scoring = listed.scoring
+    else (@chosen.get(performer_key(name)) else Scoring { unit: @shown.unit, goal: @shown.goal })
   Event { id, name, unit: scoring.unit.trim(), goal: scoring.goal }
-}
-
-pub fn Import.scoring_for(self, name: Str) -> Scoring {
-  @chosen.get(performer_key(name)) else Scoring { unit: @shown.unit, goal: @shown.goal }
 }
 
 fn find_or_add(edit logbook: Logbook, event: Event, line: Int) -> Int {
