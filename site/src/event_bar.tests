@@ -1,9 +1,11 @@
 import json
-import test_tabs { css, role }
+import random
+import test_tabs { BrowserTab, css, open_blank_tab, role }
 import ./helpers {
-  add_attempt, board, event_names, events_club, on_day, open_club, rows, saved_club, show,
+  add_attempt, board, event_names, events_club, on_day, open_club, rows, saved_club, scored, show,
   shown_event, three_events,
 }
+import ./rules/attempt { Name, Score }
 
 with test_tabs
 
@@ -86,4 +88,44 @@ test "the club's settings change the shown event alone" {
   tab.type("Unit", "m")
   tab.click("Save")
   expect saved_club(tab).logbook.events.map(event => event.unit) == ["cm", "m", "s"]
+}
+
+// All that the picture, the standings, the near champions and the record books show.
+fn mountain(tab: BrowserTab) -> List<Text> {
+  var seen = tab.texts(css(".facts, .scene, .raised, .board, .near"))
+  seen.push(tab.attribute(css(".grid + .terrace .edge"), "d") else "")
+  for book in ["Rivals", "Stairs", "Logbook"] {
+    tab.click(role(:tab, book))
+    seen.extend(rows(tab, 5))
+  }
+
+  seen
+}
+
+test "an event shows just what a club with only that event would" {
+  set_time_limit(5m)
+  var rng = random.new(each(1, 2, 3))
+  names: List<Name> = ["Ann", "Bo", "Cy", "Di"]
+
+  // There are few days and scores, so many attempts tie, within an event and across them.
+  all = List.filled_by(
+    45,
+    _ => (rng.below(3), names[rng.below(4)], rng.below(9) * 4, Score.units(rng.below(6) * 1000)),
+  )
+  events: List<Text> = ["A", "B", "C"]
+  tab = open_club(scored(events_club(events, all), "s", :lowest))
+  for id, event in events {
+    alone =
+      events_club([event], all.filter(row => row.0 == id).map(row => (0, row.1, row.2, row.3)))
+    other = open_blank_tab(browser: event)
+    other.resize(1434, 900)
+    other.store(
+      :local,
+      "club",
+      json.encode(if id == 0 { scored(alone, "s", :lowest) } else { alone }),
+    )
+    other.visit("/")
+    show(tab, event)
+    expect mountain(tab) == mountain(other)
+  }
 }
