@@ -12,7 +12,7 @@ pub Event is Json
 
 pub type EventRefusal = gone | name_taken | too_many
 
-spec fn have_own_names(events: [Event]) -> Bool {
+pub spec fn have_own_names(events: [Event]) -> Bool {
   events.all_distinct(event => performer_key(event.name))
 }
 
@@ -20,7 +20,11 @@ fn names_differ(events: [Event]) -> Bool {
   claim result == have_own_names(events)
 
   var keys = Set<Text>()
-  for event in events {
+  for at, event in events {
+    invariant every key in keys {
+      any i in 0..at { performer_key(events[i].name) == key }
+    }
+
     if not keys.add(performer_key(event.name)) { return false }
   }
 

@@ -1,5 +1,7 @@
 // What an import does to a club.
-import ./club { Club, Entry, Event, Logbook, main_name, max_attempts, max_events, performer_key }
+import ./club {
+  Club, Entry, Event, Logbook, have_own_names, main_name, max_attempts, max_events, performer_key,
+}
 import ./spreadsheet { BadRow, Scoring, Sheet, SheetEvent, settings_differ }
 
 // What makes way for a sheet.
@@ -50,6 +52,17 @@ pub fn Import.apply(self, club: Club, now_ms: Int) -> Outcome fails Refusal {
 
   claim if succeeds and @scope != :whole_club {
     result.club.name == club.name and result.club.closing == club.closing
+  }
+
+  // Unless the whole club goes, an event that's named again is still the same one.
+  claim if succeeds and @scope != :whole_club {
+    every event in result.club.logbook.events {
+      club.logbook.events.has(event) or club.logbook.event_named(event.name) is none
+    }
+  }
+
+  claim if succeeds and have_own_names(club.logbook.events) {
+    have_own_names(result.club.logbook.events)
   }
 
   first_id = club.logbook.unused_id(now_ms)
