@@ -16,12 +16,13 @@ scores will do. It's written in Stet, whose pages are experimental, and has only
   mist into terraces. Point at a dot or a stair to see whose it is.
 - **The play button** replays history, and its slider goes to any day.
 - **The near champions** and **Rivals** say who would have reigned without whom.
+- **Event,** above the picture, goes to another event's mountain. **Record board** has them all.
 - **Add an attempt,** or use **Your own scores** to start a club, import rows of date, performer and
   score, or download them as CSV. Correct or delete an attempt in **Logbook**.
 
 One club is saved, in the browser only. Undo goes back up to 100 changes, and lasts until a reload, or
-until another tab changes the club. A form that would replace the club stops and says so if the club
-has changed since the form opened.
+until another tab changes the club. A form that would replace attempts or events stops and says so if
+the club has changed since the form opened.
 
 If the saved club can't be read, the page warns and shows the sample. Its exact text can be downloaded
 beside the warning, and from **Your own scores** for as long as the browser keeps it. If that has
@@ -92,7 +93,8 @@ happened more than once, the menu offers each text, with the latest last.
 - Correcting a name to another spelling of itself respells all of that performer's attempts, as one
   step of Undo, and someone who's sitting out stays out. Correcting it to somebody else's moves only
   that attempt, and takes their spelling.
-- Each champion is named on the picture once, where there's room, before anyone is named twice.
+- Where there's room, each champion is named on the picture before any other stair is labeled. A name
+  that won't fit above its stair goes beneath it, and a run of stairs with one holder is named once.
 - Colors are dealt within an event, and its first twelve real champions all differ.
 - An import takes every row or none, and its dates are written like 2024-05-17. A Performer column
   counts before a Name, and a sheet with two columns of dates, performers, scores or events is refused.
@@ -101,6 +103,9 @@ happened more than once, the menu offers each text, with the latest last.
 
 - A logbook holds up to 3,000 attempts. A full one took two or three seconds to draw without a GPU,
   and its replay is jerky.
+- A file to import has to be under 3 MB, which any download is.
+- A tab that's still running the page from before there were events can't read a club that has them,
+  and warns so until it's reloaded.
 - Thousands of different champions, on different days, may be slow.
 - A download's names are read like any others. So if an early version of the page saved a no-break
   space in one, it comes back as a plain space, and a name that shows as blank has to be corrected.
@@ -127,20 +132,37 @@ The rules are in site/src/rules/. These are proved for every logbook.
   only if nobody gains.
 - **The near champions** are all those who lost more days to one rival than they held, and nobody
   else. Each comes once, with the rival who cost them most, and the greatest loss is first.
-- **The logbook** takes a whole batch if there's room, and otherwise none of it. Adding or correcting
-  stores the date, score and name that it's given, except that an attempt which joins a performer's
-  others takes their spelling. A correction that respells its own performer does so on all of their
-  attempts. Deleting removes that attempt. None of these changes anything else.
+- **Every attempt is in exactly one event,** and a club has 1 to 50. The attempts that are picked out
+  for an event are all of its own, each once, and no others.
+- **Adding, changing or deleting an event** leaves the other events and their attempts alone. It's
+  refused only if the name is taken, if the event would be the 51st, if it has gone, or if it's the last
+  and would be deleted. A deleted event's attempts go with it.
+- **No two events' names match** once a saved club has been read, and those changes and imports keep
+  it so.
+- **The record that stands** at the closing date is a real one, nobody has beaten it by then, and its
+  days run to that date. There's none only if no attempt had been made.
+- **The logbook** takes a whole batch if there's room and its events are there, and otherwise none of
+  it. Adding or correcting stores the event, date, score and name that it's given, except that an
+  attempt which joins a performer's others takes their spelling. A correction keeps its order of entry,
+  and one that respells its own performer does so on all of their attempts. Deleting removes that
+  attempt. None of these changes anything else.
 - **Adding a sheet loses no row and doubles none.** If its new rows fit, the logbook then has as many
-  copies of each as it or the sheet had, whichever is more, and nothing in that sheet is new any longer.
-  Which copies are skipped, and the order of the rest, is only tested.
+  copies of each, in its event, as it or the sheet had, whichever is more, and nothing in that sheet is
+  new any longer. Which copies are skipped, and the order of the rest, is only tested.
+- **An import loses no attempt unless it's asked to replace.** One that only adds keeps every event and
+  its settings, and one that replaces the shown event's attempts keeps all the others. Unless the whole
+  club goes, an event that stays keeps its settings. Which kind of import a sheet makes, when it's
+  refused, where its rows go and what its new events are set to are only tested.
+- **A club from before there were events** keeps its name, its closing date and each attempt, and has
+  one event, Main, with its unit and direction. That its saved text is read that way is only tested.
 - **Names that match have one spelling** once a saved club has been read, and adding or correcting
   keeps it so. Giving them that spelling changes nothing else.
 
 The compiler also checks that the page saves only through three functions, for a change, an undo and
 a redo. That those keep the right history is only tested.
 
-Each time a saved club is read, it's checked for ids that count up and for at most 3,000 attempts.
+Each time a saved club is read, it's checked for ids that count up, for at most 3,000 attempts, for 1
+to 50 events with names of their own, and that each attempt has one of them.
 
 ### Where the proofs stop
 
@@ -149,7 +171,8 @@ checked at run time where they aren't proved. The proofs begin once the text has
 with the rules' answers, so these are only tested.
 
 - Reading a typed name, date or score, deciding which names match, and reading and writing CSV.
-- That the page gives the rules the right attempts, goal, layer and day, and which day today is.
+- That the page gives the rules the right event, attempts, goal, layer and day, and which day today is.
+- That an event shows just what a club with only that event would.
 - That the order of entry changes no terrace, standing or rival, except between equal scores on one day.
 - That a download restores its club, and that an unreadable club stays on offer.
 - Saving, undo, two tabs at once, full storage, and that exploring the mountain saves nothing.
@@ -158,13 +181,16 @@ with the rules' answers, so these are only tested.
 
 Peeling, reigns and near champions are also compared with slow, plain versions, on generated histories
 full of ties. So is the page itself, as a generated visitor sits people out, peels and winds back.
+Imports are compared with a plain model too.
 
 ## The code
 
-In site/src/, store.stet has what's saved, and explore.stet and replay.stet have what's being looked
-at. scene/ draws the picture, and app.stet puts the other views round it. rules/proofs/ has the lemmas
-that the rules' claims need.
+In site/src/, store.stet has what's saved, and shown.stet, explore.stet and replay.stet have what's
+being looked at. scene/ draws the picture, and app.stet puts the other views round it. rules/proofs/ has
+the lemmas that the rules' claims need.
 
 The page uses Stet's look, data table, undo, dialogs, toasts, tabs, menus, tooltips, combobox, uploads
 and icons. It leaves out extra/zoomable, since the picture has to stay lined up with the ribbons and
 the day slider beneath it, and widgets/shortcuts, since there are few commands and each has a button.
+Events are chosen with a plain select, since 50 would be too many for tabs. An import's new events are a
+list of fields, and not a data table.
