@@ -9,8 +9,9 @@ import ./club_form { ClubDialog, replacement_warning }
 import ./explore
 import ./import_form { begin_importing }
 import ./replay
+import ./rules/club { main_name }
 import ./rules/spreadsheet { write_rows }
-import ./sample { sample }
+import ./sample { sample_with }
 import ./shown
 import ./store
 
@@ -70,7 +71,9 @@ action load_sample() {
     if not is_sure { return }
   }
 
-  if store.replace_club(seen, sample) { explore.start_over() }
+  // Another tab's form mustn't take the sample's Main for an event that was called something else.
+  event = seen.logbook.event_named(main_name)?.id else store.unused_event_id()
+  if store.replace_club(seen, sample_with(event)) { explore.start_over() }
 }
 
 pub view Caption() {

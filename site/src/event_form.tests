@@ -180,6 +180,23 @@ test "a form doesn't take a newer event for its own" {
   expect tab.texts(css("dialog .alert")) == [gone] and saved_club(tab).logbook.attempts.size == 5
 }
 
+test "nor does it take the Main of a club that has replaced its own" {
+  set_time_limit(3m)
+  tab = open_club(three_events())
+  tab.click("Add an attempt")
+  tab.type("Performer", "Eve")
+  tab.type("Score (cm)", "7")
+  other = open_tab("/")
+  (item, button) = each(("Go back to the sample", "Replace"), ("Start a new club…", "Start"))
+  other.click("Your own scores")
+  other.click(item)
+  other.click(button)
+  theirs = saved_club(other)
+  tab.click("Save")
+  expect tab.texts(css("dialog .alert")) == [gone.replace("Sprint", "Juniors")]
+  expect saved_club(tab) == theirs and other.screen().contains("made-up") == (button == "Replace")
+}
+
 test "a form still saves to an event that another tab has renamed, and keeps that name" {
   set_time_limit(5m)
   form = Form.all[each(0..Form.all.size)]

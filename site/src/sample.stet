@@ -3,7 +3,7 @@
 import random
 import time
 import ./rules/attempt { Name, Score }
-import ./rules/club { Club, Entry, Logbook, main_event }
+import ./rules/club { Club, Entry, Event, Logbook, main_event }
 
 // A dancer's best possible kick grows from `start` to `peak` centimeters over their years in the
 // club.
@@ -22,6 +22,14 @@ table Dancer | full_name: Name  | from: Int | to: Int | start: Int | peak: Int {
 }
 
 pub const sample = Club { name: "Fjellbygda Hat Kickers", logbook: sample_logbook() }
+
+// The sample, with another id for its event.
+pub fn sample_with(event: Int) -> Club {
+  var logbook = Logbook(Event { ..sample.logbook.events[0], id: event })
+  entries = sample.logbook.attempts.map(one => Entry { event, performer: one.performer, date: one.date, score: one.score })
+  if not logbook.add(entries) { panic("the sample is too large") }
+  Club { ..sample, logbook }
+}
 
 fn sample_logbook() -> Logbook {
   // A guest kicks once, at midsummer. Eight years on that's tied, and it takes ten to beat.
