@@ -26,7 +26,13 @@ pub const sample = Club { name: "Fjellbygda Hat Kickers", logbook: sample_logboo
 // The sample, with another id for its event.
 pub fn sample_with(event: Int) -> Club {
   var logbook = Logbook(Event { ..sample.logbook.events[0], id: event })
-  entries = sample.logbook.attempts.map(one => Entry { event, performer: one.performer, date: one.date, score: one.score })
+  entries = sample.logbook.attempts.map(one => Entry {
+    event,
+    performer: one.performer,
+    date: one.date,
+    score: one.score,
+  })
+
   if not logbook.add(entries) { panic("the sample is too large") }
   Club { ..sample, logbook }
 }
