@@ -19,6 +19,7 @@ scores will do. It's written in Stet, whose pages are experimental, and has only
 - **Event,** above the picture, goes to another event's mountain. **Record board** has them all.
 - **Add an attempt,** or use **Your own scores** to start a club, import rows of date, performer and
   score, or download them as CSV. Correct or delete an attempt in **Logbook**.
+- **Rename a performer…,** in **Your own scores,** changes a name on all of their attempts at once.
 
 One club is saved, in the browser only. Undo goes back up to 100 changes, and lasts until a reload, or
 until another tab changes the club. A form that would replace attempts or events stops and says so if
@@ -44,6 +45,23 @@ happened more than once, the menu offers each text, with the latest last.
 - Correcting an attempt can move it to another event, where it keeps its order of entry.
 - If another tab deletes a form's event, the form says so and saves nothing.
 - **Record board** has each event's real holder at the closing date, whoever is sitting out.
+
+## Renaming a performer
+
+**An open question:** the ticket doesn't say what happens if the new name is somebody else's. A sheet
+with a wrong name splits one person in two, so the page joins them and doesn't refuse. The form says so
+before saving, the spelling that's already there is kept, and Undo parts them again.
+
+- **A rename reaches all of that performer's attempts,** in every event and after the closing date, and
+  nobody else's. Each keeps its event, date, score, order of entry and terrace.
+- The form lists everyone in the club alphabetically, and counts the chosen one's attempts and events.
+  The new name is read as in **Add an attempt**. With no attempts in the club, the command is off.
+- It's one step of Undo, or none if the name is just as it was. The old name isn't remembered.
+- The shown event, the day and the peeled layers stay. Someone who's sitting out stays out, in every
+  tab, and through Undo and Redo. Two who are joined sit out if either did, until Undo parts them.
+- It renames the attempts that are there when it's saved. If another tab has left nobody of the old
+  name, or has brought in someone of the new name that the form hadn't mentioned, the form says so and
+  saves nothing.
 
 ## Downloads and imports
 
