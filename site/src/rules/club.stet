@@ -7,6 +7,7 @@ import ./attempt { Attempt, Goal, Name, Score, have_own_ids }
 
 part before_events
 part events
+part performers
 part proofs/club
 
 // Every attempt is drawn, and past this many the page is no longer quick.

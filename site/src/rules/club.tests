@@ -1,4 +1,4 @@
-import ./examples { empty_club, on_day }
+import ./examples { Try, Who, empty_club, on_day }
 
 fn entry(performer: Name, score: Score = 1) -> Entry {
   Entry { event: 0, performer, date: on_day(0), score }
@@ -83,6 +83,30 @@ test "a correction that respells someone changes only that attempt's score" {
   first = logbook.attempts[0]
   expect logbook.correct(first, entry("Åse", 2))
   expect logbook == logbook_of([entry("Åse", 2), entry("Ase"), entry("Åse")])
+}
+
+test "a rename takes any spelling of the old name, and joins a namesake in their spelling" {
+  var logbook = logbook_of([entry("Bo"), entry("Åse"), entry("Ase"), entry("Bo")])
+  expect logbook.rename("bo", "BO") and names(logbook) == "BO, Åse, Ase, BO"
+  expect logbook.rename("BO", "Zed") and names(logbook) == "Zed, Åse, Ase, Zed"
+  expect not logbook.rename("BO", "Cy") and names(logbook) == "Zed, Åse, Ase, Zed"
+  expect logbook.rename("Zed", "åse") and names(logbook) == "Åse, Åse, Ase, Åse"
+}
+
+test "a rename gives the logbook that the right name would have" (
+  tries: List<Try>,
+  from: Who,
+  to: Who,
+) {
+  rows =
+    tries.map(one => Entry { ..entry(one.who.name, Score.units(one.score)), date: on_day(one.day) })
+  var logbook = logbook_of(rows)
+  expect logbook.rename(from.name, to.name) == tries.any(one => one.who == from)
+  expect logbook == logbook_of(rows.map(row => if row.performer == from.name {
+    Entry { ..row, performer: to.name }
+  } else {
+    row
+  }))
 }
 
 test "removing an attempt twice removes only that one" {
