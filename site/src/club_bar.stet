@@ -8,6 +8,7 @@ import widgets/menus
 import ./club_form { ClubDialog, replacement_warning }
 import ./explore
 import ./import_form { begin_importing }
+import ./rename_form { RenameDialog }
 import ./replay
 import ./rules/club { main_name }
 import ./rules/spreadsheet { write_rows }
@@ -15,7 +16,7 @@ import ./sample { sample_with }
 import ./shown
 import ./store
 
-type Opened = nothing | settings | new_club
+type Opened = nothing | settings | new_club | rename
 
 pub view ClubMenu() {
   var opened = Opened.nothing
@@ -34,12 +35,16 @@ pub view ClubMenu() {
         }
       </menus.MenuItem>
     }
+    <menus.MenuItem disabled={store.attempts.is_empty()} on.click={@opened = :rename}>
+      "Rename a performer…"
+    </menus.MenuItem>
     <menus.MenuItem on.click={@opened = :settings}>"Club settings…"</menus.MenuItem>
     <menus.MenuItem on.click={load_sample()}>"Go back to the sample"</menus.MenuItem>
   </menus.Menu>
   if @opened is :settings | :new_club {
     <ClubDialog key={@opened.name} is_new={@opened == :new_club} on.close={@opened = :nothing}/>
   }
+  if @opened == :rename { <RenameDialog on.close={@opened = :nothing}/> }
 }
 
 fn download() {

@@ -70,6 +70,24 @@ pub fn three_events() -> Club {
   club
 }
 
+// Bo is in both events, and his last kick comes after the closing date.
+pub fn kick_and_sprint() -> Club {
+  var club = events_club(
+    ["Kick", "Sprint"],
+    [
+      (0, "Bo", 0, 200),
+      (0, "Cy", 10, 210),
+      (0, "Di", 20, 205),
+      (0, "Bo", 35, 220),
+      (1, "Ann", 0, 12.5),
+      (1, "Bo", 15, 12.1),
+      (1, "Eve", 15, 12.1),
+    ],
+  )
+  club.logbook.change_event(Event { id: 1, name: "Sprint", unit: "s", goal: :lowest })
+  club
+}
+
 // Changes the unit and the direction of a club's first event.
 pub fn scored(take club: Club, unit: Str, goal: Goal) -> Club {
   club.logbook.change_event(Event { ..club.logbook.events[0], unit, goal })
@@ -169,6 +187,18 @@ pub fn add_event(tab: BrowserTab, name: Str, unit: Str, goal: Str) {
 pub fn open_import(tab: BrowserTab) {
   tab.click("Your own scores")
   tab.click("Import from a spreadsheet…")
+}
+
+pub fn open_rename(tab: BrowserTab, performer: Str) {
+  tab.click("Your own scores")
+  tab.click("Rename a performer…")
+  tab.type(css("dialog select"), performer)
+}
+
+pub fn rename(tab: BrowserTab, performer: Str, name: Str) {
+  open_rename(tab, performer)
+  tab.type("New name", name)
+  tab.click("Save")
 }
 
 pub fn download(tab: BrowserTab) -> Text {

@@ -4,7 +4,7 @@ import storage
 import time
 import extra/undo
 import widgets/toasts
-import ./rules/attempt { Attempt, Goal }
+import ./rules/attempt { Attempt, Goal, Name }
 import ./rules/club { Club, Entry, Event, EventName, EventRefusal, read_club }
 import ./rules/importing { Import, Outcome }
 import ./sample { sample }
@@ -79,6 +79,16 @@ fn event_names(one: Club) -> List<EventName> { one.logbook.events.map(event => e
 // Returns false if the attempt is no longer as it was, or the entry's event has gone.
 pub fn correct(attempt: Attempt, entry: Entry) -> Bool {
   change(saved => saved.logbook.correct(attempt, entry))
+}
+
+// Returns false if nobody has the old name by now, or if the new one is somebody's whom this tab
+// hadn't heard of, so that the form couldn't say that the two would be joined.
+pub fn rename(performer: Name, name: Name) -> Bool {
+  is_join_expected = @club.logbook.namesake(performer, name) is not none
+  change(saved => {
+    if not is_join_expected and saved.logbook.namesake(performer, name) is not none { return false }
+    saved.logbook.rename(performer, name)
+  })
 }
 
 pub fn remove(attempt: Attempt) {

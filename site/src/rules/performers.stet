@@ -2,6 +2,12 @@
 // those.
 part of club
 
+pub fn Logbook.alphabetical_performers(self) -> List<Name> {
+  var names = spellings_in(@attempts).values()
+  locale.sort_by(edit names, name => name)
+  names
+}
+
 // Returns the name as the logbook spells it, or none if nobody has it.
 pub fn Logbook.performer_named(self, name: Str) -> Name? {
   claim (result is none) == every one in @attempts { not names_match(one.performer, name) }

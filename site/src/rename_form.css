@@ -1,0 +1,2 @@
+form { overflow-wrap: anywhere }
+select { min-width: 0; text-overflow: ellipsis }

@@ -1,0 +1,224 @@
+import json
+import test_tabs { BrowserTab, css, open_tab, role }
+import ./helpers {
+  add_attempt, board, club_of, download, kick_and_sprint, on_day, open_club, open_rename, rename,
+  rows, saved_club, show, shown_event,
+}
+import ./rules/club { Club, Entry }
+
+with test_tabs
+
+fn performers(tab: BrowserTab) -> Text {
+  saved_club(tab).logbook.attempts.map(one => one.performer).join(", ")
+}
+
+fn alerts(tab: BrowserTab) -> List<Text> { tab.texts(css("dialog .alert")) }
+
+fn save_elsewhere(tab: BrowserTab, theirs: Club, is_heard: Bool) {
+  tab.store(:local, "club", json.encode(theirs), is_heard: is_heard)
+}
+
+fn with_a_kick_by(performer: Name) -> Club {
+  var club = kick_and_sprint()
+  expect club.logbook.add([Entry { event: 0, performer, date: on_day(2), score: 190 }])
+  club
+}
+
+test "a new name reaches every event and the download, as one step of Undo" {
+  set_time_limit(120s)
+  tab = open_club(kick_and_sprint())
+  open_rename(tab, "Bo")
+  expect tab.is_visible("3 attempts in 2 events")
+  tab.type("New name", "  Zed   Vik ")
+  tab.click("Save")
+  expect board(tab) == "Cy 20, Zed Vik 10" and tab.is_visible("Renamed Bo to Zed Vik.")
+  expect tab.texts(css(".scene .holder")).any(label => label.contains("Zed Vik"))
+  tab.click(role(:tab, "Logbook"))
+  expect rows(tab, 1) == ["Zed Vik", "Di", "Cy", "Zed Vik"]
+
+  show(tab, "Sprint")
+  expect board(tab) == "Ann 15, Zed Vik 15"
+  expect tab.texts(css(".near .story"))
+    == ["Without Zed Vik, Eve would have reigned for 15 days instead of none."]
+  tab.click(role(:tab, "Record board"))
+  expect rows(tab, 2) == ["Kick | Cy", "Sprint | Zed Vik"]
+  expect download(tab).lines()[1..].map(line => line.split(',').list()[..3].join(" ")) == [
+    "2020-01-01 Zed Vik 200", "2020-01-11 Cy 210", "2020-01-21 Di 205", "2020-02-05 Zed Vik 220",
+    "2020-01-01 Ann 12.5", "2020-01-16 Zed Vik 12.1", "2020-01-16 Eve 12.1",
+  ]
+
+  tab.click("Undo")
+  expect saved_club(tab) == kick_and_sprint() and tab.is_disabled("Undo")
+}
+
+test "someone from another event can be renamed, and it's saved" {
+  set_time_limit(120s)
+  tab = open_club(kick_and_sprint())
+  open_rename(tab, "Ann")
+  expect tab.texts(css("dialog option")) == ["Ann", "Bo", "Cy", "Di", "Eve"]
+  expect tab.is_visible("1 attempt in 1 event")
+  tab.type("New name", "Anna")
+  tab.click("Save")
+  expect shown_event(tab) == "Kick" and board(tab) == "Cy 20, Bo 10"
+  tab.reload()
+  show(tab, "Sprint")
+  expect board(tab) == "Anna 15, Bo 15"
+}
+
+test "the list is alphabetical whatever the case, and the field follows it until it's typed in" {
+  set_time_limit(120s)
+  tab = open_club(club_of([("Zed", 0, 1), ("bo", 1, 2), ("Émile", 2, 3), ("Cy", 3, 4)]))
+  open_rename(tab, "Cy")
+  expect tab.texts(css("dialog option")) == ["bo", "Cy", "Émile", "Zed"]
+  expect tab.value("New name") == "Cy"
+  tab.type("New name", "Di")
+  tab.type(css("dialog select"), "Zed")
+  tab.click("Save")
+  expect performers(tab) == "Di, bo, Émile, Cy"
+}
+
+test "the event, the day and the peeled layers stay as they are" {
+  set_time_limit(120s)
+  tab = open_club(kick_and_sprint())
+  tab.click("Peel a layer")
+  expect board(tab) == "Di 10"
+  rename(tab, "Di", "Dina")
+  expect tab.is_visible("Days on terrace 2") and board(tab) == "Dina 10"
+
+  show(tab, "Sprint")
+  tab.type("Day shown", "{on_day(20).day_number()}")
+  rename(tab, "Bo", "Zed")
+  expect shown_event(tab) == "Sprint" and board(tab) == "Ann 15, Zed 5"
+}
+
+test "a blank or long name is refused, the same one adds no step, and a new spelling is saved" {
+  set_time_limit(120s)
+  tab = open_club(kick_and_sprint())
+  rename(tab, "Bo", "   ")
+  expect alerts(tab) == ["Say what their new name is."]
+  tab.type("New name", "a".repeat(121))
+  tab.click("Save")
+  expect alerts(tab) == ["That name is too long."]
+  tab.type("New name", each("Bo", " Bo "))
+  tab.click("Save")
+  expect tab.count(css("dialog, .toast")) == 0
+  expect saved_club(tab) == kick_and_sprint() and tab.is_disabled("Undo")
+  rename(tab, "Bo", "BO")
+  expect performers(tab) == "BO, Cy, Di, BO, Ann, BO, Eve"
+}
+
+test "an early version's name that's saved just as it was adds no step" {
+  set_time_limit(120s)
+  tab = open_club(club_of([("Åse\u{a0}Lie", 0, 1)]))
+  tab.click("Your own scores")
+  tab.click("Rename a performer…")
+  tab.click("Save")
+  expect tab.count(css("dialog")) == 0 and tab.is_disabled("Undo")
+}
+
+test "the old name isn't remembered" {
+  set_time_limit(120s)
+  tab = open_club(kick_and_sprint())
+  rename(tab, "Bo", "Zed")
+  add_attempt(tab, "Bo", "2020-01-26", "215")
+  expect board(tab) == "Cy 15, Zed 10, Bo 5"
+}
+
+test "a club with no attempts has nobody to rename" {
+  set_time_limit(120s)
+  tab = open_club(kick_and_sprint())
+  tab.click("Your own scores")
+  expect tab.is_enabled("Rename a performer…")
+  tab.click("Start a new club…")
+  tab.click("Start")
+  tab.click("Your own scores")
+  expect tab.is_disabled("Rename a performer…")
+}
+
+test "somebody else's name joins the two in that spelling, and the form says so first" {
+  set_time_limit(120s)
+  tab = open_club(kick_and_sprint())
+  open_rename(tab, "Bo")
+  tab.type("New name", "BO")
+  expect alerts(tab) == []
+  tab.type("New name", "CY")
+  expect alerts(tab)
+    == ["Cy is already in the club. Saving makes Bo and Cy one performer, called Cy."]
+  tab.click("Save")
+  expect board(tab) == "Cy 30" and performers(tab) == "Cy, Cy, Di, Cy, Ann, Cy, Eve"
+  tab.click("Undo")
+  expect saved_club(tab) == kick_and_sprint()
+}
+
+test "an attempt that another tab adds meanwhile is renamed too, and outlasts Undo" {
+  set_time_limit(120s)
+  tab = open_club(kick_and_sprint())
+  open_rename(tab, "Bo")
+  is_heard = each(true, false)
+  save_elsewhere(tab, with_a_kick_by("Bo"), is_heard)
+  expect tab.is_visible("4 attempts in 2 events") == is_heard
+  tab.type("New name", "Zed")
+  tab.click("Save")
+  expect performers(tab) == "Zed, Cy, Di, Zed, Ann, Zed, Eve, Zed"
+  tab.click("Undo")
+  expect saved_club(tab) == with_a_kick_by("Bo")
+}
+
+test "if another tab leaves nobody of the old name, the form says so and saves nothing" {
+  set_time_limit(120s)
+  tab = open_club(kick_and_sprint())
+  open_rename(tab, "Di")
+  tab.type("New name", "Dina")
+  var theirs = kick_and_sprint()
+  hers = theirs.logbook.attempts[2]
+  match each("deleted", "renamed", "emptied") {
+    "deleted" => expect theirs.logbook.remove(hers)
+    "renamed" => expect theirs.logbook.rename("Di", "Dina")
+    else => theirs = club_of([])
+  }
+
+  save_elsewhere(tab, theirs, is_heard: each(true, false))
+  tab.click("Save")
+  expect alerts(tab) == ["Di is gone after a change in another tab, so this can’t be saved."]
+  expect saved_club(tab) == theirs and tab.is_disabled("Undo")
+  expect tab.value(css("dialog select")) == "Di"
+}
+
+test "someone whom another tab respells is still the one who's renamed" {
+  set_time_limit(120s)
+  tab = open_club(kick_and_sprint())
+  open_rename(tab, "Bo")
+  rename(open_tab("/"), "Bo", "BO")
+  expect tab.value(css("dialog select")) == "BO" and tab.is_visible("3 attempts in 2 events")
+  tab.type("New name", "Zed")
+  tab.click("Save")
+  expect performers(tab) == "Zed, Cy, Di, Zed, Ann, Zed, Eve"
+}
+
+test "nobody is joined to another tab's newcomer until the form has said so" {
+  set_time_limit(120s)
+  tab = open_club(kick_and_sprint())
+  open_rename(tab, "Di")
+  tab.type("New name", "Zed")
+  save_elsewhere(tab, with_a_kick_by("Zed"), is_heard: false)
+  tab.click("Save")
+  expect saved_club(tab) == with_a_kick_by("Zed")
+  expect alerts(tab)
+    == ["Zed is already in the club. Saving makes Di and Zed one performer, called Zed."]
+  tab.click("Save")
+  expect performers(tab) == "Bo, Cy, Zed, Bo, Ann, Bo, Eve, Zed"
+}
+
+test "the form fits a phone, even with very long names" {
+  set_time_limit(120s)
+  (long, other) = ("W".repeat(120), "M".repeat(120))
+  tab = open_club(club_of([(long, 0, 1), (other, 1, 2)]))
+  tab.resize(360, 740)
+  open_rename(tab, long)
+  tab.type("New name", other)
+  expect alerts(tab).size == 1 and not tab.overflows_horizontally(css("dialog"))
+  box = tab.bounding_box(css("dialog"))
+  expect box.x >= 0.0 and box.x + box.width <= 360.0
+  tab.click("Save")
+  expect board(tab) == "{other} 99" and not tab.overflows_horizontally(css("html"))
+}
