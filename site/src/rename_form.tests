@@ -209,6 +209,73 @@ test "nobody is joined to another tab's newcomer until the form has said so" {
   expect performers(tab) == "Bo, Cy, Zed, Bo, Ann, Bo, Eve, Zed"
 }
 
+fn bench(tab: BrowserTab) -> List<Text> { tab.texts(css(".bench .performer")) }
+
+test "someone who's sitting out stays out, through Undo and Redo" {
+  set_time_limit(120s)
+  tab = open_club(kick_and_sprint())
+  tab.click("Sit out Cy")
+  expect board(tab) == "Bo 20, Di 10"
+  rename(tab, "Cy", "Cyril")
+  expect tab.is_visible("Without Cyril") and board(tab) == "Bo 20, Di 10"
+  tab.click("Undo")
+  expect tab.is_visible("Without Cy") and board(tab) == "Bo 20, Di 10"
+  tab.click("Redo")
+  expect tab.is_visible("Without Cyril") and board(tab) == "Bo 20, Di 10"
+}
+
+test "Undo doesn't take back sitting out or coming back after a rename" {
+  set_time_limit(120s)
+  tab = open_club(kick_and_sprint())
+  tab.click("Sit out Cy")
+  rename(tab, "Cy", "Cyril")
+  rename(tab, "Bo", "Zed")
+  tab.click("Bring back Cyril")
+  tab.click("Sit out Zed")
+  tab.click("Undo")
+  tab.click("Undo")
+  expect bench(tab) == ["Bo"] and board(tab) == "Cy 20"
+}
+
+test "a newcomer with the old name isn't sitting out" {
+  set_time_limit(120s)
+  tab = open_club(kick_and_sprint())
+  tab.click("Sit out Cy")
+  rename(tab, "Cy", "Cyril")
+  add_attempt(tab, "Cy", "2020-01-26", "215")
+  expect bench(tab) == ["Cyril"] and board(tab) == "Bo 20, Di 5, Cy 5"
+  tab.click("Undo")
+  tab.click("Undo")
+  expect bench(tab) == ["Cy"]
+}
+
+test "two who are joined sit out if either did, until Undo parts them" {
+  set_time_limit(120s)
+  tab = open_club(kick_and_sprint())
+  absent = each("Cy", "Bo", "Cy Bo").words().list()
+  for name in absent { tab.click("Sit out {name}") }
+  rename(tab, "Cy", "Bo")
+  expect bench(tab) == ["Bo"] and board(tab) == "Di 10"
+  tab.click("Undo")
+  expect bench(tab).join(" ") == absent.join(" ")
+}
+
+test "a correction doesn't take sitting out along, even if it leaves the same club as a rename" {
+  set_time_limit(120s)
+  tab = open_club(kick_and_sprint())
+  tab.click("Sit out Cy")
+  rename(tab, "Ann", "Anna")
+  tab.click(role(:tab, "Logbook"))
+  tab.click("Correct Cy, 210 cm, Jan 11, 2020")
+  tab.type("Performer", "Cyril")
+  tab.click("Save")
+  expect bench(tab) == [] and board(tab) == "Cyril 20, Bo 10"
+  tab.click("Undo")
+  expect bench(tab) == ["Cy"]
+  tab.click("Redo")
+  expect bench(tab) == []
+}
+
 test "the form fits a phone, even with very long names" {
   set_time_limit(120s)
   (long, other) = ("W".repeat(120), "M".repeat(120))

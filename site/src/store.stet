@@ -4,6 +4,7 @@ import storage
 import time
 import extra/undo
 import widgets/toasts
+import ./explore
 import ./rules/attempt { Attempt, Goal, Name }
 import ./rules/club { Club, Entry, Event, EventName, EventRefusal, read_club }
 import ./rules/importing { Import, Outcome }
@@ -11,7 +12,13 @@ import ./sample { sample }
 
 // Undo puts back a whole club, so after another tab's change it would erase that.
 live slot = storage.slot("club", sample, from_text: read_club, on.outside_change: forget_history())
-var history = undo.History<Club>.new(max_steps: 100)
+var history = undo.History<Version>.new(max_steps: 100)
+
+// A correction can leave the same club as a rename, but only a rename takes along who's sitting out.
+// So each version says whether a rename made it.
+type Version { club: Club, is_renamed: Bool }
+
+var is_renamed = false
 
 pub var today = local_today()
 
@@ -88,7 +95,7 @@ pub fn rename(performer: Name, name: Name) -> Bool {
   change(saved => {
     if not is_join_expected and saved.logbook.namesake(performer, name) is not none { return false }
     saved.logbook.rename(performer, name)
-  })
+  }, is_rename: true)
 }
 
 pub fn remove(attempt: Attempt) {
@@ -176,20 +183,22 @@ action offer_undo(news: Text) {
 }
 
 pub fn step_back() {
-  var shown = copy @club
-  if @history.undo(edit shown) { restore(shown) }
+  var shown = Version { club: @club, is_renamed: @is_renamed }
+  if @history.undo(edit shown) { restore(shown, is_rename: @is_renamed) }
   offer_undo.stop()
 }
 
 pub fn step_forward() {
-  var shown = copy @club
-  if @history.redo(edit shown) { restore(shown) }
+  var shown = Version { club: @club, is_renamed: @is_renamed }
+  if @history.redo(edit shown) { restore(shown, is_rename: shown.is_renamed) }
 }
 
 // A tab that was frozen may not have heard of another's change. If so, it only catches up.
-fn restore(version: Club) {
+fn restore(version: Version, is_rename: Bool) {
   seen = copy @club
-  _ = @slot.change(saved => replace_if_unchanged(edit saved, seen, version))
+  if not @slot.change(saved => replace_if_unchanged(edit saved, seen, version.club)) { return }
+  if is_rename { explore.follow_renames(seen.logbook.attempts) }
+  @is_renamed = version.is_renamed
 }
 
 fn forget_history() {
@@ -197,9 +206,14 @@ fn forget_history() {
   offer_undo.stop()
 }
 
-fn change<R: Owned, E>(make_change: pure fn(edit Club) -> R fails E) -> R fails E {
+fn change<R: Owned, E>(make_change: pure fn(edit Club) -> R fails E, is_rename: Bool = false) -> R fails E {
   (before, answer) = @slot.change(saved => (copy saved, make_change(edit saved)))
-  if before != @club { @history.record(before) }
+  if before != @club {
+    if is_rename { explore.follow_renames(before.logbook.attempts) }
+    @history.record(Version { club: before, is_renamed: @is_renamed })
+    @is_renamed = is_rename
+  }
+
   offer_undo.stop()
   answer
 }
