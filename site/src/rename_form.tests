@@ -276,6 +276,57 @@ test "a correction doesn't take sitting out along, even if it leaves the same cl
   expect bench(tab) == []
 }
 
+test "someone who's sitting out in another tab stays out there, even if they're joined and parted" {
+  set_time_limit(120s)
+  tab = open_club(kick_and_sprint())
+  other = open_tab("/")
+  add_attempt(other, "Cy", "2020-01-12", "190")
+  other.click("Sit out Cy")
+  name = each("Cyril", "Bo")
+  rename(tab, "Cy", name)
+  expect bench(other) == [name] and bench(tab) == []
+  tab.click("Undo")
+  expect bench(other) == ["Cy"] and board(other) == "Bo 20, Di 10"
+}
+
+test "another tab's correction of one of their attempts doesn't take sitting out along" {
+  set_time_limit(120s)
+  tab = open_club(kick_and_sprint())
+  other = open_tab("/")
+  other.click("Sit out Bo")
+  tab.click(role(:tab, "Logbook"))
+  tab.click("Correct Bo, 200 cm, Jan 1, 2020")
+  tab.type("Performer", "Zed")
+  tab.click("Save")
+  expect bench(other) == ["Bo"] and board(other) == "Cy 20, Zed 10"
+}
+
+test "a tab that hears of another's rename only as it saves its own follows both" {
+  set_time_limit(120s)
+  tab = open_club(kick_and_sprint())
+  tab.click("Sit out Cy")
+  tab.click("Sit out Bo")
+  var theirs = with_a_kick_by("Bo")
+  expect theirs.logbook.rename("Cy", "Cyril")
+  save_elsewhere(tab, theirs, is_heard: false)
+  rename(tab, "Bo", "Zed")
+  expect bench(tab) == ["Cyril", "Zed"] and board(tab) == "Di 10"
+  tab.click("Undo")
+  expect bench(tab) == ["Cyril", "Bo"] and saved_club(tab) == theirs
+}
+
+test "an Undo that only catches up with another tab follows that tab's rename" {
+  set_time_limit(120s)
+  tab = open_club(kick_and_sprint())
+  tab.click("Sit out Cy")
+  rename(tab, "Cy", "Cyril")
+  var theirs = saved_club(tab)
+  expect theirs.logbook.rename("Cyril", "Zed")
+  save_elsewhere(tab, theirs, is_heard: false)
+  tab.click("Undo")
+  expect bench(tab) == ["Zed"] and saved_club(tab) == theirs
+}
+
 test "the form fits a phone, even with very long names" {
   set_time_limit(120s)
   (long, other) = ("W".repeat(120), "M".repeat(120))

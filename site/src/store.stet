@@ -11,7 +11,7 @@ import ./rules/importing { Import, Outcome }
 import ./sample { sample }
 
 // Undo puts back a whole club, so after another tab's change it would erase that.
-live slot = storage.slot("club", sample, from_text: read_club, on.outside_change: forget_history())
+live slot = storage.slot("club", sample, from_text: read_club, on.outside_change: catch_up())
 var history = undo.History<Version>.new(max_steps: 100)
 
 // A correction can leave the same club as a rename, but only a rename takes along who's sitting out.
@@ -29,6 +29,9 @@ live other_tabs = storage.watch("club", on.outside_change: find_unreadable_clubs
 pub live club = @slot.value
 pub live attempts = @club.logbook.attempts
 pub live closing = @club.closing else @today
+
+// The attempts as this tab last saved or heard of them, with which another tab's are compared.
+var known_attempts = @attempts
 
 pub live is_sample = @club.logbook.events.size == 1
   and @attempts.map(one => Attempt { ..one, event: 0 }) == sample.logbook.attempts
@@ -197,11 +200,18 @@ pub fn step_forward() {
 fn restore(version: Version, is_rename: Bool) {
   seen = copy @club
   if not @slot.change(saved => replace_if_unchanged(edit saved, seen, version.club)) { return }
-  if is_rename { explore.follow_renames(seen.logbook.attempts) }
+  follow_attempts(is_rename)
   @is_renamed = version.is_renamed
 }
 
-fn forget_history() {
+fn follow_attempts(is_rename: Bool) {
+  if is_rename { explore.follow_renames(@known_attempts) }
+  @known_attempts = @attempts
+}
+
+// Another tab doesn't say what it did, so whatever looks like a rename is taken for one.
+fn catch_up() {
+  follow_attempts(is_rename: true)
   @history.clear()
   offer_undo.stop()
 }
@@ -209,7 +219,7 @@ fn forget_history() {
 fn change<R: Owned, E>(make_change: pure fn(edit Club) -> R fails E, is_rename: Bool = false) -> R fails E {
   (before, answer) = @slot.change(saved => (copy saved, make_change(edit saved)))
   if before != @club {
-    if is_rename { explore.follow_renames(before.logbook.attempts) }
+    follow_attempts(is_rename)
     @history.record(Version { club: before, is_renamed: @is_renamed })
     @is_renamed = is_rename
   }
