@@ -14,8 +14,8 @@ import ./sample { sample }
 live slot = storage.slot("club", sample, from_text: read_club, on.outside_change: catch_up())
 var history = undo.History<Version>.new(max_steps: 100)
 
-// A correction can leave the same club as a rename, but only a rename takes along who's sitting out.
-// So each version says whether a rename made it.
+// A correction can leave the same club as a rename, but only a rename takes along who's sitting
+// out. So each version says whether a rename made it.
 type Version { club: Club, is_renamed: Bool }
 
 var is_renamed = false
@@ -216,7 +216,8 @@ fn catch_up() {
   offer_undo.stop()
 }
 
-fn change<R: Owned, E>(make_change: pure fn(edit Club) -> R fails E, is_rename: Bool = false) -> R fails E {
+fn change<R: Owned, E>(make_change: pure fn(edit Club) -> R fails E, is_rename: Bool = false) -> R
+    fails E {
   (before, answer) = @slot.change(saved => (copy saved, make_change(edit saved)))
   if before != @club {
     follow_attempts(is_rename)

@@ -27,7 +27,8 @@ pub fn Logbook.namesake(self, performer: Str, name: Str) -> Name? {
 // Gives the name to all of the performer's attempts, or returns false if they have none.
 pub fn Logbook.rename(edit self, performer: Str, name: Name) -> Bool {
   spec before = old @attempts
-  spec others = before.filter(one => not names_match(one.performer, performer))
+  spec is_taken = not names_match(performer, name)
+    and any one in before { names_match(one.performer, name) }
   claim result == any one in before { names_match(one.performer, performer) }
   claim @events == old @events
 
@@ -39,7 +40,13 @@ pub fn Logbook.rename(edit self, performer: Str, name: Name) -> Bool {
 
   // None of theirs is missed. Only somebody else's spelling can overrule the one that was typed.
   claim every i, one in before {
-    not names_match(one.performer, performer) or is_spelled_as(name, @attempts[i].performer, others)
+    not names_match(one.performer, performer)
+      or if is_taken {
+        names_match(@attempts[i].performer, name)
+          and any other in before { other.performer == @attempts[i].performer }
+      } else {
+        @attempts[i].performer == name
+      }
   }
 
   // The old name is left on nothing, unless it was only respelled.
@@ -58,16 +65,6 @@ pub fn Logbook.rename(edit self, performer: Str, name: Name) -> Bool {
   })
 
   true
-}
-
-// A name is stored as it's typed, unless one of the `others` has it, and then it's spelled as
-// there.
-spec fn is_spelled_as(typed: Str, stored: Str, others: [Attempt]) -> Bool {
-  if any other in others { names_match(other.performer, typed) } {
-    names_match(stored, typed) and any other in others { other.performer == stored }
-  } else {
-    stored == typed
-  }
 }
 
 pub spec fn differ_only_in_names(attempts: [Attempt], before: [Attempt]) -> Bool {
