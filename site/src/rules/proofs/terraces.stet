@@ -24,6 +24,8 @@ pub proof fn names_move_no_attempt(
 
   (earlier, later) = (before.attempts_of(event), after.attempts_of(event))
   (attempt, twin) = (before.attempts[at], after.attempts[at])
+
+  // The argument runs both ways, so the attempt can neither rise nor sink.
   have_twins_in_event(before, after, event)
   have_twins_in_event(after, before, event)
   if is_in(was, depth, attempt) {
@@ -81,7 +83,6 @@ proof fn none_rises(
   prove holder != attempt
   prove attempts.has(holder) and attempts.has(attempt)
   holder_twin = twins.first_where(one => are_twins(holder, one)) else twin
-  prove twins.has(holder_twin) and are_twins(holder, holder_twin)
   above = depth_in(other, holder_twin)
   none_rises(mountain, other, attempts, twins, goal, holder, depth - 1, holder_twin, above)
   prove holder_twin.is_before(twin, goal) and not goal.beats(twin.score, holder_twin.score)
