@@ -327,6 +327,19 @@ test "an Undo that only catches up with another tab follows that tab's rename" {
   expect bench(tab) == ["Zed"] and saved_club(tab) == theirs
 }
 
+test "half of a full logbook can be renamed" {
+  set_time_limit(5m)
+  tab = open_club(
+    club_of(List.filled_by(3000, i => (if i % 2 == 0 { "Ann" } else { "Bo" }, i % 50, i % 50)))
+  )
+  open_rename(tab, "Bo")
+  expect tab.is_visible("1,500 attempts in 1 event")
+  tab.type("New name", "Abe")
+  tab.click("Save")
+  expect board(tab) == "Abe 74, Ann 25"
+  expect tab.count(css(`circle[data-tip^="Abe"][data-tip$=" terrace 60"]`)) == 25
+}
+
 test "the form fits a phone, even with very long names" {
   set_time_limit(120s)
   (long, other) = ("W".repeat(120), "M".repeat(120))

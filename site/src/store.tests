@@ -100,7 +100,16 @@ test "a new club that was stopped says what it would now replace, and can be sen
   expect contents(saved_club(tab)) == contents(empty_club("My club", ""))
 }
 
-type Form = add | correct | closing | settings | import_more | import_instead | new_club | go_back
+type Form =
+  | add
+  | correct
+  | closing
+  | settings
+  | rename
+  | import_more
+  | import_instead
+  | new_club
+  | go_back
 
 // Fills in the form, and returns the label of the button that sends it.
 fn fill_in(tab: BrowserTab, form: Form) -> Text {
@@ -124,6 +133,11 @@ fn fill_in(tab: BrowserTab, form: Form) -> Text {
     :settings => {
       choose(tab, "Club settings…")
       tab.type("Unit", "s")
+      "Save"
+    }
+    :rename => {
+      helpers.open_rename(tab, "Bo")
+      tab.type("New name", "Zed")
       "Save"
     }
     :import_more | :import_instead => {
@@ -162,6 +176,8 @@ test "no form erases what another tab saved while it was open" {
       expect saved.logbook.attempts.count(one => one.score == 7) == 1
     :closing => expect saved == Club { ..theirs, closing: none }
     :settings => expect saved == scored(theirs, "s", :lowest)
+    :rename => expect saved.logbook.attempts.map(one => one.performer)
+      == ["Di", "Ann", "Zed", "Cy", "Ann", "Fay"]
     :import_instead | :new_club | :go_back => expect saved == theirs
   }
 }
