@@ -2,7 +2,7 @@
 import widgets/dialog
 import widgets/toasts
 import ./rules/attempt { Name }
-import ./rules/club { looks_blank, read_name }
+import ./rules/club { looks_blank, performer_key, read_name, spellings_in }
 import ./store
 
 pub view RenameDialog(on.close) {
@@ -13,14 +13,18 @@ pub view RenameDialog(on.close) {
   var typed: Text? = none
   var problem = ""
 
+  // Searching a full logbook at every key would make typing slow.
+  live spellings = spellings_in(store.attempts)
+
   // Another tab may have respelled them, or left them no attempts.
-  live found = store.club.logbook.performer_named(@chosen)
+  live found = @spellings.get(performer_key(@chosen))
   live performer = @found else @chosen
   live listed = if @found is none { @everyone + [@chosen] } else { @everyone }
   live text: Text = @typed else @performer
 
   // A name that an early version saved may not read as itself, so an unchanged one is left alone.
   live name: Name? = if @text == @performer { @performer } else { read_name(@text) }
+  live owner: Name? = if @name is some(name) { @spellings.get(performer_key(name)) } else { none }
 
   fn save() {
     (from, to) = (copy @performer, copy @name)
@@ -67,8 +71,7 @@ pub view RenameDialog(on.close) {
         <p class="alert danger" role="alert">
           "{@chosen} is gone after a change in another tab, so this can’t be saved."
         </p>
-      } else if @name is some(name)
-          and store.club.logbook.namesake(@performer, name) is some(other) {
+      } else if @owner is some(other) and other != @performer {
         <p class="alert warning" role="alert">
           "{other} is already in the club. Saving makes {@performer} and {other} one performer, called {other}."
         </p>
