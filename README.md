@@ -124,6 +124,8 @@ before saving, the spelling that's already there is kept, and Undo parts them ag
 - A file to import has to be under 3 MB, which any download is.
 - A tab that's still running the page from before there were events can't read a club that has them,
   and warns so until it's reloaded.
+- Another tab sees only the saved club, where correcting just the name on someone's only attempt looks
+  like a rename. So if they're sitting out in that other tab, they stay out under the new name.
 - Thousands of different champions, on different days, may be slow.
 - A download's names are read like any others. So if an early version of the page saved a no-break
   space in one, it comes back as a plain space, and a name that shows as blank has to be corrected.
@@ -164,6 +166,9 @@ The rules are in site/src/rules/. These are proved for every logbook.
   attempt which joins a performer's others takes their spelling. A correction keeps its order of entry,
   and one that respells its own performer does so on all of their attempts. Deleting removes that
   attempt. None of these changes anything else.
+- **A rename misses none of that performer's attempts, and changes nobody else's.** Each of theirs gets
+  the name as it's given, or as somebody else who has it spells it. The logbook refuses it only if they
+  have no attempts. Every attempt keeps its event, date, score, order of entry and real terrace.
 - **Adding a sheet loses no row and doubles none.** If its new rows fit, the logbook then has as many
   copies of each, in its event, as it or the sheet had, whichever is more, and nothing in that sheet is
   new any longer. Which copies are skipped, and the order of the rest, is only tested.
@@ -173,8 +178,8 @@ The rules are in site/src/rules/. These are proved for every logbook.
   refused, where its rows go and what its new events are set to are only tested.
 - **A club from before there were events** keeps its name, its closing date and each attempt, and has
   one event, Main, with its unit and direction. That its saved text is read that way is only tested.
-- **Names that match have one spelling** once a saved club has been read, and adding or correcting
-  keeps it so. Giving them that spelling changes nothing else.
+- **Names that match have one spelling** once a saved club has been read, and adding, correcting or
+  renaming keeps it so. Giving them that spelling changes nothing else.
 
 The compiler also checks that the page saves only through three functions, for a change, an undo and
 a redo. That those keep the right history is only tested.
@@ -192,6 +197,7 @@ with the rules' answers, so these are only tested.
 - That the page gives the rules the right event, attempts, goal, layer and day, and which day today is.
 - That an event shows just what a club with only that event would.
 - That the order of entry changes no terrace, standing or rival, except between equal scores on one day.
+- The rename form's list, counts and warnings, and that someone who's renamed stays sitting out.
 - That a download restores its club, and that an unreadable club stays on offer.
 - Saving, undo, two tabs at once, full storage, and that exploring the mountain saves nothing.
 - All that the page draws and says. Page tests read back its figures, tables and SVG paths, and
@@ -204,11 +210,13 @@ Imports are compared with a plain model too.
 ## The code
 
 In site/src/, store.stet has what's saved, and shown.stet, explore.stet and replay.stet have what's
-being looked at. scene/ draws the picture, and app.stet puts the other views round it. rules/proofs/ has
-the lemmas that the rules' claims need.
+being looked at. The store tells explore.stet of each rename, so that it can follow who's sitting out.
+scene/ draws the picture, and app.stet puts the other views round it. rules/proofs/ has the lemmas that
+the rules' claims need, and the proof that names decide no terrace.
 
 The page uses Stet's look, data table, undo, dialogs, toasts, tabs, menus, tooltips, combobox, uploads
 and icons. It leaves out extra/zoomable, since the picture has to stay lined up with the ribbons and
 the day slider beneath it, and widgets/shortcuts, since there are few commands and each has a button.
 Events are chosen with a plain select, since 50 would be too many for tabs. An import's new events are a
-list of fields, and not a data table.
+list of fields, and not a data table. The performer to rename is chosen with a plain select, and not the
+combobox, since it lists everyone and a phone has its own picker for it.
