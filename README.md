@@ -147,35 +147,39 @@ The rules are in site/src/rules/. These are proved for every logbook.
 - **Sitting out** removes all of that performer's attempts, and keeps each other attempt once. If
   they were never champion, it changes no record.
 - **The longest reign without one rival** is one that someone would have had, and nobody's is longer
-  with any one champion left out. Level reigns are decided as described above. Whoever is said to gain
-  most from a rival's absence does, and stands highest of those who gain as much. Nobody is named
-  only if nobody gains.
+  with any one champion left out. Level reigns are decided as described above.
+- **"Gains most"** names whoever gains most from that rival's absence, and of two who gain as much, the
+  one who'd stand higher. It says "Nobody" only if nobody gains.
 - **The near champions** are all those who lost more days to one rival than they held, and nobody
   else. Each comes once, with the rival who cost them most, and the greatest loss is first.
 - **Every attempt is in exactly one event,** and a club has 1 to 50. The attempts that are picked out
   for an event are all of its own, each once, and no others.
-- **Adding, changing or deleting an event** leaves the other events and their attempts alone. It's
-  refused only if the name is taken, if the event would be the 51st, if it has gone, or if it's the last
-  and would be deleted. A deleted event's attempts go with it.
+- **Adding, changing or deleting an event** leaves the other events and their attempts alone. A deleted
+  event's attempts go with it. The logbook refuses only a name that's taken, a 51st event, an event that
+  has gone, or deleting the last one.
 - **No two events' names match** once a saved club has been read, and those changes and imports keep
   it so.
 - **The record that stands** at the closing date is a real one, nobody has beaten it by then, and its
   days run to that date. There's none only if no attempt had been made.
-- **The logbook** takes a whole batch if there's room and its events are there, and otherwise none of
-  it. Adding or correcting stores the event, date, score and name that it's given, except that an
-  attempt which joins a performer's others takes their spelling. A correction keeps its order of entry,
-  and one that respells its own performer does so on all of their attempts. Deleting removes that
-  attempt. None of these changes anything else.
+- **Adding attempts** stores them all if there's room and their events are there, and otherwise none.
+  Each has the event, date, score and name that were given, but a known performer keeps their spelling.
+- **Correcting an attempt** stores it in the same way, and keeps its order of entry. A new spelling of
+  its own performer's name goes on all of their attempts. **Deleting** removes that attempt. Adding,
+  correcting and deleting change nothing else.
 - **A rename misses none of that performer's attempts, and changes nobody else's.** Each of theirs gets
-  the name as it's given, or as somebody else who has it spells it. The logbook refuses it only if they
-  have no attempts. Every attempt keeps its event, date, score, order of entry and real terrace.
-- **Adding a sheet loses no row and doubles none.** If its new rows fit, the logbook then has as many
-  copies of each, in its event, as it or the sheet had, whichever is more, and nothing in that sheet is
-  new any longer. Which copies are skipped, and the order of the rest, is only tested.
-- **An import loses no attempt unless it's asked to replace.** One that only adds keeps every event and
-  its settings, and one that replaces the shown event's attempts keeps all the others. Unless the whole
-  club goes, an event that stays keeps its settings. Which kind of import a sheet makes, when it's
-  refused, where its rows go and what its new events are set to are only tested.
+  the new name. If that's already somebody else's, their spelling is used. The logbook refuses only a
+  performer who has no attempts. Every attempt keeps its event, date, score and order of entry, and the
+  terrace that it has when nobody is sitting out.
+- **Adding a sheet loses no row and doubles none.** This is proved of the rows that the import hands to
+  the logbook. If the new ones fit, it then has as many copies of each as it or the sheet had, whichever
+  is more, so adding them again adds nothing. But once someone is renamed, rows with their old name
+  count as new.
+- **An import loses no attempt unless it's asked to replace.** One that replaces the shown event's
+  attempts keeps all the others. In a club that has attempts, one that adds also keeps every event. In a
+  club that has none, it can replace events, as the table above says.
+- **An import keeps the club's name and closing date, and the settings of each event that stays,** unless
+  a download replaces the whole club. This doesn't cover replacing the sample, where the page may first
+  reset the name, the closing date and the unit.
 - **A club from before there were events** keeps its name, its closing date and each attempt, and has
   one event, Main, with its unit and direction. That its saved text is read that way is only tested.
 - **Names that match have one spelling** once a saved club has been read, and adding, correcting or
@@ -193,8 +197,14 @@ They cover calls that return, so they don't rule out a panic or a long wait. Ove
 checked at run time where they aren't proved. The proofs begin once the text has been parsed, and end
 with the rules' answers, so these are only tested.
 
-- Reading a typed name, date or score, deciding which names match, and reading and writing CSV.
-- That the page gives the rules the right event, attempts, goal, layer and day, and which day today is.
+- Reading a typed name, date or score, and reading and writing CSV.
+- Deciding which names match. Every rule about a performer, or about an event's name, relies on that.
+- That an import hands all of a sheet's rows to the logbook, each for the right event.
+- Which kind of import a sheet makes, when it's refused, what its new events are set to, which copies
+  are skipped, and the order of the rest.
+- That the page gives the rules the right club, event, attempts, goal, layer and day, and the right
+  people to rename or sit out, and that it knows which day today is.
+- The forms' own refusals, as of a blank name, or after a change in another tab.
 - That an event shows just what a club with only that event would.
 - That the order of entry changes no terrace, standing or rival, except between equal scores on one day.
 - The rename form's list, counts and warnings, and that someone who's renamed stays sitting out.
