@@ -58,3 +58,65 @@ All three are small. The first two can be undone at once, and a rename mends the
 - **Is the worst case too slow?** With 3,000 attempts by 3,000 successive champions, the page took 13 s
   to open and 8 s to rename someone, and its heap reached 1.4 GB. With 200 performers and scattered
   scores, each took under 2 s.
+
+## 2027-01-08, second review, of 8e2cda3
+
+I looked where the review above didn't, in the built page in Chromium: pointing, tapping and held keys at
+widths from 320 to 1,434 px, Logbook's search, sorts and filter, right-to-left names, other locales and
+time zones, files in other encodings and of nearly 3 MB, ditto marks, blocked storage, Back, 103 changes
+undone, changes during a replay, and 3,000 equal scores. On 30 random clubs full of ties, with dates round
+1970 and scores round zero, Rivals agreed with a separate model, and so did the standings and Stairs on
+every terrace, each wound back to a random day. I found no bug in the proved rules. The code hasn't
+changed since the review above, so its bugs are still open.
+
+### Bugs, worst first
+
+1. **On a phone or in a narrow window, pressing Correct deletes the attempt.** In an empty club that closes
+   on 2020-01-31, import `2020-01-01,Bo,200`, `2020-01-11,Cy,210` and `2020-01-21,Di,205`. Make the window
+   768 px wide or less, open Logbook, and click the middle of the pencil in Cy's row.
+   - **Right:** "Correct an attempt" opens and nothing is saved, as at 769 px.
+   - **Seen:** "Deleted Cy’s attempt.", and the saved club has two attempts. The bin is drawn over half of
+     the pencil. With an emulated touch screen at 390 px the icons look apart, but a tap on the pencil
+     2, 3 or 5 px right of its middle deletes too. "Put it back" and Undo are offered, but not after a
+     reload.
+
+2. **Two ditto marks can make an import drop a row without a word.** In an empty club that closes on
+   2020-01-31, import:
+
+       date,performer,score,place
+       2020-01-01,Bo,200,Voss
+       2020-01-11,Cy,210,"
+       2020-1-21,Di,215,"
+
+   - **Right:** the sheet is refused, as it is with `2020-01-21`. README.md says that an import takes
+     every row or none.
+   - **Seen:** "2 attempts found", and Import saves Bo and Cy. Di's record is lost, so Cy has 20 days and
+     not 10. `21.01.2020` does the same. It takes both the dittos and a mistyped date, so it's rare.
+
+3. **With Hebrew or Arabic names, the rival and the near champion change places.** Use the club of bug 1,
+   with Bo, Cy and Di called `אבי` (Avi), `דנה` (Dana) and `משה` (Moshe).
+   - **Right:** the sentence reads "Without Dana, Moshe would have reigned for 10 days instead of none."
+   - **Seen:** on the screen Moshe's name follows "Without", and Dana's comes just before "would have
+     reigned", which says the opposite. It's so beside the picture, on the card and in "The longest of
+     all". The page's text is in the right order, so it shows only in a screenshot or in the names'
+     positions.
+
+4. **Pointing at a dot can name somebody else's attempt.** In the sample, at 1,434 by 900 px on 2027-01-08,
+   point at the middle of Amir Haddad's dot at 280 cm on May 9, 2026, near the top right.
+   - **Right:** the tip names that attempt. README.md says "Point at a dot or a stair to see whose it is."
+   - **Seen:** "Sunniva Berg, 279 cm, Apr 23, 2026 · terrace 4", which is a separate dot just beneath.
+     The middles of 15 of the sample's 277 dots give a neighbor, and 6 more give the stair on or above
+     them. Also, a stair below the top terrace gives no tip, except at its dot.
+
+### For the owner to decide
+
+- **Should `1.500` be 1.5 in a sheet that has decimal commas?** Import `date;performer;score`,
+  `2020-01-01;Bo;980,5` and `2020-01-11;Cy;1.500`. Cy's fifteen hundred is stored as 1.5 without a warning,
+  and Bo keeps the record. Yet `1,500` is refused because it could mean either. So is `12,345` in such a
+  sheet, by a message that says three decimals are allowed.
+- **Should deleting someone's attempts end their sitting out?** Sit Cy out, and delete his only attempt.
+  The page goes back to "As it happened". Enter his attempt again, and it says "A record for Cy!" but is
+  "Without Cy" once more, so the record isn't drawn until he's brought back.
+- **Should a sheet that's pasted twice into one import count twice?** It does, even with its heading
+  repeated, since copies are counted. Each row is then in the logbook twice, and the only hint is the
+  form's count.
