@@ -31,6 +31,9 @@ pub fn january_club(rows: [(Name, Int, Int)]) -> Club {
   Club { ..club_of(rows), closing: on_day(30) }
 }
 
+// Cy has 20 days and Bo 10. Without Cy, Di would have 10.
+pub fn three_kicks() -> Club { january_club([("Bo", 0, 200), ("Cy", 10, 210), ("Di", 20, 205)]) }
+
 // The events' ids count from 0, and each is in cm with highest wins. A row is an event's id, a
 // performer, a day and a score. The club closes on January 31.
 pub fn events_club(names: [Text], rows: [(Int, Name, Int, Score)]) -> Club {
@@ -124,8 +127,9 @@ pub fn on_day(day: Int) -> time.Date {
 pub const saved_before_events = `{"name":"Harriers","unit":"s","goal":"lowest","closing":"2020-01-31","logbook":{"attempts":[{"id":1,"performer":"Ann","date":"2020-01-01","score":12.500},{"id":2,"performer":"Bo","date":"2020-01-11","score":12.100}]}}`
 
 // In this window, day d is at x = 46 + 10d, and the scores from 10 to 20 go from y = 426 up to 56.
-pub fn open_club(club: Club) -> BrowserTab {
+pub fn open_club(club: Club, has_touch: Bool = false) -> BrowserTab {
   tab = open_blank_tab()
+  if has_touch { tab.add_touch_screen() }
   tab.resize(1434, 900)
   tab.store(:local, "club", json.encode(club))
   tab.visit("/")

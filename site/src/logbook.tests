@@ -1,8 +1,8 @@
 import json
-import test_tabs { BrowserTab, css, open_tab, role }
+import test_tabs { BrowserTab, css, open_tab, role, wait }
 import ./helpers {
   add_attempt, board, club_of, events_club, january_club, open_club, rows, saved_club, seniors,
-  show, small_club, three_events,
+  show, small_club, three_events, three_kicks,
 }
 
 with test_tabs
@@ -132,6 +132,37 @@ test "a double click deletes one attempt" {
   tab = open_logbook()
   tab.double_click("Delete Di, 20 cm, Mar 11, 2020")
   expect rows(tab, 1) == ["Ann", "Cy", "Bo", "Ann"]
+}
+
+// Presses `offset` pixels to the right of a button's middle.
+fn press_beside(tab: BrowserTab, button: Str, offset: F64, by_finger: Bool) {
+  box = tab.bounding_box(button)
+  (x, y) = (box.width / 2.0 + offset, box.height / 2.0)
+  if by_finger {
+    tab.finger_down(button, x, y)
+    tab.finger_up()
+  } else {
+    tab.point_at(button, x, y)
+    tab.pointer_down()
+    tab.pointer_up()
+  }
+}
+
+test "the pencil corrects and the bin deletes, in a narrow window and by finger too" {
+  set_time_limit(3m)
+  by_finger = each(false, true)
+  tab = open_club(three_kicks(), has_touch: by_finger)
+  tab.resize(each(320, 390, 768, 769), 800)
+  tab.click(role(:tab, "Logbook"))
+  for offset in [0.0, -5.0, 5.0] {
+    press_beside(tab, "Correct Cy, 210 cm, Jan 11, 2020", offset, by_finger)
+    expect tab.is_visible("Correct an attempt") and saved_club(tab) == three_kicks()
+    tab.click("Cancel")
+    wait(1s)
+  }
+
+  press_beside(tab, "Delete Cy, 210 cm, Jan 11, 2020", 0.0, by_finger)
+  expect board(tab) == "Bo 20, Di 10" and not tab.is_visible("Correct an attempt")
 }
 
 test "two tabs keep each other's work" {
