@@ -1,5 +1,5 @@
-import test_tabs { css, open_tab, role }
-import ./helpers { add_attempt, board, club_of, events_club, open_club, show, small_club }
+import test_tabs { css, open_tab, role, wait }
+import ./helpers { add_attempt, board, club_of, events_club, open_club, scored, show, small_club }
 
 with test_tabs
 
@@ -29,6 +29,25 @@ test "the page fits a phone, even with a very long name" {
   for book in ["Rivals", "Stairs", "Logbook", "Record board"] {
     tab.click(role(:tab, book))
     expect not tab.overflows_horizontally(css("html"))
+  }
+}
+
+test "at any width, each control has a place of its own, and is wholly on the screen" {
+  set_time_limit(5m)
+  long = club_of([("Ann", 0, 1), ("W".repeat(120), 1, 9_000_000_000_000_000), ("Cy", 100, 5)])
+  club = each(small_club(), scored(long, "W".repeat(12), :highest))
+  tab = open_club(club, has_touch: each(false, true))
+  for book in ["Rivals", "Logbook"] {
+    tab.click(role(:tab, book))
+    for width in [320, 360, 390, 440, 441, 600, 760, 768, 769, 800, 900, 1000, 1001, 1434] {
+      tab.resize(width, 800)
+      wait(100ms)
+      boxes = tab.bounding_boxes(css("main :is(button, input, select):not([role=tab])"))
+      for i, box in boxes {
+        expect box.x >= 0.0 and box.x + box.width <= F64(width)
+        expect boxes[..i].filter(other => other.overlaps(box)) == []
+      }
+    }
   }
 }
 
