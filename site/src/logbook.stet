@@ -44,7 +44,7 @@ pub view LogbookTable() {
   live columns = [
     data_table.column("performer", "Performer", filter: true),
     data_table.column("date", "Date"),
-    data_table.column("score", "Score"),
+    data_table.column("score", "Score", cell_class: "wraps"),
     data_table.column("terrace", "Terrace", searchable: false),
     data_table.actions_column("Change", width: 100),
   ]
@@ -66,23 +66,24 @@ pub view LogbookTable() {
 view RowButtons(attempt: Attempt) {
   live described = words.describe(attempt, shown.event.unit)
 
-  <button
-    class="ghost icon small"
-    aria-label="Correct {@described}"
-    data-tip="Correct"
-    on.click={attempt_form.begin_correcting(attempt)}
-  >
-    <Icon name={icons.pencil}/>
-  </button>
-
-  <button
-    class="ghost icon small"
-    aria-label="Delete {@described}"
-    data-tip="Delete"
-    on.click={store.remove(attempt)}
-  >
-    <Icon name={icons.trash_2}/>
-  </button>
+  <div class="row-buttons">
+    <button
+      class="ghost icon small"
+      aria-label="Correct {@described}"
+      data-tip="Correct"
+      on.click={attempt_form.begin_correcting(attempt)}
+    >
+      <Icon name={icons.pencil}/>
+    </button>
+    <button
+      class="ghost icon small"
+      aria-label="Delete {@described}"
+      data-tip="Delete"
+      on.click={store.remove(attempt)}
+    >
+      <Icon name={icons.trash_2}/>
+    </button>
+  </div>
 }
 
 pub view UndoButtons() {
