@@ -251,6 +251,40 @@ test "a club and its download from before there were events both become Main" {
     and contents(saved_club(tab)) == contents(saved_club(old_tab))
 }
 
+test "a no-break space after the event heading doesn't send a row to the shown event" {
+  set_time_limit(120s)
+  var club = events_club(["Kick", "Sprint"], [(0, "Bo", 0, 200), (1, "Ann", 0, 12.5)])
+  club.logbook.change_event(Event { id: 1, name: "Sprint", unit: "s", goal: :lowest })
+  tab = open_club(club)
+  paste_sheet(tab, "date,performer,score,event\u{a0}\n2020-01-25,Di,11.9,Sprint")
+  tab.click("Import")
+  expect shown_event(tab) == "Sprint" and board(tab) == "Ann 24, Di 6"
+  expect saved_club(tab).logbook.attempts_of(0).size == 1
+}
+
+test "a no-break space hides neither the Performer column nor a second column of scores" {
+  set_time_limit(120s)
+  tab = open_club(events_club(["Main"], []))
+  paste_sheet(tab, "date,performer,score,score\u{a0}\n2020-01-25,Di,215,1")
+  expect tab.texts(css(".reading")) == ["Line 1: more than one column is called “score”."]
+  tab.type("Rows", "Date,Name,Performer\u{a0},Score\n2020-01-25,Spring meet,Di,215")
+  tab.click("Import")
+  expect board(tab) == "Di 6"
+}
+
+test "a download restores its club with no-break spaces in its headings" {
+  set_time_limit(120s)
+  home = open_club(three_events())
+  file = download(home)
+  home.close()
+  (headings, rows) = file.cut('\n')
+  tab = open_club(small_club())
+  paste_sheet(tab, "{headings.replace(" ", "\u{a0}")}\n{rows else ""}")
+  tab.click(replace_box)
+  tab.click("Import")
+  expect contents(saved_club(tab)) == contents(three_events())
+}
+
 // Each of 50 events has 60 attempts, by 60 champions.
 fn largest_sheet() -> Text {
   rows = List.filled_by(3000, i => "{on_day(i / 50)},{heat(i % 50)},{"Å".repeat(50)} {i / 50},{i}")
