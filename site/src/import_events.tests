@@ -285,6 +285,17 @@ test "a download restores its club with no-break spaces in its headings" {
   expect contents(saved_club(tab)) == contents(three_events())
 }
 
+test "an event column can be ignored, however its heading is written" {
+  set_time_limit(120s)
+  tab = open_club(events_club(["Main"], []))
+  heading = each("EVENT\u{a0}", "ev\u{ad}ent", "E\u{200b}vent")
+  paste_sheet(tab, "date,performer,score,{heading}\n2020-01-25,Di,215,")
+  expect tab.is_disabled("Import")
+  tab.click("Ignore the event column")
+  tab.click("Import")
+  expect board(tab) == "Di 6"
+}
+
 // Each of 50 events has 60 attempts, by 60 champions.
 fn largest_sheet() -> Text {
   rows = List.filled_by(3000, i => "{on_day(i / 50)},{heat(i % 50)},{"Å".repeat(50)} {i / 50},{i}")

@@ -229,6 +229,60 @@ test "a column is never chosen by where it stands" (before: Headings, after: Hea
   }
 }
 
+table Space   | text: Str {
+  plain       | " "
+  no_break    | "\u{a0}"
+  narrow      | "\u{202f}"
+  ideographic | "\u{3000}"
+  two         | " \u{2009}"
+}
+
+table Unseen    | text: Str {
+  zero_width    | "\u{200b}"
+  soft_hyphen   | "\u{ad}"
+  byte_order    | "\u{feff}"
+  left_to_right | "\u{200e}"
+  joiner        | "\u{2060}"
+  variation     | "\u{fe0f}"
+}
+
+// A way to write a heading that looks no different, apart from its case.
+data Disguise { space: Space, mark: Unseen, mark_at: u8, is_padded: Bool, is_upper: Bool }
+
+fn Disguise.of(self, heading: Str, is_quoted: Bool) -> Text {
+  cased: Text = if @is_upper { heading.upper_ascii() } else { heading }
+  padded: Text = if @is_padded { " {cased} " } else { cased }
+  cell: Text = if is_quoted { "\"{padded}\"" } else { padded }
+
+  // Nothing may follow a closing quotation mark.
+  at = Int(@mark_at) % (if is_quoted { cell.size } else { cell.size + 1 })
+  "{cell[..at]}{@mark.text}{cell[at..]}".replace(" ", @space.text)
+}
+
+// What a sheet comes to, which may be a refusal.
+type Verdict = read(Sheet) | refused(BadRow)
+
+fn verdict(headings: [Text], row: [Text]) -> Verdict {
+  :read(read_rows("{headings.join(",")}\n{row.join(",")}") catch bad { return :refused(bad) })
+}
+
+test "what can't be seen in a heading changes nothing" (disguise: Disguise, is_quoted: Bool) {
+  columns: List<(Text, Text)> = [
+    ("name", "Spring meet"), ("date", "2024-05-17"), ("performer", "Bo"), ("score", "3"),
+    ("club name", "Ours"), ("score unit", "s"), ("best score is", "lowest"),
+    ("closing date", "2024-06-01"), ("event", "Run"),
+  ]
+  (headings, row) = (columns.map(pair => pair.0), columns.map(pair => pair.1))
+  expect verdict(headings, row) is :read(_)
+  for at, heading in headings {
+    var written = copy headings
+    written[at] = disguise.of(heading, is_quoted)
+    expect verdict(written, row) == verdict(headings, row)
+    expect verdict(headings + [written[at]], row + [row[at]])
+      == verdict(headings + [heading], row + [row[at]])
+  }
+}
+
 test "rows whose events' names match are in one, which has the first spelling" {
   sheet = read_rows(
     "date,Event,name,score\n2024-05-17, Hat  kick,Bo,1\n2024-05-17,Run,Bo,2\n2024-05-17,HAT KICK,Bo,3"
