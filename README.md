@@ -73,6 +73,8 @@ before saving, the spelling that's already there is kept, and Undo parts them ag
   club's name or closing date differs between rows, if a unit or direction differs within an event, or
   if the club's forms wouldn't take a setting. A club's name is one line of 1 to 60 characters, and a
   unit has up to 12.
+- **Headings match as names do,** whatever their case, their kind of spaces or their marks that don't
+  show. So none of those changes where a row goes.
 - **An `event` column sends each row to that event.** A bad or blank name, or a 51st event, refuses the
   import by its line. Without the column, rows go to the shown event. A tick box ignores the column,
   and with it a download's rows for empty events.

@@ -8,7 +8,7 @@ import ./explore
 import ./new_events { NewEvents }
 import ./rules/club { Club, Event, Logbook }
 import ./rules/importing { Import, Outcome, Refusal, scope_of }
-import ./rules/spreadsheet { BadRow, Scoring, Settings, Sheet, read_rows }
+import ./rules/spreadsheet { BadRow, Scoring, Settings, Sheet, mentions, read_rows }
 import ./sample { sample }
 import ./shown
 import ./store
@@ -59,7 +59,7 @@ view Form() {
     </p>
     <Source text={edit @text}/>
     // This can't wait for the sheet to be read, since the column may be why it's refused.
-    if @text.lower_ascii().contains("event") {
+    if mentions(@text, "event") {
       <label>
         <input type="checkbox" checked={edit @ignores_events}/>"Ignore the event column"
       </label>

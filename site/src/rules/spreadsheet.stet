@@ -127,7 +127,8 @@ fn is_empty_event(cells: [Text], columns: Columns) -> Bool {
 }
 
 fn read_heading(cells: [Text], line: Int, ignores_events: Bool) -> Columns? {
-  names = cells.map(cell => cell.trim().lower_ascii())
+  if not cells.any(cell => mentions(cell, "date")) { return none }
+  names = cells.map(cell => heading_key(cell))
   who: Text = if names.has("performer") { "performer" } else { "name" }
   columns = Columns {
     date: try names.find("date"),
@@ -149,6 +150,25 @@ fn read_heading(cells: [Text], line: Int, ignores_events: Bool) -> Columns? {
   }
 
   columns
+}
+
+// Headings match as names do. An unseen mark before a quoted one leaves its quotes in the cell.
+fn heading_key(cell: Str) -> Text {
+  key = performer_key(cell)
+  if key.strip_prefix("\"")?.strip_suffix("\"") is some(inside) {
+    performer_key(inside)
+  } else {
+    key
+  }
+}
+
+// Whether the text has this English word, in any case and with any marks that don't show.
+pub fn mentions(text: Str, word: Str) -> Bool {
+  // Making a key of all that's in a sheet would be slow, so this first looks just at ASCII.
+  text.split('\n').any(line => {
+    line.bytes.filter(byte => byte < 128).lower_ascii().contains(word)
+      and performer_key(line).contains(word)
+  })
 }
 
 fn find_settings(names: [Text]) -> SettingColumns? {
