@@ -3,7 +3,7 @@ import messages
 import test_tabs { BrowserTab, css, open_tab }
 import ./helpers {
   board, club_of, contents, download, events_club, january_club, on_day, open_club, open_import,
-  saved_club, scored, small_club,
+  saved_club, scored, set_closing, small_club,
 }
 import ./rules/attempt { Goal }
 import ./rules/club { Entry }
@@ -36,6 +36,26 @@ test "an import takes the sample's place" {
   tab.type("Rows", "2020-04-01\tCy\t30")
   tab.click("Import")
   expect tab.texts(css(".caption strong, .facts")) == ["My club", "1 attempt"]
+  expect tab.is_visible("Closing date: today")
+}
+
+test "the closing date that was chosen outlasts the sample" {
+  set_time_limit(3m)
+  tab = open_tab("/")
+  set_closing(tab, "2020-01-31")
+  import_rows(
+    tab,
+    each(
+      "2020-01-01,Bo,200\n2020-01-11,Cy,210",
+      "date,performer,score,event\n2020-01-01,Bo,200,Kick\n2020-01-11,Cy,210,Kick",
+    ),
+  )
+  expect board(tab) == "Cy 20, Bo 10"
+  tab.click("Undo")
+  expect saved_club(tab) == Club { ..sample, closing: on_day(30) }
+  tab.click("Redo")
+  tab.reload()
+  expect board(tab) == "Cy 20, Bo 10" and tab.texts(css(".caption strong")) == ["My club"]
 }
 
 test "a downloaded logbook can be opened again" {
