@@ -225,20 +225,28 @@ fn add_to_club(wanted: Import) -> Outcome? {
 }
 
 fn make_way(wanted: Import, seen: Club) -> Outcome? {
-  outcome = wanted.apply(club_before(wanted), Clock.now().ms()) catch _ { return none }
+  outcome = replaced(store.club, store.is_sample, wanted, Clock.now().ms()) catch _ { return none }
   if not store.replace_club(seen, outcome.club) { return none }
   explore.start_over()
   outcome
 }
 
+fn replaced(club: Club, is_sample: Bool, wanted: Import, now_ms: Int) -> Outcome fails Refusal {
+  require not wanted.sheet.events.is_empty()
+
+  // Only a download that replaces the whole club moves the day on which reigns stop.
+  claim if succeeds and wanted.scope != :whole_club { result.club.closing == club.closing }
+
+  wanted.apply(club_before(club, is_sample, wanted), now_ms)
+}
+
 // Someone's own club keeps its settings, but the sample's name goes with its attempts. So does its
 // unit, unless the sheet names events.
-fn club_before(wanted: Import) -> Club {
-  main = store.club.logbook.events[0]
-  is_untouched_sample = store.is_sample
-    and store.club.name == sample.name
-    and Event { ..main, id: 0 } == sample.logbook.events[0]
-  if not is_untouched_sample { return store.club }
+fn club_before(club: Club, is_sample: Bool, wanted: Import) -> Club {
+  main = club.logbook.events[0]
+  is_untouched_sample =
+    is_sample and club.name == sample.name and Event { ..main, id: 0 } == sample.logbook.events[0]
+  if not is_untouched_sample { return club }
   unit = if wanted.scope == :shown_attempts { "" } else { main.unit }
   Club { name: "My club", logbook: Logbook(Event { ..main, unit }) }
 }

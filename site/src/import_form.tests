@@ -58,6 +58,27 @@ test "the closing date that was chosen outlasts the sample" {
   expect board(tab) == "Cy 20, Bo 10" and tab.texts(css(".caption strong")) == ["My club"]
 }
 
+test "of all imports, only a download that replaces the whole club changes the closing date" {
+  set_time_limit(5m)
+  club = each(sample, Club { ..sample, name: "Ours" }, small_club(), club_of([]))
+  tab = open_club(Club { ..club, closing: on_day(30) })
+  is_empty = club.logbook.attempts.is_empty()
+  theirs = "date,name,score,club name,score unit,best score is,closing date\n2020-01-01,Eve,1,Theirs,s,lowest,2020-01-06"
+  for sheet in ["2020-01-01,Eve,1", "date,name,score,event\n2020-01-01,Eve,1,Kick", theirs] {
+    for replaces in [false, true] {
+      open_import(tab)
+      tab.paste("Rows", sheet)
+      box = css("dialog label:last-of-type [type=checkbox]")
+      if not is_empty and tab.is_checked(box) != replaces { tab.click(box) }
+      tab.click("Import")
+      is_whole = sheet == theirs and (replaces or is_empty)
+      expect saved_club(tab).closing == on_day(if is_whole { 5 } else { 30 })
+      tab.click("Undo")
+      expect saved_club(tab).closing == on_day(30)
+    }
+  }
+}
+
 test "a downloaded logbook can be opened again" {
   set_time_limit(120s)
   tab = open_club(small_club())
