@@ -84,6 +84,8 @@ before saving, the spelling that's already there is kept, and Undo parts them ag
   Copies are counted, so if the sheet has three and the logbook one, the first is skipped and two are
   added. Only new rows need room, and if no row or event is new, Import is off. **Add an attempt**
   takes repeats.
+- **The closing date stays through every import,** except a download that replaces the whole club.
+  Replacing the untouched sample makes it My club, and clears its unit unless the sheet names events.
 - The form says beforehand what will go. An import is one step of Undo, and then shows its first
   row's event.
 
@@ -103,7 +105,8 @@ before saving, the spelling that's already there is kept, and Undo parts them ag
 - If two gain equally, "Gains most" names the one who would have stood higher in the standings.
 - Sitting out removes all of one performer's attempts. Peeling removes one layer, whoever holds it.
 - A near champion lost more days to one rival than they really held the record for.
-- The closing date is today until one is chosen. A later attempt has a layer and is in the logbook,
+- The closing date is today until one is chosen. That stays until it's changed, or the whole club is
+  replaced by a download, a new club or the sample. A later attempt has a layer and is in the logbook,
   but isn't drawn or counted.
 - The picture, the standings and Stairs follow the day slider, the peeling and who's sitting out. The
   near champions, Rivals and Logbook always start from what really happened.
@@ -180,8 +183,8 @@ The rules are in site/src/rules/. These are proved for every logbook.
   attempts keeps all the others. In a club that has attempts, one that adds also keeps every event. In a
   club that has none, it can replace events, as the table above says.
 - **An import keeps the club's name and closing date, and the settings of each event that stays,** unless
-  a download replaces the whole club. This doesn't cover replacing the sample, where the page may first
-  reset the name, the closing date and the unit.
+  a download replaces the whole club. In replacing the sample, the page may first reset the name and the
+  unit, so there it's proved only that the closing date stays.
 - **A club from before there were events** keeps its name, its closing date and each attempt, and has
   one event, Main, with its unit and direction. That its saved text is read that way is only tested.
 - **Names that match have one spelling** once a saved club has been read, and adding, correcting or

@@ -248,5 +248,5 @@ fn club_before(club: Club, is_sample: Bool, wanted: Import) -> Club {
     is_sample and club.name == sample.name and Event { ..main, id: 0 } == sample.logbook.events[0]
   if not is_untouched_sample { return club }
   unit = if wanted.scope == :shown_attempts { "" } else { main.unit }
-  Club { name: "My club", logbook: Logbook(Event { ..main, unit }) }
+  Club { ..club, name: "My club", logbook: Logbook(Event { ..main, unit }) }
 }
