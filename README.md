@@ -113,6 +113,8 @@ before saving, the spelling that's already there is kept, and Undo parts them ag
 - A club can have the lowest score win. Scores are exact, with up to three decimals.
 - Names that differ only in case, in spacing or in marks that don't show are one performer. Accents
   and punctuation count, so O'Brien and O’Brien are two.
+- In a sentence, a Hebrew or Arabic name stands where an English one would, and is spelled in its own
+  direction. So does an event's or the club's name, or a unit. What's saved and downloaded is unchanged.
 - Correcting a name to another spelling of itself respells all of that performer's attempts, as one
   step of Undo, and someone who's sitting out stays out. Correcting it to somebody else's moves only
   that attempt, and takes their spelling.

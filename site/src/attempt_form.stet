@@ -9,6 +9,7 @@ import ./explore
 import ./inks { Performer }
 import ./rules/attempt { Attempt }
 import ./rules/club { Entry, Event, looks_blank, max_attempts, read_name }
+import ./rules/direction { isolated }
 import ./rules/spreadsheet { plain_score, read_score }
 import ./shown
 import ./store
@@ -71,7 +72,7 @@ view Form(title: Str, original: Attempt?) {
       if original is not none and (shown.events.size > 1 or is_gone(@event)) {
         <EventField event={edit @event}/>
       } else if shown.events.size > 1 {
-        <p class="muted">"In {@event.name}."</p>
+        <p class="muted">"In {isolated(@event.name)}."</p>
       }
       <label>
         "Performer"
@@ -86,7 +87,7 @@ view Form(title: Str, original: Attempt?) {
       </label>
       <label>"Date" <input type="date" required value={edit @date}/></label>
       <label>
-        if @unit.is_empty() { "Score" } else { "Score ({@unit})" }
+        if @unit.is_empty() { "Score" } else { "Score ({isolated(@unit)})" }
         <input inputmode="decimal" required value={edit @score}/>
       </label>
       <GoneWarning event={@event}/>
@@ -146,7 +147,7 @@ fn news_of(attempt: Attempt) -> Text {
   depth = explore.real_mountain.find_where(layer => layer.attempts.has(attempt))
     else panic("every attempt is in a layer")
   if depth == 0 {
-    "A record for {attempt.performer}!"
+    "A record for {isolated(attempt.performer)}!"
   } else {
     "Not a record. It lands on terrace {depth + 1}."
   }

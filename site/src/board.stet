@@ -35,7 +35,7 @@ pub view Board() {
 
 view Place(standing: Standing) {
   <li class="ink-{inks.of(standing.performer)}">
-    <span class="name">{standing.performer}</span>
+    <span class="name"><bdi>{standing.performer}</bdi></span>
     <span class="figures">
       if standing.gain() != 0 {
         <span class="gain" class.loss={standing.gain() < 0}>{words.signed(standing.gain())}</span>

@@ -11,6 +11,7 @@ import ./import_form { begin_importing }
 import ./rename_form { RenameDialog }
 import ./replay
 import ./rules/club { main_name }
+import ./rules/direction { isolated }
 import ./rules/spreadsheet { write_rows }
 import ./sample { sample_with }
 import ./shown
@@ -83,7 +84,9 @@ action load_sample() {
 
 pub view Caption() {
   <div class="caption">
-    <p><strong>{store.club.name}</strong> <span class="facts">{facts().join(" · ")}</span></p>
+    <p>
+      <strong><bdi>{store.club.name}</bdi></strong> <span class="facts">{facts().join(" · ")}</span>
+    </p>
     <menus.Popover class="ghost small" popup_label="Closing">
       view label() {
         <Icon name={icons.calendar}/>
@@ -102,7 +105,7 @@ fn facts() -> List<Text> {
   var found: List<Text> = [shown.attempts.size.with_noun("attempt", "attempts")]
   late = shown.attempts.count(attempt => attempt.date > store.closing)
   if late > 0 { found.push("{late} after closing") }
-  if not shown.event.unit.is_empty() { found.push("in {shown.event.unit}") }
+  if not shown.event.unit.is_empty() { found.push("in {isolated(shown.event.unit)}") }
   if shown.event.goal == :lowest { found.push("lowest wins") }
   if store.is_sample { found.push("a made-up club of folk dancers") }
   found

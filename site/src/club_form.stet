@@ -4,6 +4,7 @@ import ./event_form { GoneWarning, ScoringFields }
 import ./explore
 import ./rules/attempt { Goal }
 import ./rules/club { Club, Event, Logbook, main_event, max_club_name_chars }
+import ./rules/direction { isolated }
 import ./shown
 import ./store
 
@@ -43,7 +44,7 @@ pub view ClubDialog(is_new: Bool, on.close) {
         "Name" <input maxlength={max_club_name_chars} placeholder="My club" value={edit @name}/>
       </label>
       if not is_new and shown.events.size > 1 {
-        <p class="muted">"For the event {@event.name}:"</p>
+        <p class="muted">"For the event {isolated(@event.name)}:"</p>
       }
       <ScoringFields unit={edit @unit} goal={edit @goal}/>
       if is_new and store.has_own_attempts { <p class="alert warning">{replacement_warning()}</p> }
@@ -60,5 +61,5 @@ pub view ClubDialog(is_new: Bool, on.close) {
 
 pub fn replacement_warning() -> Text {
   attempts = store.attempts.size.with_noun("attempt", "attempts")
-  "This replaces {store.club.name} and its {attempts}. To keep a copy, download the logbook first."
+  "This replaces {isolated(store.club.name)} and its {attempts}. To keep a copy, download the logbook first."
 }

@@ -4,6 +4,7 @@ import widgets/dialog
 import widgets/menus
 import ./event_form { EventDialog }
 import ./explore
+import ./rules/direction { isolated }
 import ./shown
 import ./store
 
@@ -40,7 +41,7 @@ action delete_event() {
 
   (event, attempts) = (copy shown.event, copy shown.attempts)
   is_sure = await dialog.confirm(
-    "Delete {event.name}?",
+    "Delete {isolated(event.name)}?",
     detail: if attempts.is_empty() {
       "It has no attempts."
     } else {

@@ -5,6 +5,7 @@ import ./rules/attempt { Goal }
 import ./rules/club {
   Event, EventRefusal, max_event_name_chars, max_events, max_unit_chars, read_event_name,
 }
+import ./rules/direction { isolated }
 import ./shown
 import ./store
 
@@ -79,7 +80,7 @@ pub view ScoringFields(edit unit: Text, edit goal: Goal) {
 pub fn is_gone(event: Event) -> Bool { not store.club.logbook.has_event(event.id) }
 
 pub fn gone_warning(event: Event) -> Text {
-  "The event {event.name} has been deleted in another tab, so this can’t be saved."
+  "The event {isolated(event.name)} has been deleted in another tab, so this can’t be saved."
 }
 
 pub view GoneWarning(event: Event) {

@@ -7,6 +7,7 @@ import ./event_form { gone_warning }
 import ./explore
 import ./new_events { NewEvents }
 import ./rules/club { Club, Event, Logbook }
+import ./rules/direction { isolated }
 import ./rules/importing { Import, Outcome, Refusal, scope_of }
 import ./rules/spreadsheet { BadRow, Scoring, Settings, Sheet, mentions, read_rows }
 import ./sample { sample }
@@ -160,7 +161,7 @@ fn summary(wanted: Import, outcome: Outcome, replaces: Bool) -> Text {
   if wanted.scope != :whole_club
       and shown.events.size > 1
       and sheet.events.map(one => one.name) == [none] {
-    text.add(" for {wanted.shown.name}")
+    text.add(" for {isolated(wanted.shown.name)}")
   }
 
   text.add(".")
@@ -179,7 +180,7 @@ fn tally(sheet: Sheet, new_count: Size) -> Text {
 }
 
 fn describe(settings: Settings) -> Text {
-  "{settings.name} · closing date {settings.closing.map(date => locale.date(date)) else "today"}"
+  "{isolated(settings.name)} · closing date {settings.closing.map(date => locale.date(date)) else "today"}"
 }
 
 // Says what will go, if anything will.
@@ -193,7 +194,7 @@ fn losses(wanted: Import, outcome: Outcome) -> Text? {
 
   var going = shown.events
     .filter(event => outcome.club.logbook.event_named(event.name) is none)
-    .map(event => Text(event.name))
+    .map(event => isolated(event.name))
   match store.attempts.size {
     0 => {}
     1 => going.insert(0, "The only attempt")

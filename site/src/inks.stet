@@ -30,5 +30,5 @@ fn dealt(attempts: [Attempt], records: [Attempt]) -> Map<Text, Int> {
 }
 
 pub view Performer(name: Str) {
-  <span class="performer ink-{of(name)}">{name}</span>
+  <span class="performer ink-{of(name)}"><bdi>{name}</bdi></span>
 }

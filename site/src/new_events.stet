@@ -1,5 +1,6 @@
 // The events that an import would make, as its form lists them.
 import ./rules/club { Event, max_unit_chars, performer_key }
+import ./rules/direction { isolated }
 import ./rules/importing { Import, Outcome }
 import ./rules/spreadsheet { Scoring }
 import ./store
@@ -16,7 +17,7 @@ pub view NewEvents(wanted: Import, outcome: Outcome, edit chosen: Map<Text, Scor
       for event in events key event.name {
         <li>
           <span class="title">
-            "{event.name}: {logbook.attempts_of(event.id).size.with_noun("attempt", "attempts")}"
+            "{isolated(event.name)}: {logbook.attempts_of(event.id).size.with_noun("attempt", "attempts")}"
           </span>
           if wanted.sheet.settings is none {
             <Fields
@@ -53,6 +54,6 @@ view Fields(name: Str, scoring: Scoring, on.change: Scoring) {
 }
 
 fn describe(event: Event) -> Text {
-  unit: Text = if event.unit.is_empty() { "no unit" } else { "in {event.unit}" }
+  unit: Text = if event.unit.is_empty() { "no unit" } else { "in {isolated(event.unit)}" }
   "{unit} · {event.goal.name} wins"
 }

@@ -55,8 +55,10 @@ pub view RecordBoard() {
   <data_table.Table table={@table} label="Record board">
     view cell(row, field) {
       match field {
-        "event" => <button class="link row-link" on.click={go_to(row.id)}>{row.event}</button>
-        "holder" => "{row.holder else "No record yet"}"
+        "event" => <button class="link row-link" on.click={go_to(row.id)}>
+          <bdi>{row.event}</bdi>
+        </button>
+        "holder" => if row.holder is some(name) { <bdi>{name}</bdi> } else { "No record yet" }
         "score" => "{row.score.map(score => words.score(score, row.unit)) else ""}"
         "set_on" => "{row.set_on.map(date => locale.date(date)) else ""}"
         else => "{row.days.map(days => words.days(days)) else ""}"

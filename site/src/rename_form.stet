@@ -3,6 +3,7 @@ import widgets/dialog
 import widgets/toasts
 import ./rules/attempt { Name }
 import ./rules/club { looks_blank, performer_key, read_name, spellings_in }
+import ./rules/direction { isolated }
 import ./store
 
 pub view RenameDialog(on.close) {
@@ -41,7 +42,7 @@ pub view RenameDialog(on.close) {
     // The form says what stopped it, for as long as that's true.
     if not store.rename(from, new_name) { return }
     stored = store.club.logbook.performer_named(new_name) else panic("they were just renamed")
-    if stored != from { toasts.show("Renamed {from} to {stored}.") }
+    if stored != from { toasts.show("Renamed {isolated(from)} to {isolated(stored)}.") }
     on.close()
   }
 
@@ -69,11 +70,11 @@ pub view RenameDialog(on.close) {
       </label>
       if @found is none {
         <p class="alert danger" role="alert">
-          "{@chosen} is gone after a change in another tab, so this can’t be saved."
+          "{isolated(@chosen)} is gone after a change in another tab, so this can’t be saved."
         </p>
       } else if @owner is some(other) and other != @performer {
         <p class="alert warning" role="alert">
-          "{other} is already in the club. Saving makes {@performer} and {other} one performer, called {other}."
+          "{isolated(other)} is already in the club. Saving makes {isolated(@performer)} and {isolated(other)} one performer, called {isolated(other)}."
         </p>
       }
       if not @problem.is_empty() { <p class="alert danger" role="alert">{@problem}</p> }

@@ -47,7 +47,7 @@ fn eastern_club() -> Club {
 
 // Wherever one of the club's names is on the page or in a tip, it's alone or it's set apart.
 fn expect_names_apart(tab: BrowserTab) {
-  (page, alone) = (tab.texts(css("body"))[0], tab.texts(css("bdi, option")))
+  (page, alone) = (tab.texts(css("body"))[0], tab.texts(css("bdi, option:checked")))
   for name in [avi, dana, moshe, kick, sprint, swim, unit, club_name] {
     expect page.count(name) == page.count(apart(name)) + alone.count(text => text == name)
     expect tab.count(css("[data-tip*='{name}']:not([data-tip*='{apart(name)}'])")) == 0

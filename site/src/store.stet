@@ -7,6 +7,7 @@ import widgets/toasts
 import ./explore
 import ./rules/attempt { Attempt, Goal, Name }
 import ./rules/club { Club, Entry, Event, EventName, EventRefusal, read_club }
+import ./rules/direction { isolated }
 import ./rules/importing { Import, Outcome }
 import ./sample { sample }
 
@@ -103,7 +104,7 @@ pub fn rename(performer: Name, name: Name) -> Bool {
 
 pub fn remove(attempt: Attempt) {
   if change(saved => saved.logbook.remove(attempt)) {
-    offer_undo("Deleted {attempt.performer}’s attempt.")
+    offer_undo("Deleted {isolated(attempt.performer)}’s attempt.")
   } else {
     toasts.show("This attempt has been changed in another tab.", kind: :warning)
   }
@@ -139,10 +140,10 @@ pub fn remove_event(event: Event, seen: [Attempt]) {
     saved => saved.logbook.attempts_of(event.id) == seen and saved.logbook.remove_event(event.id)
   )
   if is_removed {
-    offer_undo("Deleted {event.name}.")
+    offer_undo("Deleted {isolated(event.name)}.")
   } else {
     toasts.show(
-      "The club has just changed, perhaps in another tab, so {event.name} wasn’t deleted.",
+      "The club has just changed, perhaps in another tab, so {isolated(event.name)} wasn’t deleted.",
       kind: :warning,
     )
   }

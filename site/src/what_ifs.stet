@@ -3,6 +3,7 @@ import fields
 import extra/data_table
 import ./explore
 import ./inks { Performer }
+import ./rules/direction { isolated }
 import ./rules/rivals { Rivalry, WhatIf, longest_reign, near_champions, rivalries }
 import ./shown
 import ./store
@@ -31,7 +32,7 @@ fn story(what_if: WhatIf) -> Text {
     " instead of {standing.real_days.with_commas()}"
   }
 
-  "Without {what_if.rival}, {standing.performer} would have reigned for {words.days(standing.days)}{ending}."
+  "Without {isolated(what_if.rival)}, {isolated(standing.performer)} would have reigned for {words.days(standing.days)}{ending}."
 }
 
 pub view NearChampions() {
@@ -65,7 +66,7 @@ view Card(what_if: WhatIf) {
     class="plain panel near ink-{inks.of(@standing.performer)}"
     on.click={explore.show_without(what_if.rival)}
   >
-    <span class="who">{@standing.performer}</span>
+    <span class="who"><bdi>{@standing.performer}</bdi></span>
     <span class="lost">"+{words.days(@standing.gain())}"</span>
     <span class="might-have">
       <span style.width="{@standing.real_days * 100 / @standing.days}%"></span>

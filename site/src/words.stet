@@ -2,6 +2,7 @@
 import locale
 import time
 import ./rules/attempt { Attempt, Score }
+import ./rules/direction { isolated }
 
 pub fn days(count: Int) -> Text {
   "{count.with_commas()} {if count == 1 { "day" } else { "days" }}"
@@ -10,11 +11,11 @@ pub fn days(count: Int) -> Text {
 pub fn date(day: time.DayNumber) -> Text { locale.date(time.Date.from_day_number(day)) }
 
 pub fn score(amount: Score, unit: Str) -> Text {
-  if unit.is_empty() { locale.number(amount) } else { "{locale.number(amount)} {unit}" }
+  if unit.is_empty() { locale.number(amount) } else { "{locale.number(amount)} {isolated(unit)}" }
 }
 
 pub fn describe(attempt: Attempt, unit: Str) -> Text {
-  "{attempt.performer}, {score(attempt.score, unit)}, {locale.date(attempt.date)}"
+  "{isolated(attempt.performer)}, {score(attempt.score, unit)}, {locale.date(attempt.date)}"
 }
 
 pub fn signed(count: Int) -> Text {
@@ -23,11 +24,12 @@ pub fn signed(count: Int) -> Text {
 
 // Names one or two people, and counts any more.
 pub fn people(names: [Text]) -> Text {
-  if names.size <= 2 { names.join(" and ") } else { "{names[0]} and {names.size - 1} others" }
+  if names.size <= 2 { return names.map(name => isolated(name)).join(" and ") }
+  "{isolated(names[0])} and {names.size - 1} others"
 }
 
 pub fn possessive(name: Str) -> Text {
-  if name.ends_with("s") { "{name}’" } else { "{name}’s" }
+  "{isolated(name)}{if name.ends_with("s") { "’" } else { "’s" }}"
 }
 
 pub fn list(items: [Text]) -> Text {

@@ -2,6 +2,7 @@
 import ./club {
   Club, Entry, Event, Logbook, have_own_names, main_name, max_attempts, max_events, performer_key,
 }
+import ./direction { isolated }
 import ./spreadsheet { BadRow, Scoring, Sheet, SheetEvent, settings_differ }
 
 // What makes way for a sheet.
@@ -116,7 +117,8 @@ fn find_or_add(edit logbook: Logbook, event: Event, line: Int) -> Int {
   }
 
   logbook.add_event(event) catch _ {
-    reason = "a club can have up to {max_events} events, and “{event.name}” would be one more"
+    reason =
+      "a club can have up to {max_events} events, and “{isolated(event.name)}” would be one more"
     fail Refusal.bad_row(BadRow { line, reason })
   }
 

@@ -6,6 +6,7 @@ import ./club {
   Club, Entry, Event, EventName, max_club_name_chars, max_event_name_chars, max_unit_chars,
   performer_key, read_event_name, read_name,
 }
+import ./direction { isolated }
 
 const setting_headings: List<Text> = ["club name", "score unit", "best score is", "closing date"]
 
@@ -94,7 +95,7 @@ fn Sheet.add_row(
 }
 
 pub fn settings_differ(event: EventName?, line: Int) -> BadRow {
-  whose = event.map(name => "the settings of {name}") else "the club’s settings"
+  whose = event.map(name => "the settings of {isolated(name)}") else "the club’s settings"
   BadRow { line, reason: "{whose} differ from those in the rows above" }
 }
 
@@ -191,7 +192,7 @@ fn read_scoring(cells: [Text], columns: SettingColumns, line: Int) -> Scoring {
     unit: read_label(cells[columns.unit], "score unit", max_unit_chars, line),
     goal: Goal.from_name(goal.lower_ascii()) else fail BadRow {
       line,
-      reason: "the best score is “highest” or “lowest”, and not “{goal}”",
+      reason: "the best score is “highest” or “lowest”, and not “{isolated(goal)}”",
     },
   }
 }
@@ -213,7 +214,8 @@ fn read_label(cell: Str, what: Str, max_chars: Int, line: Int) -> Text {
 }
 
 fn read_date(text: Str, line: Int) -> time.Date {
-  time.Date.parse(text) else fail BadRow { line, reason: "“{text}” isn’t a date like 2024-05-17" }
+  time.Date.parse(text)
+    else fail BadRow { line, reason: "“{isolated(text)}” isn’t a date like 2024-05-17" }
 }
 
 fn read_entry(cells: [Text], columns: Columns, event: Size, line: Int) -> Entry {
@@ -225,7 +227,7 @@ fn read_entry(cells: [Text], columns: Columns, event: Size, line: Int) -> Entry 
       else fail BadRow { line, reason: "the name is missing or too long" },
     score: read_score(score) else fail BadRow {
       line,
-      reason: "“{score}” isn’t a score like 1500 or 9.58, with up to three decimals",
+      reason: "“{isolated(score)}” isn’t a score like 1500 or 9.58, with up to three decimals",
     },
   }
 }

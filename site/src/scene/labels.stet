@@ -1,4 +1,6 @@
 // Finds room for the holders' names beside their stairs.
+import unicode
+import ../rules/direction { isolated }
 import ../rules/reigns { Stair }
 import ../words
 import ./frame { Frame, left_margin }
@@ -65,8 +67,8 @@ fn place(edit placed: List<Label>, take label: Label, frame: Frame) -> Bool {
 // on its right. If it's beneath, it runs on to the right, over the rock.
 fn label_for(stair: Stair, frame: Frame, side: Side, has_name: Bool = true) -> Label {
   score = words.score(stair.attempt.score, "")
-  text = if has_name { "{stair.attempt.performer} {score}" } else { score }
-  width = F64(text.char_count()) * letter_width
+  text = if has_name { "{isolated(stair.attempt.performer)} {score}" } else { score }
+  width = F64(text.char_list().count(c => not unicode.is_default_ignorable(c))) * letter_width
   ((from, to), tread) = (frame.span(stair), frame.y(stair.attempt.score))
   (left, y) = match side {
     :above => (min(from, to - gap - width), tread - gap)
