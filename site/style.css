@@ -90,9 +90,8 @@ p { margin-bottom: 0 }
   background: var(--ink);
 }
 
-/* On one line, a long name or score would push its row's buttons off the screen. */
+/* On one line, a long name would push its row's buttons off the screen. */
 .book .performer { white-space: normal; overflow-wrap: anywhere }
-.book td.wraps { white-space: normal }
 
 .gain { color: #8ce8b0; font-size: 0.85rem }
 .gain.loss { color: #ffa59c }

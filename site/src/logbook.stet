@@ -44,7 +44,7 @@ pub view LogbookTable() {
   live columns = [
     data_table.column("performer", "Performer", filter: true),
     data_table.column("date", "Date"),
-    data_table.column("score", "Score", cell_class: "wraps"),
+    data_table.column("score", "Score", cell_class: "wrap"),
     data_table.column("terrace", "Terrace", searchable: false),
     data_table.actions_column("Change", width: 100),
   ]
