@@ -1,6 +1,8 @@
+import random
 import test_tabs { BrowserTab, css, role, wait }
 import time
-import ../helpers { club_of, january_club, open_club, small_club }
+import ../helpers { club_of, january_club, on_day, open_club, small_club }
+import ../rules/attempt { Name }
 import ../rules/club { Club }
 import ../sample { sample }
 
@@ -87,4 +89,45 @@ test "so does one on a stair, and away from it the stair is still its holder's" 
   tab.pointer_down()
   tab.pointer_up()
   expect tab.is_visible("Bring back Torleif Haugen")
+}
+
+// Here day d is at x = 46 + d, and score s at y = 426 - s. The rows' dots and stairs overlap, and
+// some are on one spot.
+fn huddle(seed: Int) -> List<(Name, Int, Int)> {
+  var rng = random.new(seed), rows: List<(Name, Int, Int)> = [("Low", 0, 0), ("High", 900, 370)]
+  for i in 0..24 {
+    rows.push(("No. {i}", 500 + rng.below(14), 180 + rng.below(14)))
+  }
+
+  rows
+}
+
+test "anywhere on a dot, the tip is of the attempt whose middle is nearest" {
+  set_time_limit(3m)
+  (seed, first_step) = each((1, none), (2, some("Peel a layer")), (3, some("Sit out Low")))
+  rows = huddle(seed)
+  tab = open_club(Club { ..club_of(rows), closing: on_day(999) })
+  if first_step is some(button) { tab.click(button) }
+  for (_, day, score) in rows[2..] {
+    for (across, up) in [(0.0, 0.0), (1.3, 0.6), (-0.7, -1.4)] {
+      (x, y) = (F64(day) + across, F64(score) + up)
+      distances = rows.map(row => (F64(row.1) - x).hypot(F64(row.2) - y))
+      least = distances.min() else 0.0
+      tip = tip_at(tab, 46.0 + x, 426.0 - y)
+      named = rows.find_where(row => tip.starts_with("{row.0}, {row.2} cm, "))
+        else panic("the tip names nobody: {tip}")
+      expect distances[named] < least + 0.001
+    }
+  }
+}
+
+test "on its own stair, a record's dot leaves the tip and the click to the stair" {
+  set_time_limit(120s)
+  tab = open_club(small_club())
+  expect tip_at(tab, 143.0, 56.0) == "Bo, 20 cm, Jan 11, 2020 · terrace 1"
+  expect tip_at(tab, 147.0, 56.0) == "Bo, 20 cm, Jan 11, 2020 · 89 days"
+  tab.pointer_down()
+  tab.pointer_up()
+  expect tab.is_visible("Bring back Bo")
+  expect tip_at(tab, 143.0, 56.0) == ""
 }
