@@ -13,7 +13,9 @@ scores will do. It's written in Stet, whose pages are experimental, and has only
 
 - **Sit a champion out,** in the standings or by clicking their stair, to see the staircase beneath.
 - **Peel a layer** lifts off all the records at once. **Raise the mountain** turns the rest of the
-  mist into terraces. Point at a dot or a stair to see whose it is.
+  mist into terraces.
+- **Point at a dot,** or at a stair of the terrace that's shown, to see whose it is. Where dots overlap,
+  the nearest middle wins. A dot wins over any stair but its own, and a click there sits nobody out.
 - **The play button** replays history, and its slider goes to any day.
 - **The near champions** and **Rivals** say who would have reigned without whom.
 - **Event,** above the picture, goes to another event's mountain. **Record board** has them all.
@@ -229,7 +231,8 @@ Imports are compared with a plain model too.
 In site/src/, store.stet has what's saved, and shown.stet, explore.stet and replay.stet have what's
 being looked at. The store tells explore.stet of each rename, so that it can follow who's sitting out.
 scene/ draws the picture, and app.stet puts the other views round it. rules/proofs/ has the lemmas that
-the rules' claims need, and the proof that names decide no terrace.
+the rules' claims need, and the proof that names decide no terrace. A name that's put in a sentence goes
+through `isolated`, in rules/direction.stet.
 
 The page uses Stet's look, data table, undo, dialogs, toasts, tabs, menus, tooltips, combobox, uploads
 and icons. It leaves out extra/zoomable, since the picture has to stay lined up with the ribbons and

@@ -48,6 +48,9 @@ p { margin-bottom: 0 }
 .picture { overflow: hidden }
 .clear-sky { display: grid; gap: 14px; place-content: center; justify-items: center; min-height: 420px; padding: 24px; background: linear-gradient(#101637, #3a3568); text-align: center }
 
+/* A tip that took the pointer would go on naming its own attempt over the dots that it covers. */
+.over-dots { pointer-events: none }
+
 /* src/scene/scene.stet estimates the picture's width from these sizes. */
 .stage { display: grid; grid-template-columns: minmax(0, 1fr) 304px; gap: 16px }
 

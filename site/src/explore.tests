@@ -79,7 +79,7 @@ fn expect_to_see(tab: BrowserTab, tries: [Try], goal: Goal, sight: Sight) {
   expect tab.count(css(".attempt")) == layers.sum(layer => layer.size)
   expect tab.has_text(css(".raised"), " of {layers.size} terrace")
   for depth, layer in layers {
-    expect tab.count(css("circle[data-tip$=\" terrace {depth + 1}\"]")) == layer.size
+    expect tab.count(css(".attempts > :nth-child({depth + 1}) .attempt")) == layer.size
   }
 }
 

@@ -1,6 +1,6 @@
 // A small club whose figures can be worked out by hand, for the page tests.
 import json
-import test_tabs { BrowserTab, css, open_blank_tab }
+import test_tabs { BrowserTab, css, open_blank_tab, role, wait }
 import time
 import ./rules/attempt { Attempt, Goal, Name, Score }
 import ./rules/club { Club, Entry, Event, Logbook, main_event }
@@ -151,6 +151,13 @@ pub fn board(tab: BrowserTab) -> Text {
 // The first few cells of each row of the table that's showing.
 pub fn rows(tab: BrowserTab, columns: Int) -> List<Text> {
   tab.texts(css("tbody tr > :nth-child(-n+{columns})")).chunks(columns).map(row => row.join(" | "))
+}
+
+// The tip that shows once the pointer has rested at this point of the picture.
+pub fn tip_at(tab: BrowserTab, x: F64, y: F64) -> Text {
+  tab.point_at(css(".scene"), x, y)
+  wait(300ms)
+  tab.texts(role(:tooltip)).join("")
 }
 
 pub fn add_attempt(tab: BrowserTab, performer: Str, date: Str, score: Str) {

@@ -2,7 +2,7 @@ import json
 import test_tabs { BrowserTab, css, open_tab, role }
 import ./helpers {
   add_attempt, board, club_of, download, kick_and_sprint, on_day, open_club, open_rename, rename,
-  rows, saved_club, show, shown_event,
+  rows, saved_club, show, shown_event, tip_at,
 }
 import ./rules/club { Club, Entry }
 
@@ -337,7 +337,9 @@ test "half of a full logbook can be renamed" {
   tab.type("New name", "Abe")
   tab.click("Save")
   expect board(tab) == "Abe 74, Ann 25"
-  expect tab.count(css(`circle[data-tip^="Abe"][data-tip$=" terrace 60"]`)) == 25
+  expect saved_club(tab).logbook.attempts.count(one => one.performer == "Abe") == 1500
+  expect tab.count(css(".attempts > :nth-child(60) .attempt")) == 50
+  expect tip_at(tab, 535.0, 56.0).starts_with("Abe, 49 cm, Feb 19, 2020")
 }
 
 test "the form fits a phone, even with very long names" {

@@ -18,6 +18,12 @@ pub data Frame {
 }
 
 pub data Tick { at: F64, label: Text }
+pub data Bar { x: F64, y: F64, width: F64, height: F64 }
+
+// Where a bar can be pointed at, which is more than is drawn.
+pub fn Bar.reach(self) -> Bar { Bar { ..self, y: @y - 6.0, height: @height + 9.0 } }
+
+pub fn Bar.has(self, x: F64, y: F64) -> Bool { @x <= x <= @x + @width and @y <= y <= @y + @height }
 
 // Fits the attempts into a picture that ends on the closing day.
 pub fn Frame.around(attempts: [Attempt], goal: Goal, closing: DayNumber, width: F64) -> Frame {
@@ -53,6 +59,12 @@ fn Frame.level(self, score: F64) -> F64 {
 // Where a stair's tread starts and ends.
 pub fn Frame.span(self, stair: Stair) -> (F64, F64) {
   (@x(stair.attempt.day()), @x(if stair.is_beaten { stair.until } else { stair.until + 1 }))
+}
+
+// The bar that's drawn along a stair, which is wide enough to see however short the reign.
+pub fn Frame.tread(self, stair: Stair) -> Bar {
+  (from, to) = @span(stair)
+  Bar { x: from, y: @y(stair.attempt.score) - 3.0, width: max(to - from, 3.0), height: 6.0 }
 }
 
 // An SVG path along the treads and risers.

@@ -1,6 +1,6 @@
 .reign { cursor: pointer; animation: condense 0.8s }
 .reach { fill: transparent }
-.tread { fill: var(--ink); stroke: var(--night) }
+.tread { fill: var(--ink); stroke: var(--night); pointer-events: fill }
 .reign:hover .tread { stroke: #fff; stroke-width: 1.5 }
 
 .ghost-line { fill: none; stroke: #fff; stroke-opacity: 0.6; stroke-width: 1.5; stroke-dasharray: 3 5 }

@@ -4,7 +4,7 @@ import ../inks
 import ../rules/reigns { Stair }
 import ../shown
 import ../words
-import ./frame { Frame, left_margin }
+import ./frame { Bar, Frame, left_margin }
 import ./labels { labels }
 
 pub view Treads(frame: Frame) {
@@ -12,14 +12,7 @@ pub view Treads(frame: Frame) {
     <path class="ghost-line" d={frame.outline(explore.real_stairs)}/>
   }
   for stair in explore.stairs key stair.attempt.id {
-    (from, to) = frame.span(stair)
-    <Reign
-      stair={stair}
-      x={from}
-      y={frame.y(stair.attempt.score) - 3.0}
-      width={max(to - from, 3.0)}
-      height={6.0}
-    />
+    <Reign stair={stair} tread={frame.tread(stair)}/>
   }
   for label in labels(explore.stairs, frame) {
     <text class="holder" x={label.right} y={label.y}>{label.text}</text>
@@ -34,21 +27,23 @@ pub view Ribbon(frame: Frame, stairs: [Stair], title: Str) {
     <text x={left_margin} y="15">{title}</text>
     for stair in stairs key stair.attempt.id {
       (from, to) = frame.span(stair)
-      <Reign stair={stair} x={from} y={21.0} width={to - from} height={12.0}/>
+      <Reign stair={stair} tread={Bar { x: from, y: 21.0, width: to - from, height: 12.0 }}/>
     }
   </svg>
 }
 
 // The standings have a button that does what a click here does, for those who use the keyboard.
-view Reign(stair: Stair, x: F64, y: F64, width: F64, height: F64) {
+view Reign(stair: Stair, tread: Bar) {
+  reach = tread.reach()
+
   <g
     role="presentation"
     class="reign ink-{inks.of(stair.attempt.performer)}"
     data-tip="{words.describe(stair.attempt, shown.event.unit)} · {words.days(stair.days())}"
     on.click={explore.sit_out(stair.attempt.performer)}
   >
-    <rect class="reach" x={x} y={y - 6.0} width={width} height={height + 9.0}/>
-    <rect class="tread" x={x} y={y} width={width} height={height} rx="2"/>
+    <rect class="reach" x={reach.x} y={reach.y} width={reach.width} height={reach.height}/>
+    <rect class="tread" x={tread.x} y={tread.y} width={tread.width} height={tread.height} rx="2"/>
   </g>
 }
 

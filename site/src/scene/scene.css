@@ -27,12 +27,15 @@
 .peeled .shade { display: none }
 .peeled .edge { stroke: var(--gold); stroke-opacity: 0.22 }
 
-.attempt ellipse { fill: url(#puff); pointer-events: none; scale: 0; transition: scale 0.7s }
-/* The clear stroke makes a small dot easy to point at. */
-.attempt circle { fill: #fff; fill-opacity: 0.5; stroke: transparent; stroke-width: 9 }
-.attempt circle:hover { fill-opacity: 1; stroke: #ffffff55 }
+.attempts { pointer-events: none }
+.attempt ellipse { fill: url(#puff); scale: 0; transition: scale 0.7s }
+.attempt circle { fill: #fff; fill-opacity: 0.5 }
 .mist ellipse { scale: 1 }
 .mist circle { fill-opacity: 0.7 }
+
+/* The stroke makes a small dot easy to point at. On a layer of its own, it's quicker to move. */
+.pointed { fill: transparent; stroke: transparent; will-change: transform }
+.pointed:hover { fill: #fff; stroke: #ffffff55 }
 
 /* Thousands of small animations at once would stall the page. */
 .scene.crowded * { animation: none; transition: none }

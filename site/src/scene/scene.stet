@@ -2,12 +2,14 @@
 import ../explore
 import ../replay
 import ../rules/attempt { Attempt }
+import ../rules/peel { Layer }
 import ../rules/reigns { Stair }
 import ../shown
 import ../store
 import ../words
 import ./frame { Frame, left_margin }
 import ./holders { Ribbon, Treads }
+import ./pointing { Dot, dot_at, dot_margin }
 
 // Text isn't measured, so this is a generous guess.
 const digit_width = 7.7
@@ -28,6 +30,31 @@ live frame = Frame.around(@drawn, shown.event.goal, store.closing.day_number(), 
 // Puffs shrink as they multiply, or the mist would be a white sheet.
 live puff_radius = min((@frame.width * @frame.height / F64(@drawn.size + 1)).sqrt() * 1.35, 80.0)
 
+live dot_radius = if @puff_radius < 35.0 { 1.2 } else { 2.0 }
+live dots = dots_of(explore.mountain)
+
+fn dots_of(mountain: [Layer]) -> List<Dot> {
+  var found = List<Dot>()
+  for depth, layer in mountain {
+    for attempt in layer.attempts {
+      if attempt.date > store.closing { continue }
+      found.push(Dot { attempt, depth, x: @frame.x(attempt.day()), y: @frame.y(attempt.score) })
+    }
+  }
+
+  found
+}
+
+// Where the pointer is in the picture, if it's there. A finger gets no tips, so it doesn't count.
+var pointer: (F64, F64)? = none
+pub live is_pointed_at = @pointer is not none
+
+fn follow(event: PointerEvent) {
+  if event.touch { return }
+  scale = @frame.width / event.width
+  @pointer = (event.x * scale, event.y * scale)
+}
+
 task follow_the_window {
   loop {
     await Window.wait_for(["resize"])
@@ -42,6 +69,9 @@ pub view Scene() {
     viewBox="0 0 {@frame.width} {@frame.height}"
     role="img"
     aria-label="The mountain of records"
+    on.pointerover={follow(event)}
+    on.pointermove={follow(event)}
+    on.pointerleave={@pointer = none}
   >
     <Paints/>
     <Stars/>
@@ -51,10 +81,14 @@ pub view Scene() {
     }
     <path class="valley" d={@frame.rock(explore.next_staircase)}/>
     <rect class="fog" y={@frame.height - 150.0} width={@frame.width} height="151"/>
-    <Attempts/>
+    <g class="attempts"><Attempts/></g>
     <DateAxis/>
     <Treads frame={@frame}/>
     <ScoreAxis/>
+    if @pointer is some((x, y))
+        and dot_at(x, y, @dots, @dot_radius, explore.stairs, @frame) is some(dot) {
+      <PointedDot key={dot.attempt.id} dot={dot}/>
+    }
   </svg>
   <Ribbon frame={@frame} stairs={explore.real_stairs} title={ribbon_title("As it happened")}/>
   if explore.is_imagined {
@@ -129,11 +163,21 @@ view Droplet(attempt: Attempt, depth: Size) {
     transform="translate({@frame.x(attempt.day())} {@frame.y(attempt.score)})"
   >
     <ellipse rx={@puff_radius} ry={@puff_radius * 0.42}/>
-    <circle
-      r={if @puff_radius < 35.0 { 1.2 } else { 2.0 }}
-      data-tip="{words.describe(attempt, shown.event.unit)} · terrace {depth + 1}"
-    />
+    <circle r={@dot_radius}/>
   </g>
+}
+
+// Only the dot that's meant has a tip. It's drawn again, larger and over all else, to be pointed
+// at.
+view PointedDot(dot: Dot) {
+  <circle
+    class="pointed"
+    cx={dot.x}
+    cy={dot.y}
+    r={@dot_radius}
+    stroke-width={dot_margin * 2.0}
+    data-tip="{words.describe(dot.attempt, shown.event.unit)} · terrace {dot.depth + 1}"
+  />
 }
 
 view Grid() {

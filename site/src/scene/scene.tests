@@ -1,8 +1,8 @@
 import random
-import test_tabs { BrowserTab, css, role, wait }
+import test_tabs { css }
 import time
-import ../helpers { club_of, january_club, on_day, open_club, small_club }
-import ../rules/attempt { Name }
+import ../helpers { club_of, january_club, on_day, open_club, small_club, tip_at }
+import ../rules/attempt { Name, Score }
 import ../rules/club { Club }
 import ../sample { sample }
 
@@ -19,10 +19,11 @@ test "each layer is drawn as a staircase" {
 }
 
 test "each attempt is drawn once, at its date and score" {
+  set_time_limit(120s)
   tab = open_club(small_club())
   expect tab.count(css(".attempt")) == 5
-  expect tab.attribute(css(`.attempt[transform="translate(246 241)"] circle`), "data-tip")
-    == "Cy, 15 cm, Jan 21, 2020 · terrace 2"
+  expect tab.count(css(`.attempt[transform="translate(246 241)"] circle`)) == 1
+  expect tip_at(tab, 246.0, 241.0) == "Cy, 15 cm, Jan 21, 2020 · terrace 2"
 }
 
 test "the hat stands at the end of the highest stair" {
@@ -49,42 +50,27 @@ test "after a peel, the ribbons name their terrace" {
   expect tab.texts(css(".ribbon text")) == ["As it happened", "Without Di"]
 }
 
-// The tip that shows once the pointer has rested at this point of the picture.
-fn tip_at(tab: BrowserTab, x: F64, y: F64) -> Text {
-  tab.point_at(css(".scene"), x, y)
-  wait(300ms)
-  tab.texts(role(:tooltip)).join("")
-}
-
-fn middle_of(tab: BrowserTab, described: Str) -> (F64, F64) {
-  place = tab.attribute(css(".attempt:has([data-tip^='{described}'])"), "transform") else ""
-  [x, y] = place.trim_prefix("translate(")
-      .trim_suffix(")")
-      .words()
-      .list()
-      .filter_map(number => number.to_float())
-    else panic("the dot has no place")
-  (x, y)
-}
-
-fn tip_of(tab: BrowserTab, described: Str) -> Text {
-  (x, y) = middle_of(tab, described)
-  tip_at(tab, x, y)
-}
-
 test "a dot that's close to another names its own performer" {
   set_time_limit(120s)
   tab = open_club(january_club([("Bo", 0, 100), ("Ann", 0, 300), ("Cy", 20, 200), ("Di", 20, 198)]))
-  expect tip_of(tab, "Cy") == "Cy, 200 cm, Jan 21, 2020 · terrace 2"
-  expect tip_of(tab, "Di") == "Di, 198 cm, Jan 21, 2020 · terrace 3"
+  expect tip_at(tab, 691.2, 241.0) == "Cy, 200 cm, Jan 21, 2020 · terrace 2"
+  expect tip_at(tab, 691.2, 244.7) == "Di, 198 cm, Jan 21, 2020 · terrace 3"
+}
+
+const sample_closing = time.Date { year: 2027, month: 1, day: 8 }
+
+fn middle_in_sample(date: Str, score: Score) -> (F64, F64) {
+  picture = Frame.around(sample.logbook.attempts, :highest, sample_closing.day_number(), 1064.0)
+  (picture.x(time.Date.parse(date)?.day_number() else panic("not a date")), picture.y(score))
 }
 
 test "so does one on a stair, and away from it the stair is still its holder's" {
   set_time_limit(3m)
-  tab = open_club(Club { ..sample, closing: time.Date { year: 2027, month: 1, day: 8 } })
-  expect tip_of(tab, "Amir Haddad, 280 cm, May 9") == "Amir Haddad, 280 cm, May 9, 2026 · terrace 3"
-  expect tip_of(tab, "Åse Lie, 281") == "Åse Lie, 281 cm, Oct 9, 2021 · terrace 2"
-  (x, y) = middle_of(tab, "Åse Lie, 281")
+  tab = open_club(Club { ..sample, closing: sample_closing })
+  amir = middle_in_sample("2026-05-09", 280)
+  expect tip_at(tab, amir.0, amir.1) == "Amir Haddad, 280 cm, May 9, 2026 · terrace 3"
+  (x, y) = middle_in_sample("2021-10-09", 281)
+  expect tip_at(tab, x, y) == "Åse Lie, 281 cm, Oct 9, 2021 · terrace 2"
   expect tip_at(tab, x + 5.0, y) == "Torleif Haugen, 281 cm, Jun 23, 2013 · 3,615 days"
   tab.pointer_down()
   tab.pointer_up()
