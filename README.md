@@ -20,7 +20,7 @@ scores will do. It's written in Stet, whose pages are experimental, and has only
 - **The near champions** and **Rivals** say who would have reigned without whom.
 - **Event,** above the picture, goes to another event's mountain. **Record board** has them all.
 - **Add an attempt,** or use **Your own scores** to start a club, import rows of date, performer and
-  score, or download them as CSV. Correct or delete an attempt in **Logbook**.
+  score, or download them as CSV. In **Logbook,** the pencil corrects an attempt and the bin deletes it.
 - **Rename a performer…,** in **Your own scores,** changes a name on all of their attempts at once.
 
 One club is saved, in the browser only. Undo goes back up to 100 changes, and lasts until a reload, or
@@ -50,12 +50,10 @@ happened more than once, the menu offers each text, with the latest last.
 
 ## Renaming a performer
 
-**An open question:** the ticket doesn't say what happens if the new name is somebody else's. A sheet
-with a wrong name splits one person in two, so the page joins them and doesn't refuse. The form says so
-before saving, the spelling that's already there is kept, and Undo parts them again.
-
 - **A rename reaches all of that performer's attempts,** in every event and after the closing date, and
   nobody else's. Each keeps its event, date, score, order of entry and terrace.
+- **A rename to somebody else's name joins the two.** The form says so before saving, the spelling
+  that's already there is kept, and Undo parts them again.
 - The form lists everyone in the club alphabetically, and counts the chosen one's attempts and events.
   The new name is read as in **Add an attempt**. With no attempts in the club, the command is off.
 - It's one step of Undo, or none if the name is just as it was. The old name isn't remembered.
@@ -113,8 +111,8 @@ before saving, the spelling that's already there is kept, and Undo parts them ag
 - The picture, the standings and Stairs follow the day slider, the peeling and who's sitting out. The
   near champions, Rivals and Logbook always start from what really happened.
 - A club can have the lowest score win. Scores are exact, with up to three decimals.
-- Names that differ only in case, in spacing or in marks that don't show are one performer. Accents
-  and punctuation count, so O'Brien and O’Brien are two.
+- Names that differ only in case, in the kind or number of their spaces, or in marks that don't show are
+  one performer, within the limits below. Accents and punctuation count, so O'Brien and O’Brien are two.
 - In a sentence, a Hebrew or Arabic name stands where an English one would, and is spelled in its own
   direction. So does an event's or the club's name, or a unit. What's saved and downloaded is unchanged.
 - Correcting a name to another spelling of itself respells all of that performer's attempts, as one
@@ -123,11 +121,20 @@ before saving, the spelling that's already there is kept, and Undo parts them ag
 - Where there's room, each champion is named on the picture before any other stair is labeled. A name
   that won't fit above its stair goes beneath it, and a run of stairs with one holder is named once.
 - Colors are dealt within an event, and its first twelve real champions all differ.
-- An import takes every row or none, and its dates are written like 2024-05-17. A Performer column
-  counts before a Name, and a sheet with two columns of dates, performers, scores or events is refused.
+- One bad row refuses a whole import, but see the limit on ditto marks. Its dates are written like
+  2024-05-17. A Performer column counts before a Name, and a sheet with two columns of dates, performers,
+  scores or events is refused.
 
 ## Limits
 
+- A point is always a decimal point, so `1.500` is 1.5.
+- Lines between two ditto marks can pass for one note, and be lost, if none has a valid date.
+- Weiss and Weiß are one performer. De Vries and DeVries are two, and so are Yılmaz and YILMAZ.
+- An unlikely year such as 0215 is taken.
+- A sheet that's pasted twice into one import counts twice.
+- Deleting someone's attempts doesn't end their sitting out.
+- A club with no attempts is replaced without a warning.
+- Only the terrace that's shown has tips along its stairs.
 - A logbook holds up to 3,000 attempts. A full one took two or three seconds to draw without a GPU,
   and its replay is jerky.
 - A file to import has to be under 3 MB, which any download is.
@@ -179,16 +186,15 @@ The rules are in site/src/rules/. These are proved for every logbook.
   the new name. If that's already somebody else's, their spelling is used. The logbook refuses only a
   performer who has no attempts. Every attempt keeps its event, date, score and order of entry, and the
   terrace that it has when nobody is sitting out.
-- **Adding a sheet loses no row and doubles none.** This is proved of the rows that the import hands to
-  the logbook. If the new ones fit, it then has as many copies of each as it or the sheet had, whichever
-  is more, so adding them again adds nothing. But once someone is renamed, rows with their old name
-  count as new.
+- **Of the rows that an import hands to the logbook, it adds just those that aren't there yet.** If they
+  fit, the logbook then has as many copies of each as it or the sheet had, whichever is more, so a second
+  import of them adds nothing. But once someone is renamed, rows with their old name count as new.
 - **An import loses no attempt unless it's asked to replace.** One that replaces the shown event's
   attempts keeps all the others. In a club that has attempts, one that adds also keeps every event. In a
   club that has none, it can replace events, as the table above says.
 - **An import keeps the club's name and closing date, and the settings of each event that stays,** unless
   a download replaces the whole club. In replacing the sample, the page may first reset the name and the
-  unit, so there it's proved only that the closing date stays.
+  unit, so of these only the closing date is proved to stay.
 - **A club from before there were events** keeps its name, its closing date and each attempt, and has
   one event, Main, with its unit and direction. That its saved text is read that way is only tested.
 - **Names that match have one spelling** once a saved club has been read, and adding, correcting or
@@ -206,7 +212,7 @@ They cover calls that return, so they don't rule out a panic or a long wait. Ove
 checked at run time where they aren't proved. The proofs begin once the text has been parsed, and end
 with the rules' answers, so these are only tested.
 
-- Reading a typed name, date or score, and reading and writing CSV.
+- Reading a typed name, date or score, matching headings, and reading and writing CSV.
 - Deciding which names match. Every rule about a performer, or about an event's name, relies on that.
 - That an import hands all of a sheet's rows to the logbook, each for the right event.
 - Which kind of import a sheet makes, when it's refused, what its new events are set to, which copies
@@ -221,6 +227,10 @@ with the rules' answers, so these are only tested.
 - Saving, undo, two tabs at once, full storage, and that exploring the mountain saves nothing.
 - All that the page draws and says. Page tests read back its figures, tables and SVG paths, and
   compare them with answers that were worked out by hand.
+- Which dot the pointer means, and that Correct and Delete are apart and on the screen, at 14 widths
+  from 320 px. These are tested in Chromium, the buttons with a mouse and a touch screen.
+- That right-to-left names keep their places. The tests look for the marks that tell a browser so, and
+  don't see where the letters are drawn.
 
 Peeling, reigns and near champions are also compared with slow, plain versions, on generated histories
 full of ties. So is the page itself, as a generated visitor sits people out, peels and winds back.
