@@ -66,7 +66,10 @@ view Page() {
     <ImportDialog/>
     <dialog.ConfirmDialog/>
     <toasts.ToastList/>
-    <tooltips.Tooltips popup_class={if scene.is_pointed_at { "over-dots" } else { none }} delay={80ms}/>
+    <tooltips.Tooltips
+      popup_class={if scene.is_pointed_at { "over-dots" } else { none }}
+      delay={80ms}
+    />
   </main>
 }
 

@@ -32,7 +32,9 @@ pub fn january_club(rows: [(Name, Int, Int)]) -> Club {
 }
 
 // Cy has 20 days and Bo 10. Without Cy, Di would have 10.
-pub fn three_kicks() -> Club { january_club([("Bo", 0, 200), ("Cy", 10, 210), ("Di", 20, 205)]) }
+pub fn three_kicks() -> Club {
+  january_club([("Bo", 0, 200), ("Cy", 10, 210), ("Di", 20, 205)])
+}
 
 // The events' ids count from 0, and each is in cm with highest wins. A row is an event's id, a
 // performer, a day and a score. The club closes on January 31.

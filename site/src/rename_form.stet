@@ -42,7 +42,10 @@ pub view RenameDialog(on.close) {
     // The form says what stopped it, for as long as that's true.
     if not store.rename(from, new_name) { return }
     stored = store.club.logbook.performer_named(new_name) else panic("they were just renamed")
-    if stored != from { toasts.show("Renamed {isolated(from)} to {isolated(stored)}.") }
+    if stored != from {
+      toasts.show("Renamed {isolated(from)} to {isolated(stored)}.")
+    }
+
     on.close()
   }
 

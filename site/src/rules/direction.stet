@@ -26,9 +26,9 @@ table can_turn_text(c: Char) -> Bool {
 }
 
 test isolated {
-  "Åse O’Brien 李"          => "Åse O’Brien 李"
-  "דנה Cohen"               => "\u{2068}דנה Cohen\u{2069}"
-  "\u{1e900}\u{1e922}"      => "\u{2068}\u{1e900}\u{1e922}\u{2069}"
-  "Bo\u{202e}"              => "\u{2068}Bo\u{202e}\u{2069}"
-  "\u{2069}ليلى\u{2067}"    => "\u{2068}ليلى\u{2069}"
+  "Åse O’Brien 李"       => "Åse O’Brien 李"
+  "דנה Cohen"            => "\u{2068}דנה Cohen\u{2069}"
+  "\u{1e900}\u{1e922}"   => "\u{2068}\u{1e900}\u{1e922}\u{2069}"
+  "Bo\u{202e}"           => "\u{2068}Bo\u{202e}\u{2069}"
+  "\u{2069}ليلى\u{2067}" => "\u{2068}ليلى\u{2069}"
 }

@@ -19,7 +19,7 @@ pub fn dot_at(x: F64, y: F64, dots: [Dot], radius: F64, stairs: [Stair], frame: 
   nearest = try dots.min_by(dot => dot.squared_distance(x, y))
   gap = nearest.squared_distance(x, y).sqrt() - radius
   if gap > dot_margin { return none }
-  stair = stairs.last_where(one => frame.tread(one).reach().has(x - stair_edge, y))
-    else return nearest
+  stair =
+    stairs.last_where(one => frame.tread(one).reach().has(x - stair_edge, y)) else return nearest
   if stair.attempt == nearest.attempt or gap > dot_margin_on_stairs { none } else { nearest }
 }
