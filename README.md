@@ -130,6 +130,7 @@ happened more than once, the menu offers each text, with the latest last.
 - A point is always a decimal point, so `1.500` is 1.5.
 - Lines between two ditto marks can pass for one note, and be lost, if none has a valid date.
 - Weiss and Weiß are one performer. De Vries and DeVries are two, and so are Yılmaz and YILMAZ.
+- A byte order mark (U+FEFF) inside a name is read as a space.
 - An unlikely year such as 0215 is taken.
 - A sheet that's pasted twice into one import counts twice.
 - Deleting someone's attempts doesn't end their sitting out.

@@ -1,5 +1,6 @@
 import test_tabs { css, open_tab, role, wait }
-import ./helpers { add_attempt, board, club_of, events_club, open_club, scored, show, small_club }
+import ./helpers { add_attempt, board, open_club, show }
+import ./rules/examples { club_of, events_club, full_club, scored, small_club }
 
 with test_tabs
 
@@ -12,9 +13,7 @@ test "a first visit shows the sample's mountain, with mist round it" {
 
 test "a full logbook is drawn and counted, and takes no more" {
   set_time_limit(3m)
-  tab = open_club(
-    club_of(List.filled_by(3000, i => (if i % 2 == 0 { "Ann" } else { "Bo" }, i % 50, i % 50)))
-  )
+  tab = open_club(full_club())
   expect board(tab) == "Bo 74, Ann 25" and tab.count(css(".attempt")) == 3000
   expect tab.texts(css(".raised")) == ["5 of 60 terraces"]
   add_attempt(tab, "Cy", "2020-01-01", "1")

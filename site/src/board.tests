@@ -1,6 +1,7 @@
 import test_tabs { BrowserTab, css, role }
-import ./helpers { board, club_of, january_club, open_club, rows, scored, small_club }
+import ./helpers { board, open_club, rows }
 import ./rules/club { Club }
+import ./rules/examples { club_of, january_club, scored, small_club }
 
 with test_tabs
 

@@ -1,9 +1,8 @@
 import json
 import test_tabs { css, open_blank_tab, open_tab, wait }
-import ./helpers {
-  add_attempt, board, club_of, open_club, rows, saved_before_events, set_closing, small_club,
-}
+import ./helpers { add_attempt, board, open_club, rows, set_closing }
 import ./rules/club { Club }
+import ./rules/examples { Small, club_of, saved_before_events, small_club }
 
 with test_tabs
 

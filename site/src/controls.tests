@@ -1,5 +1,6 @@
 import test_tabs { css, wait }
-import ./helpers { board, club_of, open_club, small_club }
+import ./helpers { board, open_club }
+import ./rules/examples { club_of, small_club }
 
 with test_tabs
 

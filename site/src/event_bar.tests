@@ -1,11 +1,9 @@
 import json
 import random
 import test_tabs { BrowserTab, css, open_blank_tab, role }
-import ./helpers {
-  add_attempt, board, event_names, events_club, on_day, open_club, rows, saved_club, scored, show,
-  shown_event, three_events,
-}
+import ./helpers { add_attempt, board, event_names, open_club, rows, saved_club, show, shown_event }
 import ./rules/attempt { Name, Score }
+import ./rules/examples { events_club, on_day, scored, three_events }
 
 with test_tabs
 

@@ -1,10 +1,10 @@
 import json
 import test_tabs { BrowserTab, css, open_tab, role, wait }
 import ./helpers {
-  add_event, board, edit_events, event_names, events_club, on_day, open_club, saved_club, show,
-  shown_event, small_club, sprint, three_events,
+  add_event, board, edit_events, event_names, open_club, saved_club, show, shown_event,
 }
 import ./rules/club { Club, Entry }
+import ./rules/examples { events_club, on_day, small_club, sprint, three_events }
 
 with test_tabs
 

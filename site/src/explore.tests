@@ -1,10 +1,10 @@
 // The proofs stop at the rules. This checks that the page asks them the right questions, by
 // comparing it with a slow model that calls none of them.
 import test_tabs { BrowserTab, css, role }
-import ./helpers { board, club_of, on_day, open_club, scored }
+import ./helpers { board, open_club }
 import ./rules/attempt { Goal }
 import ./rules/club { Club }
-import ./rules/examples { Small, Try, Who }
+import ./rules/examples { Small, Try, Who, club_of, on_day, scored }
 
 with test_tabs
 

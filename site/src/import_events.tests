@@ -2,11 +2,14 @@
 import json
 import test_tabs { BrowserTab, css, open_blank_tab, open_tab }
 import ./helpers {
-  add_event, board, club_of, contents, download, event_names, events_club, juniors, on_day,
-  open_club, open_import, saved_before_events, saved_club, scored, seniors, set_closing, show,
-  shown_event, small_club, sprint, three_events,
+  add_event, board, download, event_names, open_club, open_import, saved_club, set_closing, show,
+  shown_event,
 }
 import ./rules/club { Club, Event }
+import ./rules/examples {
+  club_of, contents, events_club, january_club, juniors, on_day, saved_before_events, scored,
+  seniors, small_club, sprint, three_events,
+}
 import ./sample { sample }
 
 with test_tabs
@@ -253,9 +256,8 @@ test "a club and its download from before there were events both become Main" {
 
 test "a no-break space after the event heading doesn't send a row to the shown event" {
   set_time_limit(120s)
-  var club = events_club(["Kick", "Sprint"], [(0, "Bo", 0, 200), (1, "Ann", 0, 12.5)])
-  club.logbook.change_event(Event { id: 1, name: "Sprint", unit: "s", goal: :lowest })
-  tab = open_club(club)
+  club = events_club(["Kick", "Sprint"], [(0, "Bo", 0, 200), (1, "Ann", 0, 12.5)])
+  tab = open_club(scored(club, "s", :lowest, event: 1))
   paste_sheet(tab, "date,performer,score,event\u{a0}\n2020-01-25,Di,11.9,Sprint")
   tab.click("Import")
   expect shown_event(tab) == "Sprint" and board(tab) == "Ann 24, Di 6"
@@ -264,7 +266,7 @@ test "a no-break space after the event heading doesn't send a row to the shown e
 
 test "a no-break space hides neither the Performer column nor a second column of scores" {
   set_time_limit(120s)
-  tab = open_club(events_club(["Main"], []))
+  tab = open_club(january_club([]))
   paste_sheet(tab, "date,performer,score,score\u{a0}\n2020-01-25,Di,215,1")
   expect tab.texts(css(".reading")) == ["Line 1: more than one column is called “score”."]
   tab.type("Rows", "Date,Name,Performer\u{a0},Score\n2020-01-25,Spring meet,Di,215")
@@ -287,7 +289,7 @@ test "a download restores its club with no-break spaces in its headings" {
 
 test "an event column can be ignored, however its heading is written" {
   set_time_limit(120s)
-  tab = open_club(events_club(["Main"], []))
+  tab = open_club(january_club([]))
   heading = each("EVENT\u{a0}", "ev\u{ad}ent", "E\u{200b}vent")
   paste_sheet(tab, "date,performer,score,{heading}\n2020-01-25,Di,215,")
   expect tab.is_disabled("Import")

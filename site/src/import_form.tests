@@ -1,13 +1,12 @@
 import json
 import messages
 import test_tabs { BrowserTab, css, open_tab }
-import ./helpers {
-  board, club_of, contents, download, events_club, january_club, on_day, open_club, open_import,
-  saved_club, scored, set_closing, small_club,
-}
+import ./helpers { board, download, open_club, open_import, saved_club, set_closing }
 import ./rules/attempt { Goal }
 import ./rules/club { Entry }
-import ./rules/examples { Small, Try, empty_club }
+import ./rules/examples {
+  Small, Try, club_of, contents, empty_club, events_club, january_club, on_day, scored, small_club,
+}
 import ./rules/spreadsheet { write_rows }
 
 with test_tabs

@@ -1,6 +1,6 @@
 import test_tabs { css }
-import ./helpers { club_of, open_club }
-import ./rules/examples { history }
+import ./helpers { open_club }
+import ./rules/examples { club_of, history }
 
 type Dancer = Int where 0 <= it < 30
 

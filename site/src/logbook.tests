@@ -1,8 +1,8 @@
 import json
 import test_tabs { BrowserTab, css, open_tab, role, wait }
-import ./helpers {
-  add_attempt, board, club_of, events_club, january_club, open_club, rows, saved_club, seniors,
-  show, small_club, three_events, three_kicks,
+import ./helpers { add_attempt, board, open_club, rows, saved_club, show }
+import ./rules/examples {
+  club_of, events_club, january_club, seniors, small_club, three_events, three_kicks,
 }
 
 with test_tabs

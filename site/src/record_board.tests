@@ -1,8 +1,7 @@
-import test_tabs { BrowserTab, css, role }
-import ./helpers {
-  add_event, board, events_club, on_day, open_club, rows, set_closing, shown_event, three_events,
-}
+import test_tabs { BrowserTab, role }
+import ./helpers { add_event, board, open_club, rows, set_closing, shown_event }
 import ./rules/club { Club }
+import ./rules/examples { events_club, on_day, three_events }
 
 with test_tabs
 

@@ -1,10 +1,11 @@
 import json
 import test_tabs { BrowserTab, css, open_tab, role }
 import ./helpers {
-  add_attempt, board, club_of, download, kick_and_sprint, on_day, open_club, open_rename, rename,
-  rows, saved_club, show, shown_event, tip_at,
+  add_attempt, board, download, open_club, open_rename, rename, rows, saved_club, show, shown_event,
+  tip_at,
 }
 import ./rules/club { Club, Entry }
+import ./rules/examples { club_of, full_club, kick_and_sprint, on_day }
 
 with test_tabs
 
@@ -329,9 +330,7 @@ test "an Undo that only catches up with another tab follows that tab's rename" {
 
 test "half of a full logbook can be renamed" {
   set_time_limit(5m)
-  tab = open_club(
-    club_of(List.filled_by(3000, i => (if i % 2 == 0 { "Ann" } else { "Bo" }, i % 50, i % 50)))
-  )
+  tab = open_club(full_club())
   open_rename(tab, "Bo")
   expect tab.is_visible("1,500 attempts in 1 event")
   tab.type("New name", "Abe")

@@ -3,11 +3,11 @@
 import json
 import test_tabs { BrowserTab, css, role }
 import ./helpers {
-  add_attempt, download, edit_events, events_club, january_club, open_club, open_import,
-  open_rename, saved_club, scored,
+  add_attempt, download, edit_events, open_club, open_import, open_rename, saved_club,
 }
 import ./rules/attempt { Name, Score }
 import ./rules/club { Club }
+import ./rules/examples { events_club, january_club, scored }
 
 with test_tabs
 

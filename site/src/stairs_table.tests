@@ -1,5 +1,6 @@
 import test_tabs { role }
-import ./helpers { club_of, open_club, rows, small_club }
+import ./helpers { open_club, rows }
+import ./rules/examples { club_of, small_club }
 
 test "the table lists the stairs of the terrace that's on top" with test_tabs {
   tab = open_club(small_club())

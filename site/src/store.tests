@@ -1,11 +1,9 @@
 // What happens to the saved club when another tab changes it too.
 import json
 import test_tabs { BrowserTab, css, open_tab, role, wait }
-import ./helpers {
-  add_attempt, board, club_of, contents, on_day, open_club, saved_club, scored, small_club,
-}
+import ./helpers { add_attempt, board, open_club, saved_club }
 import ./rules/attempt { Goal }
-import ./rules/examples { empty_club }
+import ./rules/examples { club_of, contents, empty_club, on_day, scored, small_club }
 
 with test_tabs
 

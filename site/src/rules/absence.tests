@@ -1,17 +1,5 @@
-import ./club { Entry, Logbook, main_event }
-import ./examples { Who, on_day }
-
-fn logbook_of(people: [Who]) -> Logbook {
-  var logbook = Logbook(main_event(0, "cm", :highest))
-  expect logbook.add(people.map(who => Entry {
-    event: 0,
-    performer: who.name,
-    date: on_day(0),
-    score: 1,
-  }))
-
-  logbook
-}
+import ./club { Logbook }
+import ./examples { Who, club_of }
 
 // The ids of the attempts that are left out of the picture.
 fn hidden(absences: [Absence], logbook: Logbook) -> List<Int> {
@@ -27,7 +15,8 @@ test "a rename hides only those who join someone absent, and undoing it hides ju
   absent: List<Who>,
   renames: Renames,
 ) {
-  var logbook = logbook_of(people), past = List<(Logbook, List<Int>)>()
+  var logbook = club_of(people.map(who => (who.name, 0, 1))).logbook
+  var past = List<(Logbook, List<Int>)>()
   var absences = absent.map(who => Absence { key: performer_key(who.name) })
   for (from, to) in renames {
     (before, was_hidden) = (copy logbook, hidden(absences, logbook))

@@ -1,4 +1,4 @@
-import ./examples { Try, Who, empty_club, on_day }
+import ./examples { Try, Unseen, Who, empty_club, on_day }
 
 fn entry(performer: Name, score: Score = 1) -> Entry {
   Entry { event: 0, performer, date: on_day(0), score }
@@ -34,16 +34,8 @@ test "a soft hyphen doesn't make a second performer" {
   expect names(logbook_of([entry("Solheim"), entry("Sol\u{ad}heim")])) == "Solheim, Solheim"
 }
 
-// What can come along with a pasted name, and not show.
-table Unseen         | mark: Str {
-  nothing            | ""
-  soft_hyphen        | "\u{ad}"
-  zero_width_space   | "\u{200b}"
-  left_to_right_mark | "\u{200e}"
-  end_of_direction   | "\u{202c}"
-  word_joiner        | "\u{2060}"
-  variation_selector | "\u{fe0f}"
-}
+// A byte order mark doesn't show, but inside a name it's read as a space. README.md has this limit.
+expect read_name("\u{feff}Å\u{feff}se") == "Å se"
 
 data Disguise { marks: List<Unseen>, is_shouted: Bool, is_decomposed: Bool, is_spaced_out: Bool }
 
@@ -52,7 +44,7 @@ fn Disguise.put_on(self, name: Str) -> Text {
   if @is_shouted { plain = unicode.upper(plain) }
   if @is_decomposed { plain = unicode.nfd(plain) }
   if @is_spaced_out { plain = plain.replace(" ", "\u{a0}\t") }
-  var marks = copy @marks
+  var marks = @marks.filter(mark => mark != :byte_order_mark)
   for letter in plain.chars { pasted.add("{marks.pop()?.mark else ""}{letter}") }
 
   pasted

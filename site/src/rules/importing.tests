@@ -1,8 +1,7 @@
 // Compares imports with a slow model, in which a club is just two lists and events go by name.
 import messages
-import ../helpers { contents }
 import ./attempt { Goal, Score }
-import ./examples { empty_club, on_day }
+import ./examples { contents, empty_club, on_day, sprint }
 import ./spreadsheet { read_rows, write_rows }
 
 with Intl = messages.English {}
@@ -73,7 +72,7 @@ fn Upload.text(self) -> Text {
   if @is_download { text.add(",club name,score unit,best score is,closing date") }
   if @has_column { text.add(",event") }
   for row in @rows {
-    text.add("\n1970-01-01,{row.performer()},{Int(row.is_higher)}")
+    text.add("\n{on_day(0)},{row.performer()},{Int(row.is_higher)}")
     if @is_download { text.add(",Theirs,{@their_unit(row.race)},lowest,") }
     if @has_column { text.add(",{row.race.name.upper_ascii()}") }
   }

@@ -1,5 +1,5 @@
 import messages
-import ./examples { empty_club }
+import ./examples { Unseen, empty_club }
 
 with Intl = messages.English {}
 
@@ -237,17 +237,8 @@ table Space   | text: Str {
   two         | " \u{2009}"
 }
 
-table Unseen    | text: Str {
-  zero_width    | "\u{200b}"
-  soft_hyphen   | "\u{ad}"
-  byte_order    | "\u{feff}"
-  left_to_right | "\u{200e}"
-  joiner        | "\u{2060}"
-  variation     | "\u{fe0f}"
-}
-
 // A way to write a heading that looks no different, apart from its case.
-data Disguise { space: Space, mark: Unseen, mark_at: u8, is_padded: Bool, is_upper: Bool }
+data Disguise { space: Space, unseen: Unseen, mark_at: u8, is_padded: Bool, is_upper: Bool }
 
 fn Disguise.of(self, heading: Str, is_quoted: Bool) -> Text {
   cased: Text = if @is_upper { heading.upper_ascii() } else { heading }
@@ -256,7 +247,7 @@ fn Disguise.of(self, heading: Str, is_quoted: Bool) -> Text {
 
   // Nothing may follow a closing quotation mark.
   at = Int(@mark_at) % (if is_quoted { cell.size } else { cell.size + 1 })
-  "{cell[..at]}{@mark.text}{cell[at..]}".replace(" ", @space.text)
+  "{cell[..at]}{@unseen.mark}{cell[at..]}".replace(" ", @space.text)
 }
 
 // What a sheet comes to, which may be a refusal.

@@ -1,9 +1,10 @@
 import random
 import test_tabs { css }
 import time
-import ../helpers { club_of, january_club, on_day, open_club, small_club, tip_at }
+import ../helpers { open_club, tip_at }
 import ../rules/attempt { Name, Score }
 import ../rules/club { Club }
+import ../rules/examples { club_of, january_club, on_day, small_club }
 import ../sample { sample }
 
 with test_tabs
