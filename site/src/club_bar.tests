@@ -1,6 +1,8 @@
-import json
 import test_tabs { css, open_blank_tab, open_tab, wait }
-import ./helpers { add_attempt, board, open_club, rows, set_closing }
+import ./helpers {
+  add_attempt, board, choose, open_club, open_saved, rows, save_elsewhere, save_text_elsewhere,
+  saved_text, set_closing,
+}
 import ./rules/club { Club }
 import ./rules/examples { Small, club_of, saved_before_events, small_club }
 
@@ -43,7 +45,7 @@ test "with no closing date, the last reign grows overnight" {
 test "today is the visitor's own day" {
   tab = open_blank_tab()
   tab.set_time_zone("Pacific/Honolulu")
-  tab.store(:local, "club", json.encode(Club { ..small_club(), closing: none }))
+  save_elsewhere(tab, Club { ..small_club(), closing: none })
   tab.visit("/")
   expect tab.is_visible("As it happened, up to Feb 28, 2027")
   expect board(tab) == "Bo 2,605, Ann 10"
@@ -51,8 +53,7 @@ test "today is the visitor's own day" {
 
 test "a club can have the lowest score win" {
   tab = open_club(small_club())
-  tab.click("Your own scores")
-  tab.click("Club settings…")
+  choose(tab, "Club settings…")
   tab.type("Unit", "s")
   tab.type("The best score is", "lowest")
   tab.click("Save")
@@ -65,8 +66,7 @@ test "a club can have the lowest score win" {
 test "a new closing date and new settings can each be undone" {
   tab = open_club(small_club())
   set_closing(tab, "2020-01-31")
-  tab.click("Your own scores")
-  tab.click("Club settings…")
+  choose(tab, "Club settings…")
   tab.type("The best score is", "lowest")
   tab.click("Save")
   expect board(tab) == "Ann 30"
@@ -80,8 +80,7 @@ test "a new closing date and new settings can each be undone" {
 test "a new club starts empty, with nobody sitting out" {
   tab = open_club(small_club())
   tab.click("Sit out Bo")
-  tab.click("Your own scores")
-  tab.click("Start a new club…")
+  choose(tab, "Start a new club…")
   expect tab.has_text(css("dialog"), "This replaces Small club and its 5 attempts.")
   tab.click("Start")
   expect tab.is_visible("My club") and tab.is_visible("The sky is clear.")
@@ -93,8 +92,7 @@ test "going back to the sample asks first, and can be undone" {
   tab = open_club(small_club())
   for answer in ["Cancel", "Replace"] {
     expect board(tab) == "Bo 89, Ann 10"
-    tab.click("Your own scores")
-    tab.click("Go back to the sample")
+    choose(tab, "Go back to the sample")
     tab.click(answer)
   }
 
@@ -105,7 +103,7 @@ test "going back to the sample asks first, and can be undone" {
 
 test "a saved club that can't be read is reported" {
   tab = open_tab("/")
-  tab.store(:local, "club", "nonsense")
+  save_text_elsewhere(tab, "nonsense")
   tab.reload()
   expect tab.is_visible("The club that this browser saved couldn’t be read, so this is the sample.")
 }
@@ -113,16 +111,13 @@ test "a saved club that can't be read is reported" {
 test "a saved club that can't be read can be downloaded, even after a change and a reload" {
   set_time_limit(120s)
   damaged = `{"name":"Harriers","logb`
-  tab = open_blank_tab()
-  tab.store(:local, "club", damaged)
-  tab.visit("/")
+  tab = open_saved(damaged)
   expect tab.is_visible("Fjellbygda Hat Kickers")
   tab.click(css(".alert.warning button"))
   add_attempt(tab, "Eve", "2020-01-01", "1")
   tab.reload()
   expect tab.count(css(".alert.warning")) == 0
-  tab.click("Your own scores")
-  tab.click("Download the unreadable club")
+  choose(tab, "Download the unreadable club")
   expect tab.downloads().map(file => file.body.utf8_lossy()) == [damaged, damaged]
 }
 
@@ -135,24 +130,22 @@ test "a browser that never had an unreadable club offers none" {
 
 test "a saved club in which two attempts share an id is refused" {
   tab = open_club(small_club())
-  saved = tab.stored(:local, "club") else panic("nothing was saved")
-  tab.store(:local, "club", saved.replace(`"id":2`, `"id":1`))
+  saved = saved_text(tab)
+  save_text_elsewhere(tab, saved.replace(`"id":2`, `"id":1`))
   tab.reload()
   expect tab.is_visible("The club that this browser saved couldn’t be read, so this is the sample.")
 }
 
 test "someone who was saved under two spellings has their reigns added up" {
   tab = open_club(club_of([("Åse Lie", 0, 1), ("Bo", 30, 2), ("Cy", 70, 3)]))
-  saved = tab.stored(:local, "club") else panic("nothing was saved")
-  tab.store(:local, "club", saved.replace("Cy", "Åse\u{a0}Lie"))
+  saved = saved_text(tab)
+  save_text_elsewhere(tab, saved.replace("Cy", "Åse\u{a0}Lie"))
   tab.reload()
   expect tab.texts(css(".standings .days")) == ["59", "40"]
 }
 
 test "a club that was saved before there were events opens with the same records" {
-  tab = open_blank_tab()
-  tab.store(:local, "club", saved_before_events)
-  tab.visit("/")
+  tab = open_saved(saved_before_events)
   expect tab.count(css(".alert.warning")) == 0 and board(tab) == "Bo 20, Ann 10"
   expect tab.texts(css(".facts")) == ["2 attempts · in s · lowest wins"]
   add_attempt(tab, "Cy", "2020-01-21", "12")

@@ -1,7 +1,10 @@
 import json
 import random
-import test_tabs { BrowserTab, css, open_blank_tab, role }
-import ./helpers { add_attempt, board, event_names, open_club, rows, saved_club, show, shown_event }
+import test_tabs { BrowserTab, css, role }
+import ./helpers {
+  add_attempt, board, choose, event_names, open_club, rows, save_text_elsewhere, saved_club,
+  saved_text, show, shown_event,
+}
 import ./rules/attempt { Name, Score }
 import ./rules/examples { events_club, on_day, scored, three_events }
 
@@ -33,7 +36,7 @@ test "events are listed alphabetically, whatever their case or accents" {
 
 test "switching saves nothing, and starts the picture afresh" {
   tab = open_club(three_events())
-  saved = tab.stored(:local, "club")
+  saved = saved_text(tab)
   tab.click("Peel a layer")
   tab.click("Sit out Di")
   tab.click("Sit out Cy")
@@ -45,7 +48,7 @@ test "switching saves nothing, and starts the picture afresh" {
     expect tab.is_visible("As it happened, up to Jan 31, 2020") and tab.is_visible("Replay history")
   }
 
-  expect tab.stored(:local, "club") == saved and tab.is_disabled("Undo")
+  expect saved_text(tab) == saved and tab.is_disabled("Undo")
 }
 
 test "what was peeled in one event is put back in the next" {
@@ -67,12 +70,11 @@ test "an attempt is added to the shown event, with the club's spelling" {
 
 test "the page goes to the first event if the shown one disappears, and otherwise stays" {
   tab = open_club(three_events())
-  tab.store(:local, "club", json.encode(three_events()).replace("Juniors", "Youth"))
+  save_text_elsewhere(tab, json.encode(three_events()).replace("Juniors", "Youth"))
   expect shown_event(tab) == "Youth"
   tab.click("Sit out Cy")
-  tab.store(
-    :local,
-    "club",
+  save_text_elsewhere(
+    tab,
     json.encode(three_events()).replace(`"id":0`, `"id":9`).replace(`"event":0`, `"event":9`),
   )
   expect shown_event(tab) == "Juniors" and board(tab) == "Cy 20, Bo 10"
@@ -81,8 +83,7 @@ test "the page goes to the first event if the shown one disappears, and otherwis
 test "the club's settings change the shown event alone" {
   tab = open_club(three_events())
   show(tab, "Seniors")
-  tab.click("Your own scores")
-  tab.click("Club settings…")
+  choose(tab, "Club settings…")
   tab.type("Unit", "m")
   tab.click("Save")
   expect saved_club(tab).logbook.events.map(event => event.unit) == ["cm", "m", "s"]
@@ -115,14 +116,7 @@ test "an event shows just what a club with only that event would" {
   for id, event in events {
     alone =
       events_club([event], all.filter(row => row.0 == id).map(row => (0, row.1, row.2, row.3)))
-    other = open_blank_tab(browser: event)
-    other.resize(1434, 900)
-    other.store(
-      :local,
-      "club",
-      json.encode(if id == 0 { scored(alone, "s", :lowest) } else { alone }),
-    )
-    other.visit("/")
+    other = open_club(if id == 0 { scored(alone, "s", :lowest) } else { alone }, browser: event)
     show(tab, event)
     expect mountain(tab) == mountain(other)
   }

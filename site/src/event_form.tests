@@ -1,18 +1,13 @@
 import json
 import test_tabs { BrowserTab, css, open_tab, role, wait }
 import ./helpers {
-  add_event, board, edit_events, event_names, open_club, saved_club, show, shown_event,
+  add_event, board, choose, edit_events, event_names, open_club, rename_event, save_elsewhere,
+  save_text_elsewhere, saved_club, show, shown_event,
 }
 import ./rules/club { Club, Entry }
 import ./rules/examples { events_club, on_day, small_club, sprint, three_events }
 
 with test_tabs
-
-fn rename(tab: BrowserTab, name: Str) {
-  edit_events(tab, "Rename or change this event…")
-  tab.type("Name", name)
-  tab.click("Save")
-}
 
 fn open_sprint() -> BrowserTab {
   tab = open_club(three_events())
@@ -64,7 +59,7 @@ test "a club takes a fiftieth event, and no more" {
 test "an event can be respelled, but not renamed to match another" {
   set_time_limit(120s)
   tab = open_sprint()
-  rename(tab, " SENIORS")
+  rename_event(tab, " SENIORS")
   expect tab.is_visible("Another event has that name.") and saved_club(tab) == three_events()
   tab.type("Name", "SPRINT")
   tab.click("Save")
@@ -123,7 +118,7 @@ test "deleting stops if another tab has added to the event, deleted it or left i
   var fuller = three_events()
   expect fuller.logbook.add([Entry { event: sprint, performer: "Fay", date: on_day(5), score: 1 }])
   theirs = each(fuller, without_events([sprint]), without_events([0, 1]))
-  tab.store(:local, "club", json.encode(theirs), is_heard: each(true, false))
+  save_elsewhere(tab, theirs, is_heard: each(true, false))
   tab.click("Delete")
   expect saved_club(tab) == theirs
   expect tab.is_visible(
@@ -145,8 +140,7 @@ fn fill_in(tab: BrowserTab, form: Form) {
     }
     :change => edit_events(tab, "Rename or change this event…")
     :settings => {
-      tab.click("Your own scores")
-      tab.click("Club settings…")
+      choose(tab, "Club settings…")
       tab.type("Name", "Runners")
     }
   }
@@ -160,7 +154,7 @@ test "a form whose event another tab has deleted says so, and saves nothing" {
   set_time_limit(5m)
   tab = open_sprint()
   fill_in(tab, Form.all[each(0..Form.all.size)])
-  tab.store(:local, "club", json.encode(without_events([sprint])), is_heard: each(true, false))
+  save_elsewhere(tab, without_events([sprint]), is_heard: each(true, false))
   tab.click("Save")
   expect tab.texts(css("dialog .alert")) == [gone] and saved_club(tab) == without_events([sprint])
 }
@@ -188,8 +182,7 @@ test "nor does it take the Main of a club that has replaced its own" {
   tab.type("Score (cm)", "7")
   other = open_tab("/")
   (item, button) = each(("Go back to the sample", "Replace"), ("Start a new club…", "Start"))
-  other.click("Your own scores")
-  other.click(item)
+  choose(other, item)
   other.click(button)
   theirs = saved_club(other)
   tab.click("Save")
@@ -203,7 +196,7 @@ test "a form still saves to an event that another tab has renamed, and keeps tha
   tab = open_sprint()
   fill_in(tab, form)
   renamed = json.encode(three_events()).replace("Sprint", "Dash")
-  tab.store(:local, "club", renamed, is_heard: each(true, false))
+  save_text_elsewhere(tab, renamed, is_heard: each(true, false))
   tab.click("Save")
   saved = saved_club(tab).logbook
   expect saved.event(sprint)?.name == "Dash" and shown_event(tab) == "Dash"

@@ -1,7 +1,7 @@
 // The proofs stop at the rules. This checks that the page asks them the right questions, by
 // comparing it with a slow model that calls none of them.
 import test_tabs { BrowserTab, css, role }
-import ./helpers { board, open_club }
+import ./helpers { board, open_club, saved_text }
 import ./rules/attempt { Goal }
 import ./rules/club { Club }
 import ./rules/examples { Small, Try, Who, club_of, on_day, scored }
@@ -92,7 +92,7 @@ fn compare_with_the_model(tries: [Try], goal: Goal, moves: [Move]) {
   }
 
   tab.click(role(:tab, "Stairs"))
-  (near_champions, saved) = (tab.texts(css(".near .story")), tab.stored(:local, "club"))
+  (near_champions, saved) = (tab.texts(css(".near .story")), saved_text(tab))
   var sight = Sight {}
   expect_to_see(tab, tries, goal, sight)
   for move in moves {
@@ -122,7 +122,7 @@ fn compare_with_the_model(tries: [Try], goal: Goal, moves: [Move]) {
     sight.depth = min(sight.peeled, max(terraces(tries, goal, sight.absent).size - 1, 0))
     expect_to_see(tab, tries, goal, sight)
     expect tab.texts(css(".near .story")) == near_champions
-    expect tab.stored(:local, "club") == saved
+    expect saved_text(tab) == saved
   }
 }
 

@@ -1,9 +1,9 @@
 // Imports and downloads, in a club with several events.
 import json
-import test_tabs { BrowserTab, css, open_blank_tab, open_tab }
+import test_tabs { BrowserTab, css, open_tab }
 import ./helpers {
-  add_event, board, download, event_names, open_club, open_import, saved_club, set_closing, show,
-  shown_event,
+  add_event, board, choose, download, event_names, open_club, open_saved, paste_sheet, replace_box,
+  save_elsewhere, save_text_elsewhere, saved_club, saved_text, set_closing, show, shown_event,
 }
 import ./rules/club { Club, Event }
 import ./rules/examples {
@@ -13,13 +13,6 @@ import ./rules/examples {
 import ./sample { sample }
 
 with test_tabs
-
-const replace_box = "Replace the attempts that are there now"
-
-fn paste_sheet(tab: BrowserTab, text: Str) {
-  open_import(tab)
-  tab.paste("Rows", text)
-}
 
 const meet = """
   date,event,performer,score
@@ -34,8 +27,7 @@ const meet = """
 
 fn start_a_club() -> BrowserTab {
   tab = open_club(small_club())
-  tab.click("Your own scores")
-  tab.click("Start a new club…")
+  choose(tab, "Start a new club…")
   tab.type("Unit", "cm")
   tab.click("Start")
   set_closing(tab, "2020-01-31")
@@ -142,7 +134,7 @@ test "an import saves nothing if another tab has deleted its event" {
   var theirs = three_events()
   expect theirs.logbook.remove_event(juniors)
   is_heard = each(true, false)
-  tab.store(:local, "club", json.encode(theirs), is_heard: is_heard)
+  save_elsewhere(tab, theirs, is_heard: is_heard)
   if not is_heard { tab.click("Import") }
   expect tab.texts(css(".reading"))
     == ["The event Juniors has been deleted in another tab, so this can’t be saved."]
@@ -154,12 +146,12 @@ test "an import makes no event that the form didn't list" {
   tab = open_club(three_events())
   paste_sheet(tab, "date,event,performer,score\n2020-01-21,Sprint,Eve,13")
   renamed = json.encode(three_events()).replace("Sprint", "Dash")
-  tab.store(:local, "club", renamed, is_heard: false)
+  save_text_elsewhere(tab, renamed, is_heard: false)
   tab.click("Import")
   expect tab.is_visible(
     "The club has just changed, perhaps in another tab, so nothing was imported."
   )
-  expect tab.stored(:local, "club") == renamed
+  expect saved_text(tab) == renamed
 }
 
 fn with_veterans() -> Club {
@@ -235,9 +227,7 @@ test "a download that's added brings its new events, even empty ones, and change
 
 test "a club and its download from before there were events both become Main" {
   set_time_limit(120s)
-  old_tab = open_blank_tab(browser: "old")
-  old_tab.store(:local, "club", saved_before_events)
-  old_tab.visit("/")
+  old_tab = open_saved(saved_before_events, browser: "old")
   expect event_names(old_tab) == ["Main"]
 
   tab = open_club(three_events())

@@ -1,7 +1,9 @@
-import json
 import messages
-import test_tabs { BrowserTab, css, open_tab }
-import ./helpers { board, download, open_club, open_import, saved_club, set_closing }
+import test_tabs { css, open_tab }
+import ./helpers {
+  board, download, import_sheet, open_club, open_import, paste_sheet, replace_box, save_elsewhere,
+  saved_club, set_closing,
+}
 import ./rules/attempt { Goal }
 import ./rules/club { Entry }
 import ./rules/examples {
@@ -42,7 +44,7 @@ test "the closing date that was chosen outlasts the sample" {
   set_time_limit(3m)
   tab = open_tab("/")
   set_closing(tab, "2020-01-31")
-  import_rows(
+  import_sheet(
     tab,
     each(
       "2020-01-01,Bo,200\n2020-01-11,Cy,210",
@@ -65,8 +67,7 @@ test "of all imports, only a download that replaces the whole club changes the c
   theirs = "date,name,score,club name,score unit,best score is,closing date\n2020-01-01,Eve,1,Theirs,s,lowest,2020-01-06"
   for sheet in ["2020-01-01,Eve,1", "date,name,score,event\n2020-01-01,Eve,1,Kick", theirs] {
     for replaces in [false, true] {
-      open_import(tab)
-      tab.paste("Rows", sheet)
+      paste_sheet(tab, sheet)
       box = css("dialog label:last-of-type [type=checkbox]")
       if not is_empty and tab.is_checked(box) != replaces { tab.click(box) }
       tab.click("Import")
@@ -81,12 +82,10 @@ test "of all imports, only a download that replaces the whole club changes the c
 test "a downloaded logbook can be opened again" {
   set_time_limit(120s)
   tab = open_club(small_club())
-  tab.click("Your own scores")
-  tab.click("Download the logbook")
-  tab.add_file("mine.csv", "text/csv", tab.downloads()[0].body)
+  tab.add_file("mine.csv", "text/csv", download(tab).bytes)
   open_import(tab)
   tab.drop_files(css(".source"), ["mine.csv"])
-  tab.click("Replace the attempts that are there now")
+  tab.click(replace_box)
   tab.click("Import")
   expect board(tab) == "Bo 89, Ann 10"
   expect tab.texts(css(".caption strong, .facts")) == ["Small club", "5 attempts · in cm"]
@@ -95,9 +94,7 @@ test "a downloaded logbook can be opened again" {
 test "a download has every attempt in its order of entry, which decides a tie on one day" {
   tab = open_club(club_of([("Bo", 5, 10), ("Ann", 5, 10), ("Cy", 100, 30), ("Di", 0, 1)]))
   tab.click("Sit out Bo")
-  tab.click("Your own scores")
-  tab.click("Download the logbook")
-  expect tab.downloads()[0].body.utf8_lossy().lines()[1..] == [
+  expect download(tab).lines()[1..] == [
     "2020-01-06,Bo,10,Small club,cm,highest,2020-04-09,Main",
     "2020-01-06,Ann,10,Small club,cm,highest,2020-04-09,Main",
     "2020-04-10,Cy,30,Small club,cm,highest,2020-04-09,Main",
@@ -117,10 +114,9 @@ test "a file that isn't text is refused" {
 test "rows that wouldn't all fit are refused" {
   set_time_limit(120s)
   tab = open_club(small_club())
-  open_import(tab)
-  tab.paste("Rows", "2020-04-01,Cy,30\n".repeat(2996))
+  paste_sheet(tab, "2020-04-01,Cy,30\n".repeat(2996))
   expect tab.texts(css(".reading")) == ["The logbook has room for only 2,995 of these 2,996."]
-  tab.click("Replace the attempts that are there now")
+  tab.click(replace_box)
   expect not tab.is_disabled("Import")
 }
 
@@ -128,25 +124,18 @@ test "a meet of 3,000 has one champion, whichever way its rows run" {
   set_time_limit(5m)
   rows = List.filled_by(3000, i => "2020-01-01,Runner {i + 1},{5001 + i}")
   tab = open_club(january_club([]))
-  open_import(tab)
-  tab.paste("Rows", if each(true, false) { rows.join("\n") } else { rows.reversed().join("\n") })
+  paste_sheet(tab, if each(true, false) { rows.join("\n") } else { rows.reversed().join("\n") })
   tab.click("Import")
   expect board(tab) == "Runner 3000 30"
-}
-
-fn import_rows(tab: BrowserTab, text: Str) {
-  open_import(tab)
-  tab.paste("Rows", text)
-  tab.click(if tab.is_enabled("Import") { "Import" } else { "Cancel" })
 }
 
 test "an import skips as many copies of a row as the logbook has" {
   set_time_limit(120s)
   tab = open_club(club_of([("Ann", 0, 10)]))
   sheet = "2020-01-01,ann,10.0\n2020-01-01,Ann,10\n2020-01-11,Bo,20"
-  import_rows(tab, sheet)
+  import_sheet(tab, sheet)
   expect saved_club(tab) == club_of([("Ann", 0, 10), ("Ann", 0, 10), ("Bo", 10, 20)])
-  import_rows(tab, sheet)
+  import_sheet(tab, sheet)
   tab.click("Undo")
   expect saved_club(tab) == club_of([("Ann", 0, 10)]) and tab.is_disabled("Undo")
 }
@@ -155,26 +144,23 @@ test "the form says how many rows are new, and how many are skipped" {
   set_time_limit(120s)
   tab = open_club(club_of([("Ann", 0, 10)]))
   sheet = "2020-01-01,ann,10.0\n2020-01-01,Ann,10\n2020-01-11,Bo,20"
-  open_import(tab)
-  tab.paste("Rows", sheet)
+  paste_sheet(tab, sheet)
   expect tab.texts(css(".reading"))
     == ["3 attempts found. 2 new, and 1 skipped as already in the logbook."]
   tab.click("Import")
   expect tab.is_visible("Imported 2 attempts.")
-  open_import(tab)
-  tab.paste("Rows", sheet)
+  paste_sheet(tab, sheet)
   expect tab.texts(css(".reading"))
     == ["3 attempts found. 0 new, and 3 skipped as already in the logbook."]
   expect tab.is_disabled("Import")
-  tab.click("Replace the attempts that are there now")
+  tab.click(replace_box)
   expect tab.texts(css(".reading")) == ["3 attempts found."] and tab.is_enabled("Import")
 }
 
 test "only the new rows need room" {
   set_time_limit(120s)
   tab = open_club(club_of([("Ann", 0, 10), ("Bo", 0, 20)]))
-  open_import(tab)
-  tab.paste("Rows", "2020-01-01,Ann,10\n".repeat(3000))
+  paste_sheet(tab, "2020-01-01,Ann,10\n".repeat(3000))
   expect tab.texts(css(".reading")) == [
     "2,999 new, and 1 skipped as already in the logbook. The logbook has room for only 2,998 more.",
   ]
@@ -186,9 +172,8 @@ test "only the new rows need room" {
 test "rows that another tab has just imported are skipped too" {
   set_time_limit(120s)
   tab = open_club(club_of([("Ann", 0, 10)]))
-  open_import(tab)
-  tab.paste("Rows", "2020-01-11,Bo,20\n2020-01-21,Cy,30")
-  tab.store(:local, "club", json.encode(club_of([("Ann", 0, 10), ("Bo", 10, 20)])), is_heard: false)
+  paste_sheet(tab, "2020-01-11,Bo,20\n2020-01-21,Cy,30")
+  save_elsewhere(tab, club_of([("Ann", 0, 10), ("Bo", 10, 20)]), is_heard: false)
   tab.click("Import")
   expect saved_club(tab) == club_of([("Ann", 0, 10), ("Bo", 10, 20), ("Cy", 20, 30)])
   expect tab.is_visible("Imported 1 attempt.")
@@ -228,7 +213,7 @@ test "a download whose rows disagree about a setting is refused" {
   file = download(tab)
   lines = file.lines()
   open_import(tab)
-  if each(true, false) { tab.click("Replace the attempts that are there now") }
+  if each(true, false) { tab.click(replace_box) }
   tab.paste("Rows", "{lines[0]}\n{lines[1]}\n{lines[2].replace("lowest", "highest")}")
   expect tab.texts(css(".reading"))
     == ["Line 3: the settings of Main differ from those in the rows above."]
@@ -241,8 +226,7 @@ test "a download that's added to other attempts leaves the club's settings" {
   var ours = empty_club("Ours", "m", closing: on_day(30))
   expect ours.logbook.add([Entry { event: 0, performer: "Cy", date: on_day(5), score: 12.3 }])
   tab = open_club(ours)
-  open_import(tab)
-  tab.paste("Rows", file)
+  paste_sheet(tab, file)
   expect tab.has_text(css(".reading"), "The club will keep its own settings.")
   tab.click("Import")
   expect board(tab) == "Ann 30"
@@ -254,13 +238,10 @@ test "an empty logbook takes a download's settings, unless another tab has just 
   set_time_limit(120s)
   file = download(open_club(harriers()))
   tab = open_club(club_of([]))
-  open_import(tab)
-  tab.paste("Rows", file)
+  paste_sheet(tab, file)
   expect tab.has_text(css(".reading"), takes_settings)
   is_filled = each(false, true)
-  if is_filled {
-    tab.store(:local, "club", json.encode(small_club()), is_heard: false)
-  }
+  if is_filled { save_elsewhere(tab, small_club(), is_heard: false) }
 
   tab.click("Import")
   expect contents(saved_club(tab)) == contents(if is_filled { small_club() } else { harriers() })
@@ -269,9 +250,8 @@ test "an empty logbook takes a download's settings, unless another tab has just 
 test "an old download takes the place of a club's attempts, and leaves its settings" {
   set_time_limit(120s)
   tab = open_club(harriers())
-  open_import(tab)
-  tab.paste("Rows", "\u{feff}date,performer,score\r\n2020-01-06,Cy,10\r\n")
-  tab.click("Replace the attempts that are there now")
+  paste_sheet(tab, "\u{feff}date,performer,score\r\n2020-01-06,Cy,10\r\n")
+  tab.click(replace_box)
   expect tab.texts(css(".reading")) == ["1 attempt found."]
   tab.click("Import")
   expect saved_club(tab)
@@ -307,9 +287,8 @@ test "a download gives back the whole club, in place of any other" (ours: Drawn,
   (file, standings) = (download(home), board(home))
   home.close()
   tab = open_club(theirs.club())
-  open_import(tab)
-  tab.paste("Rows", file)
-  tab.click("Replace the attempts that are there now")
+  paste_sheet(tab, file)
+  tab.click(replace_box)
   tab.click("Import")
   expect contents(saved_club(tab)) == contents(ours.club())
   expect board(tab) == standings
@@ -329,7 +308,7 @@ test "importing a sheet as it grows, and again, leaves just its rows" (first: Me
       )
     )
     lines = expected.logbook.attempts.map(one => "{one.date},{one.performer},{one.score}")
-    import_rows(tab, lines.join("\n"))
+    import_sheet(tab, lines.join("\n"))
     expect saved_club(tab) == expected
   }
 }

@@ -1,6 +1,5 @@
-import json
 import test_tabs { BrowserTab, css, open_tab, role, wait }
-import ./helpers { add_attempt, board, open_club, rows, saved_club, show }
+import ./helpers { add_attempt, board, open_club, rows, save_elsewhere, saved_club, show }
 import ./rules/examples {
   club_of, events_club, january_club, seniors, small_club, three_events, three_kicks,
 }
@@ -260,7 +259,7 @@ test "an attempt isn't moved to an event that another tab has deleted, but can g
   move_to(tab, "Cy, 210 cm, Jan 11, 2020", "Seniors")
   var theirs = three_events()
   expect theirs.logbook.remove_event(seniors)
-  tab.store(:local, "club", json.encode(theirs), is_heard: each(true, false))
+  save_elsewhere(tab, theirs, is_heard: each(true, false))
   tab.click("Save")
   expect tab.texts(css("dialog .alert"))
     == ["The event Seniors has been deleted in another tab, so this can’t be saved."]

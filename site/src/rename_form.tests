@@ -1,8 +1,7 @@
-import json
 import test_tabs { BrowserTab, css, open_tab, role }
 import ./helpers {
-  add_attempt, board, download, open_club, open_rename, rename, rows, saved_club, show, shown_event,
-  tip_at,
+  add_attempt, board, choose, download, open_club, open_rename, rename_performer, rows,
+  save_elsewhere, saved_club, show, shown_event, tip_at,
 }
 import ./rules/club { Club, Entry }
 import ./rules/examples { club_of, full_club, kick_and_sprint, on_day }
@@ -14,10 +13,6 @@ fn performers(tab: BrowserTab) -> Text {
 }
 
 fn alerts(tab: BrowserTab) -> List<Text> { tab.texts(css("dialog .alert")) }
-
-fn save_elsewhere(tab: BrowserTab, theirs: Club, is_heard: Bool) {
-  tab.store(:local, "club", json.encode(theirs), is_heard: is_heard)
-}
 
 fn with_a_kick_by(performer: Name) -> Club {
   var club = kick_and_sprint()
@@ -83,19 +78,19 @@ test "the event, the day and the peeled layers stay as they are" {
   tab = open_club(kick_and_sprint())
   tab.click("Peel a layer")
   expect board(tab) == "Di 10"
-  rename(tab, "Di", "Dina")
+  rename_performer(tab, "Di", "Dina")
   expect tab.is_visible("Days on terrace 2") and board(tab) == "Dina 10"
 
   show(tab, "Sprint")
   tab.type("Day shown", "{on_day(20).day_number()}")
-  rename(tab, "Bo", "Zed")
+  rename_performer(tab, "Bo", "Zed")
   expect shown_event(tab) == "Sprint" and board(tab) == "Ann 15, Zed 5"
 }
 
 test "a blank or long name is refused, the same one adds no step, and a new spelling is saved" {
   set_time_limit(120s)
   tab = open_club(kick_and_sprint())
-  rename(tab, "Bo", "   ")
+  rename_performer(tab, "Bo", "   ")
   expect alerts(tab) == ["Say what their new name is."]
   tab.type("New name", "a".repeat(121))
   tab.click("Save")
@@ -104,15 +99,14 @@ test "a blank or long name is refused, the same one adds no step, and a new spel
   tab.click("Save")
   expect tab.count(css("dialog, .toast")) == 0
   expect saved_club(tab) == kick_and_sprint() and tab.is_disabled("Undo")
-  rename(tab, "Bo", "BO")
+  rename_performer(tab, "Bo", "BO")
   expect performers(tab) == "BO, Cy, Di, BO, Ann, BO, Eve"
 }
 
 test "an early version's name that's saved just as it was adds no step" {
   set_time_limit(120s)
   tab = open_club(club_of([("Åse\u{a0}Lie", 0, 1)]))
-  tab.click("Your own scores")
-  tab.click("Rename a performer…")
+  choose(tab, "Rename a performer…")
   tab.click("Save")
   expect tab.count(css("dialog")) == 0 and tab.is_disabled("Undo")
 }
@@ -120,7 +114,7 @@ test "an early version's name that's saved just as it was adds no step" {
 test "the old name isn't remembered" {
   set_time_limit(120s)
   tab = open_club(kick_and_sprint())
-  rename(tab, "Bo", "Zed")
+  rename_performer(tab, "Bo", "Zed")
   add_attempt(tab, "Bo", "2020-01-26", "215")
   expect board(tab) == "Cy 15, Zed 10, Bo 5"
 }
@@ -156,7 +150,7 @@ test "an attempt that another tab adds meanwhile is renamed too, and outlasts Un
   tab = open_club(kick_and_sprint())
   open_rename(tab, "Bo")
   is_heard = each(true, false)
-  save_elsewhere(tab, with_a_kick_by("Bo"), is_heard)
+  save_elsewhere(tab, with_a_kick_by("Bo"), is_heard: is_heard)
   expect tab.is_visible("4 attempts in 2 events") == is_heard
   tab.type("New name", "Zed")
   tab.click("Save")
@@ -189,7 +183,7 @@ test "someone whom another tab respells is still the one who's renamed" {
   set_time_limit(120s)
   tab = open_club(kick_and_sprint())
   open_rename(tab, "Bo")
-  rename(open_tab("/"), "Bo", "BO")
+  rename_performer(open_tab("/"), "Bo", "BO")
   expect tab.value(css("dialog select")) == "BO" and tab.is_visible("3 attempts in 2 events")
   tab.type("New name", "Zed")
   tab.click("Save")
@@ -217,7 +211,7 @@ test "someone who's sitting out stays out, through Undo and Redo" {
   tab = open_club(kick_and_sprint())
   tab.click("Sit out Cy")
   expect board(tab) == "Bo 20, Di 10"
-  rename(tab, "Cy", "Cyril")
+  rename_performer(tab, "Cy", "Cyril")
   expect tab.is_visible("Without Cyril") and board(tab) == "Bo 20, Di 10"
   tab.click("Undo")
   expect tab.is_visible("Without Cy") and board(tab) == "Bo 20, Di 10"
@@ -229,8 +223,8 @@ test "Undo doesn't take back sitting out or coming back after a rename" {
   set_time_limit(120s)
   tab = open_club(kick_and_sprint())
   tab.click("Sit out Cy")
-  rename(tab, "Cy", "Cyril")
-  rename(tab, "Bo", "Zed")
+  rename_performer(tab, "Cy", "Cyril")
+  rename_performer(tab, "Bo", "Zed")
   tab.click("Bring back Cyril")
   tab.click("Sit out Zed")
   tab.click("Undo")
@@ -242,7 +236,7 @@ test "a newcomer with the old name isn't sitting out" {
   set_time_limit(120s)
   tab = open_club(kick_and_sprint())
   tab.click("Sit out Cy")
-  rename(tab, "Cy", "Cyril")
+  rename_performer(tab, "Cy", "Cyril")
   add_attempt(tab, "Cy", "2020-01-26", "215")
   expect bench(tab) == ["Cyril"] and board(tab) == "Bo 20, Di 5, Cy 5"
   tab.click("Undo")
@@ -255,7 +249,7 @@ test "two who are joined sit out if either did, until Undo parts them" {
   tab = open_club(kick_and_sprint())
   absent = each("Cy", "Bo", "Cy Bo").words().list()
   for name in absent { tab.click("Sit out {name}") }
-  rename(tab, "Cy", "Bo")
+  rename_performer(tab, "Cy", "Bo")
   expect bench(tab) == ["Bo"] and board(tab) == "Di 10"
   tab.click("Undo")
   expect bench(tab).join(" ") == absent.join(" ")
@@ -265,7 +259,7 @@ test "a correction doesn't take sitting out along, even if it leaves the same cl
   set_time_limit(120s)
   tab = open_club(kick_and_sprint())
   tab.click("Sit out Cy")
-  rename(tab, "Ann", "Anna")
+  rename_performer(tab, "Ann", "Anna")
   tab.click(role(:tab, "Logbook"))
   tab.click("Correct Cy, 210 cm, Jan 11, 2020")
   tab.type("Performer", "Cyril")
@@ -284,7 +278,7 @@ test "someone who's sitting out in another tab stays out there, even if they're 
   add_attempt(other, "Cy", "2020-01-12", "190")
   other.click("Sit out Cy")
   name = each("Cyril", "Bo")
-  rename(tab, "Cy", name)
+  rename_performer(tab, "Cy", name)
   expect bench(other) == [name] and bench(tab) == []
   tab.click("Undo")
   expect bench(other) == ["Cy"] and board(other) == "Bo 20, Di 10"
@@ -310,7 +304,7 @@ test "a tab that hears of another's rename only as it saves its own follows both
   var theirs = with_a_kick_by("Bo")
   expect theirs.logbook.rename("Cy", "Cyril")
   save_elsewhere(tab, theirs, is_heard: false)
-  rename(tab, "Bo", "Zed")
+  rename_performer(tab, "Bo", "Zed")
   expect bench(tab) == ["Cyril", "Zed"] and board(tab) == "Di 10"
   tab.click("Undo")
   expect bench(tab) == ["Cyril", "Bo"] and saved_club(tab) == theirs
@@ -320,7 +314,7 @@ test "an Undo that only catches up with another tab follows that tab's rename" {
   set_time_limit(120s)
   tab = open_club(kick_and_sprint())
   tab.click("Sit out Cy")
-  rename(tab, "Cy", "Cyril")
+  rename_performer(tab, "Cy", "Cyril")
   var theirs = saved_club(tab)
   expect theirs.logbook.rename("Cyril", "Zed")
   save_elsewhere(tab, theirs, is_heard: false)

@@ -3,7 +3,8 @@
 import json
 import test_tabs { BrowserTab, css, role }
 import ./helpers {
-  add_attempt, download, edit_events, open_club, open_import, open_rename, saved_club,
+  add_attempt, choose, download, edit_events, open_club, open_import, open_rename, replace_box,
+  save_elsewhere, save_text_elsewhere, saved_club,
 }
 import ./rules/attempt { Name, Score }
 import ./rules/club { Club }
@@ -84,7 +85,7 @@ test "every name is set apart as attempts and performers are changed" {
     tab.type("New name", avi)
     tab.click("Save")
     open_rename(tab, moshe)
-    tab.store(:local, "club", json.encode(january_club([("Bo", 0, 1)])))
+    save_elsewhere(tab, january_club([("Bo", 0, 1)]))
     expect tab.has_text(css("dialog"), "is gone")
   })
 }
@@ -93,8 +94,7 @@ test "every name is set apart as the club and its events are changed" {
   set_time_limit(3m)
   tour(tab => {
     for item in ["Club settings…", "Start a new club…", "Go back to the sample"] {
-      tab.click("Your own scores")
-      tab.click(item)
+      choose(tab, item)
       tab.click("Cancel")
     }
 
@@ -102,13 +102,13 @@ test "every name is set apart as the club and its events are changed" {
     tab.click("Delete")
     tab.click("Put it back")
     edit_events(tab, "Delete this event…")
-    tab.store(:local, "club", json.encode(saved_club(tab)).replace("12.000", "13.000"))
+    save_text_elsewhere(tab, json.encode(saved_club(tab)).replace("12.000", "13.000"))
     tab.click("Delete")
     expect tab.has_text(css(".toasts"), "wasn’t deleted")
     tab.click("Add an attempt")
     var theirs = eastern_club()
     expect theirs.logbook.remove_event(1)
-    tab.store(:local, "club", json.encode(theirs))
+    save_elsewhere(tab, theirs)
     expect tab.has_text(css("dialog"), "has been deleted")
   })
 }
@@ -120,7 +120,7 @@ test "every name is set apart in what an import says" {
   heats = List.filled_by(50, i => "\n2020-01-01,Bo,1,{i}").join("")
   tour(tab => {
     open_import(tab)
-    tab.click("Replace the attempts that are there now")
+    tab.click(replace_box)
     for sheet in [
       "2020-01-01,Bo,1",
       "{avi},Bo,1",

@@ -1,16 +1,13 @@
 // What happens to the saved club when another tab changes it too.
-import json
 import test_tabs { BrowserTab, css, open_tab, role, wait }
-import ./helpers { add_attempt, board, open_club, saved_club }
+import ./helpers {
+  add_attempt, board, choose, open_club, open_import, open_rename, replace_box, save_elsewhere,
+  save_text_elsewhere, saved_club,
+}
 import ./rules/attempt { Goal }
 import ./rules/examples { club_of, contents, empty_club, on_day, scored, small_club }
 
 with test_tabs
-
-// A tab that's frozen, or is in the back/forward cache, doesn't hear of another's save.
-fn save_elsewhere(tab: BrowserTab, theirs: Club, is_heard: Bool) {
-  tab.store(:local, "club", json.encode(theirs), is_heard: is_heard)
-}
 
 test "Undo keeps another tab's work, even if this tab hadn't heard of it" {
   set_time_limit(120s)
@@ -54,7 +51,7 @@ test "Undo and Redo take back just this tab's changes since another's" {
         expect expected.logbook.add([
           Entry { event: 0, performer: "Fay", date: on_day(at), score: 1 },
         ])
-        save_elsewhere(tab, expected, is_heard)
+        save_elsewhere(tab, expected, is_heard: is_heard)
         past.clear()
         future.clear()
       }
@@ -64,17 +61,12 @@ test "Undo and Redo take back just this tab's changes since another's" {
   }
 }
 
-fn choose(tab: BrowserTab, item: Str) {
-  tab.click("Your own scores")
-  tab.click(item)
-}
-
 test "an import that was to replace the sample spares a club that's been started since" {
   set_time_limit(120s)
   tab = open_tab("/")
-  choose(tab, "Import from a spreadsheet…")
+  open_import(tab)
   tab.type("Rows", "2020-04-01,Cy,30")
-  save_elsewhere(tab, small_club(), is_heard: true)
+  save_elsewhere(tab, small_club())
   tab.click("Import")
   expect board(tab) == "Bo 89, Ann 10"
   expect tab.is_visible("The club has just changed, perhaps in another tab, so it wasn’t replaced.")
@@ -134,14 +126,14 @@ fn fill_in(tab: BrowserTab, form: Form) -> Text {
       "Save"
     }
     :rename => {
-      helpers.open_rename(tab, "Bo")
+      open_rename(tab, "Bo")
       tab.type("New name", "Zed")
       "Save"
     }
     :import_more | :import_instead => {
-      choose(tab, "Import from a spreadsheet…")
+      open_import(tab)
       tab.type("Rows", "2020-04-01,Eve,7")
-      if form == :import_instead { tab.click("Replace the attempts that are there now") }
+      if form == :import_instead { tab.click(replace_box) }
       "Import"
     }
     :new_club => {
@@ -250,7 +242,7 @@ test "every text that couldn't be read stays on offer, exactly as it was" {
   tab = open_club(small_club())
   var lost = List<Text>()
   for damage in damages {
-    tab.store(:local, "club", damage.text, is_heard: sequel != :change_unaware)
+    save_text_elsewhere(tab, damage.text, is_heard: sequel != :change_unaware)
     if not lost.has(damage.text) { lost.push(damage.text) }
     if sequel == :change_after_reload { tab.reload() }
     if sequel != :change_unaware {
