@@ -172,12 +172,19 @@ test "no form erases what another tab saved while it was open" {
   }
 }
 
-test "an attempt that couldn't be saved isn't said to be" {
+fn lines_about_saving(tab: BrowserTab) -> List<Text> {
+  tab.screen().lines().filter(line => line.lower_ascii().contains("saved")).map(line => copy line)
+}
+
+const failure_notice = "Your changes couldn't be saved on this device. [Dismiss]"
+
+test "an attempt that couldn't be saved is said to be added, but not to be saved" {
   set_time_limit(120s)
   tab = open_club(small_club())
   tab.set_storage_full(true)
   add_attempt(tab, "Eve", "2020-04-10", "30")
   expect tab.is_visible("Added, but it’s after the closing date, so it isn’t counted.")
+  expect saved_club(tab) == small_club() and lines_about_saving(tab) == [failure_notice]
 }
 
 test "a change that doesn't fit is reported, and is saved with the next that does" {
@@ -185,9 +192,7 @@ test "a change that doesn't fit is reported, and is saved with the next that doe
   tab = open_club(small_club())
   tab.set_storage_full(true)
   tab.click(fill_in(tab, Form.all[each(0..Form.all.size)]))
-  expect saved_club(tab) == small_club()
-  expect tab.screen().lines().filter(line => line.lower_ascii().contains("saved"))
-    == ["Your changes couldn't be saved on this device. [Dismiss]"]
+  expect saved_club(tab) == small_club() and lines_about_saving(tab) == [failure_notice]
 
   shown = tab.texts(css(".caption, .standings"))
   tab.set_storage_full(false)
