@@ -2,8 +2,9 @@
 import json
 import test_tabs { BrowserTab, css, open_tab }
 import ./helpers {
-  add_event, board, choose, download, event_names, open_club, open_saved, paste_sheet, replace_box,
-  save_elsewhere, save_text_elsewhere, saved_club, saved_text, set_closing, show, shown_event,
+  add_event, board, choose, download, event_names, import_sheet, open_club, open_saved, paste_sheet,
+  replace_box, save_elsewhere, save_text_elsewhere, saved_club, saved_text, set_closing, show,
+  shown_event,
 }
 import ./rules/club { Club, Event }
 import ./rules/examples {
@@ -71,6 +72,25 @@ test "a new event starts from the shown one's settings, and the first row's even
   tab.click("Import")
   expect shown_event(tab) == "Swim"
     and tab.texts(css(".facts")) == ["1 attempt · in s · lowest wins"]
+}
+
+test "each row goes to its own event, even when the headings change partway" {
+  set_time_limit(120s)
+  club = events_club(["Kick", "Sprint"], [(0, "Bo", 0, 200), (1, "Ann", 0, 12.5)])
+  tab = open_club(scored(club, "s", :lowest, event: 1))
+  sheet = """
+    date,event,performer,score
+    2020-01-21,Swim,Eve,40
+    Score,Name,Event,Date
+    11.9,Di,SPRINT,2020-01-25
+    210,Cy,kick,2020-01-11
+    """
+  import_sheet(tab, sheet)
+  expect shown_event(tab) == "Swim" and board(tab) == "Eve 10"
+  show(tab, "Sprint")
+  expect board(tab) == "Ann 24, Di 6"
+  show(tab, "Kick")
+  expect board(tab) == "Cy 20, Bo 10"
 }
 
 test "repeats are judged within an event" {

@@ -1,17 +1,22 @@
 import messages
-import test_tabs { css, open_tab }
+import test_tabs { BrowserTab, css, open_tab }
 import ./helpers {
-  board, download, import_sheet, open_club, open_import, paste_sheet, replace_box, save_elsewhere,
-  saved_club, set_closing,
+  board, choose, download, event_names, import_sheet, open_club, open_import, paste_sheet,
+  rename_event, replace_box, save_elsewhere, saved_club, set_closing,
 }
 import ./rules/attempt { Goal }
 import ./rules/club { Entry }
 import ./rules/examples {
   Small, Try, club_of, contents, empty_club, events_club, january_club, on_day, scored, small_club,
+  three_kicks,
 }
 import ./rules/spreadsheet { write_rows }
 
 with test_tabs
+
+const two_rows = "2020-01-01,Bo,200\n2020-01-11,Cy,210"
+
+fn caption(tab: BrowserTab) -> List<Text> { tab.texts(css(".caption strong, .facts")) }
 
 test "a wrong row stops the import until it's mended" {
   set_time_limit(120s)
@@ -36,7 +41,7 @@ test "an import takes the sample's place" {
   open_import(tab)
   tab.type("Rows", "2020-04-01\tCy\t30")
   tab.click("Import")
-  expect tab.texts(css(".caption strong, .facts")) == ["My club", "1 attempt"]
+  expect caption(tab) == ["My club", "1 attempt"]
   expect tab.is_visible("Closing date: today")
 }
 
@@ -46,10 +51,7 @@ test "the closing date that was chosen outlasts the sample" {
   set_closing(tab, "2020-01-31")
   import_sheet(
     tab,
-    each(
-      "2020-01-01,Bo,200\n2020-01-11,Cy,210",
-      "date,performer,score,event\n2020-01-01,Bo,200,Kick\n2020-01-11,Cy,210,Kick",
-    ),
+    each(two_rows, "date,performer,score,event\n2020-01-01,Bo,200,Kick\n2020-01-11,Cy,210,Kick"),
   )
   expect board(tab) == "Cy 20, Bo 10"
   tab.click("Undo")
@@ -57,6 +59,61 @@ test "the closing date that was chosen outlasts the sample" {
   tab.click("Redo")
   tab.reload()
   expect board(tab) == "Cy 20, Bo 10" and tab.texts(css(".caption strong")) == ["My club"]
+}
+
+test "once the sample's name or unit is changed, both outlast its attempts" {
+  set_time_limit(3m)
+  (field, typed, name, unit) =
+    each(("Name", "Ours", "Ours", "cm"), ("Unit", "mm", "Fjellbygda Hat Kickers", "mm"))
+  tab = open_tab("/")
+  choose(tab, "Club settings…")
+  tab.type(field, typed)
+  tab.click("Save")
+  set_closing(tab, "2020-01-31")
+  paste_sheet(tab, two_rows)
+  expect tab.is_checked("Replace the sample")
+  tab.click("Import")
+  expect caption(tab) == [name, "2 attempts · in {unit}"] and board(tab) == "Cy 20, Bo 10"
+}
+
+test "a sheet that names its event takes the sample's unit, but not its name" {
+  set_time_limit(120s)
+  tab = open_tab("/")
+  set_closing(tab, "2020-01-31")
+  import_sheet(tab, "date,performer,score,event\n2020-01-01,Bo,200,Kick\n2020-01-11,Cy,210,Kick")
+  expect caption(tab) == ["My club", "2 attempts · in cm"] and event_names(tab) == ["Kick"]
+}
+
+test "a sample that's been gone back to is replaced like that of a first visit" {
+  set_time_limit(120s)
+  tab = open_club(three_kicks())
+  rename_event(tab, "Kick")
+  choose(tab, "Go back to the sample")
+  tab.click("Replace")
+  set_closing(tab, "2020-01-31")
+  import_sheet(tab, two_rows)
+  expect caption(tab) == ["My club", "2 attempts"] and event_names(tab) == ["Main"]
+  expect board(tab) == "Cy 20, Bo 10"
+}
+
+test "rows that are added to the sample leave its name and its unit" {
+  set_time_limit(120s)
+  tab = open_tab("/")
+  paste_sheet(tab, two_rows)
+  tab.click("Replace the sample")
+  tab.click("Import")
+  expect caption(tab) == ["Fjellbygda Hat Kickers", "279 attempts · in cm"]
+}
+
+test "replacing brings everyone back, and adding doesn't" {
+  set_time_limit(120s)
+  tab = open_club(three_kicks())
+  tab.click("Sit out Cy")
+  paste_sheet(tab, "{two_rows}\n2020-01-26,Eve,206")
+  replaces = each(false, true)
+  if replaces { tab.click(replace_box) }
+  tab.click("Import")
+  expect board(tab) == if replaces { "Cy 20, Bo 10" } else { "Bo 20, Di 5, Eve 5" }
 }
 
 test "of all imports, only a download that replaces the whole club changes the closing date" {
@@ -88,7 +145,7 @@ test "a downloaded logbook can be opened again" {
   tab.click(replace_box)
   tab.click("Import")
   expect board(tab) == "Bo 89, Ann 10"
-  expect tab.texts(css(".caption strong, .facts")) == ["Small club", "5 attempts · in cm"]
+  expect caption(tab) == ["Small club", "5 attempts · in cm"]
 }
 
 test "a download has every attempt in its order of entry, which decides a tie on one day" {

@@ -1,5 +1,5 @@
 import test_tabs { BrowserTab, css, open_tab, role, wait }
-import ./helpers { add_attempt, board, open_club, rows, save_elsewhere, saved_club, show }
+import ./helpers { add_attempt, board, download, open_club, rows, save_elsewhere, saved_club, show }
 import ./rules/examples {
   club_of, events_club, january_club, seniors, small_club, three_events, three_kicks,
 }
@@ -23,6 +23,32 @@ test "every attempt is listed once, with its real terrace" {
     "Bo | Jan 11, 2020 | 20 cm | 1",
     "Ann | Jan 1, 2020 | 10 cm | 1",
   ]
+}
+
+test "the logbook is sorted, searched and filtered by what it shows" {
+  set_time_limit(120s)
+  tab = open_logbook()
+  for (heading, performers) in [
+    ("Performer", "Ann Ann Bo Cy Di"),
+    ("Date", "Ann Bo Cy Ann Di"),
+    ("Score", "Ann Ann Cy Di Bo"),
+    ("Terrace", "Bo Ann Di Cy Ann"),
+  ] {
+    tab.click(role(:button, heading))
+    expect rows(tab, 1).join(" ") == performers
+  }
+
+  for (typed, performers) in [
+    ("cy", "Cy"), ("Feb", "Ann"), ("15", "Cy"), ("", "Bo Ann Di Cy Ann"),
+  ] {
+    tab.type("Search", typed)
+    wait(1s)
+    expect rows(tab, 1).join(" ") == performers
+  }
+
+  tab.click("Filter by Performer")
+  tab.click(role(:checkbox, "Ann"))
+  expect rows(tab, 2) == ["Ann | Jan 1, 2020", "Ann | Feb 20, 2020"]
 }
 
 test "a tie is no record, a thousandth more is, and both outlast a reload" {
@@ -90,6 +116,23 @@ test "a form with a mistake saves nothing, and starts afresh once it's canceled"
   expect rows(tab, 1).size == 5 and tab.is_disabled("Undo")
   tab.click("Add an attempt")
   expect tab.value("Performer") == ""
+}
+
+test "a decimal comma is taken unless it could mark thousands, and the form keeps the date added" {
+  set_time_limit(120s)
+  tab = open_club(three_kicks())
+  add_attempt(tab, "Eve", "2020-01-26", "1,500")
+  expect tab.is_visible("A score is a number like 1500 or 9.58, with up to three decimals.")
+  tab.type("Score (cm)", "215,50")
+  tab.click("Save")
+  tab.click(role(:tab, "Logbook"))
+  tab.click("Correct Bo, 200 cm, Jan 1, 2020")
+  tab.type(css("dialog [type=date]"), "2020-01-02")
+  tab.click("Save")
+  expect board(tab) == "Cy 15, Bo 9, Eve 5"
+  expect download(tab).lines()[4] == "2020-01-26,Eve,215.5,My club,cm,highest,2020-01-31,Main"
+  tab.click("Add an attempt")
+  expect tab.value(css("dialog [type=date]")) == "2020-01-26"
 }
 
 test "a correction can be undone and redone" {

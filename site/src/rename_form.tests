@@ -4,7 +4,7 @@ import ./helpers {
   save_elsewhere, saved_club, show, shown_event, tip_at,
 }
 import ./rules/club { Club, Entry }
-import ./rules/examples { club_of, full_club, kick_and_sprint, on_day }
+import ./rules/examples { club_of, full_club, kick_and_sprint, on_day, three_kicks }
 
 with test_tabs
 
@@ -253,6 +253,23 @@ test "two who are joined sit out if either did, until Undo parts them" {
   expect bench(tab) == ["Bo"] and board(tab) == "Di 10"
   tab.click("Undo")
   expect bench(tab).join(" ") == absent.join(" ")
+}
+
+test "sitting out follows one join after another, and Undo parts them in turn" {
+  set_time_limit(120s)
+  tab = open_club(three_kicks())
+  tab.click("Sit out Cy")
+  rename_performer(tab, "Cy", "Di")
+  expect bench(tab) == ["Di"] and board(tab) == "Bo 30"
+  rename_performer(tab, "Di", "Bo")
+  expect bench(tab) == ["Bo"] and tab.is_visible("Nobody holds a record.")
+  tab.click("Undo")
+  expect bench(tab) == ["Di"] and board(tab) == "Bo 30"
+  tab.click("Undo")
+  expect bench(tab) == ["Cy"] and board(tab) == "Bo 20, Di 10"
+  tab.click("Redo")
+  tab.click("Redo")
+  expect bench(tab) == ["Bo"]
 }
 
 test "a correction doesn't take sitting out along, even if it leaves the same club as a rename" {

@@ -5,7 +5,7 @@ import ./helpers {
   save_text_elsewhere, saved_club,
 }
 import ./rules/attempt { Goal }
-import ./rules/examples { club_of, contents, empty_club, on_day, scored, small_club }
+import ./rules/examples { club_of, contents, empty_club, on_day, scored, small_club, three_kicks }
 
 with test_tabs
 
@@ -17,6 +17,15 @@ test "Undo keeps another tab's work, even if this tab hadn't heard of it" {
   tab.click("Undo")
   tab.reload()
   expect board(tab) == "Fay 99"
+}
+
+test "Undo goes back 100 changes, and no further" {
+  set_time_limit(5m)
+  tab = open_club(three_kicks())
+  for day in 31..=131 { helpers.set_closing(tab, "{on_day(day)}") }
+  for _ in 0..100 { tab.click("Undo") }
+  expect tab.is_disabled("Undo") and tab.is_visible("Closing date: Feb 1, 2020")
+  expect board(tab) == "Cy 21, Bo 10"
 }
 
 type Step = change | undo | redo | add_elsewhere(is_heard: Bool)

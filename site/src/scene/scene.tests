@@ -1,7 +1,7 @@
 import random
 import test_tabs { css }
 import time
-import ../helpers { open_club, tip_at }
+import ../helpers { board, open_club, tip_at }
 import ../rules/attempt { Name, Score }
 import ../rules/club { Club }
 import ../rules/examples { club_of, january_club, on_day, small_club }
@@ -76,6 +76,19 @@ test "so does one on a stair, and away from it the stair is still its holder's" 
   tab.pointer_down()
   tab.pointer_up()
   expect tab.is_visible("Bring back Torleif Haugen")
+}
+
+test "a dot on somebody else's stair sits nobody out, and keeps its tip when it's wound back" {
+  set_time_limit(120s)
+  tab = open_club(january_club([("Ann", 0, 300), ("Bo", 0, 100), ("Cy", 20, 300), ("Di", 35, 400)]))
+  tip = "Cy, 300 cm, Jan 21, 2020 · terrace 2"
+  expect tab.count(css(".attempt")) == 3 and tip_at(tab, 691.2, 56.0) == tip
+  tab.pointer_down()
+  tab.pointer_up()
+  expect board(tab) == "Ann 30"
+  tab.hover(css("h1"))
+  tab.type("Day shown", "{on_day(9).day_number()}")
+  expect board(tab) == "Ann 9" and tip_at(tab, 691.2, 56.0) == tip
 }
 
 // Here day d is at x = 46 + d, and score s at y = 426 - s. The rows' dots and stairs overlap, and
