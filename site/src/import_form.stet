@@ -146,7 +146,7 @@ fn explain(refusal: Refusal, wanted: Import) -> Text {
     :event_gone => gone_warning(wanted.shown)
     :no_room(new_count, room) => {
       shortage = "The logbook has room for only {room.with_commas()}"
-      if new_count == wanted.sheet.entries.size {
+      if new_count == wanted.sheet.rows.size {
         "{shortage} of these {new_count.with_commas()}."
       } else {
         "{tally(wanted.sheet, new_count)} {shortage} more."
@@ -157,7 +157,7 @@ fn explain(refusal: Refusal, wanted: Import) -> Text {
 
 fn summary(wanted: Import, outcome: Outcome, replaces: Bool) -> Text {
   sheet = wanted.sheet
-  var text = "{sheet.entries.size.with_noun("attempt", "attempts")} found"
+  var text = "{sheet.rows.size.with_noun("attempt", "attempts")} found"
   if wanted.scope != :whole_club
       and shown.events.size > 1
       and sheet.events.map(one => one.name) == [none] {
@@ -165,7 +165,7 @@ fn summary(wanted: Import, outcome: Outcome, replaces: Bool) -> Text {
   }
 
   text.add(".")
-  if not replaces and not sheet.entries.is_empty() { text.add(" {tally(sheet, outcome.added)}") }
+  if not replaces and not sheet.rows.is_empty() { text.add(" {tally(sheet, outcome.added)}") }
   settings = sheet.settings else return text
   if wanted.scope == :whole_club {
     "{text} The club will take the sheet’s settings: {describe(settings)}."
@@ -175,7 +175,7 @@ fn summary(wanted: Import, outcome: Outcome, replaces: Bool) -> Text {
 }
 
 fn tally(sheet: Sheet, new_count: Size) -> Text {
-  skipped = sheet.entries.size - new_count
+  skipped = sheet.rows.size - new_count
   "{new_count.with_commas()} new, and {skipped.with_commas()} skipped as already in the logbook."
 }
 

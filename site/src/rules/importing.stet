@@ -72,7 +72,13 @@ pub fn Import.apply(self, club: Club, now_ms: Int) -> Outcome fails Refusal {
     event_ids.push(find_or_add(edit logbook, @event_for(listed, club, first_id + at), listed.line))
   }
 
-  entries = @sheet.entries.map(entry => Entry { ..entry, event: event_ids[entry.event] })
+  entries = @sheet.rows.map(row => Entry {
+    event: event_ids[row.event_at],
+    performer: row.performer,
+    date: row.date,
+    score: row.score,
+  })
+
   added = logbook.add_new(entries)
     else fail Refusal.no_room(logbook.new_among(entries).size, max_attempts - logbook.attempts.size)
   if @scope == :whole_club and @sheet.settings is some(settings) {

@@ -1,21 +1,24 @@
 // Attempts as rows of a spreadsheet, whether they're in a CSV file or pasted.
 import csv
 import time
-import ./attempt { Goal, Score }
+import ./attempt { Goal, Name, Score }
 import ./club {
-  Club, Entry, Event, EventName, max_club_name_chars, max_event_name_chars, max_unit_chars,
-  performer_key, read_event_name, read_name,
+  Club, Event, EventName, max_club_name_chars, max_event_name_chars, max_unit_chars, performer_key,
+  read_event_name, read_name,
 }
 import ./direction { isolated }
 
 const setting_headings: List<Text> = ["club name", "score unit", "best score is", "closing date"]
 
-// An entry's event is a position in `events`. Only a download has settings.
+// Only a download has settings.
 pub data Sheet {
   events: List<SheetEvent> = [],
-  entries: List<Entry> = [],
+  rows: List<SheetRow> = [],
   settings: Settings? = none,
 }
+
+// A row's event has no id until it's imported, so `event_at` is its position in the sheet's events.
+pub data SheetRow { event_at: Size, performer: Name, date: time.Date, score: Score }
 
 // Rows with no `event` column are in one that has no name. The line is that of its first row.
 pub data SheetEvent { name: EventName?, line: Int, scoring: Scoring? = none }
@@ -79,19 +82,19 @@ fn Sheet.add_row(
   is_empty = is_empty_event(cells, columns)
   if is_empty and columns.event is none { return }
   name = columns.event.map(at => read_event(cells[at], line))
-  event = event_places.get_or_insert(performer_key(name else ""), @events.size)
-  if event == @events.size { @events.push(SheetEvent { name, line }) }
-  if not is_empty { @entries.push(read_entry(cells, columns, event, line)) }
+  event_at = event_places.get_or_insert(performer_key(name else ""), @events.size)
+  if event_at == @events.size { @events.push(SheetEvent { name, line }) }
+  if not is_empty { @rows.push(read_row(cells, columns, event_at, line)) }
 
   places = columns.settings else return
   (settings, scoring) = (read_settings(cells, places, line), read_scoring(cells, places, line))
   if @settings is some(earlier) and earlier != settings { fail settings_differ(none, line) }
-  if @events[event].scoring is some(earlier) and earlier != scoring {
-    fail settings_differ(@events[event].name, line)
+  if @events[event_at].scoring is some(earlier) and earlier != scoring {
+    fail settings_differ(@events[event_at].name, line)
   }
 
   @settings = settings
-  @events[event].scoring = scoring
+  @events[event_at].scoring = scoring
 }
 
 pub fn settings_differ(event: EventName?, line: Int) -> BadRow {
@@ -218,10 +221,10 @@ fn read_date(text: Str, line: Int) -> time.Date {
     else fail BadRow { line, reason: "“{isolated(text)}” isn’t a date like 2024-05-17" }
 }
 
-fn read_entry(cells: [Text], columns: Columns, event: Size, line: Int) -> Entry {
+fn read_row(cells: [Text], columns: Columns, event_at: Size, line: Int) -> SheetRow {
   (date, score) = (cells[columns.date].trim(), cells[columns.score].trim())
-  Entry {
-    event,
+  SheetRow {
+    event_at,
     date: read_date(date, line),
     performer: read_name(csv.unescape_formula(cells[columns.performer]))
       else fail BadRow { line, reason: "the name is missing or too long" },

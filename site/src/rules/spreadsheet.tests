@@ -1,12 +1,11 @@
 import messages
+import ./club { Entry }
 import ./examples { Unseen, empty_club }
 
 with Intl = messages.English {}
 
 fn summary(text: Str) -> Text {
-  read_rows(text).entries
-    .map(one => "{one.date} {one.performer} {plain_score(one.score)}")
-    .join("; ")
+  read_rows(text).rows.map(one => "{one.date} {one.performer} {plain_score(one.score)}").join("; ")
 }
 
 expect summary("") == ""
@@ -55,8 +54,8 @@ test "what's written reads back" (typed: List<Entry>, goal: Goal, closing: time.
 fn expect_to_read_back(settings: Club, entries: [Entry]) {
   club = with_entries(settings, entries)
   sheet = read_rows(write_rows(club))
-  expect sheet.entries == club.logbook.attempts.map(one => Entry {
-    event: 0,
+  expect sheet.rows == club.logbook.attempts.map(one => SheetRow {
+    event_at: 0,
     performer: one.performer,
     date: one.date,
     score: one.score,
@@ -280,7 +279,7 @@ test "rows whose events' names match are in one, which has the first spelling" {
   )
   expect sheet.events
     == [SheetEvent { name: "Hat kick", line: 2 }, SheetEvent { name: "Run", line: 3 }]
-  expect sheet.entries.map(entry => entry.event) == [0, 1, 0]
+  expect sheet.rows.map(one => one.event_at) == [0, 1, 0]
 }
 
 test "a bad or blank event is refused, by its line" {
@@ -324,5 +323,5 @@ test "only a download with an event column can have a row with no attempt, and a
 test "an empty event's row is ignored with the event column" {
   text = "{all_headings},event\n2024-05-17,Bo,3,Ours,s,lowest,,Run\n,,,Ours,m,highest,,Kick"
   sheet = read_rows(text, ignores_events: true)
-  expect sheet.entries.size == 1 and sheet.events.map(event => event.name) == [none]
+  expect sheet.rows.size == 1 and sheet.events.map(event => event.name) == [none]
 }
