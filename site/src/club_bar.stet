@@ -13,7 +13,7 @@ import ./replay
 import ./rules/club { main_name }
 import ./rules/direction { isolated }
 import ./rules/spreadsheet { write_rows }
-import ./sample { sample_with }
+import ./rules/sample { sample_with }
 import ./shown
 import ./store
 

@@ -3,7 +3,7 @@ import widgets/dialog
 import ./event_form { GoneWarning, ScoringFields }
 import ./explore
 import ./rules/attempt { Goal }
-import ./rules/club { Club, Event, Logbook, main_event, max_club_name_chars }
+import ./rules/club { Club, Event, Logbook, default_club_name, main_event, max_club_name_chars }
 import ./rules/direction { isolated }
 import ./shown
 import ./store
@@ -17,7 +17,7 @@ pub view ClubDialog(is_new: Bool, on.close) {
   live title = if is_new { "Start a new club" } else { "Club settings" }
 
   fn save() {
-    chosen_name: Text = if @name.is_blank() { "My club" } else { @name.trim() }
+    chosen_name: Text = if @name.is_blank() { default_club_name } else { @name.trim() }
     if is_new {
       first = main_event(store.unused_event_id(), @unit.trim(), @goal)
       started = Club { name: chosen_name, logbook: Logbook(first) }
@@ -41,7 +41,8 @@ pub view ClubDialog(is_new: Bool, on.close) {
     <form on.submit={save()}>
       <h2>{@title}</h2>
       <label>
-        "Name" <input maxlength={max_club_name_chars} placeholder="My club" value={edit @name}/>
+        "Name"
+        <input maxlength={max_club_name_chars} placeholder={default_club_name} value={edit @name}/>
       </label>
       if not is_new and shown.events.size > 1 {
         <p class="muted">"For the event {isolated(@event.name)}:"</p>

@@ -11,7 +11,7 @@ import ./rules/examples {
   club_of, contents, events_club, january_club, juniors, on_day, saved_before_events, scored,
   seniors, small_club, sprint, three_events,
 }
-import ./sample { sample }
+import ./rules/sample { sample }
 
 with test_tabs
 

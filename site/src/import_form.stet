@@ -6,11 +6,10 @@ import widgets/toasts
 import ./event_form { gone_warning }
 import ./explore
 import ./new_events { NewEvents }
-import ./rules/club { Club, Event, Logbook }
+import ./rules/club { Club, Event }
 import ./rules/direction { isolated }
 import ./rules/importing { Import, Outcome, Refusal, scope_of }
 import ./rules/spreadsheet { BadRow, Scoring, Settings, Sheet, mentions, read_rows }
-import ./sample { sample }
 import ./shown
 import ./store
 import ./words
@@ -226,28 +225,8 @@ fn add_to_club(wanted: Import) -> Outcome? {
 }
 
 fn make_way(wanted: Import, seen: Club) -> Outcome? {
-  outcome = replaced(store.club, store.is_sample, wanted, Clock.now().ms()) catch _ { return none }
+  outcome = wanted.apply(store.club, Clock.now().ms()) catch _ { return none }
   if not store.replace_club(seen, outcome.club) { return none }
   explore.start_over()
   outcome
-}
-
-fn replaced(club: Club, is_sample: Bool, wanted: Import, now_ms: Int) -> Outcome fails Refusal {
-  require not wanted.sheet.events.is_empty()
-
-  // Only a download that replaces the whole club moves the day on which reigns stop.
-  claim if succeeds and wanted.scope != :whole_club { result.club.closing == club.closing }
-
-  wanted.apply(club_before(club, is_sample, wanted), now_ms)
-}
-
-// Someone's own club keeps its settings, but the sample's name goes with its attempts. So does its
-// unit, unless the sheet names events.
-fn club_before(club: Club, is_sample: Bool, wanted: Import) -> Club {
-  main = club.logbook.events[0]
-  is_untouched_sample =
-    is_sample and club.name == sample.name and Event { ..main, id: 0 } == sample.logbook.events[0]
-  if not is_untouched_sample { return club }
-  unit = if wanted.scope == :shown_attempts { "" } else { main.unit }
-  Club { ..club, name: "My club", logbook: Logbook(Event { ..main, unit }) }
 }

@@ -10,6 +10,7 @@ import ./rules/examples {
   Small, Try, club_of, contents, empty_club, events_club, january_club, on_day, scored, small_club,
   three_kicks,
 }
+import ./rules/sample { sample }
 import ./rules/spreadsheet { write_rows }
 
 with test_tabs

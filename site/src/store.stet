@@ -9,7 +9,7 @@ import ./rules/attempt { Attempt, Goal, Name }
 import ./rules/club { Club, Entry, Event, EventName, EventRefusal, read_club }
 import ./rules/direction { isolated }
 import ./rules/importing { Import, Outcome }
-import ./sample { sample }
+import ./rules/sample { has_sample_attempts, sample }
 
 // Undo puts back a whole club, so after another tab's change it would erase that.
 live slot = storage.slot("club", sample, from_text: read_club, on.outside_change: catch_up())
@@ -34,9 +34,7 @@ pub live closing = @club.closing else @today
 // The attempts as this tab last saved or heard of them, with which another tab's are compared.
 var known_attempts = @attempts
 
-pub live is_sample = @club.logbook.events.size == 1
-  and @attempts.map(one => Attempt { ..one, event: 0 }) == sample.logbook.attempts
-
+pub live is_sample = has_sample_attempts(@club)
 pub live has_own_attempts = not @is_sample and not @attempts.is_empty()
 pub live is_unreadable = @slot.is_unreadable
 pub live can_undo = @history.can_undo()

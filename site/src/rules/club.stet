@@ -15,6 +15,7 @@ pub const max_attempts = 3000
 
 pub const max_club_name_chars = 60
 pub const max_unit_chars = 12
+pub const default_club_name = "My club"
 
 pub data Club {
   name: Text,

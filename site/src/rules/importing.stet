@@ -1,8 +1,10 @@
 // What an import does to a club.
 import ./club {
-  Club, Entry, Event, Logbook, have_own_names, main_name, max_attempts, max_events, performer_key,
+  Club, Entry, Event, Logbook, default_club_name, have_own_names, main_name, max_attempts,
+  max_events, performer_key,
 }
 import ./direction { isolated }
+import ./sample { is_untouched_sample }
 import ./spreadsheet { BadRow, Scoring, Sheet, SheetEvent, settings_differ }
 
 // What makes way for a sheet.
@@ -34,7 +36,29 @@ pub data Outcome { club: Club, event_ids: List<Int>, added: Size }
 
 pub type Refusal = bad_row(BadRow) | no_room(new_count: Size, room: Int) | event_gone
 
+// Returns the club as the import leaves it. The form previews this, and the same is then saved.
 pub fn Import.apply(self, club: Club, now_ms: Int) -> Outcome fails Refusal {
+  require @scope == :nothing or not @sheet.events.is_empty()
+
+  // Only a download that replaces the whole club moves the day on which reigns stop.
+  claim if succeeds and @scope != :whole_club { result.club.closing == club.closing }
+
+  @merge_into(@without_sample(club), now_ms)
+}
+
+// When the sample is replaced, its name goes with its attempts. So does its unit, unless the sheet
+// names events.
+fn Import.without_sample(self, club: Club) -> Club {
+  // Someone's own club is left alone, and so is a sample that's only added to.
+  claim result == club or (@scope != :nothing and is_untouched_sample(club))
+
+  if @scope == :nothing or not is_untouched_sample(club) { return club }
+  main = club.logbook.events[0]
+  unit = if @scope == :shown_attempts { "" } else { main.unit }
+  Club { ..club, name: default_club_name, logbook: Logbook(Event { ..main, unit }) }
+}
+
+fn Import.merge_into(self, club: Club, now_ms: Int) -> Outcome fails Refusal {
   require @scope == :nothing or not @sheet.events.is_empty()
 
   // An import that only adds leaves every event's settings, and every attempt, as they were.

@@ -4,7 +4,7 @@ import ../rules/examples { history }
 import ../rules/peel { peel }
 import ../rules/reigns { staircase }
 import ../rules/rivals { without }
-import ../sample { sample }
+import ../rules/sample { sample }
 
 with Intl = messages.English {}
 

@@ -5,7 +5,7 @@ import ../helpers { board, open_club, tip_at }
 import ../rules/attempt { Name, Score }
 import ../rules/club { Club }
 import ../rules/examples { club_of, january_club, on_day, small_club }
-import ../sample { sample }
+import ../rules/sample { sample }
 
 with test_tabs
 

@@ -1,4 +1,4 @@
-import ./rules/rivals { near_champions, rivalries }
+import ./rivals { near_champions, rivalries }
 
 test "the guest's one kick hides the greatest near champion" {
   attempts = sample.logbook.attempts

@@ -2,8 +2,8 @@
 // stick.
 import random
 import time
-import ./rules/attempt { Name, Score }
-import ./rules/club { Club, Entry, Event, Logbook, main_event }
+import ./attempt { Attempt, Name, Score }
+import ./club { Club, Entry, Event, Logbook, main_event }
 
 // A dancer's best possible kick grows from `start` to `peak` centimeters over their years in the
 // club.
@@ -35,6 +35,19 @@ pub fn sample_with(event: Int) -> Club {
 
   if not logbook.add(entries) { panic("the sample is too large") }
   Club { ..sample, logbook }
+}
+
+// Whether the club has one event with just these attempts, whatever its settings.
+pub fn has_sample_attempts(club: Club) -> Bool {
+  club.logbook.events.size == 1
+    and club.logbook.attempts.map(one => Attempt { ..one, event: 0 }) == sample.logbook.attempts
+}
+
+// Whether it has the sample's settings too, except perhaps for the closing date.
+pub fn is_untouched_sample(club: Club) -> Bool {
+  club.name == sample.name
+    and Event { ..club.logbook.events[0], id: 0 } == sample.logbook.events[0]
+    and has_sample_attempts(club)
 }
 
 fn sample_logbook() -> Logbook {
