@@ -136,7 +136,7 @@ fn preview_of(reading: Reading, replaces: Bool, event: Event) -> Preview {
 }
 
 fn Preview.has_news(self) -> Bool {
-  self is :ready(wanted, outcome) and (wanted.scope != :nothing or outcome.club != store.club)
+  self is :ready(wanted, outcome) and (not wanted.only_adds() or outcome.club != store.club)
 }
 
 fn explain(refusal: Refusal, wanted: Import) -> Text {
@@ -184,7 +184,7 @@ fn describe(settings: Settings) -> Text {
 
 // Says what will go, if anything will.
 fn losses(wanted: Import, outcome: Outcome) -> Text? {
-  if wanted.scope == :nothing { return none }
+  if wanted.only_adds() { return none }
   if wanted.scope == :shown_attempts {
     count = store.club.logbook.attempts_of(wanted.shown.id).size
     if count == 0 { return none }
@@ -204,29 +204,10 @@ fn losses(wanted: Import, outcome: Outcome) -> Text? {
 }
 
 fn bring_in(wanted: Import, seen: Club) {
-  outcome = (if wanted.scope == :nothing { add_to_club(wanted) } else { make_way(wanted, seen) })
-    else return
+  outcome = store.import_sheet(wanted, seen) else return
+  if not wanted.only_adds() { explore.start_over() }
   first = outcome.event_ids[0]
   if first != shown.event.id { explore.show_event(first) }
   toasts.show("Imported {outcome.added.with_noun("attempt", "attempts")}.")
   @is_open = false
-}
-
-fn add_to_club(wanted: Import) -> Outcome? {
-  outcome = store.add_sheet(wanted)
-  if outcome is none {
-    toasts.show(
-      "The club has just changed, perhaps in another tab, so nothing was imported.",
-      kind: :warning,
-    )
-  }
-
-  outcome
-}
-
-fn make_way(wanted: Import, seen: Club) -> Outcome? {
-  outcome = wanted.apply(store.club, Clock.now().ms()) catch _ { return none }
-  if not store.replace_club(seen, outcome.club) { return none }
-  explore.start_over()
-  outcome
 }

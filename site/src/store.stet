@@ -71,16 +71,27 @@ fn find_unreadable_clubs() {
 // Returns false if there isn't room for them all, or an event has gone.
 pub fn add(entries: [Entry]) -> Bool { change(saved => saved.logbook.add(entries)) }
 
-// Adds a sheet to whatever is saved by now. It returns none and adds nothing if that's refused, or
-// if the events have other names than the form went by.
-pub fn add_sheet(wanted: Import) -> Outcome? {
-  (seen, now_ms) = (event_names(@club), Clock.now().ms())
-  change(saved => {
-    if event_names(saved) != seen { return none }
-    outcome = wanted.apply(saved, now_ms) catch _ { return none }
+// Saves an import, or says that it can't and returns none. One that adds goes on top of whatever is
+// saved by now, if the events have the same names. One that replaces saves just what the form
+// previewed, if the saved club is still the one `seen`, which someone agreed to give up.
+pub fn import_sheet(wanted: Import, seen: Club) -> Outcome? {
+  (only_adds, previewed, now_ms) = (wanted.only_adds(), copy @club, Clock.now().ms())
+  imported = change(saved => {
+    is_agreed = if only_adds { event_names(saved) == event_names(previewed) } else { saved == seen }
+    if not is_agreed { return none }
+    outcome = wanted.apply(if only_adds { saved } else { previewed }, now_ms) catch _ {
+      return none
+    }
+
     saved = outcome.club
     some(outcome)
   })
+
+  if imported is none {
+    warn_of_change(if only_adds { "nothing was imported" } else { "it wasn’t replaced" })
+  }
+
+  imported
 }
 
 fn event_names(one: Club) -> List<EventName> { one.logbook.events.map(event => event.name) }
@@ -140,10 +151,7 @@ pub fn remove_event(event: Event, seen: [Attempt]) {
   if is_removed {
     offer_undo("Deleted {isolated(event.name)}.")
   } else {
-    toasts.show(
-      "The club has just changed, perhaps in another tab, so {isolated(event.name)} wasn’t deleted.",
-      kind: :warning,
-    )
+    warn_of_change("{isolated(event.name)} wasn’t deleted")
   }
 }
 
@@ -161,14 +169,15 @@ pub fn unused_event_id() -> Int { @club.logbook.unused_id(Clock.now().ms()) }
 // tells them so and returns false.
 pub fn replace_club(seen: Club, other: Club) -> Bool {
   is_replaced = change(saved => replace_if_unchanged(edit saved, seen, other))
-  if not is_replaced {
-    toasts.show(
-      "The club has just changed, perhaps in another tab, so it wasn’t replaced.",
-      kind: :warning,
-    )
-  }
-
+  if not is_replaced { warn_of_change("it wasn’t replaced") }
   is_replaced
+}
+
+fn warn_of_change(consequence: Str) {
+  toasts.show(
+    "The club has just changed, perhaps in another tab, so {consequence}.",
+    kind: :warning,
+  )
 }
 
 fn replace_if_unchanged(edit saved: Club, seen: Club, other: Club) -> Bool {

@@ -31,6 +31,8 @@ pub fn scope_of(club: Club, sheet: Sheet, replaces: Bool) -> Scope {
 // `chosen` has what was set in the form for new events, by their names' keys.
 pub data Import { sheet: Sheet, scope: Scope, shown: Event, chosen: Map<Text, Scoring> = Map() }
 
+pub fn Import.only_adds(self) -> Bool { @scope == :nothing }
+
 // `event_ids` says where each of the sheet's events went, and `added` counts the new attempts.
 pub data Outcome { club: Club, event_ids: List<Int>, added: Size }
 
