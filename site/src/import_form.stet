@@ -1,18 +1,16 @@
-// The dialog that takes attempts from a spreadsheet.
-import locale
+// The dialog that takes attempts from a spreadsheet. What an import does is in
+// rules/importing.stet.
 import uploads
 import widgets/dialog
 import widgets/toasts
-import ./event_form { gone_warning }
 import ./explore
+import ./import_words { describe_row, explain, losses, summary }
 import ./new_events { NewEvents }
 import ./rules/club { Club, Event }
-import ./rules/direction { isolated }
-import ./rules/importing { Import, Outcome, Refusal, scope_of }
-import ./rules/spreadsheet { BadRow, Scoring, Settings, Sheet, mentions, read_rows }
+import ./rules/importing { Import, Outcome, scope_of }
+import ./rules/spreadsheet { Scoring, Sheet, mentions, read_rows }
 import ./shown
 import ./store
-import ./words
 
 // The largest download is smaller than this, and a much larger file would freeze the text box.
 const max_file_bytes = 3_000_000
@@ -122,8 +120,6 @@ fn read(text: Str, ignores_events: Bool) -> Reading {
   })
 }
 
-fn describe_row(bad: BadRow) -> Text { "Line {bad.line}: {bad.reason}." }
-
 fn preview_of(reading: Reading, replaces: Bool, event: Event) -> Preview {
   sheet = match reading {
     :read(found) => found
@@ -137,70 +133,6 @@ fn preview_of(reading: Reading, replaces: Bool, event: Event) -> Preview {
 
 fn Preview.has_news(self) -> Bool {
   self is :ready(wanted, outcome) and (not wanted.only_adds() or outcome.club != store.club)
-}
-
-fn explain(refusal: Refusal, wanted: Import) -> Text {
-  match refusal {
-    :bad_row(bad) => describe_row(bad)
-    :event_gone => gone_warning(wanted.shown)
-    :no_room(new_count, room) => {
-      shortage = "The logbook has room for only {room.with_commas()}"
-      if new_count == wanted.sheet.rows.size {
-        "{shortage} of these {new_count.with_commas()}."
-      } else {
-        "{tally(wanted.sheet, new_count)} {shortage} more."
-      }
-    }
-  }
-}
-
-fn summary(wanted: Import, outcome: Outcome, replaces: Bool) -> Text {
-  sheet = wanted.sheet
-  var text = "{sheet.rows.size.with_noun("attempt", "attempts")} found"
-  if wanted.scope != :whole_club
-      and shown.events.size > 1
-      and sheet.events.map(one => one.name) == [none] {
-    text.add(" for {isolated(wanted.shown.name)}")
-  }
-
-  text.add(".")
-  if not replaces and not sheet.rows.is_empty() { text.add(" {tally(sheet, outcome.added)}") }
-  settings = sheet.settings else return text
-  if wanted.scope == :whole_club {
-    "{text} The club will take the sheet’s settings: {describe(settings)}."
-  } else {
-    "{text} The club will keep its own settings."
-  }
-}
-
-fn tally(sheet: Sheet, new_count: Size) -> Text {
-  skipped = sheet.rows.size - new_count
-  "{new_count.with_commas()} new, and {skipped.with_commas()} skipped as already in the logbook."
-}
-
-fn describe(settings: Settings) -> Text {
-  "{isolated(settings.name)} · closing date {settings.closing.map(date => locale.date(date)) else "today"}"
-}
-
-// Says what will go, if anything will.
-fn losses(wanted: Import, outcome: Outcome) -> Text? {
-  if wanted.only_adds() { return none }
-  if wanted.scope == :shown_attempts {
-    count = store.club.logbook.attempts_of(wanted.shown.id).size
-    if count == 0 { return none }
-    return "{words.possessive(wanted.shown.name)} {count.with_noun("attempt", "attempts")} will go."
-  }
-
-  var going = shown.events
-    .filter(event => outcome.club.logbook.event_named(event.name) is none)
-    .map(event => isolated(event.name))
-  match store.attempts.size {
-    0 => {}
-    1 => going.insert(0, "The only attempt")
-    else => going.insert(0, "All {store.attempts.size.with_commas()} attempts")
-  }
-
-  if going.is_empty() { none } else { "{words.list(going)} will go." }
 }
 
 fn bring_in(wanted: Import, seen: Club) {
