@@ -5,7 +5,7 @@ import widgets/toasts
 import widgets/tooltips
 import ./attempt_form { AttemptDialog }
 import ./board { Board }
-import ./club_bar { Caption, ClubMenu, UnreadableWarning }
+import ./club_bar { Caption, ClubMenu }
 import ./controls { Peeler, Timeline }
 import ./event_bar { EventBar }
 import ./import_form { ImportDialog }
@@ -15,6 +15,7 @@ import ./scene/scene { Scene }
 import ./shown
 import ./stairs_table { StairsTable }
 import ./store
+import ./unreadable { UnreadableWarning }
 import ./what_ifs { NearChampions, Rivals }
 
 // Only the functions that keep the undo history may save, so a later change can't go round them.

@@ -4,6 +4,7 @@ import time
 import widgets/combobox
 import widgets/dialog
 import widgets/toasts
+import ./calendar
 import ./event_form { GoneWarning, is_gone }
 import ./explore
 import ./inks { Performer }
@@ -39,7 +40,7 @@ pub view AttemptDialog() {
 
 view Form(title: Str, original: Attempt?) {
   var name: Text = original?.performer else ""
-  var date: time.Date? = original?.date else (@last_date else store.today)
+  var date: time.Date? = original?.date else (@last_date else calendar.today)
   var score: Text = original.map(attempt => plain_score(attempt.score)) else ""
   var event = shown.event
   var problem = ""

@@ -2,4 +2,3 @@
 .caption p { display: flex; flex-wrap: wrap; gap: 0 12px; align-items: baseline; overflow-wrap: anywhere }
 .caption strong { font: 1.2rem var(--font-heading) }
 .facts { color: var(--muted-foreground) }
-.unreadable { display: flex; flex-wrap: wrap; gap: 8px 16px; align-items: center }

@@ -16,6 +16,7 @@ import ./rules/spreadsheet { write_rows }
 import ./rules/sample { sample_with }
 import ./shown
 import ./store
+import ./unreadable
 
 type Opened = nothing | settings | new_club | rename
 
@@ -27,9 +28,9 @@ pub view ClubMenu() {
     <menus.MenuItem on.click={@opened = :new_club}>"Start a new club…"</menus.MenuItem>
     <menus.MenuItem on.click={begin_importing()}>"Import from a spreadsheet…"</menus.MenuItem>
     <menus.MenuItem on.click={download()}>"Download the logbook"</menus.MenuItem>
-    for i, text in store.unreadable_clubs key i {
-      <menus.MenuItem on.click={download_unreadable(text)}>
-        if store.unreadable_clubs.size == 1 {
+    for i, text in unreadable.texts key i {
+      <menus.MenuItem on.click={unreadable.download_text(text)}>
+        if unreadable.texts.size == 1 {
           "Download the unreadable club"
         } else {
           "Download unreadable club {i + 1}"
@@ -51,17 +52,6 @@ pub view ClubMenu() {
 fn download() {
   Files.download(File([write_rows(store.club)], "logbook.csv"))
 }
-
-pub view UnreadableWarning() {
-  <p class="alert warning unreadable">
-    <span>"The club that this browser saved couldn’t be read, so this is the sample."</span>
-    if store.unreadable_clubs.last() is some(text) {
-      <button class="small" on.click={download_unreadable(text)}>"Download its text"</button>
-    }
-  </p>
-}
-
-fn download_unreadable(text: Str) { Files.download(File([text], "unreadable-club.txt")) }
 
 action load_sample() {
   skip if running

@@ -1,4 +1,4 @@
-import test_tabs { css, open_blank_tab, open_tab, wait }
+import test_tabs { css, open_blank_tab, wait }
 import ./helpers {
   add_attempt, board, choose, open_club, open_saved, rows, save_elsewhere, save_text_elsewhere,
   saved_text, set_closing,
@@ -99,41 +99,6 @@ test "going back to the sample asks first, and can be undone" {
   expect tab.is_visible("Fjellbygda Hat Kickers")
   tab.click("Undo")
   expect board(tab) == "Bo 89, Ann 10"
-}
-
-test "a saved club that can't be read is reported" {
-  tab = open_tab("/")
-  save_text_elsewhere(tab, "nonsense")
-  tab.reload()
-  expect tab.is_visible("The club that this browser saved couldn’t be read, so this is the sample.")
-}
-
-test "a saved club that can't be read can be downloaded, even after a change and a reload" {
-  set_time_limit(120s)
-  damaged = `{"name":"Harriers","logb`
-  tab = open_saved(damaged)
-  expect tab.is_visible("Fjellbygda Hat Kickers")
-  tab.click(css(".alert.warning button"))
-  add_attempt(tab, "Eve", "2020-01-01", "1")
-  tab.reload()
-  expect tab.count(css(".alert.warning")) == 0
-  choose(tab, "Download the unreadable club")
-  expect tab.downloads().map(file => file.body.utf8_lossy()) == [damaged, damaged]
-}
-
-test "a browser that never had an unreadable club offers none" {
-  tab = open_club(small_club())
-  add_attempt(tab, "Eve", "2020-01-01", "1")
-  tab.click("Your own scores")
-  expect tab.is_visible("Download the logbook") and not tab.screen().contains("unreadable")
-}
-
-test "a saved club in which two attempts share an id is refused" {
-  tab = open_club(small_club())
-  saved = saved_text(tab)
-  save_text_elsewhere(tab, saved.replace(`"id":2`, `"id":1`))
-  tab.reload()
-  expect tab.is_visible("The club that this browser saved couldn’t be read, so this is the sample.")
 }
 
 test "someone who was saved under two spellings has their reigns added up" {

@@ -1,9 +1,9 @@
 // The club, which is saved in the browser.
-import locale
 import storage
 import time
 import extra/undo
 import widgets/toasts
+import ./calendar
 import ./explore
 import ./rules/attempt { Attempt, Goal, Name }
 import ./rules/club { Club, Entry, Event, EventName, EventRefusal, read_club }
@@ -11,8 +11,10 @@ import ./rules/direction { isolated }
 import ./rules/importing { Import, Outcome }
 import ./rules/sample { has_sample_attempts, sample }
 
+pub const storage_key = "club"
+
 // Undo puts back a whole club, so after another tab's change it would erase that.
-live slot = storage.slot("club", sample, from_text: read_club, on.outside_change: catch_up())
+live slot = storage.slot(storage_key, sample, from_text: read_club, on.outside_change: catch_up())
 var history = undo.History<Version>.new(max_steps: 100)
 
 // A correction can leave the same club as a rename, but only a rename takes along who's sitting
@@ -21,15 +23,9 @@ type Version { club: Club, is_renamed: Bool }
 
 var is_renamed = false
 
-pub var today = local_today()
-
-// Each saved text that couldn't be read and that the browser still keeps, with the latest last.
-pub var unreadable_clubs = List<Text>()
-live other_tabs = storage.watch("club", on.outside_change: find_unreadable_clubs())
-
 pub live club = @slot.value
 pub live attempts = @club.logbook.attempts
-pub live closing = @club.closing else @today
+pub live closing = @club.closing else calendar.today
 
 // The attempts as this tab last saved or heard of them, with which another tab's are compared.
 var known_attempts = @attempts
@@ -39,34 +35,6 @@ pub live has_own_attempts = not @is_sample and not @attempts.is_empty()
 pub live is_unreadable = @slot.is_unreadable
 pub live can_undo = @history.can_undo()
 pub live can_redo = @history.can_redo()
-
-// A page that's left open overnight moves on to the new day.
-task follow_the_calendar {
-  loop {
-    await sleep(1m)
-    @today = local_today()
-  }
-}
-
-fn local_today() -> time.Date { locale.local_date(Clock.now()) else time.date(Clock.now()) }
-
-task follow_the_saves {
-  restart on @club, @is_unreadable
-
-  find_unreadable_clubs()
-}
-
-// Before the slot saves over such a text, it copies it to "club.unread", or if that's taken, to
-// "club.unread.2" and so on.
-fn find_unreadable_clubs() {
-  keys = Storage.keys(:local).filter(key => key.starts_with("club.unread"))
-  @unreadable_clubs =
-    keys.sorted_by(key => (key.size, key)).filter_map(key => Storage.get(:local, key))
-  if @is_unreadable and Storage.get(:local, "club") is some(text) {
-    @unreadable_clubs.retain(other => other != text)
-    @unreadable_clubs.push(text)
-  }
-}
 
 // Returns false if there isn't room for them all, or an event has gone.
 pub fn add(entries: [Entry]) -> Bool { change(saved => saved.logbook.add(entries)) }

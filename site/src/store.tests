@@ -1,8 +1,8 @@
 // What happens to the saved club when another tab changes it too.
-import test_tabs { BrowserTab, css, open_tab, role, wait }
+import test_tabs { BrowserTab, css, open_tab, role }
 import ./helpers {
   add_attempt, board, choose, open_club, open_import, open_rename, replace_box, save_elsewhere,
-  save_text_elsewhere, saved_club,
+  saved_club,
 }
 import ./rules/attempt { Goal }
 import ./rules/examples { club_of, contents, empty_club, on_day, scored, small_club, three_kicks }
@@ -219,60 +219,4 @@ test "an attempt that another tab has corrected isn't said to be deleted" {
   tab.click("Delete Bo, 20 cm, Jan 11, 2020")
   expect board(tab) == "Bo 89" and not tab.is_visible("Put it back")
   expect tab.is_visible("This attempt has been changed in another tab.")
-}
-
-table Damage | text: Str {
-  cut_short  | `{"name":"Harriers","logb`
-  empty      | ""
-  odd        | "\u{feff} Åse\r\n\u{0}🎩\n"
-}
-
-// How the text that couldn't be read comes to be saved over.
-type Sequel =
-  | change
-  | change_unaware
-  | change_elsewhere
-  | change_after_reload
-  | undo_once_there_is_room
-
-// Downloads all that the menu offers, and closes it.
-fn rescued(tab: BrowserTab) -> List<Text> {
-  earlier = tab.downloads().size
-  tab.click("Your own scores")
-  offers = tab.texts(role(:menuitem)).filter(item => item.contains("unreadable"))
-  tab.press("escape")
-  for offer in offers {
-    wait(1s)
-    choose(tab, offer)
-  }
-
-  tab.downloads()[earlier..].map(file => file.body.utf8_lossy())
-}
-
-test "every text that couldn't be read stays on offer, exactly as it was" {
-  set_time_limit(8m)
-  sequel = Sequel.all[each(0..Sequel.all.size)]
-  damages = [Damage.all[each(0..Damage.all.size)], Damage.cut_short]
-  tab = open_club(small_club())
-  var lost = List<Text>()
-  for damage in damages {
-    save_text_elsewhere(tab, damage.text, is_heard: sequel != :change_unaware)
-    if not lost.has(damage.text) { lost.push(damage.text) }
-    if sequel == :change_after_reload { tab.reload() }
-    if sequel != :change_unaware {
-      tab.click(css(".alert.warning button"))
-      expect tab.downloads().last()?.body.utf8_lossy() == damage.text
-    }
-
-    tab.set_storage_full(sequel == :undo_once_there_is_room)
-    helpers.set_closing(if sequel == :change_elsewhere { open_tab("/") } else { tab }, "2000-01-01")
-    expect rescued(tab).sorted() == lost.sorted()
-    if sequel == :undo_once_there_is_room {
-      tab.set_storage_full(false)
-      tab.click("Undo")
-    }
-  }
-
-  tab.reload()
-  expect rescued(tab) == lost
 }

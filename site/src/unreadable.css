@@ -1,0 +1,1 @@
+.unreadable { display: flex; flex-wrap: wrap; gap: 8px 16px; align-items: center }
