@@ -1,5 +1,6 @@
 // The standings beside the mountain, where champions are sat out and brought back.
 import icons { Icon }
+import ./bench
 import ./explore
 import ./inks { Performer }
 import ./replay
@@ -46,7 +47,7 @@ view Place(standing: Standing) {
       class="ghost icon small"
       aria-label="Sit out {standing.performer}"
       data-tip="Sit out"
-      on.click={explore.sit_out(standing.performer)}
+      on.click={bench.sit_out(standing.performer)}
     >
       <Icon name={icons.user_minus}/>
     </button>
@@ -57,12 +58,12 @@ view Place(standing: Standing) {
 view Bench() {
   <div class="bench">
     for name in explore.absent {
-      <button class="small" aria-label="Bring back {name}" on.click={explore.bring_back(name)}>
+      <button class="small" aria-label="Bring back {name}" on.click={bench.bring_back(name)}>
         "Bring back" <Performer name={name}/>
       </button>
     }
     if explore.absent.size > 1 {
-      <button class="small" on.click={explore.bring_everyone_back()}>"Bring back everyone"</button>
+      <button class="small" on.click={bench.bring_everyone_back()}>"Bring back everyone"</button>
     }
   </div>
 }

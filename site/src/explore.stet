@@ -1,8 +1,7 @@
 // What the visitor is looking at. None of this is saved, and none of it changes the logbook.
+import ./bench
 import ./replay
-import ./rules/absence { Absence }
-import ./rules/attempt { Attempt }
-import ./rules/club { max_attempts, performer_key, spellings_in }
+import ./rules/club { max_attempts, spellings_in }
 import ./rules/peel { layer_at, peel }
 import ./rules/reigns { staircase }
 import ./rules/rivals { without }
@@ -15,15 +14,11 @@ const terraces_at_first = 5
 
 var wanted_terraces: Size = terraces_at_first
 var wanted_depth: Size = 0
-var sitting_out = List<Absence>()
-
-// Two who were both out are one once they've been joined.
-live absent_keys = Set.of(@sitting_out.map(one => one.key))
 
 live spellings = spellings_in(shown.attempts)
 
 // Someone whose attempts have all been deleted is no longer missed.
-pub live absent = @absent_keys.keys().filter_map(key => @spellings.get(key))
+pub live absent = bench.absent_keys.keys().filter_map(key => @spellings.get(key))
 pub live is_imagined = not @absent.is_empty()
 pub live premise = if @is_imagined { "Without {words.people(@absent)}" } else { "As it happened" }
 
@@ -50,22 +45,6 @@ pub live real_stairs = staircase(layer_at(@real_mountain, @depth), replay.day)
 
 // The first staircase that's still hidden. The mist begins beneath it.
 pub live next_staircase = staircase(layer_at(@mountain, @raised), replay.day)
-
-pub fn sit_out(performer: Str) {
-  key = performer_key(performer)
-  if not @absent_keys.has(key) { @sitting_out.push(Absence { key }) }
-}
-
-pub fn bring_back(performer: Str) {
-  @sitting_out.retain(one => one.key != performer_key(performer))
-}
-
-pub fn bring_everyone_back() { @sitting_out.clear() }
-
-// The store calls this as the names change, so that nobody comes back even for a frame.
-pub fn follow_renames(before: [Attempt]) {
-  @sitting_out = absence.follow_renames(@sitting_out, before, store.attempts)
-}
 
 pub fn peel_one() {
   @wanted_depth = @depth + 1
@@ -98,7 +77,8 @@ pub action raise_all() {
 
 // Shows the records up to the closing date, with only this rival left out.
 pub fn show_without(rival: Str) {
-  @sitting_out = [Absence { key: performer_key(rival) }]
+  bench.bring_everyone_back()
+  bench.sit_out(rival)
   @wanted_depth = 0
   replay.finish()
   Window.scroll_into_view("picture")
@@ -106,7 +86,7 @@ pub fn show_without(rival: Str) {
 
 pub fn show_event(id: Int) {
   shown.choose(id)
-  bring_everyone_back()
+  bench.bring_everyone_back()
   @wanted_depth = 0
   replay.finish()
 }

@@ -3,8 +3,8 @@ import storage
 import time
 import extra/undo
 import widgets/toasts
+import ./bench
 import ./calendar
-import ./explore
 import ./rules/attempt { Attempt, Goal, Name }
 import ./rules/club { Club, Entry, Event, EventName, EventRefusal, read_club }
 import ./rules/direction { isolated }
@@ -181,7 +181,7 @@ fn restore(version: Version, is_rename: Bool) {
 }
 
 fn follow_attempts(is_rename: Bool) {
-  if is_rename { explore.follow_renames(@known_attempts) }
+  if is_rename { bench.follow_renames(@known_attempts, @attempts) }
   @known_attempts = @attempts
 }
 

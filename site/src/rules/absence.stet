@@ -35,15 +35,21 @@ fn Absence.follow(self, moves: [Move]) -> Absence? {
   // Someone who has no attempts left doesn't pass their absence on with their name.
   first = theirs.first() else return if moves.any(move => move.to == @key) { none } else { self }
 
-  var followed = copy self
+  // A rename takes all of their attempts to one name, and is a join if somebody had that already.
   if first.to != @key and theirs.all(move => move.to == first.to) {
-    followed.key = first.to
-    if moves.any(move => move.from == first.to) { followed.before_joins.push(first.was) }
-  } else if theirs.first_where(move => move.to != @key and @before_joins.last() == move.now)
-      is some(parted) {
-    followed.key = parted.to
-    _ = followed.before_joins.pop()
+    is_join = moves.any(move => move.from == first.to)
+    return if is_join { @joined(first) } else { Absence { ..self, key: first.to } }
   }
 
-  followed
+  // Undoing a join parts the two. The one who was out is the one whose attempt was kept for this.
+  way_back = theirs.first_where(move => move.to != @key and @before_joins.last() == move.now)
+  if way_back is some(move) { @parted(move) } else { self }
+}
+
+fn Absence.joined(self, move: Move) -> Absence {
+  Absence { key: move.to, before_joins: @before_joins + [move.was] }
+}
+
+fn Absence.parted(self, move: Move) -> Absence {
+  Absence { key: move.to, before_joins: @before_joins[..@before_joins.size - 1] }
 }

@@ -1,4 +1,5 @@
 // Who holds each stair of the chosen terrace, drawn on the mountain and as a ribbon beneath it.
+import ../bench
 import ../explore
 import ../inks
 import ../rules/reigns { Stair }
@@ -40,7 +41,7 @@ view Reign(stair: Stair, tread: Bar) {
     role="presentation"
     class="reign ink-{inks.of(stair.attempt.performer)}"
     data-tip="{words.describe(stair.attempt, shown.event.unit)} · {words.days(stair.days())}"
-    on.click={explore.sit_out(stair.attempt.performer)}
+    on.click={bench.sit_out(stair.attempt.performer)}
   >
     <rect class="reach" x={reach.x} y={reach.y} width={reach.width} height={reach.height}/>
     <rect class="tread" x={tread.x} y={tread.y} width={tread.width} height={tread.height} rx="2"/>
