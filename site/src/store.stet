@@ -1,7 +1,6 @@
 // The club, which is saved in the browser.
 import storage
 import time
-import extra/undo
 import widgets/toasts
 import ./bench
 import ./calendar
@@ -10,25 +9,17 @@ import ./rules/club { Club, Entry, Event, EventName, EventRefusal, read_club }
 import ./rules/direction { isolated }
 import ./rules/importing { Import, Outcome }
 import ./rules/sample { has_sample_attempts, sample }
+import ./rules/undo_history { ChangeKind, History, UndoStep }
 
 pub const storage_key = "club"
 
 // Undo puts back a whole club, so after another tab's change it would erase that.
 live slot = storage.slot(storage_key, sample, from_text: read_club, on.outside_change: catch_up())
-var history = undo.History<Version>.new(max_steps: 100)
-
-// A correction can leave the same club as a rename, but only a rename takes along who's sitting
-// out. So each version says whether a rename made it.
-type Version { club: Club, is_renamed: Bool }
-
-var is_renamed = false
+var history = History()
 
 pub live club = @slot.value
 pub live attempts = @club.logbook.attempts
 pub live closing = @club.closing else calendar.today
-
-// The attempts as this tab last saved or heard of them, with which another tab's are compared.
-var known_attempts = @attempts
 
 pub live is_sample = has_sample_attempts(@club)
 pub live has_own_attempts = not @is_sample and not @attempts.is_empty()
@@ -76,7 +67,7 @@ pub fn rename(performer: Name, name: Name) -> Bool {
   change(saved => {
     if not is_join_expected and saved.logbook.namesake(performer, name) is not none { return false }
     saved.logbook.rename(performer, name)
-  }, is_rename: true)
+  }, kind: :rename)
 }
 
 pub fn remove(attempt: Attempt) {
@@ -162,45 +153,46 @@ action offer_undo(news: Text) {
 }
 
 pub fn step_back() {
-  var shown = Version { club: @club, is_renamed: @is_renamed }
-  if @history.undo(edit shown) { restore(shown, is_rename: @is_renamed) }
+  if @history.undo(@club) is some(step) { restore(step) }
   offer_undo.stop()
 }
 
 pub fn step_forward() {
-  var shown = Version { club: @club, is_renamed: @is_renamed }
-  if @history.redo(edit shown) { restore(shown, is_rename: shown.is_renamed) }
+  if @history.redo(@club) is some(step) { restore(step) }
 }
 
 // A tab that was frozen may not have heard of another's change. If so, it only catches up.
-fn restore(version: Version, is_rename: Bool) {
+fn restore(step: UndoStep) {
   seen = copy @club
-  if not @slot.change(saved => replace_if_unchanged(edit saved, seen, version.club)) { return }
-  follow_attempts(is_rename)
-  @is_renamed = version.is_renamed
-}
-
-fn follow_attempts(is_rename: Bool) {
-  if is_rename { bench.follow_renames(@known_attempts, @attempts) }
-  @known_attempts = @attempts
+  if @slot.change(saved => replace_if_unchanged(edit saved, seen, step.club)) {
+    update_bench(step.kind)
+  }
 }
 
 // Another tab doesn't say what it did, so whatever looks like a rename is taken for one.
 fn catch_up() {
-  follow_attempts(is_rename: true)
+  update_bench(:rename)
   @history.clear()
   offer_undo.stop()
 }
 
-fn change<R: Owned, E>(make_change: pure fn(edit Club) -> R fails E, is_rename: Bool = false) -> R
+fn change<R: Owned, E>(make_change: pure fn(edit Club) -> R fails E, kind: ChangeKind = :other) -> R
     fails E {
   (before, answer) = @slot.change(saved => (copy saved, make_change(edit saved)))
   if before != @club {
-    follow_attempts(is_rename)
-    @history.record(Version { club: before, is_renamed: @is_renamed })
-    @is_renamed = is_rename
+    update_bench(kind)
+    @history.record(before, kind)
   }
 
   offer_undo.stop()
   answer
+}
+
+// The slot doesn't say what it had before another tab's change, so this is kept for `update_bench`.
+var previous_attempts = @attempts
+
+// Every change ends here, so that whoever is sitting out stays out if it renamed them.
+fn update_bench(kind: ChangeKind) {
+  if kind == :rename { bench.follow_renames(@previous_attempts, @attempts) }
+  @previous_attempts = @attempts
 }
