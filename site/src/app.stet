@@ -9,12 +9,13 @@ import ./club_bar { Caption, ClubMenu }
 import ./controls { Peeler, Timeline }
 import ./event_bar { EventBar }
 import ./import_form { ImportDialog }
-import ./logbook { LogbookTable, UndoButtons }
+import ./logbook { LogbookTable }
 import ./record_board { RecordBoard }
 import ./scene/scene { Scene }
 import ./shown
 import ./stairs_table { StairsTable }
 import ./store
+import ./undo_buttons { UndoButtons }
 import ./unreadable { UnreadableWarning }
 import ./what_ifs { NearChampions, Rivals }
 

@@ -5,6 +5,7 @@ import widgets/combobox
 import widgets/dialog
 import widgets/toasts
 import ./calendar
+import ./edits
 import ./event_form { GoneWarning, is_gone }
 import ./explore
 import ./inks { Performer }
@@ -125,9 +126,9 @@ fn performers_like(typed: Str) -> List<Text> {
 // Saves the entry and closes the dialog, or returns why it couldn't.
 fn submit(original: Attempt?, entry: Entry) -> Text? {
   if original is some(attempt) {
-    if not store.correct(attempt, entry) { return "This attempt has been changed in another tab." }
+    if not edits.correct(attempt, entry) { return "This attempt has been changed in another tab." }
   } else {
-    if not store.add([entry]) {
+    if not edits.add([entry]) {
       return "The logbook is full, at {max_attempts.with_commas()} attempts."
     }
 

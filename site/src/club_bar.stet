@@ -6,6 +6,7 @@ import time
 import widgets/dialog
 import widgets/menus
 import ./club_form { ClubDialog, replacement_warning }
+import ./edits
 import ./explore
 import ./import_form { begin_importing }
 import ./rename_form { RenameDialog }
@@ -68,8 +69,8 @@ action load_sample() {
   }
 
   // Another tab's form mustn't take the sample's Main for an event that was called something else.
-  event = seen.logbook.event_named(main_name)?.id else store.unused_event_id()
-  if store.replace_club(seen, sample_with(event)) { explore.start_over() }
+  event = seen.logbook.event_named(main_name)?.id else edits.unused_event_id()
+  if edits.replace_club(seen, sample_with(event)) { explore.start_over() }
 }
 
 pub view Caption() {
@@ -114,7 +115,7 @@ view ClosingForm() {
 }
 
 fn close_on(date: time.Date?) {
-  store.set_closing(date)
+  edits.set_closing(date)
   replay.finish()
   menus.close_popover()
 }

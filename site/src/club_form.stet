@@ -1,5 +1,6 @@
 // The dialog in which a club is started, or its settings are changed.
 import widgets/dialog
+import ./edits
 import ./event_form { GoneWarning, ScoringFields }
 import ./explore
 import ./rules/attempt { Goal }
@@ -19,9 +20,9 @@ pub view ClubDialog(is_new: Bool, on.close) {
   fn save() {
     chosen_name: Text = if @name.is_blank() { default_club_name } else { @name.trim() }
     if is_new {
-      first = main_event(store.unused_event_id(), @unit.trim(), @goal)
+      first = main_event(edits.unused_event_id(), @unit.trim(), @goal)
       started = Club { name: chosen_name, logbook: Logbook(first) }
-      if not store.replace_club(@seen, started) {
+      if not edits.replace_club(@seen, started) {
         @seen = store.club
         return
       }
@@ -31,7 +32,7 @@ pub view ClubDialog(is_new: Bool, on.close) {
       wanted = Event { ..@event, unit: @unit.trim(), goal: @goal }
 
       // Only an event that has gone can stop this, and GoneWarning says so.
-      store.set_details(@seen.name, chosen_name, @event, wanted) catch _ { return }
+      edits.set_details(@seen.name, chosen_name, @event, wanted) catch _ { return }
     }
 
     on.close()

@@ -2,6 +2,7 @@
 import icons { Icon }
 import widgets/dialog
 import widgets/menus
+import ./edits
 import ./event_form { EventDialog }
 import ./explore
 import ./rules/direction { isolated }
@@ -50,5 +51,5 @@ action delete_event() {
     accept: "Delete",
     is_destructive: true,
   )
-  if is_sure { store.remove_event(event, attempts) }
+  if is_sure { edits.remove_event(event, attempts) }
 }

@@ -1,5 +1,6 @@
 // The dialog in which an event is added or changed, and what other forms share with it.
 import widgets/dialog
+import ./edits
 import ./explore
 import ./rules/attempt { Goal }
 import ./rules/club {
@@ -51,9 +52,9 @@ pub view EventDialog(is_new: Bool, on.close) {
 
 fn submit(is_new: Bool, seen: Event, wanted: Event) {
   if is_new {
-    explore.show_event(store.add_event(wanted.name, wanted.unit, wanted.goal))
+    explore.show_event(edits.add_event(wanted.name, wanted.unit, wanted.goal))
   } else {
-    store.change_event(seen, wanted)
+    edits.change_event(seen, wanted)
   }
 }
 

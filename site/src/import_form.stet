@@ -3,6 +3,7 @@
 import uploads
 import widgets/dialog
 import widgets/toasts
+import ./edits
 import ./explore
 import ./import_words { describe_row, explain, losses, summary }
 import ./new_events { NewEvents }
@@ -136,7 +137,7 @@ fn Preview.has_news(self) -> Bool {
 }
 
 fn bring_in(wanted: Import, seen: Club) {
-  outcome = store.import_sheet(wanted, seen) else return
+  outcome = edits.import_sheet(wanted, seen) else return
   if not wanted.only_adds() { explore.start_over() }
   first = outcome.event_ids[0]
   if first != shown.event.id { explore.show_event(first) }

@@ -5,6 +5,7 @@ import locale
 import time
 import extra/data_table
 import ./attempt_form
+import ./edits
 import ./explore
 import ./inks { Performer }
 import ./rules/attempt { Attempt, Name, Score }
@@ -79,30 +80,9 @@ view RowButtons(attempt: Attempt) {
       class="ghost icon small"
       aria-label="Delete {@described}"
       data-tip="Delete"
-      on.click={store.remove(attempt)}
+      on.click={edits.remove(attempt)}
     >
       <Icon name={icons.trash_2}/>
     </button>
   </div>
-}
-
-pub view UndoButtons() {
-  <button
-    class="ghost icon"
-    aria-label="Undo"
-    data-tip="Undo"
-    disabled={not store.can_undo}
-    on.click={store.step_back()}
-  >
-    <Icon name={icons.undo_2}/>
-  </button>
-  <button
-    class="ghost icon"
-    aria-label="Redo"
-    data-tip="Redo"
-    disabled={not store.can_redo}
-    on.click={store.step_forward()}
-  >
-    <Icon name={icons.redo_2}/>
-  </button>
 }

@@ -1,6 +1,7 @@
 // The dialog in which a performer is renamed on all of their attempts.
 import widgets/dialog
 import widgets/toasts
+import ./edits
 import ./rules/attempt { Name }
 import ./rules/club { looks_blank, performer_key, read_name, spellings_in }
 import ./rules/direction { isolated }
@@ -40,7 +41,7 @@ pub view RenameDialog(on.close) {
     }
 
     // The form says what stopped it, for as long as that's true.
-    if not store.rename(from, new_name) { return }
+    if not edits.rename(from, new_name) { return }
     stored = store.club.logbook.performer_named(new_name) else panic("they were just renamed")
     if stored != from {
       toasts.show("Renamed {isolated(from)} to {isolated(stored)}.")

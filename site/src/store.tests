@@ -2,9 +2,10 @@
 import test_tabs { BrowserTab, css, open_tab, role }
 import ./helpers {
   add_attempt, board, choose, open_club, open_import, open_rename, replace_box, save_elsewhere,
-  saved_club,
+  saved_club, set_closing,
 }
 import ./rules/attempt { Goal }
+import ./rules/club { Entry }
 import ./rules/examples { club_of, contents, empty_club, on_day, scored, small_club, three_kicks }
 
 with test_tabs
@@ -22,7 +23,7 @@ test "Undo keeps another tab's work, even if this tab hadn't heard of it" {
 test "Undo goes back 100 changes, and no further" {
   set_time_limit(5m)
   tab = open_club(three_kicks())
-  for day in 31..=131 { helpers.set_closing(tab, "{on_day(day)}") }
+  for day in 31..=131 { set_closing(tab, "{on_day(day)}") }
   for _ in 0..100 { tab.click("Undo") }
   expect tab.is_disabled("Undo") and tab.is_visible("Closing date: Feb 1, 2020")
   expect board(tab) == "Cy 21, Bo 10"
@@ -43,7 +44,7 @@ test "Undo and Redo take back just this tab's changes since another's" {
   for at, step in steps {
     match step {
       :change => {
-        helpers.set_closing(tab, "{on_day(at)}")
+        set_closing(tab, "{on_day(at)}")
         past.push(expected)
         future.clear()
         expected.closing = on_day(at)
@@ -205,7 +206,7 @@ test "a change that doesn't fit is reported, and is saved with the next that doe
 
   shown = tab.texts(css(".caption, .standings"))
   tab.set_storage_full(false)
-  helpers.set_closing(tab, "2020-01-31")
+  set_closing(tab, "2020-01-31")
   tab.click("Undo")
   tab.reload()
   expect saved_club(tab) != small_club() and tab.texts(css(".caption, .standings")) == shown

@@ -47,6 +47,13 @@ pub fn read_club(text: Str) -> Club? {
   club
 }
 
+// Returns false, and changes nothing, unless this is still the club that was `seen`.
+pub fn Club.replace_if_unchanged(edit self, seen: Club, other: Club) -> Bool {
+  if self != seen { return false }
+  self = other
+  true
+}
+
 // An attempt as someone typed it, before it has a place in the logbook.
 pub data Entry { event: Int, performer: Name, date: time.Date, score: Score }
 
