@@ -10,8 +10,9 @@ import ./event_form { GoneWarning, is_gone }
 import ./explore
 import ./inks { Performer }
 import ./rules/attempt { Attempt }
-import ./rules/club { Entry, Event, looks_blank, max_attempts, read_name }
-import ./rules/direction { isolated }
+import ./rules/club { Entry, Event, max_attempts }
+import ./rules/names { looks_blank, read_name }
+import ./rules/right_to_left { isolated }
 import ./rules/spreadsheet { plain_score, read_score }
 import ./shown
 import ./store

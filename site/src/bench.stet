@@ -1,7 +1,8 @@
 // Who's sitting out. This isn't saved, and it knows people only by the keys of their names.
 import ./rules/absence { Absence }
 import ./rules/attempt { Attempt }
-import ./rules/club { performer_key }
+import ./rules/club
+import ./rules/names { name_key }
 
 var absences = List<Absence>()
 
@@ -9,11 +10,11 @@ var absences = List<Absence>()
 pub live absent_keys = Set.of(@absences.map(one => one.key))
 
 pub fn sit_out(performer: Str) {
-  key = performer_key(performer)
+  key = name_key(performer)
   if not @absent_keys.has(key) { @absences.push(Absence { key }) }
 }
 
-pub fn bring_back(performer: Str) { @absences.retain(one => one.key != performer_key(performer)) }
+pub fn bring_back(performer: Str) { @absences.retain(one => one.key != name_key(performer)) }
 
 pub fn bring_everyone_back() { @absences.clear() }
 

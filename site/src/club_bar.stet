@@ -12,9 +12,9 @@ import ./import_form { begin_importing }
 import ./rename_form { RenameDialog }
 import ./replay
 import ./rules/club { main_name }
-import ./rules/direction { isolated }
-import ./rules/spreadsheet { write_rows }
+import ./rules/right_to_left { isolated }
 import ./rules/sample { sample_with }
+import ./rules/spreadsheet { write_rows }
 import ./shown
 import ./store
 import ./unreadable

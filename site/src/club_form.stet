@@ -5,7 +5,7 @@ import ./event_form { GoneWarning, ScoringFields }
 import ./explore
 import ./rules/attempt { Goal }
 import ./rules/club { Club, Event, Logbook, default_club_name, main_event, max_club_name_chars }
-import ./rules/direction { isolated }
+import ./rules/right_to_left { isolated }
 import ./shown
 import ./store
 

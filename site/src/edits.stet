@@ -4,8 +4,8 @@ import time
 import widgets/toasts
 import ./rules/attempt { Attempt, Goal, Name }
 import ./rules/club { Club, Entry, Event, EventName, EventRefusal }
-import ./rules/direction { isolated }
 import ./rules/importing { Import, Outcome }
+import ./rules/right_to_left { isolated }
 import ./store
 
 // Returns false if there isn't room for them all, or an event has gone.

@@ -5,7 +5,7 @@ import widgets/menus
 import ./edits
 import ./event_form { EventDialog }
 import ./explore
-import ./rules/direction { isolated }
+import ./rules/right_to_left { isolated }
 import ./shown
 import ./store
 

@@ -6,7 +6,7 @@ import ./rules/attempt { Goal }
 import ./rules/club {
   Event, EventRefusal, max_event_name_chars, max_events, max_unit_chars, read_event_name,
 }
-import ./rules/direction { isolated }
+import ./rules/right_to_left { isolated }
 import ./shown
 import ./store
 

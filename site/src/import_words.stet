@@ -1,8 +1,8 @@
 // What the import form says of a sheet, and of what importing it would do to the club.
 import locale
 import ./event_form { gone_warning }
-import ./rules/direction { isolated }
 import ./rules/importing { Import, Outcome, Refusal }
+import ./rules/right_to_left { isolated }
 import ./rules/spreadsheet { BadRow, Settings, Sheet }
 import ./shown
 import ./store

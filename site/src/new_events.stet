@@ -1,7 +1,8 @@
 // The events that an import would make, as its form lists them.
-import ./rules/club { Event, max_unit_chars, performer_key }
-import ./rules/direction { isolated }
+import ./rules/club { Event, max_unit_chars }
 import ./rules/importing { Import, Outcome }
+import ./rules/names { name_key }
+import ./rules/right_to_left { isolated }
 import ./rules/spreadsheet { Scoring }
 import ./store
 
@@ -22,9 +23,9 @@ pub view NewEvents(wanted: Import, outcome: Outcome, edit chosen: Map<Text, Scor
           if wanted.sheet.settings is none {
             <Fields
               name={event.name}
-              scoring={@chosen.get(performer_key(event.name))
+              scoring={@chosen.get(name_key(event.name))
                 else Scoring { unit: event.unit, goal: event.goal }}
-              on.change={@chosen[performer_key(event.name)] = value}
+              on.change={@chosen[name_key(event.name)] = value}
             />
           } else {
             <span class="muted">{describe(event)}</span>

@@ -3,8 +3,9 @@ import widgets/dialog
 import widgets/toasts
 import ./edits
 import ./rules/attempt { Name }
-import ./rules/club { looks_blank, performer_key, read_name, spellings_in }
-import ./rules/direction { isolated }
+import ./rules/club { spellings_in }
+import ./rules/names { looks_blank, name_key, read_name }
+import ./rules/right_to_left { isolated }
 import ./store
 
 pub view RenameDialog(on.close) {
@@ -19,14 +20,14 @@ pub view RenameDialog(on.close) {
   live spellings = spellings_in(store.attempts)
 
   // Another tab may have respelled them, or left them no attempts.
-  live found = @spellings.get(performer_key(@chosen))
+  live found = @spellings.get(name_key(@chosen))
   live performer = @found else @chosen
   live listed = if @found is none { @everyone + [@chosen] } else { @everyone }
   live text: Text = @typed else @performer
 
   // A name that an early version saved may not read as itself, so an unchanged one is left alone.
   live name: Name? = if @text == @performer { @performer } else { read_name(@text) }
-  live owner: Name? = if @name is some(name) { @spellings.get(performer_key(name)) } else { none }
+  live owner: Name? = if @name is some(name) { @spellings.get(name_key(name)) } else { none }
 
   fn save() {
     (from, to) = (copy @performer, copy @name)

@@ -3,7 +3,7 @@ import fields
 import extra/data_table
 import ./explore
 import ./inks { Performer }
-import ./rules/direction { isolated }
+import ./rules/right_to_left { isolated }
 import ./rules/rivals { Rivalry, WhatIf, longest_reign, near_champions, rivalries }
 import ./shown
 import ./store

@@ -2,7 +2,7 @@
 import locale
 import time
 import ./rules/attempt { Attempt, Score }
-import ./rules/direction { isolated }
+import ./rules/right_to_left { isolated }
 
 pub fn days(count: Int) -> Text {
   "{count.with_commas()} {if count == 1 { "day" } else { "days" }}"

@@ -1,6 +1,7 @@
 // Who's sitting out, and how they stay out when they're renamed.
 import ./attempt { Attempt }
-import ./club { performer_key }
+import ./club
+import ./names { name_key }
 
 pub data Absence {
   // This is the performer's key, so someone stays out when their name is respelled.
@@ -25,7 +26,7 @@ fn moves_between(before: [Attempt], after: [Attempt]) -> List<Move> {
   before.filter_map(was => {
     now = try by_id.get(was.id)
     if now != (Attempt { ..was, performer: now.performer }) { return none }
-    Move { was, now, from: performer_key(was.performer), to: performer_key(now.performer) }
+    Move { was, now, from: name_key(was.performer), to: name_key(now.performer) }
   })
 }
 

@@ -4,7 +4,7 @@ import ./examples { Who, club_of }
 // The ids of the attempts that are left out of the picture.
 fn hidden(absences: [Absence], logbook: Logbook) -> List<Int> {
   logbook.attempts
-    .filter(one => absences.any(absence => absence.key == performer_key(one.performer)))
+    .filter(one => absences.any(absence => absence.key == name_key(one.performer)))
     .map(one => one.id)
 }
 
@@ -17,7 +17,7 @@ test "a rename hides only those who join someone absent, and undoing it hides ju
 ) {
   var logbook = club_of(people.map(who => (who.name, 0, 1))).logbook
   var past = List<(Logbook, List<Int>)>()
-  var absences = absent.map(who => Absence { key: performer_key(who.name) })
+  var absences = absent.map(who => Absence { key: name_key(who.name) })
   for (from, to) in renames {
     (before, was_hidden) = (copy logbook, hidden(absences, logbook))
     if not logbook.rename(from.name, to.name) { continue }

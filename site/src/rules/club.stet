@@ -4,6 +4,7 @@ import locale
 import time
 import unicode
 import ./attempt { Attempt, Goal, Name, Score, have_own_ids }
+import ./names { looks_blank, name_key, names_match, single_spaced }
 
 part before_events
 part events
@@ -61,7 +62,7 @@ pub data Entry { event: Int, performer: Name, date: time.Date, score: Score }
 type Likeness { event: Int, performer: Text, date: time.Date, score: Score }
 
 fn Entry.likeness(self) -> Likeness {
-  Likeness { event: @event, performer: performer_key(@performer), date: @date, score: @score }
+  Likeness { event: @event, performer: name_key(@performer), date: @date, score: @score }
 }
 
 fn likeness_of(attempt: Attempt) -> Likeness {
@@ -70,7 +71,7 @@ fn likeness_of(attempt: Attempt) -> Likeness {
 }
 
 spec fn Likeness.fits(self, event: Int, performer: Str, date: time.Date, score: Score) -> Bool {
-  event == @event and performer_key(performer) == @performer and date == @date and score == @score
+  event == @event and name_key(performer) == @performer and date == @date and score == @score
 }
 
 spec fn Likeness.rows_in(self, entries: [Entry]) -> Int {
@@ -84,8 +85,8 @@ spec fn Likeness.attempts_in(self, attempts: [Attempt]) -> Int {
 // The event, date and score are stored as given. So is the name, unless one of the `others` is
 // by the same performer, and then it's spelled as it is there.
 spec fn Entry.is_stored_as(self, stored: Attempt, others: [Attempt]) -> Bool {
-  key = performer_key(@performer)
-  is_known = any other in others { performer_key(other.performer) == key }
+  key = name_key(@performer)
+  is_known = any other in others { name_key(other.performer) == key }
   is_spelled_right = if is_known {
     any other in others { other.performer == stored.performer }
   } else {
@@ -95,7 +96,7 @@ spec fn Entry.is_stored_as(self, stored: Attempt, others: [Attempt]) -> Bool {
   stored.event == @event
     and stored.date == @date
     and stored.score == @score
-    and performer_key(stored.performer) == key
+    and name_key(stored.performer) == key
     and is_spelled_right
 }
 
@@ -103,8 +104,7 @@ spec fn Entry.is_stored_as(self, stored: Attempt, others: [Attempt]) -> Bool {
 spec fn nobody_is_split(attempts: [Attempt]) -> Bool {
   every one in attempts {
     every other in attempts {
-      performer_key(one.performer) != performer_key(other.performer)
-        or one.performer == other.performer
+      name_key(one.performer) != name_key(other.performer) or one.performer == other.performer
     }
   }
 }
@@ -113,7 +113,7 @@ spec fn nobody_is_split(attempts: [Attempt]) -> Bool {
 spec fn are_respelled(attempts: [Attempt], before: [Attempt]) -> Bool {
   attempts.size == before.size and every i, one in attempts {
     one == Attempt { ..before[i], performer: one.performer }
-      and performer_key(one.performer) == performer_key(before[i].performer)
+      and name_key(one.performer) == name_key(before[i].performer)
       and any other in before { other.performer == one.performer }
   }
 }
@@ -173,7 +173,7 @@ pub fn Logbook.add(edit self, entries: [Entry]) -> Bool {
     invariant if nobody_is_split(before) { nobody_is_split(@attempts) }
 
     id = (@attempts.last()?.id else 0) + 1
-    performer = spellings.get_or_insert(performer_key(entry.performer), entry.performer)
+    performer = spellings.get_or_insert(name_key(entry.performer), entry.performer)
     @attempts.push(Attempt {
       id,
       event: entry.event,
@@ -282,7 +282,7 @@ pub fn Logbook.correct(edit self, attempt: Attempt, entry: Entry) -> Bool {
   if not @has_event(entry.event) { return false }
   others = @attempts.filter(other => not names_match(other.performer, attempt.performer))
   spellings = spellings_in(others)
-  performer = spellings.get(performer_key(entry.performer)) else entry.performer
+  performer = spellings.get(name_key(entry.performer)) else entry.performer
   if names_match(attempt.performer, performer) {
     @attempts = @attempts.map(one => if names_match(one.performer, performer) {
       Attempt { ..one, performer }
@@ -319,38 +319,19 @@ fn Logbook.unite_spellings(edit self) {
   claim @events == old @events
 
   spellings = spellings_in(@attempts)
-  @attempts =
-    @attempts.map(one => Attempt { ..one, performer: spellings[performer_key(one.performer)] })
+  @attempts = @attempts.map(one => Attempt { ..one, performer: spellings[name_key(one.performer)] })
 }
 
 // Someone who types "åse" means the Åse who's already in the logbook, so a name keeps its spelling.
 pub fn spellings_in(attempts: [Attempt]) -> Map<Text, Name> {
   claim are_the_spellings(result, attempts)
 
-  Map.of(attempts, attempt => (performer_key(attempt.performer), attempt.performer))
+  Map.of(attempts, attempt => (name_key(attempt.performer), attempt.performer))
 }
 
 spec fn are_the_spellings(spellings: Map<Text, Name>, attempts: [Attempt]) -> Bool {
-  has_all = every attempt in attempts { spellings.has(performer_key(attempt.performer)) }
+  has_all = every attempt in attempts { spellings.has(name_key(attempt.performer)) }
   has_all and every key, name in spellings {
-    performer_key(name) == key and any attempt in attempts { attempt.performer == name }
+    name_key(name) == key and any attempt in attempts { attempt.performer == name }
   }
 }
-
-// Names that differ only in case, in spacing or in marks that don't show have the same key.
-pub fn performer_key(name: Str) -> Text {
-  shown = unicode.split_where(name, unicode.is_default_ignorable).join("")
-  unicode.name_key(single_spaced(shown))
-}
-
-fn names_match(one: Str, other: Str) -> Bool { performer_key(one) == performer_key(other) }
-
-pub fn looks_blank(name: Str) -> Bool { performer_key(name).is_empty() }
-
-// Reads a name without its stray spaces. It's none if that leaves it blank or too long.
-pub fn read_name(typed: Str) -> Name? {
-  if looks_blank(typed) { none } else { Name.of(single_spaced(typed)) }
-}
-
-// A name that's pasted from a web page or a spreadsheet often has a no-break space in it.
-fn single_spaced(name: Str) -> Text { unicode.words(name).join(" ") }

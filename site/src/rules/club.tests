@@ -1,4 +1,5 @@
 import ./examples { Try, Unseen, Who, empty_club, on_day }
+import ./names { read_name }
 
 fn entry(performer: Name, score: Score = 1) -> Entry {
   Entry { event: 0, performer, date: on_day(0), score }
@@ -11,11 +12,6 @@ fn logbook_of(entries: [Entry]) -> Logbook {
 }
 
 fn names(logbook: Logbook) -> Text { logbook.attempts.map(one => one.performer).join(", ") }
-
-expect read_name("\u{a0} Åse \t Lie ") == "Åse Lie"
-expect read_name("Åse\u{a0}Marie \u{3000}Lie") == "Åse Marie Lie"
-expect read_name("  ") is none
-expect read_name("a".repeat(121)) is none
 
 test "a name keeps its first spelling" {
   var logbook = logbook_of([entry("Åse"), entry("ÅSE"), entry("Ase")])
@@ -33,9 +29,6 @@ test "a name that was saved with a no-break space is still the same performer" {
 test "a soft hyphen doesn't make a second performer" {
   expect names(logbook_of([entry("Solheim"), entry("Sol\u{ad}heim")])) == "Solheim, Solheim"
 }
-
-// A byte order mark doesn't show, but inside a name it's read as a space. README.md has this limit.
-expect read_name("\u{feff}Å\u{feff}se") == "Å se"
 
 data Disguise { marks: List<Unseen>, is_shouted: Bool, is_decomposed: Bool, is_spaced_out: Bool }
 

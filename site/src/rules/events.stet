@@ -13,7 +13,7 @@ pub Event is Json
 pub type EventRefusal = gone | name_taken | too_many
 
 pub spec fn have_own_names(events: [Event]) -> Bool {
-  events.all_distinct(event => performer_key(event.name))
+  events.all_distinct(event => name_key(event.name))
 }
 
 fn names_differ(events: [Event]) -> Bool {
@@ -22,10 +22,10 @@ fn names_differ(events: [Event]) -> Bool {
   var keys = Set<Text>()
   for at, event in events {
     invariant every key in keys {
-      any i in 0..at { performer_key(events[i].name) == key }
+      any i in 0..at { name_key(events[i].name) == key }
     }
 
-    if not keys.add(performer_key(event.name)) { return false }
+    if not keys.add(name_key(event.name)) { return false }
   }
 
   true
@@ -48,8 +48,8 @@ pub fn main_event(id: Int, unit: Str, goal: Goal) -> Event {
 pub fn Logbook.event(self, id: Int) -> Event? { @events.first_where(event => event.id == id) }
 
 pub fn Logbook.event_named(self, name: Str) -> Event? {
-  key = performer_key(name)
-  @events.first_where(event => performer_key(event.name) == key)
+  key = name_key(name)
+  @events.first_where(event => name_key(event.name) == key)
 }
 
 pub fn Logbook.has_event(self, id: Int) -> Bool { @events.any(event => event.id == id) }
@@ -87,6 +87,7 @@ pub fn Logbook.add_event(edit self, event: Event) fails EventRefusal {
 
   if @events.size == max_events { fail EventRefusal.too_many }
   if @events.any(other => names_match(other.name, event.name)) { fail EventRefusal.name_taken }
+
   @events.push(event)
 }
 

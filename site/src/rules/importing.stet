@@ -1,9 +1,10 @@
 // What an import does to a club.
 import ./club {
   Club, Entry, Event, Logbook, default_club_name, have_own_names, main_name, max_attempts,
-  max_events, performer_key,
+  max_events,
 }
-import ./direction { isolated }
+import ./names { name_key }
+import ./right_to_left { isolated }
 import ./sample { is_untouched_sample }
 import ./spreadsheet { BadRow, Scoring, Sheet, SheetEvent, settings_differ }
 
@@ -137,7 +138,7 @@ fn Import.event_for(self, listed: SheetEvent, club: Club, id: Int) -> Event {
 
   name = listed.name else main_name
   scoring = listed.scoring
-    else (@chosen.get(performer_key(name)) else Scoring { unit: @shown.unit, goal: @shown.goal })
+    else (@chosen.get(name_key(name)) else Scoring { unit: @shown.unit, goal: @shown.goal })
   Event { id, name, unit: scoring.unit.trim(), goal: scoring.goal }
 }
 

@@ -15,8 +15,8 @@ pub fn Logbook.performer_named(self, name: Str) -> Name? {
     names_match(found, name) and any one in @attempts { one.performer == found }
   }
 
-  key = performer_key(name)
-  @attempts.first_where(one => performer_key(one.performer) == key)?.performer
+  key = name_key(name)
+  @attempts.first_where(one => name_key(one.performer) == key)?.performer
 }
 
 // Somebody else who already has the name, and whom the performer would join by taking it.
@@ -56,9 +56,9 @@ pub fn Logbook.rename(edit self, performer: Str, name: Name) -> Bool {
   claim if nobody_is_split(before) { nobody_is_split(@attempts) }
 
   if @performer_named(performer) is none { return false }
-  key = performer_key(performer)
+  key = name_key(performer)
   spelling = @namesake(performer, name) else name
-  @attempts = @attempts.map(one => if performer_key(one.performer) == key {
+  @attempts = @attempts.map(one => if name_key(one.performer) == key {
     Attempt { ..one, performer: spelling }
   } else {
     one

@@ -3,10 +3,11 @@ import csv
 import time
 import ./attempt { Goal, Name, Score }
 import ./club {
-  Club, Event, EventName, max_club_name_chars, max_event_name_chars, max_unit_chars, performer_key,
-  read_event_name, read_name,
+  Club, Event, EventName, max_club_name_chars, max_event_name_chars, max_unit_chars,
+  read_event_name,
 }
-import ./direction { isolated }
+import ./names { name_key, read_name }
+import ./right_to_left { isolated }
 
 const setting_headings: List<Text> = ["club name", "score unit", "best score is", "closing date"]
 
@@ -82,7 +83,7 @@ fn Sheet.add_row(
   is_empty = is_empty_event(cells, columns)
   if is_empty and columns.event is none { return }
   name = columns.event.map(at => read_event(cells[at], line))
-  event_at = event_places.get_or_insert(performer_key(name else ""), @events.size)
+  event_at = event_places.get_or_insert(name_key(name else ""), @events.size)
   if event_at == @events.size { @events.push(SheetEvent { name, line }) }
   if not is_empty { @rows.push(read_row(cells, columns, event_at, line)) }
 
@@ -158,12 +159,8 @@ fn read_heading(cells: [Text], line: Int, ignores_events: Bool) -> Columns? {
 
 // Headings match as names do. An unseen mark before a quoted one leaves its quotes in the cell.
 fn heading_key(cell: Str) -> Text {
-  key = performer_key(cell)
-  if key.strip_prefix("\"")?.strip_suffix("\"") is some(inside) {
-    performer_key(inside)
-  } else {
-    key
-  }
+  key = name_key(cell)
+  if key.strip_prefix("\"")?.strip_suffix("\"") is some(inside) { name_key(inside) } else { key }
 }
 
 // Whether the text has this English word, in any case and with any marks that don't show.
@@ -171,7 +168,7 @@ pub fn mentions(text: Str, word: Str) -> Bool {
   // Making a key of all that's in a sheet would be slow, so this first looks just at ASCII.
   text.split('\n').any(line => {
     line.bytes.filter(byte => byte < 128).lower_ascii().contains(word)
-      and performer_key(line).contains(word)
+      and name_key(line).contains(word)
   })
 }
 

@@ -48,6 +48,7 @@ test "a name or a unit can't run as a formula" {
 test "what's written reads back" (typed: List<Entry>, goal: Goal, closing: time.Date?) {
   entries =
     typed.filter_map(one => Entry { ..one, event: 0, performer: try read_name(one.performer) })
+
   expect_to_read_back(empty_club("Ours", "", goal: goal, closing: closing), entries)
 }
 

@@ -1,7 +1,7 @@
 // Finds room for the holders' names beside their stairs.
 import unicode
-import ../rules/direction { isolated }
 import ../rules/reigns { Stair }
+import ../rules/right_to_left { isolated }
 import ../words
 import ./frame { Frame, left_margin }
 
