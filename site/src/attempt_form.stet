@@ -13,7 +13,7 @@ import ./rules/attempt { Attempt }
 import ./rules/club { Entry, Event, max_attempts }
 import ./rules/names { looks_blank, read_name }
 import ./rules/right_to_left { isolated }
-import ./rules/spreadsheet { plain_score, read_score }
+import ./rules/scores { plain_score, read_score }
 import ./shown
 import ./store
 

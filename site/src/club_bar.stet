@@ -14,7 +14,7 @@ import ./replay
 import ./rules/club { main_name }
 import ./rules/right_to_left { isolated }
 import ./rules/sample { sample_with }
-import ./rules/spreadsheet { write_rows }
+import ./rules/sheet_writing { write_rows }
 import ./shown
 import ./store
 import ./unreadable

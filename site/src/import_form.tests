@@ -11,7 +11,7 @@ import ./rules/examples {
   three_kicks,
 }
 import ./rules/sample { sample }
-import ./rules/spreadsheet { write_rows }
+import ./rules/sheet_writing { write_rows }
 
 with test_tabs
 

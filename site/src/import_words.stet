@@ -3,7 +3,7 @@ import locale
 import ./event_form { gone_warning }
 import ./rules/importing { Import, Outcome, Refusal }
 import ./rules/right_to_left { isolated }
-import ./rules/spreadsheet { BadRow, Settings, Sheet }
+import ./rules/sheet_reading { BadRow, Settings, Sheet }
 import ./shown
 import ./store
 import ./words

@@ -3,7 +3,7 @@ import ./rules/club { Event, max_unit_chars }
 import ./rules/importing { Import, Outcome }
 import ./rules/names { name_key }
 import ./rules/right_to_left { isolated }
-import ./rules/spreadsheet { Scoring }
+import ./rules/sheet_reading { Scoring }
 import ./store
 
 pub view NewEvents(wanted: Import, outcome: Outcome, edit chosen: Map<Text, Scoring>) {

@@ -6,7 +6,7 @@ import ./club {
 import ./names { name_key }
 import ./right_to_left { isolated }
 import ./sample { is_untouched_sample }
-import ./spreadsheet { BadRow, Scoring, Sheet, SheetEvent, settings_differ }
+import ./sheet_reading { BadRow, Scoring, Sheet, SheetEvent, settings_differ }
 
 // What makes way for a sheet.
 pub type Scope = nothing | shown_attempts | attempts_and_other_events | whole_club

@@ -2,7 +2,8 @@
 import messages
 import ./attempt { Goal, Score }
 import ./examples { contents, empty_club, on_day, sprint }
-import ./spreadsheet { read_rows, write_rows }
+import ./sheet_reading { read_rows }
+import ./sheet_writing { write_rows }
 
 with Intl = messages.English {}
 

@@ -1,15 +1,18 @@
-// Attempts as rows of a spreadsheet, whether they're in a CSV file or pasted.
+// Reading attempts from the rows of a spreadsheet, whether they're in a CSV file or pasted.
 import csv
 import time
 import ./attempt { Goal, Name, Score }
 import ./club {
-  Club, Event, EventName, max_club_name_chars, max_event_name_chars, max_unit_chars,
-  read_event_name,
+  EventName, max_club_name_chars, max_event_name_chars, max_unit_chars, read_event_name,
 }
 import ./names { name_key, read_name }
 import ./right_to_left { isolated }
+import ./scores { read_score }
 
-const setting_headings: List<Text> = ["club name", "score unit", "best score is", "closing date"]
+// A sheet that has all of these is a download.
+pub const setting_headings: List<Text> = [
+  "club name", "score unit", "best score is", "closing date",
+]
 
 // Only a download has settings.
 pub data Sheet {
@@ -230,44 +233,4 @@ fn read_row(cells: [Text], columns: Columns, event_at: Size, line: Int) -> Sheet
       reason: "“{isolated(score)}” isn’t a score like 1500 or 9.58, with up to three decimals",
     },
   }
-}
-
-// A comma can be a decimal mark, except in a number such as 1,500, which could mean either.
-pub fn read_score(text: Str) -> Score? {
-  if text.cut(',').1?.size == 3 { return none }
-  Score.read(text.replace(",", "."))
-}
-
-// The rows are in their order of entry, which decides between equal scores on one day.
-pub fn write_rows(club: Club) -> Text {
-  var writer = csv.Writer.for_people(',')
-  headings: List<Text> = ["date", "performer", "score"]
-  writer.write_row(headings + setting_headings + ["event"])
-  logbook = club.logbook
-  for attempt in logbook.attempts {
-    event = logbook.event(attempt.event) else panic("every attempt is in an event")
-    writer.write_row(row(club, event, [
-      "{attempt.date}",
-      attempt.performer,
-      plain_score(attempt.score),
-    ]))
-  }
-
-  for event in logbook.alphabetical_events() {
-    if logbook.attempts_of(event.id).is_empty() { writer.write_row(row(club, event, ["", "", ""])) }
-  }
-
-  // Without this mark, Excel gets accented letters wrong.
-  "\u{feff}{writer.take_text()}"
-}
-
-fn row(club: Club, event: Event, take cells: List<Text>) -> List<Text> {
-  closing = club.closing.map(date => "{date}") else ""
-  cells + [club.name, event.unit, event.goal.name, closing, event.name]
-}
-
-// In much of Europe, a spreadsheet would take 281.000 for 281 thousand.
-pub fn plain_score(score: Score) -> Text {
-  text = score.text()
-  text.strip_suffix(".000") else (text.strip_suffix("00") else (text.strip_suffix("0") else text))
 }
