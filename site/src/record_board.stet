@@ -6,7 +6,7 @@ import extra/data_table { Query }
 import ./explore
 import ./rules/attempt { Score }
 import ./rules/club { Event, max_events }
-import ./rules/rivals { standing_record }
+import ./rules/records { standing_record }
 import ./shown
 import ./store
 import ./words

@@ -1,4 +1,5 @@
 import ./examples { Small, Try, Who, generated, history }
+import ./peel { peel }
 
 fn summary(what_if: WhatIf) -> Text {
   "{what_if.standing.performer} {what_if.standing.days} without {what_if.rival}"
