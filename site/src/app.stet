@@ -11,6 +11,7 @@ import ./event_bar { EventBar }
 import ./import_form { ImportDialog }
 import ./logbook { LogbookTable }
 import ./record_board { RecordBoard }
+import ./scene/pointing
 import ./scene/scene { Scene }
 import ./shown
 import ./stairs_table { StairsTable }
@@ -69,7 +70,7 @@ view Page() {
     <dialog.ConfirmDialog/>
     <toasts.ToastList/>
     <tooltips.Tooltips
-      popup_class={if scene.is_pointed_at { "over-dots" } else { none }}
+      popup_class={if pointing.is_in_picture { "over-dots" } else { none }}
       delay={80ms}
     />
   </main>

@@ -33,10 +33,6 @@
 .mist ellipse { scale: 1 }
 .mist circle { fill-opacity: 0.7 }
 
-/* The stroke makes a small dot easy to point at. On a layer of its own, it's quicker to move. */
-.pointed { fill: transparent; stroke: transparent; will-change: transform }
-.pointed:hover { fill: #fff; stroke: #ffffff55 }
-
 /* Thousands of small animations at once would stall the page. */
 .scene.crowded * { animation: none; transition: none }
 

@@ -1,21 +1,20 @@
 // The picture: terraces of records that rise out of a mist of attempts.
 import ../explore
 import ../replay
-import ../rules/attempt { Attempt }
-import ../rules/peel { Layer }
 import ../rules/reigns { Stair }
 import ../shown
 import ../store
-import ../words
+import ./dots { Dot, place_dots }
 import ./frame { Frame, left_margin }
 import ./holders { Ribbon, Treads }
-import ./pointing { Dot, dot_at, dot_margin }
+import ./pointing { PointedDot }
 
 // Text isn't measured, so this is a generous guess.
 const digit_width = 7.7
 
 var window_width = Window.size().0
 
+// These fit the frame, and get a dot unless they're sitting out.
 live drawn = shown.attempts.filter(attempt => attempt.date <= store.closing)
 
 // The picture is scaled to fit its box. Drawing it at about that size keeps its text readable.
@@ -31,29 +30,7 @@ live frame = Frame.around(@drawn, shown.event.goal, store.closing.day_number(), 
 live puff_radius = min((@frame.width * @frame.height / F64(@drawn.size + 1)).sqrt() * 1.35, 80.0)
 
 live dot_radius = if @puff_radius < 35.0 { 1.2 } else { 2.0 }
-live dots = dots_of(explore.mountain)
-
-fn dots_of(mountain: [Layer]) -> List<Dot> {
-  var found = List<Dot>()
-  for depth, layer in mountain {
-    for attempt in layer.attempts {
-      if attempt.date > store.closing { continue }
-      found.push(Dot { attempt, depth, x: @frame.x(attempt.day()), y: @frame.y(attempt.score) })
-    }
-  }
-
-  found
-}
-
-// Where the pointer is in the picture, if it's there. A finger gets no tips, so it doesn't count.
-var pointer: (F64, F64)? = none
-pub live is_pointed_at = @pointer is not none
-
-fn follow(event: PointerEvent) {
-  if event.touch { return }
-  scale = @frame.width / event.width
-  @pointer = (event.x * scale, event.y * scale)
-}
+live dots = place_dots(@drawn, explore.mountain, @frame)
 
 task follow_the_window {
   loop {
@@ -69,9 +46,9 @@ pub view Scene() {
     viewBox="0 0 {@frame.width} {@frame.height}"
     role="img"
     aria-label="The mountain of records"
-    on.pointerover={follow(event)}
-    on.pointermove={follow(event)}
-    on.pointerleave={@pointer = none}
+    on.pointerover={pointing.follow(event, @frame)}
+    on.pointermove={pointing.follow(event, @frame)}
+    on.pointerleave={pointing.leave()}
   >
     <Paints/>
     <Stars/>
@@ -85,10 +62,7 @@ pub view Scene() {
     <DateAxis/>
     <Treads frame={@frame}/>
     <ScoreAxis/>
-    if @pointer is some((x, y))
-        and dot_at(x, y, @dots, @dot_radius, explore.stairs, @frame) is some(dot) {
-      <PointedDot key={dot.attempt.id} dot={dot}/>
-    }
+    <PointedDot layers={@dots} radius={@dot_radius} frame={@frame}/>
   </svg>
   <Ribbon frame={@frame} stairs={explore.real_stairs} title={ribbon_title("As it happened")}/>
   if explore.is_imagined {
@@ -144,40 +118,21 @@ view Terrace(depth: Size, stairs: [Stair]) {
 }
 
 view Attempts() {
-  for depth, layer in explore.mountain key depth {
+  for depth, layer in @dots key depth {
     <g>
-      for attempt in layer.attempts if attempt.date <= store.closing {
-        <Droplet attempt={attempt} depth={depth}/>
-      }
+      for dot in layer key dot.attempt.id { <Droplet dot={dot}/> }
     </g>
   }
 }
 
 // An attempt is mist until its layer is raised and its day has come.
-view Droplet(attempt: Attempt, depth: Size) {
-  live is_mist = depth >= explore.raised or attempt.day() > replay.day
+view Droplet(dot: Dot) {
+  live is_mist = dot.depth >= explore.raised or dot.attempt.day() > replay.day
 
-  <g
-    class="attempt"
-    class.mist={@is_mist}
-    transform="translate({@frame.x(attempt.day())} {@frame.y(attempt.score)})"
-  >
+  <g class="attempt" class.mist={@is_mist} transform="translate({dot.x} {dot.y})">
     <ellipse rx={@puff_radius} ry={@puff_radius * 0.42}/>
     <circle r={@dot_radius}/>
   </g>
-}
-
-// Only the dot that's meant has a tip. It's drawn again, larger and over all else, to be pointed
-// at.
-view PointedDot(dot: Dot) {
-  <circle
-    class="pointed"
-    cx={dot.x}
-    cy={dot.y}
-    r={@dot_radius}
-    stroke-width={dot_margin * 2.0}
-    data-tip="{words.describe(dot.attempt, shown.event.unit)} · terrace {dot.depth + 1}"
-  />
 }
 
 view Grid() {
