@@ -2,7 +2,6 @@
 import json { Json }
 import locale
 import time
-import unicode
 import ./attempt { Attempt, Goal, Name, Score, have_own_ids }
 import ./names { looks_blank, name_key, names_match, single_spaced }
 

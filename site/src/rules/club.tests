@@ -1,3 +1,4 @@
+import unicode
 import ./examples { Try, Unseen, Who, empty_club, on_day }
 import ./names { read_name }
 
