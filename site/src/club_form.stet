@@ -3,16 +3,16 @@ import widgets/dialog
 import ./edits
 import ./event_form { GoneWarning, ScoringFields }
 import ./explore
-import ./rules/attempt { Goal }
-import ./rules/club { Club, Event, Logbook, default_club_name, main_event, max_club_name_chars }
+import ./rules/club {
+  Club, Event, Logbook, Scoring, default_club_name, main_name, max_club_name_chars,
+}
 import ./rules/right_to_left { isolated }
 import ./shown
 import ./store
 
 pub view ClubDialog(is_new: Bool, on.close) {
   var name: Text = if is_new { "" } else { store.club.name }
-  var unit: Text = if is_new { "" } else { shown.event.unit }
-  var goal = if is_new { Goal.highest } else { shown.event.goal }
+  var scoring = if is_new { Scoring { unit: "", goal: :highest } } else { shown.event.scoring() }
   var seen = store.club
   var event = shown.event
   live title = if is_new { "Start a new club" } else { "Club settings" }
@@ -20,7 +20,7 @@ pub view ClubDialog(is_new: Bool, on.close) {
   fn save() {
     chosen_name: Text = if @name.is_blank() { default_club_name } else { @name.trim() }
     if is_new {
-      first = main_event(edits.unused_event_id(), @unit.trim(), @goal)
+      first = Event(edits.unused_event_id(), main_name, @scoring)
       started = Club { name: chosen_name, logbook: Logbook(first) }
       if not edits.replace_club(@seen, started) {
         @seen = store.club
@@ -29,7 +29,7 @@ pub view ClubDialog(is_new: Bool, on.close) {
 
       explore.start_over()
     } else {
-      wanted = Event { ..@event, unit: @unit.trim(), goal: @goal }
+      wanted = Event(@event.id, @event.name, @scoring)
 
       // Only an event that has gone can stop this, and GoneWarning says so.
       edits.set_details(@seen.name, chosen_name, @event, wanted) catch _ { return }
@@ -48,7 +48,7 @@ pub view ClubDialog(is_new: Bool, on.close) {
       if not is_new and shown.events.size > 1 {
         <p class="muted">"For the event {isolated(@event.name)}:"</p>
       }
-      <ScoringFields unit={edit @unit} goal={edit @goal}/>
+      <ScoringFields scoring={edit @scoring}/>
       if is_new and store.has_own_attempts { <p class="alert warning">{replacement_warning()}</p> }
       if not is_new { <GoneWarning event={@event}/> }
       <footer>

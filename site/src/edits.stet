@@ -2,8 +2,8 @@
 // opened, so each is made to whatever is saved by now, or else is refused.
 import time
 import widgets/toasts
-import ./rules/attempt { Attempt, Goal, Name }
-import ./rules/club { Club, Entry, Event, EventName, EventRefusal }
+import ./rules/attempt { Attempt, Name }
+import ./rules/club { Club, Entry, Event, EventName, EventRefusal, Scoring }
 import ./rules/importing { Import, Outcome }
 import ./rules/right_to_left { isolated }
 import ./store
@@ -45,11 +45,11 @@ pub fn set_details(seen_name: Str, name: Str, seen: Event, wanted: Event) fails 
 }
 
 // Returns the new event's id.
-pub fn add_event(name: EventName, unit: Str, goal: Goal) -> Int fails EventRefusal {
+pub fn add_event(name: EventName, scoring: Scoring) -> Int fails EventRefusal {
   now_ms = Clock.now().ms()
   store.change(saved => {
     id = saved.logbook.unused_id(now_ms)
-    saved.logbook.add_event(Event { id, name, unit, goal })
+    saved.logbook.add_event(Event(id, name, scoring))
     id
   })
 }

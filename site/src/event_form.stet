@@ -2,9 +2,9 @@
 import widgets/dialog
 import ./edits
 import ./explore
-import ./rules/attempt { Goal }
 import ./rules/club {
-  Event, EventRefusal, max_event_name_chars, max_events, max_unit_chars, read_event_name,
+  Event, EventName, EventRefusal, Scoring, max_event_name_chars, max_events, max_unit_chars,
+  read_event_name,
 }
 import ./rules/right_to_left { isolated }
 import ./shown
@@ -13,8 +13,7 @@ import ./store
 pub view EventDialog(is_new: Bool, on.close) {
   var seen = shown.event
   var name: Text = if is_new { "" } else { shown.event.name }
-  var unit = shown.event.unit
-  var goal = shown.event.goal
+  var scoring = shown.event.scoring()
   var problem = ""
   live title = if is_new { "Add an event" } else { "Change an event" }
 
@@ -24,8 +23,7 @@ pub view EventDialog(is_new: Bool, on.close) {
       return
     }
 
-    wanted = Event { id: @seen.id, name: chosen_name, unit: @unit.trim(), goal: @goal }
-    submit(is_new, @seen, wanted) catch refusal {
+    submit(is_new, @seen, chosen_name, @scoring) catch refusal {
       @problem = explain(refusal)
       return
     }
@@ -37,7 +35,7 @@ pub view EventDialog(is_new: Bool, on.close) {
     <form on.submit={save()}>
       <h2>{@title}</h2>
       <label>"Name" <input placeholder="Juniors, Sprint…" value={edit @name}/></label>
-      <ScoringFields unit={edit @unit} goal={edit @goal}/>
+      <ScoringFields scoring={edit @scoring}/>
       if not is_new { <GoneWarning event={@seen}/> }
       if not @problem.is_empty() { <p class="alert danger" role="alert">{@problem}</p> }
       <footer>
@@ -50,11 +48,11 @@ pub view EventDialog(is_new: Bool, on.close) {
   </dialog.AlertDialog>
 }
 
-fn submit(is_new: Bool, seen: Event, wanted: Event) {
+fn submit(is_new: Bool, seen: Event, name: EventName, scoring: Scoring) {
   if is_new {
-    explore.show_event(edits.add_event(wanted.name, wanted.unit, wanted.goal))
+    explore.show_event(edits.add_event(name, scoring))
   } else {
-    edits.change_event(seen, wanted)
+    edits.change_event(seen, Event(seen.id, name, scoring))
   }
 }
 
@@ -65,13 +63,14 @@ table explain(refusal: EventRefusal) -> Text {
   :gone       => ""
 }
 
-pub view ScoringFields(edit unit: Text, edit goal: Goal) {
+pub view ScoringFields(edit scoring: Scoring) {
   <label>
-    "Unit" <input maxlength={max_unit_chars} placeholder="cm, kg, points…" value={edit @unit}/>
+    "Unit"
+    <input maxlength={max_unit_chars} placeholder="cm, kg, points…" value={edit @scoring.unit}/>
   </label>
   <label>
     "The best score is"
-    <select value={edit @goal}>
+    <select value={edit @scoring.goal}>
       <option value="highest">"the highest, as in a hat kick"</option>
       <option value="lowest">"the lowest, as in a race"</option>
     </select>

@@ -7,9 +7,9 @@ import ./edits
 import ./explore
 import ./import_words { describe_row, explain, losses, summary }
 import ./new_events { NewEvents }
-import ./rules/club { Club, Event }
+import ./rules/club { Club, Event, Scoring }
 import ./rules/importing { Import, Outcome, scope_of }
-import ./rules/sheet_reading { Scoring, Sheet, mentions, read_rows }
+import ./rules/sheet_reading { Sheet, mentions, read_rows }
 import ./shown
 import ./store
 

@@ -1,9 +1,8 @@
 // The events that an import would make, as its form lists them.
-import ./rules/club { Event, max_unit_chars }
+import ./rules/club { Scoring, max_unit_chars }
 import ./rules/importing { Import, Outcome }
 import ./rules/names { name_key }
 import ./rules/right_to_left { isolated }
-import ./rules/sheet_reading { Scoring }
 import ./store
 
 pub view NewEvents(wanted: Import, outcome: Outcome, edit chosen: Map<Text, Scoring>) {
@@ -23,12 +22,11 @@ pub view NewEvents(wanted: Import, outcome: Outcome, edit chosen: Map<Text, Scor
           if wanted.sheet.settings is none {
             <Fields
               name={event.name}
-              scoring={@chosen.get(name_key(event.name))
-                else Scoring { unit: event.unit, goal: event.goal }}
+              scoring={@chosen.get(name_key(event.name)) else event.scoring()}
               on.change={@chosen[name_key(event.name)] = value}
             />
           } else {
-            <span class="muted">{describe(event)}</span>
+            <span class="muted">{describe(event.scoring())}</span>
           }
         </li>
       }
@@ -54,7 +52,7 @@ view Fields(name: Str, scoring: Scoring, on.change: Scoring) {
   </select>
 }
 
-fn describe(event: Event) -> Text {
-  unit: Text = if event.unit.is_empty() { "no unit" } else { "in {isolated(event.unit)}" }
-  "{unit} · {event.goal.name} wins"
+fn describe(scoring: Scoring) -> Text {
+  unit: Text = if scoring.unit.is_empty() { "no unit" } else { "in {isolated(scoring.unit)}" }
+  "{unit} · {scoring.goal.name} wins"
 }

@@ -10,6 +10,16 @@ pub type EventName = Text where 1 <= it.char_count() <= max_event_name_chars
 pub data Event { key id: Int, name: EventName, unit: Text, goal: Goal }
 pub Event is Json
 
+// An event's unit and direction, which forms and sheets give together.
+pub data Scoring { unit: Text, goal: Goal }
+
+// Makes an event with a scoring that was typed, so its unit may have stray spaces.
+pub fn Event.new(id: Int, name: EventName, scoring: Scoring) -> Event {
+  Event { id, name, unit: scoring.unit.trim(), goal: scoring.goal }
+}
+
+pub fn Event.scoring(self) -> Scoring { Scoring { unit: @unit, goal: @goal } }
+
 pub type EventRefusal = gone | name_taken | too_many
 
 pub spec fn have_own_names(events: [Event]) -> Bool {

@@ -1,12 +1,12 @@
 // What an import does to a club.
 import ./club {
-  Club, Entry, Event, Logbook, default_club_name, have_own_names, main_name, max_attempts,
+  Club, Entry, Event, Logbook, Scoring, default_club_name, have_own_names, main_name, max_attempts,
   max_events,
 }
 import ./names { name_key }
 import ./right_to_left { isolated }
 import ./sample { is_untouched_sample }
-import ./sheet_reading { BadRow, Scoring, Sheet, SheetEvent, settings_differ }
+import ./sheet_reading { BadRow, Sheet, SheetEvent, settings_differ }
 
 // What makes way for a sheet.
 pub type Scope = nothing | shown_attempts | attempts_and_other_events | whole_club
@@ -137,15 +137,14 @@ fn Import.event_for(self, listed: SheetEvent, club: Club, id: Int) -> Event {
   }
 
   name = listed.name else main_name
-  scoring = listed.scoring
-    else (@chosen.get(name_key(name)) else Scoring { unit: @shown.unit, goal: @shown.goal })
-  Event { id, name, unit: scoring.unit.trim(), goal: scoring.goal }
+  scoring = listed.scoring else (@chosen.get(name_key(name)) else @shown.scoring())
+  Event(id, name, scoring)
 }
 
 fn find_or_add(edit logbook: Logbook, event: Event, line: Int) -> Int {
   if logbook.event_named(event.name) is some(found) {
     // An older download that's pasted above a newer one can disagree with it about Main.
-    if (found.unit, found.goal) == (event.unit, event.goal) { return found.id }
+    if found.scoring() == event.scoring() { return found.id }
     fail Refusal.bad_row(settings_differ(event.name, line))
   }
 

@@ -3,7 +3,7 @@ import csv
 import time
 import ./attempt { Goal, Name, Score }
 import ./club {
-  EventName, max_club_name_chars, max_event_name_chars, max_unit_chars, read_event_name,
+  EventName, Scoring, max_club_name_chars, max_event_name_chars, max_unit_chars, read_event_name,
 }
 import ./names { name_key, read_name }
 import ./right_to_left { isolated }
@@ -26,7 +26,6 @@ pub data SheetRow { event_at: Size, performer: Name, date: time.Date, score: Sco
 
 // Rows with no `event` column are in one that has no name. The line is that of its first row.
 pub data SheetEvent { name: EventName?, line: Int, scoring: Scoring? = none }
-pub data Scoring { unit: Text, goal: Goal }
 pub data Settings { name: Text, closing: time.Date? }
 pub data BadRow { line: Int, reason: Text }
 

@@ -1,10 +1,10 @@
 import messages
 import time
 import ./attempt { Goal }
-import ./club { Entry, EventName, read_event_name }
+import ./club { Entry, EventName, Scoring, read_event_name }
 import ./examples { empty_club }
 import ./names { read_name }
-import ./sheet_reading { Scoring, Settings, SheetEvent, SheetRow, read_rows }
+import ./sheet_reading { Settings, SheetEvent, SheetRow, read_rows }
 
 with Intl = messages.English {}
 
