@@ -2,66 +2,56 @@
 import fields
 import icons { Icon }
 import locale
-import time
 import extra/data_table
 import ./attempt_form
 import ./edits
 import ./explore
 import ./inks { Performer }
-import ./rules/attempt { Attempt, Name, Score }
+import ./rules/attempt { Attempt, Score }
 import ./rules/peel { Layer }
 import ./shown
 import ./store
 import ./words
 
-pub data LogRow {
-  id: Int,
-  event: Int,
-  performer: Name,
-  date: time.Date,
-  score: Score,
-  terrace: Int,
-}
-
+pub data LogRow { attempt: Attempt, terrace: Int }
 pub LogRow is fields.Fields
-
-fn LogRow.attempt(self) -> Attempt {
-  Attempt { id: @id, event: @event, performer: @performer, date: @date, score: @score }
-}
 
 // The latest attempt is first.
 fn log_rows(mountain: [Layer]) -> List<LogRow> {
   var rows = List<LogRow>()
   for depth, layer in mountain {
-    for Attempt { id, event, performer, date, score } in layer.attempts {
-      rows.push(LogRow { id, event, performer, date, score, terrace: depth + 1 })
-    }
+    for attempt in layer.attempts { rows.push(LogRow { attempt, terrace: depth + 1 }) }
   }
 
-  rows.sorted_by(row => (row.date, row.id)).reversed()
+  rows.sorted_by(row => (row.attempt.date, row.attempt.id)).reversed()
 }
 
 pub view LogbookTable() {
   live columns = [
-    data_table.column("performer", "Performer", filter: true),
-    data_table.column("date", "Date"),
-    data_table.column("score", "Score", cell_class: "wrap"),
+    data_table.column("attempt.performer", "Performer", filter: true),
+    data_table.column("attempt.date", "Date"),
+    data_table.column("attempt.score", "Score", cell_class: "wrap"),
     data_table.column("terrace", "Terrace", searchable: false),
     data_table.actions_column("Change", width: 100),
   ]
-  live table = data_table.table(log_rows(explore.real_mountain), row => "{row.id}", @columns)
+  live table =
+    data_table.table(log_rows(explore.real_mountain), row => "{row.attempt.id}", @columns)
 
   <data_table.DataTable table={@table} label="Logbook" empty="There are no attempts yet.">
     view cell(row, field) {
       match field {
-        "performer" => <Performer name={row.performer}/>
-        "date" => "{locale.date(row.date)}{if row.date > store.closing { " (after closing)" } else { "" }}"
-        "score" => "{words.score(row.score, shown.event.unit)}"
+        "attempt.performer" => <Performer name={row.attempt.performer}/>
+        "attempt.date" => "{date_of(row.attempt)}"
+        "attempt.score" => "{words.score(row.attempt.score, shown.event.unit)}"
         "terrace" => "{row.terrace}"
-        else => <RowButtons attempt={row.attempt()}/>
+        else => <RowButtons attempt={row.attempt}/>
       }
     }
   </data_table.DataTable>
+}
+
+fn date_of(attempt: Attempt) -> Text {
+  "{locale.date(attempt.date)}{if attempt.date > store.closing { " (after closing)" } else { "" }}"
 }
 
 view RowButtons(attempt: Attempt) {

@@ -1,4 +1,5 @@
 // An attempt, and what it takes for one to beat another.
+import fields
 import json { Json }
 import time
 
@@ -12,6 +13,7 @@ pub type Score = Decimal(3)
 // Ids count up in the order in which attempts were entered, whatever their event.
 pub data Attempt { key id: Int, event: Int, performer: Name, date: time.Date, score: Score }
 pub Attempt is Json
+pub Attempt is fields.Fields
 
 // Whether the highest score wins, as in a hat kick, or the lowest, as in a race.
 pub type Goal = highest | lowest
