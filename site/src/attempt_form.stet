@@ -11,11 +11,12 @@ import ./explore
 import ./inks { Performer }
 import ./rules/attempt { Attempt }
 import ./rules/club { Entry, Event, max_attempts }
-import ./rules/names { looks_blank, read_name }
+import ./rules/names { read_name }
 import ./rules/right_to_left { isolated }
 import ./rules/scores { plain_score, read_score }
 import ./shown
 import ./store
+import ./words
 
 type Job = add | correct(Attempt)
 
@@ -50,12 +51,7 @@ view Form(title: Str, original: Attempt?) {
 
   fn save() {
     performer = read_name(@name) else {
-      @problem = if looks_blank(@name) {
-        "Say who made the attempt."
-      } else {
-        "That name is too long."
-      }
-
+      @problem = words.name_problem(@name, if_blank: "Say who made the attempt.")
       return
     }
 

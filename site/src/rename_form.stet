@@ -4,9 +4,10 @@ import widgets/toasts
 import ./edits
 import ./rules/attempt { Name }
 import ./rules/club { spellings_in }
-import ./rules/names { looks_blank, name_key, read_name }
+import ./rules/names { name_key, read_name }
 import ./rules/right_to_left { isolated }
 import ./store
+import ./words
 
 pub view RenameDialog(on.close) {
   live everyone = store.club.logbook.alphabetical_performers()
@@ -32,12 +33,7 @@ pub view RenameDialog(on.close) {
   fn save() {
     (from, to) = (copy @performer, copy @name)
     new_name = to else {
-      @problem = if looks_blank(@text) {
-        "Say what their new name is."
-      } else {
-        "That name is too long."
-      }
-
+      @problem = words.name_problem(@text, if_blank: "Say what their new name is.")
       return
     }
 

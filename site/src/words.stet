@@ -1,7 +1,8 @@
-// How figures are written on the page.
+// How figures, names and lists are written on the page.
 import locale
 import time
 import ./rules/attempt { Attempt, Score }
+import ./rules/names { looks_blank }
 import ./rules/right_to_left { isolated }
 
 pub fn days(count: Int) -> Text {
@@ -35,4 +36,9 @@ pub fn possessive(name: Str) -> Text {
 pub fn list(items: [Text]) -> Text {
   if items.size < 2 { return items.join("") }
   "{items[..items.size - 1].join(", ")} and {items[items.size - 1]}"
+}
+
+// Says why `read_name` refused a name. Each form asks for a missing one in its own words.
+pub fn name_problem(typed: Str, if_blank: Str) -> Text {
+  if looks_blank(typed) { if_blank } else { "That name is too long." }
 }
