@@ -304,8 +304,6 @@ pub fn Logbook.correct(edit self, attempt: Attempt, entry: Entry) -> Bool {
 // Returns false if the attempt is no longer there as it was.
 pub fn Logbook.remove(edit self, attempt: Attempt) -> Bool {
   claim result == old @attempts.has(attempt)
-  claim every other in old @attempts { other == attempt or @attempts.has(other) }
-  claim not @attempts.has(attempt)
   claim @attempts == (old @attempts).filter(other => other != attempt) and @events == old @events
 
   at = @attempts.find(attempt) else return false
