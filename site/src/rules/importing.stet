@@ -46,21 +46,24 @@ pub fn Import.apply(self, club: Club, now_ms: Int) -> Outcome fails Refusal {
   // Only a download that replaces the whole club moves the day on which reigns stop.
   claim if succeeds and @scope != :whole_club { result.club.closing == club.closing }
 
+  // The claims of `merge_into` hold for this too, unless it replaces the untouched sample.
+  claim if succeeds and (@only_adds() or not is_untouched_sample(club)) {
+    @merge_into(club, now_ms) returns result
+  }
+
   @merge_into(@without_sample(club), now_ms)
 }
 
 // When the sample is replaced, its name goes with its attempts. So does its unit, unless the sheet
 // names events.
 fn Import.without_sample(self, club: Club) -> Club {
-  // Someone's own club is left alone, and so is a sample that's only added to.
-  claim result == club or (@scope != :nothing and is_untouched_sample(club))
-
-  if @scope == :nothing or not is_untouched_sample(club) { return club }
+  if @only_adds() or not is_untouched_sample(club) { return club }
   main = club.logbook.events[0]
   unit = if @scope == :shown_attempts { "" } else { main.unit }
   Club { ..club, name: default_club_name, logbook: Logbook(Event { ..main, unit }) }
 }
 
+// Takes away what the scope says, and then adds the events and the rows that are new.
 fn Import.merge_into(self, club: Club, now_ms: Int) -> Outcome fails Refusal {
   require @scope == :nothing or not @sheet.events.is_empty()
 
