@@ -1,253 +1,325 @@
 # The Staircase of Records
 
-A web page that raises a club's records out of a mist of attempts, and finds the near champions who
-were hidden by one great result. It opens on a made-up folk dance club's hat kicks, but any dated
-scores will do. It's written in Stet, whose pages are experimental, and has only been tried in Chromium.
+This web page draws a club's results as a mountain. It shows who held the record and for how long, and
+it finds the people who would have been champions but for one rival. It opens on a made-up folk dance
+club's hat kicks, but any dated scores will do.
 
-    stet run --watch    # serves the page, and needs Node 22.15 or later
+The page and this file use a few words in their own way.
+
+- An **attempt** is one performer's score on one date. The club's **logbook** has all of its attempts.
+- A **record** is an attempt that strictly beats every earlier one, so a tie leaves the holder in
+  place. Its holder is a **champion**, whose **reign** lasts until the next record. The page draws each
+  attempt as a dot, and each reign as a stair.
+- The **closing date** is the day on which the last reign stops. The **standings** add up each
+  champion's reigns in whole days.
+- A **terrace**, or layer, is one staircase of the mountain. The records are the top terrace. If you
+  **peel** them off, the records of what's left are the second, and so on down.
+- **Sitting someone out** leaves out all of their attempts, to show what would have happened without
+  them. It changes nothing that's saved.
+- A **near champion** is someone who lost more days to one rival than they really held the record for.
+- An **event** is one kind of contest, such as a kick or a sprint. Each has its own mountain.
+
+## Starting the page
+
+The page is written in Stet, whose pages are experimental, and it has only been tried in Chromium. You
+need `stet`, and Node 22.15 or later.
+
+    stet run --watch    # serves the page at the address that it prints
     stet test           # runs the tests, some of them in Chromium
     stet prove          # proves the claims
     stet release        # writes the site to site/dist
 
-## Using it
+## A first example
 
-- **Sit a champion out,** in the standings or by clicking their stair, to see the staircase beneath.
-- **Peel a layer** lifts off all the records at once. **Raise the mountain** turns the rest of the
-  mist into terraces.
-- **Point at a dot,** or at a stair of the terrace that's shown, to see whose it is. Where dots overlap,
-  the nearest middle wins. A dot wins over any stair but its own, and a click there sits nobody out.
-- **The play button** replays history, and its slider goes to any day.
-- **The near champions** and **Rivals** say who would have reigned without whom.
-- **Event,** above the picture, goes to another event's mountain. **Record board** has them all.
-- **Add an attempt,** or use **Your own scores** to start a club, import rows of date, performer and
-  score, or download them as CSV. In **Logbook,** the pencil corrects an attempt and the bin deletes it.
-- **Rename a performer…,** in **Your own scores,** changes a name on all of their attempts at once.
+1. On a first visit, open **Your own scores** and choose **Import from a spreadsheet…**.
+2. Paste these rows, leave **Replace the sample** ticked, and press **Import**.
 
-One club is saved, in the browser only. Undo goes back up to 100 changes, and lasts until a reload, or
-until another tab changes the club. A form that would replace attempts or events stops and says so if
-the club has changed since the form opened.
+       2020-01-01,Bo,200
+       2020-01-11,Cy,210
+       2020-01-21,Di,205
 
-If the saved club can't be read, the page warns and shows the sample. Its exact text can be downloaded
-beside the warning, and from **Your own scores** for as long as the browser keeps it. If that has
-happened more than once, the menu offers each text, with the latest last.
+3. Press **Closing date: today**, enter January 31, 2020, and press **Set the date**.
 
-## Events
+The standings, headed **Days as champion**, now give Cy 20 days and Bo 10. Di's 205 beat Bo's score but
+came after Cy's 210, so it's on the second terrace. Di is the one near champion:
 
-- **A club has 1 to 50 events,** listed alphabetically. Each has a name, a unit, and highest or lowest
-  wins. A name is one line of 1 to 40 characters. Names match as performers' do, and no two may match.
-- The club's name, its closing date, its performers' spellings and its limit of 3,000 attempts cover
-  all events. A new club, the sample and a club saved before there were events begin with Main.
-- **Choose the event above the picture.** The picture, the standings, the near champions, the record
-  books, **Add an attempt** and the unit and direction in **Club settings** follow it.
-- Switching saves nothing. It brings everyone back, puts back peeled layers and winds to the closing
-  date. The page opens on the first event, goes there if the shown one disappears, and stays there if
-  Undo brings that back. It stays on an event that's renamed, and goes to one that you add.
-- **Edit events** adds, renames, changes and deletes them, each as one step of Undo. Deleting asks
-  first, and stops if the event's attempts change meanwhile. The last event can't be deleted.
-- Correcting an attempt can move it to another event, where it keeps its order of entry.
-- If another tab deletes a form's event, the form says so and saves nothing.
-- **Record board** has each event's real holder at the closing date, whoever is sitting out.
+> Without Cy, Di would have reigned for 10 days instead of none.
 
-## Renaming a performer
+Press **Show me** to sit Cy out. Bo then has 20 days, and Di has 10.
 
-- **A rename reaches all of that performer's attempts,** in every event and after the closing date, and
-  nobody else's. Each keeps its event, date, score, order of entry and terrace.
-- **A rename to somebody else's name joins the two.** The form says so before saving, the spelling
-  that's already there is kept, and Undo parts them again.
-- The form lists everyone in the club alphabetically, and counts the chosen one's attempts and events.
-  The new name is read as in **Add an attempt**. With no attempts in the club, the command is off.
-- It's one step of Undo, or none if the name is just as it was. The old name isn't remembered.
+## The rules and limits
+
+[SPEC.md](SPEC.md) is the brief. This section has all the rules that it doesn't give.
+
+### Reading the results
+
+- On one day, better scores count as earlier, and only equal ones go by their order of entry. That
+  holds on every terrace, whoever is sitting out.
+- The standings put the longest total first. Of two that are level, the one who held a record first
+  stands higher.
+- Each near champion is listed once, with the rival who cost them most. The greatest loss is first.
+- **Rivals** says who would have reigned longest without each champion, adding up all of their reigns.
+  If two are level, it names the one who gains more from the rival's absence, and then the one who held
+  a record first. If two gain equally, **Gains most** names the one who would have stood higher.
+- **Stairs** lists the stairs of the terrace that's shown. **Logbook** lists the attempts, and puts a
+  day's last entry first. **Record board** has each event's holder at the closing date.
+- Colors are dealt within an event, and its first twelve real champions all have different ones.
+- Where there's room, each champion is named on the picture before any other stair is labeled. A name
+  that won't fit above its stair goes beneath it, and a run of stairs with one holder is named once.
+
+### Exploring the mountain
+
+- You can sit a champion out in the standings, or by clicking their stair.
+- **Peel a layer** lifts off the top terrace, whoever holds it. Attempts on the lower terraces hang as
+  mist, and **Raise the mountain** turns the rest of that into terraces.
+- The play button replays history, and its slider goes to any day.
+- The picture, the standings and Stairs follow the slider, the peeling and who's sitting out. The near
+  champions, Rivals, Logbook and Record board always start from what really happened.
+- Pointing at a dot or a stair shows a tip that says whose it is. Only the terrace that's shown has
+  tips along its stairs. The pointer passes through a tip in the picture.
+- Where dots overlap, the one with the nearest middle gets the tip. A dot wins over any stair but its
+  own, and a click there sits nobody out.
+- Deleting someone's attempts doesn't end their sitting out.
+
+### Setting the closing date
+
+- The closing date is today until you choose one, and it covers all events.
+- It stays until you change it, or until the whole club is replaced by a download, a new club or the
+  sample. No other import changes it.
+- A record that's set on the closing date reigns for 0 days. A later attempt has a terrace and is in
+  the logbook, but it isn't drawn or counted.
+
+### Adding, correcting and deleting attempts
+
+- **Add an attempt** adds one to the event that's shown, even if it repeats another. In Logbook, the
+  pencil corrects an attempt and the bin deletes it.
+- Scores are exact, with up to three decimals. A point is always a decimal point, so `1.500` is 1.5. A
+  comma can be one too, but `1,500` is refused because it could mean either.
+- An unlikely year, such as 0215, is taken.
+- A correction keeps the attempt's order of entry, even if it moves the attempt to another event.
+- Correcting a name to another spelling of itself respells all of that performer's attempts, as one
+  step of Undo, and someone who's sitting out stays out. Correcting it to somebody else's name moves
+  only that attempt, which takes their spelling.
+- A club holds up to 3,000 attempts across all of its events. A full logbook can take two or three
+  seconds to draw without a GPU, and its replay is jerky. Thousands of different champions, on
+  different days, may be slow.
+
+### Typing names
+
+- Two names match if they differ only in case, in the kind or number of their spaces, or in marks that
+  don't show. Matching names are one performer, who keeps one spelling in all events.
+- Accents and punctuation count, so O'Brien and O’Brien are two performers. So are De Vries and DeVries,
+  and Yılmaz and YILMAZ. Weiss and Weiß are one.
+- A byte order mark (U+FEFF) doesn't show, but inside a name it's read as a space.
+- In a sentence, a Hebrew or Arabic name stands where an English one would, and is spelled in its own
+  direction. So does an event's name, the club's name or a unit. This doesn't change what's saved or
+  downloaded.
+
+### Renaming a performer
+
+- **Rename a performer…**, in Your own scores, lists everyone in the club alphabetically, and counts
+  the chosen one's attempts and events. The command is off if the club has no attempts.
+- The new name is read as in Add an attempt. It goes on all the attempts that the performer has when
+  you save, in every event and after the closing date, and on nobody else's. Each attempt keeps its
+  event, date, score, order of entry and terrace.
+- Renaming someone to somebody else's name joins the two, in the spelling that's already there. The
+  form says so before you save, and Undo parts them again.
+- A rename is one step of Undo, or none if the name is just as it was.
+- The old name isn't remembered, so an import counts rows that have it as new.
 - The shown event, the day and the peeled layers stay. Someone who's sitting out stays out, in every
   tab, and through Undo and Redo. Two who are joined sit out if either did, until Undo parts them.
-- It renames the attempts that are there when it's saved. If another tab has left nobody of the old
-  name, or has brought in someone of the new name that the form hadn't mentioned, the form says so and
-  saves nothing.
 
-## Downloads and imports
+### Setting up a club and its events
 
-- **A download is a whole backup.** Beside its attempt, each row has `club name`, its event's
+- Your own scores can start a new club, change the club's settings or go back to the sample. A club
+  that has no attempts is replaced without a warning.
+- A club's name is one line of 1 to 60 characters.
+- A club has 1 to 50 events, which are listed alphabetically. A new club and the sample begin with one
+  called Main, and so does a club that was saved before there were events.
+- An event has a name, a unit of up to 12 characters, and a direction, which says whether the highest
+  or the lowest score wins. Its name is one line of 1 to 40 characters. Events' names match as
+  performers' do, and no two may match.
+- **Edit events** adds, renames, changes or deletes an event, as one step of Undo. Deleting asks first,
+  and takes the event's attempts too. The last event can't be deleted.
+- You choose the event that's shown above the picture. The picture, the standings, the near champions,
+  Rivals, Stairs and Logbook follow it, and so do the unit and the direction in **Club settings**.
+- Switching events saves nothing. It brings everyone back, puts back the peeled layers and winds to the
+  closing date.
+- The page opens on the first event. It goes there if the shown one disappears, and stays there if Undo
+  brings that back. It stays on an event that's renamed, and goes to one that you add.
+
+### Downloading a backup
+
+- **Download the logbook** gives a CSV file of the whole club. If you import it in place of any club,
+  you get back the same events, settings, attempts and records.
+- Each row has an attempt's `date`, `performer` and `score`. Then come `club name`, the event's
   `score unit` and `best score is` (highest or lowest), `closing date` (blank for today) and `event`.
-  After the attempts, each empty event has a row with no date, performer or score. Imported in place
-  of any club, a download gives back the same events, settings, attempts and records.
-- **Any sheet with those first four headings counts as a download.** It's refused, by its line, if the
-  club's name or closing date differs between rows, if a unit or direction differs within an event, or
-  if the club's forms wouldn't take a setting. A club's name is one line of 1 to 60 characters, and a
-  unit has up to 12.
-- **Headings match as names do,** whatever their case, their kind of spaces or their marks that don't
-  show. So none of those changes where a row goes.
-- **An `event` column sends each row to that event.** A bad or blank name, or a 51st event, refuses the
-  import by its line. Without the column, rows go to the shown event. A tick box ignores the column,
-  and with it a download's rows for empty events.
-- The form lists each new event. Its unit and direction come from a download. Otherwise they're set
-  there, and start from the shown event's.
-- **An import that adds skips the rows that are already there,** by event, date, performer and score.
-  Copies are counted, so if the sheet has three and the logbook one, the first is skipped and two are
-  added. Only new rows need room, and if no row or event is new, Import is off. **Add an attempt**
-  takes repeats.
-- **The closing date stays through every import,** except a download that replaces the whole club.
-  Replacing the untouched sample makes it My club, and clears its unit unless the sheet names events.
-- The form says beforehand what will go. An import is one step of Undo, and then shows its first
-  row's event.
+  After the attempts, each empty event has a row with no date, performer or score.
+- A download's names are read like any others. So if an early version of the page saved a no-break
+  space in one, it comes back as a plain space, and a name that shows as blank has to be corrected.
+
+### Importing a sheet
+
+You can paste a sheet, or open a file of under 3 MB, which any download is.
+
+- A row has a date like 2024-05-17, a performer and a score. Under headings, they can be in any order.
+- Headings match as names do. A Performer column counts before a Name column. A sheet with two columns
+  of dates, performers, scores or events is refused.
+- An `event` column sends each row to that event, and without one the rows go to the shown event. A
+  tick box ignores the column, and with it a download's rows for empty events.
+- One bad row refuses the whole import, and the form gives its line. That includes a row with a bad or
+  blank event, or with a 51st event. But the lines between two ditto marks can pass for one note, and be
+  lost, if none of them has a valid date.
+- Any sheet with the headings `club name`, `score unit`, `best score is` and `closing date` counts as a
+  download. It's refused, by its line, if the club's name or closing date differs between rows, if a
+  unit or a direction differs within an event, or if the club's forms wouldn't take a setting.
+
+An import either adds to the club or replaces something, and the form says beforehand what will go.
 
 | The sheet | If it's added | If it replaces |
 |-|-|-|
-| A download | Nothing goes, and no setting changes. But if no event has attempts, it replaces. | The whole club goes. One with no `event` column becomes Main. |
-| Another that names events | Nothing goes, except a club's only event, if that's empty and the sheet names only others. | Every attempt goes. Just the sheet's events are left, and those that existed keep their settings. |
-| Any other | Nothing goes. | Only the shown event's attempts go. |
+| It's a download. | Nothing goes, and no setting changes. But if no event has attempts, it replaces. | The whole club goes. A download with no `event` column becomes Main. |
+| It's another sheet that names events. | Nothing goes, except a club's only event, if that's empty and the sheet names only others. | Every attempt goes. Just the sheet's events are left, and those that existed keep their settings. |
+| It's any other sheet. | Nothing goes. | Only the shown event's attempts go. |
 
-## Where the brief was silent
+- When a sheet other than a download replaces the untouched sample, the club becomes My club, and loses
+  its unit unless the sheet names events. The sample is untouched while nothing but its closing date
+  has been changed. Any other club keeps its name.
+- The form lists each new event. Its unit and direction come from a download. Otherwise you set them
+  there, and they start from the shown event's.
+- An import that adds skips the rows that are already there, by event, date, performer and score. Only
+  the new rows need room, and Import is off if no row or event is new.
+- Copies are counted. If the sheet has three of a row and the logbook has one, the first is skipped and
+  two are added. So a sheet that's pasted twice into one import counts twice.
+- An import is one step of Undo, and afterward the page shows its first row's event.
 
-- On one day, better scores count as earlier, and only equal ones go by their order of entry. That
-  holds on every terrace, whoever sits out. A record that's set on the closing date reigns for 0 days.
-  Logbook lists a day's attempts with the last entered first.
-- "Reigned longest" adds up all of a performer's reigns. If two are level, the one who gains more
-  from the rival's absence is named, and then the one who held a record first.
-- If two gain equally, "Gains most" names the one who would have stood higher in the standings.
-- Sitting out removes all of one performer's attempts. Peeling removes one layer, whoever holds it.
-- A near champion lost more days to one rival than they really held the record for.
-- The closing date is today until one is chosen. That stays until it's changed, or the whole club is
-  replaced by a download, a new club or the sample. A later attempt has a layer and is in the logbook,
-  but isn't drawn or counted.
-- The picture, the standings and Stairs follow the day slider, the peeling and who's sitting out. The
-  near champions, Rivals and Logbook always start from what really happened.
-- A club can have the lowest score win. Scores are exact, with up to three decimals.
-- Names that differ only in case, in the kind or number of their spaces, or in marks that don't show are
-  one performer, within the limits below. Accents and punctuation count, so O'Brien and O’Brien are two.
-- In a sentence, a Hebrew or Arabic name stands where an English one would, and is spelled in its own
-  direction. So does an event's or the club's name, or a unit. What's saved and downloaded is unchanged.
-- Correcting a name to another spelling of itself respells all of that performer's attempts, as one
-  step of Undo, and someone who's sitting out stays out. Correcting it to somebody else's moves only
-  that attempt, and takes their spelling.
-- Where there's room, each champion is named on the picture before any other stair is labeled. A name
-  that won't fit above its stair goes beneath it, and a run of stairs with one holder is named once.
-- Colors are dealt within an event, and its first twelve real champions all differ.
-- One bad row refuses a whole import, but see the limit on ditto marks. Its dates are written like
-  2024-05-17. A Performer column counts before a Name, and a sheet with two columns of dates, performers,
-  scores or events is refused.
+### Saving, Undo and other tabs
 
-## Limits
-
-- A point is always a decimal point, so `1.500` is 1.5.
-- Lines between two ditto marks can pass for one note, and be lost, if none has a valid date.
-- Weiss and Weiß are one performer. De Vries and DeVries are two, and so are Yılmaz and YILMAZ.
-- A byte order mark (U+FEFF) inside a name is read as a space.
-- An unlikely year such as 0215 is taken.
-- A sheet that's pasted twice into one import counts twice.
-- Deleting someone's attempts doesn't end their sitting out.
-- A club with no attempts is replaced without a warning.
-- Only the terrace that's shown has tips along its stairs.
-- A logbook holds up to 3,000 attempts. A full one took two or three seconds to draw without a GPU,
-  and its replay is jerky.
-- A file to import has to be under 3 MB, which any download is.
-- A tab that's still running the page from before there were events can't read a club that has them,
-  and warns so until it's reloaded.
+- One club is saved, in the browser only. A browser that's killed may lose its last minute of changes.
+- Undo goes back up to 100 changes. It lasts until a reload, or until another tab changes the club.
+- A form that would replace attempts or events stops and says so if the club has changed since the form
+  opened. Deleting an event stops if its attempts have changed meanwhile.
+- If another tab deletes a form's event, the form says so and saves nothing. The rename form does the
+  same if another tab has left nobody of the old name, or has brought in someone of the new name whom
+  the form hadn't mentioned.
 - Another tab sees only the saved club, where correcting just the name on someone's only attempt looks
   like a rename. So if they're sitting out in that other tab, they stay out under the new name.
-- Thousands of different champions, on different days, may be slow.
-- A download's names are read like any others. So if an early version of the page saved a no-break
-  space in one, it comes back as a plain space, and a name that shows as blank has to be corrected.
-- A killed browser may lose its last minute of changes.
+- If the saved club can't be read, the page warns and shows the sample. You can download its exact text
+  beside the warning, and from Your own scores for as long as the browser keeps it. If that has happened
+  more than once, the menu offers each text, with the latest last.
+- A tab that's still running the page from before there were events can't read a club that has them,
+  and warns so until it's reloaded.
 
-## The rules, and what's proved
+## What's proved
 
-The rules are in site/src/rules/. These are proved for every logbook.
+`stet prove` proves these for every logbook. The proofs cover calls that return, so they don't rule out
+a panic or a long wait. Overflow and indexes are checked at run time where they aren't proved.
 
-- **A record strictly beats everything earlier,** and every attempt that does so is a record. To beat
-  a score is to be higher, or lower if the club has chosen that. A tie lands beneath the holder.
-- **Every attempt is in exactly one layer,** and is there once. Each layer has just the records of
-  what's left once those above it have gone, and none is empty.
-- **No layer has two attempts from one day.**
-- **Reigns are whole days, and stop at the closing date.** Each stair lasts until the next one, and
-  together they add up to the days from the first record to the closing date.
-- **The standings** list each holder once and nobody else, with the sum of their reigns. The longest
-  is first, and of two that are level, the one who held a record first.
-- **Sitting out** removes all of that performer's attempts, and keeps each other attempt once. If
+- **Records.** The records are just the attempts that strictly beat everything earlier, in either
+  direction, and a tie lands beneath the holder. The one that stands at the closing date is a real one
+  that nobody has beaten by then, and its days run to that date. There's none only if no attempt had
+  been made.
+- **Terraces.** Every attempt is on exactly one, once. Each has just the records of what's left when
+  those above it have gone. None is empty, and none has two attempts from one day.
+- **Reigns.** Each stair lasts for whole days until the next, and together they add up to the days from
+  the first record to the closing date.
+- **Standings.** They list each holder once and nobody else, with the sum of their reigns, in the order
+  given above.
+- **Sitting out.** It removes all of that performer's attempts, and keeps each other attempt once. If
   they were never champion, it changes no record.
-- **The longest reign without one rival** is one that someone would have had, and nobody's is longer
-  with any one champion left out. Level reigns are decided as described above.
-- **"Gains most"** names whoever gains most from that rival's absence, and of two who gain as much, the
-  one who'd stand higher. It says "Nobody" only if nobody gains.
-- **The near champions** are all those who lost more days to one rival than they held, and nobody
-  else. Each comes once, with the rival who cost them most, and the greatest loss is first.
-- **Every attempt is in exactly one event,** and a club has 1 to 50. The attempts that are picked out
-  for an event are all of its own, each once, and no others.
-- **Adding, changing or deleting an event** leaves the other events and their attempts alone. A deleted
-  event's attempts go with it. The logbook refuses only a name that's taken, a 51st event, an event that
-  has gone, or deleting the last one.
-- **No two events' names match** once a saved club has been read, and those changes and imports keep
-  it so.
-- **The record that stands** at the closing date is a real one, nobody has beaten it by then, and its
-  days run to that date. There's none only if no attempt had been made.
-- **Adding attempts** stores them all if there's room and their events are there, and otherwise none.
-  Each has the event, date, score and name that were given, but a known performer keeps their spelling.
-- **Correcting an attempt** stores it in the same way, and keeps its order of entry. A new spelling of
-  its own performer's name goes on all of their attempts. **Deleting** removes that attempt. Adding,
-  correcting and deleting change nothing else.
-- **A rename misses none of that performer's attempts, and changes nobody else's.** Each of theirs gets
-  the new name. If that's already somebody else's, their spelling is used. The logbook refuses only a
-  performer who has no attempts. Every attempt keeps its event, date, score and order of entry, and the
-  terrace that it has when nobody is sitting out.
-- **Of the rows that an import hands to the logbook, it adds just those that aren't there yet.** If they
-  fit, the logbook then has as many copies of each as it or the sheet had, whichever is more, so a second
-  import of them adds nothing. But once someone is renamed, rows with their old name count as new.
-- **An import loses no attempt unless it's asked to replace.** One that replaces the shown event's
-  attempts keeps all the others. In a club that has attempts, one that adds also keeps every event. In a
-  club that has none, it can replace events, as the table above says.
-- **An import keeps the club's name and closing date, and the settings of each event that stays,** unless
-  a download replaces the whole club. In replacing the sample, the page may first reset the name and the
-  unit, so of these only the closing date is proved to stay.
-- **A club from before there were events** keeps its name, its closing date and each attempt, and has
-  one event, Main, with its unit and direction. That its saved text is read that way is only tested.
-- **Names that match have one spelling** once a saved club has been read, and adding, correcting or
-  renaming keeps it so. Giving them that spelling changes nothing else.
+- **Rivals.** The longest reign without one rival is one that someone would have had, and nobody's is
+  longer with any one champion left out. Gains most names whoever gains most, and says "Nobody" only if
+  nobody gains. Both settle ties as described above.
+- **Near champions.** All of them are listed as described above, and nobody else is.
+- **Events.** Their number stays within its limits, and every attempt is in exactly one. The attempts
+  that are picked out for an event are all of its own, each once, and no others. Adding, changing or
+  deleting an event leaves the others and their attempts alone, and a deleted event's attempts go with
+  it. The logbook refuses only a name that's taken, one event too many, an event that has gone, or
+  deleting the last one.
+- **Attempts.** Adding stores them all if there's room and their events are there, and otherwise stores
+  none. Adding and correcting store what was given, with the spellings and the order of entry described
+  above. Deleting removes that attempt. None of the three changes anything else.
+- **Renaming.** A rename changes just the name on just that performer's attempts, and misses none. Each
+  stays on the terrace that it has when nobody is sitting out. The logbook refuses only a performer who
+  has no attempts.
+- **Names.** Once a saved club has been read, names that match have one spelling, and giving them that
+  spelling changes nothing else. Adding, correcting and renaming keep it so. No two events' names match
+  then either, and changes to events and imports keep it so.
+- **Repeated rows.** Of the rows that an import hands to the logbook, it adds just those that aren't
+  there yet. If they fit, the logbook then has as many copies of each as it or the sheet had, whichever
+  is more, so a second import of them adds nothing.
+- **Imports.** An import loses no attempt unless it's asked to replace. One that adds to a club with
+  attempts keeps every event, and one that replaces the shown event's attempts keeps all the others.
+  Unless a download replaces the whole club, the closing date stays, and so do the club's name and the
+  settings of each event that's left. When the untouched sample is replaced, only the part about the
+  closing date is proved.
+- **Old clubs.** A club from before there were events keeps its name, its closing date and each
+  attempt, and its one event has its unit and direction.
 
-The compiler also checks that the page saves only through three functions, for a change, an undo and
-a redo. That those keep the right history is only tested.
+The compiler also checks that the page saves only through three functions, for a change, an Undo and a
+Redo. Each time that a saved club is read, the page checks that its ids count up, that it's within the
+limits on attempts and events, that its events' names differ, and that each attempt has one of them.
 
-Each time a saved club is read, it's checked for ids that count up, for at most 3,000 attempts, for 1
-to 50 events with names of their own, and that each attempt has one of them.
+## What's only tested
 
-### Where the proofs stop
+The proofs begin once text has been parsed, and end with the rules' answers. The rest is only tested.
 
-They cover calls that return, so they don't rule out a panic or a long wait. Overflow and indexes are
-checked at run time where they aren't proved. The proofs begin once the text has been parsed, and end
-with the rules' answers, so these are only tested.
+- **Reading and writing.** Tests cover typed names, dates and scores, an old club's saved text, headings
+  and CSV, and that a download restores its club. They also cover which names match, and every rule
+  about a performer or an event's name relies on that.
+- **Imports.** Tests check that all of a sheet's rows reach the logbook, each for the right event. They
+  cover which kind of import a sheet makes, when it's refused, which club is the untouched sample, what
+  new events are set to, which copies are skipped, and the order of the rest.
+- **Using the rules.** Tests check that the page gives the rules the right club, event, attempts,
+  direction, terrace, day and people, and knows which day today is. They check that an event shows just
+  what a club with only that event would, and where the order of entry matters.
+- **Forms.** Tests cover their refusals, the rename form's list, counts and warnings, and that someone
+  who's renamed stays sitting out.
+- **Saving.** Tests cover Undo's history, two tabs at once, full storage and unreadable clubs, and check
+  that exploring saves nothing.
+- **What the page shows.** Tests compare its figures, tables and SVG paths, and the example above, with
+  answers that were worked out by hand. In Chromium, they check which dot the pointer means, and that
+  Correct and Delete are apart and on the screen at 14 widths from 320 px, by mouse and by touch. They
+  look for the marks round right-to-left names, but don't see where the letters are drawn.
 
-- Reading a typed name, date or score, matching headings, and reading and writing CSV.
-- Deciding which names match. Every rule about a performer, or about an event's name, relies on that.
-- That an import hands all of a sheet's rows to the logbook, each for the right event.
-- Which kind of import a sheet makes, when it's refused, what its new events are set to, which copies
-  are skipped, and the order of the rest.
-- That the page gives the rules the right club, event, attempts, goal, layer and day, and the right
-  people to rename or sit out, and that it knows which day today is.
-- The forms' own refusals, as of a blank name, or after a change in another tab.
-- That an event shows just what a club with only that event would.
-- That the order of entry changes no terrace, standing or rival, except between equal scores on one day.
-- The rename form's list, counts and warnings, and that someone who's renamed stays sitting out.
-- That a download restores its club, and that an unreadable club stays on offer.
-- Saving, undo, two tabs at once, full storage, and that exploring the mountain saves nothing.
-- All that the page draws and says. Page tests read back its figures, tables and SVG paths, and
-  compare them with answers that were worked out by hand.
-- Which dot the pointer means, and that Correct and Delete are apart and on the screen, at 14 widths
-  from 320 px. These are tested in Chromium, the buttons with a mouse and a touch screen.
-- That right-to-left names keep their places. The tests look for the marks that tell a browser so, and
-  don't see where the letters are drawn.
-
-Peeling, reigns and near champions are also compared with slow, plain versions, on generated histories
+Peeling, reigns and near champions are also compared with slow, plain models, on generated histories
 full of ties. So is the page itself, as a generated visitor sits people out, peels and winds back.
 Imports are compared with a plain model too.
 
-## The code
+## Finding your way in the code
 
-In site/src/, store.stet has what's saved, and shown.stet, explore.stet and replay.stet have what's
-being looked at. The store tells explore.stet of each rename, so that it can follow who's sitting out.
-scene/ draws the picture, and app.stet puts the other views round it. rules/proofs/ has the lemmas that
-the rules' claims need, and the proof that names decide no terrace. A name that's put in a sentence goes
-through `isolated`, in rules/direction.stet.
+The code is in site/src/. A file's tests and styles are beside it, as .tests and .css. Start at
+app.stet, which lays out the page.
+
+The rules are in rules/, and have no state or views. Their claims are written with them, and
+rules/proofs/ has the lemmas. Each spec function and slow model is kept apart from the code that it
+checks, however alike they look, so that one slip can't change both.
+
+| To learn about | Read these files in rules/ |
+|-|-|
+| Records, terraces and reigns | attempt, peel, reigns, records and standings |
+| Rivals and near champions | rivals |
+| The club and its logbook | club, with its parts events, performers and before_events |
+| Typed names and scores | names and scores |
+| Sheets and downloads | sheet_reading and sheet_writing |
+| What an import does | importing, and sample for the made-up club |
+| Undo, and sitting out through a rename | undo_history and absence |
+| Putting any name in a sentence | right_to_left |
+
+The page is built on those in layers, and none imports one that comes after it here.
+
+1. calendar.stet has today's date, and bench.stet has who's sitting out.
+2. store.stet saves the club, with Undo and Redo, and tells the bench of each rename. edits.stet has
+   each change that a visitor can make, and unreadable.stet rescues a club that can't be read.
+3. shown.stet, replay.stet and explore.stet have the event, the day and the terrace that are on show.
+4. The other files are the views, the forms and their wording. scene/ is the picture, where dots.stet
+   places the dots, scene.stet draws them and pointing.stet finds the one under the pointer.
+
+The tests share their clubs in rules/examples.tests, and their steps on the page in helpers.tests.
 
 The page uses Stet's look, data table, undo, dialogs, toasts, tabs, menus, tooltips, combobox, uploads
 and icons. It leaves out extra/zoomable, since the picture has to stay lined up with the ribbons and
-the day slider beneath it, and widgets/shortcuts, since there are few commands and each has a button.
-Events are chosen with a plain select, since 50 would be too many for tabs. An import's new events are a
-list of fields, and not a data table. The performer to rename is chosen with a plain select, and not the
-combobox, since it lists everyone and a phone has its own picker for it.
+the day slider beneath it. It leaves out widgets/shortcuts, since there are few commands and each has a
+button. Events are chosen with a plain select, since 50 would be too many for tabs. An import's new
+events are a list of fields, and not a data table. The performer to rename is chosen with a plain
+select, and not the combobox, since it lists everyone and a phone has its own picker for it.

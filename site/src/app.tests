@@ -1,5 +1,5 @@
 import test_tabs { css, open_tab, role, wait }
-import ./helpers { add_attempt, board, open_club, show }
+import ./helpers { add_attempt, board, open_club, paste_sheet, set_closing, show }
 import ./rules/examples { club_of, events_club, full_club, scored, small_club }
 
 with test_tabs
@@ -9,6 +9,21 @@ test "a first visit shows the sample's mountain, with mist round it" {
   tab = open_tab("/")
   expect tab.count(css(".terrace")) == 5
   expect tab.count(css(".mist")) > 100
+}
+
+test "the example in README.md runs as shown" {
+  set_time_limit(120s)
+  tab = open_tab("/")
+  paste_sheet(tab, "2020-01-01,Bo,200\n2020-01-11,Cy,210\n2020-01-21,Di,205")
+  expect tab.is_checked("Replace the sample")
+  tab.click("Import")
+  expect tab.is_visible("Closing date: today")
+  set_closing(tab, "2020-01-31")
+  expect tab.is_visible("Days as champion") and board(tab) == "Cy 20, Bo 10"
+  expect tab.texts(css(".near .story"))
+    == ["Without Cy, Di would have reigned for 10 days instead of none."]
+  tab.click("Show me")
+  expect board(tab) == "Bo 20, Di 10"
 }
 
 test "a full logbook is drawn and counted, and takes no more" {
